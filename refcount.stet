@@ -2,7 +2,9 @@
 
 pub module
 
+import scan
 import ./src/bytecode
+import ./src/parser
 import ./src/printer
 
 pub type Module = bytecode.Module
@@ -18,6 +20,11 @@ pub type Field = bytecode.Field
 pub type Operator = bytecode.Operator
 pub type Kind = bytecode.Kind
 pub type Value = bytecode.Value
+
+pub type ParseError = scan.ParseError
+
+// Reads a module from text, without checking it.
+pub fn parse(text: Str) -> Module fails ParseError { parser.parse(text) }
 
 // Writes a module as text.
 pub fn print(module: Module) -> Text { printer.print(module) }
