@@ -1,0 +1,51 @@
+// Why a module is refused.
+import ./bytecode { BlockId, Function, FunctionId, Module, Value }
+
+// A block's exit comes just after its instructions. Its parameters count as position 0.
+pub data Site { function: FunctionId, block: BlockId, position: Size }
+
+pub type Problem =
+  | no_blocks
+  | no_such_value(Value)
+  | no_such_block(BlockId)
+  | no_such_function(FunctionId)
+  | defined_twice(Value)
+  | undefined(Value)
+  | wrong_kind(Value)
+  | wrong_argument_count
+  | jump_to_entry
+  | bad_lender(parameter: Value)
+
+pub data Invalid { site: Site, problem: Problem, message: Text }
+
+Invalid is Shown {
+  fn text(self) -> Text { @message }
+}
+
+pub fn invalid(module: Module, site: Site, problem: Problem) -> Invalid {
+  function = module.functions[site.function]
+  var message = "fn {function.name}"
+  if function.blocks.get(site.block) is some(block) {
+    message.add(", block {block.label}, position {site.position}")
+  }
+
+  message.add(": {describe(function, problem)}")
+  Invalid { site, problem, message }
+}
+
+fn describe(function: Function, problem: Problem) -> Text {
+  names = function.value_names
+  match problem {
+    :no_blocks => "it has no blocks"
+    :no_such_value(value) => "there's no value {value}"
+    :no_such_block(block) => "there's no block {block}"
+    :no_such_function(callee) => "there's no function {callee}"
+    :defined_twice(value) => "{names[value]} is defined twice"
+    :undefined(value) => "{names[value]} isn't defined on every path to here"
+    :wrong_kind(value) => "{names[value]} is the wrong kind of value"
+    :wrong_argument_count => "the arguments and the parameters differ in number"
+    :jump_to_entry => "the first block can't be a target"
+    :bad_lender(value) =>
+      "the lender of {names[value]} isn't an object that's defined before this block"
+  }
+}
