@@ -1,0 +1,221 @@
+// A plain interpreter with real counts, which says what the bytecode means. It shares nothing with
+// the pass but the types. Memory is never reused, so it sees every use of a freed object.
+//
+// To keep random programs running, nil's fields read as nil or 0, and writing one drops the value.
+import random
+import /src/bytecode { Function, Instruction, Module, Operator }
+import /src/parser { parse }
+
+pub type Fault = used_after_free | leaked
+
+pub data Options {
+  // Each object argument is a list of this many cells, and each number argument is this number.
+  size: Size = 10,
+  // With a seed, branches go either way at random, which tries paths that the numbers wouldn't.
+  branch_seed: Int? = none,
+  // How many instructions may run, apart from updates.
+  fuel: Size = 100_000,
+}
+
+pub data Run { behavior: Behavior, updates: Size }
+
+// All that the pass has to leave alone.
+pub data Behavior {
+  // The result of every instruction, in order.
+  results: List<Word>,
+  // This is none if the fuel ran out.
+  returned: Word?,
+  // The objects that cycles kept alive to the end.
+  survivors: List<Size>,
+}
+
+pub type Word = number(Int) | nil | object(Size)
+data Object { count: Size, fields: List<Word> }
+data OutOfFuel {}
+
+type Machine {
+  fuel: Size,
+  coin: random.Rng?,
+  heap: List<Object> = [],
+  results: List<Word> = [],
+  updates: Size = 0,
+}
+
+// Calls the module's first function as a host would, and then drops all that the host owns.
+pub fn run(module: Module, options: Options = Options {}) -> Run {
+  var machine = Machine {
+    fuel: options.fuel,
+    coin: options.branch_seed.map(seed => random.new(seed)),
+  }
+
+  function = module.functions[0]
+  parameters = function.blocks[0].parameters
+  var arguments = List<Word>()
+  for parameter in parameters {
+    arguments.push(
+      if parameter.convention is :number {
+        :number(options.size)
+      } else {
+        machine.list(options.size)
+      }
+    )
+  }
+
+  returned = machine.call(module, function, arguments) catch OutOfFuel(_) {
+    behavior = Behavior { results: machine.results, returned: none, survivors: [] }
+    return Run { behavior, updates: machine.updates }
+  }
+
+  for index, parameter in parameters {
+    if parameter.convention is :borrowed { machine.release(arguments[index]) }
+  }
+
+  machine.release(returned)
+  behavior = Behavior { results: machine.results, returned, survivors: machine.survivors() }
+  Run { behavior, updates: machine.updates }
+}
+
+// A cell holds a number, an item and the next cell. An item is a list of one cell, with no item.
+fn Machine.list(edit self, size: Size) -> Word {
+  var head = Word.nil
+  for number in 1..=size {
+    item = @allocate([:number(number), :nil, :nil])
+    head = @allocate([:number(number), item, head])
+  }
+
+  head
+}
+
+fn Machine.allocate(edit self, take fields: List<Word>) -> Word {
+  @heap.push(Object { count: 1, fields })
+  :object(@heap.size - 1)
+}
+
+// By now an object's only owners should be the fields of other objects.
+fn Machine.survivors(self) -> List<Size> {
+  var owners = List.filled(@heap.size, 0), survivors = List<Size>()
+  for object in @heap {
+    for field in object.fields {
+      if field is :object(address) { owners[address] += 1 }
+    }
+  }
+
+  for address, object in @heap {
+    if object.count > owners[address] { fail Fault.leaked }
+    if object.count < owners[address] { fail Fault.used_after_free }
+    if object.count > 0 { survivors.push(address) }
+  }
+
+  survivors
+}
+
+fn Machine.touch(self, word: Word) -> Word {
+  if word is :object(address) and @heap[address].count == 0 { fail Fault.used_after_free }
+  word
+}
+
+fn Machine.release(edit self, word: Word) {
+  var pending: List<Word> = [word]
+  while pending.pop() is some(next) {
+    :object(address) = @touch(next) else continue
+    @heap[address].count -= 1
+    if @heap[address].count == 0 { pending.append(replace(edit @heap[address].fields, [])) }
+  }
+}
+
+fn Machine.call(edit self, module: Module, function: Function, take arguments: List<Word>) -> Word {
+  var values = List.filled(function.value_names.size, Word.nil), at = 0, incoming = arguments
+  loop {
+    block = function.blocks[at]
+    for index, parameter in block.parameters { values[parameter.value] = incoming[index] }
+    for instruction in block.instructions { @execute(module, edit values, instruction) }
+
+    match block.exit {
+      :jump(target, passed) => {
+        incoming = passed.map(value => values[value])
+        at = target
+      }
+      :branch(condition, if_nonzero, if_zero) => {
+        is_taken = if edit @coin is some(coin) {
+          coin.chance(0.5)
+        } else {
+          values[condition] != :number(0)
+        }
+
+        at = if is_taken { if_nonzero } else { if_zero }
+      }
+      :return(value) => return @touch(values[value])
+    }
+  }
+}
+
+fn Machine.execute(edit self, module: Module, edit values: [Word], instruction: Instruction) {
+  if instruction is :retain(_) | :release(_) {
+    @updates += 1
+  } else {
+    if @fuel == 0 { fail OutOfFuel {} }
+    @fuel -= 1
+  }
+
+  match instruction {
+    :constant(to, number) => values[to] = :number(number)
+    :compute(to, operator, left, right) =>
+      values[to] = :number(compute(operator, values[left], values[right]))
+    :nil(to) => values[to] = :nil
+    :is_nil(to, object) => values[to] = :number(Int(@touch(values[object]) == :nil))
+    :new(to, fields) => values[to] = @allocate(fields.map(field => @touch(values[field])))
+    :load(to, field) => values[to] = @read(values[field.object], field.index) else :number(0)
+    :get(to, field) => values[to] = @read(values[field.object], field.index) else :nil
+    :set(field, value) => @write(values[field.object], field.index, @touch(values[value]))
+    :call(to, callee, arguments) => {
+      words = arguments.map(argument => @touch(values[argument]))
+      values[to] = @call(module, module.functions[callee], words)
+    }
+    :retain(object) => if @touch(values[object]) is :object(address) { @heap[address].count += 1 }
+    :release(object) => @release(values[object])
+  }
+
+  if instruction.result() is some(value) { @results.push(values[value]) }
+}
+
+fn Machine.read(self, object: Word, index: u32) -> Word? {
+  :object(address) = @touch(object) else return none
+  @heap[address].fields[index]
+}
+
+fn Machine.write(edit self, object: Word, index: u32, word: Word) {
+  dropped = if @touch(object) is :object(address) {
+    replace(edit @heap[address].fields[index], word)
+  } else {
+    word
+  }
+
+  @release(dropped)
+}
+
+fn compute(operator: Operator, left: Word, right: Word) -> Int {
+  (:number(a), :number(b)) = (left, right) else panic("arithmetic is on numbers")
+  match operator {
+    :add => a +% b
+    :subtract => a -% b
+    :multiply => a *% b
+    :less => Int(a < b)
+    :equal => Int(a == b)
+  }
+}
+
+fn run_body(body: Str) -> Run { run(parse("fn f(x: owned) -> number \{ {body} return n }")) }
+
+test "the machine counts updates, and catches each kind of fault" {
+  good = run_body("retain x  release x  n = load x.0  release x")
+  expect good.updates == 3 and good.behavior.returned == :number(10)
+  expect run_body("n = load x.0") fails Fault.leaked
+  expect run_body("release x  n = load x.0") fails Fault.used_after_free
+  expect run_body("n = load x.0  release x  release x") fails Fault.used_after_free
+  expect run_body("y = get x.1  release x  n = load y.0") fails Fault.used_after_free
+  expect run_body("y = get x.1  z = nil  set x.1, z  n = load y.0") fails Fault.used_after_free
+}
+
+test "a cycle survives, with all that it holds" {
+  expect run_body("n = load x.0  set x.2, x").behavior.survivors == [18, 19]
+}
