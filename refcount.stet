@@ -4,8 +4,10 @@ pub module
 
 import scan
 import ./src/bytecode
+import ./src/checker
 import ./src/parser
 import ./src/printer
+import ./src/problems
 
 pub type Module = bytecode.Module
 pub type Function = bytecode.Function
@@ -21,7 +23,13 @@ pub type Operator = bytecode.Operator
 pub type Kind = bytecode.Kind
 pub type Value = bytecode.Value
 
+pub type Invalid = problems.Invalid
+pub type Problem = problems.Problem
+pub type Site = problems.Site
 pub type ParseError = scan.ParseError
+
+// Fails with the first place where the module is malformed, could use a freed object or could leak.
+pub fn check(module: Module) fails Invalid { _ = checker.check(module) }
 
 // Reads a module from text, without checking it.
 pub fn parse(text: Str) -> Module fails ParseError { parser.parse(text) }

@@ -15,6 +15,11 @@ pub type Problem =
   | wrong_argument_count
   | jump_to_entry
   | bad_lender(parameter: Value)
+  | may_be_freed(Value)
+  | not_owned(Value)
+  | not_lent(Value)
+  | leaked(Value)
+  | unbalanced(value: Value, target: BlockId)
 
 pub data Invalid { site: Site, problem: Problem, message: Text }
 
@@ -47,5 +52,11 @@ fn describe(function: Function, problem: Problem) -> Text {
     :jump_to_entry => "the first block can't be a target"
     :bad_lender(value) =>
       "the lender of {names[value]} isn't an object that's defined before this block"
+    :may_be_freed(value) => "{names[value]} may have been freed"
+    :not_owned(value) => "there's no reference to {names[value]} to give up"
+    :not_lent(value) => "{names[value]} isn't kept alive by its parameter's lender"
+    :leaked(value) => "{names[value]} is never released"
+    :unbalanced(value, target) =>
+      "the paths to {function.blocks[target].label} have different counts for {names[value]}"
   }
 }
