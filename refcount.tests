@@ -1,0 +1,24 @@
+test "the tally counts updates before and after, and those in loops" {
+  module = parse("""
+    export fn wrap(x: owned, n: number) -> object \{
+      jump again
+    again:
+      retain x  m = load x.0  release x
+      branch n, again, done
+    done:
+      retain x  box = new(x)  release x
+      return box
+    }
+    """)
+
+  expect optimize(module).tallies.map(line => "{line}")
+    == ["wrap: retains 2 -> 0, releases 2 -> 0, in loops 2 -> 0, transfers 1"]
+}
+
+test "a module with wrong counts is refused" {
+  module = parse("fn f(x: owned, n: number) -> number \{ return n }")
+  expect check(module) fails Invalid { problem: :leaked(0), .. }
+  expect optimize(module) fails Invalid { problem: :leaked(0), .. }
+}
+
+expect optimize(parse("")).tallies.is_empty()

@@ -1,0 +1,42 @@
+// What the pass did to a function.
+import ./bytecode { Function }
+import ./shape { Shape }
+
+pub data Tally {
+  name: Text,
+  before: Updates,
+  after: Updates,
+  // The last uses that became transfers of ownership.
+  transfers: Size,
+}
+
+// These count instructions as they're written, in the blocks that can be reached.
+pub data Updates {
+  retains: Size = 0,
+  releases: Size = 0,
+  // How many of those retains and releases are inside a loop.
+  in_loops: Size = 0,
+}
+
+Tally is Shown {
+  fn text(self) -> Text {
+    "{@name}: retains {@before.retains} -> {@after.retains}, "
+      + "releases {@before.releases} -> {@after.releases}, "
+      + "in loops {@before.in_loops} -> {@after.in_loops}, "
+      + "transfers {@transfers}"
+  }
+}
+
+pub fn count_updates(function: Function, shape: Shape) -> Updates {
+  loops = shape.flow.cycles()
+  var updates = Updates {}
+  for id in shape.order {
+    retains = function.blocks[id].instructions.count(instruction => instruction is :retain(_))
+    releases = function.blocks[id].instructions.count(instruction => instruction is :release(_))
+    updates.retains += retains
+    updates.releases += releases
+    if loops[id] is not none { updates.in_loops += retains + releases }
+  }
+
+  updates
+}
