@@ -3,13 +3,14 @@
 pub module
 
 import scan
+import ./src/borrowing { infer_borrows }
 import ./src/bytecode
 import ./src/checker
 import ./src/pairing { cancel_pairs }
 import ./src/parser
 import ./src/printer
 import ./src/problems
-import ./src/tally { count_updates }
+import ./src/tally { changed_parameters, count_updates }
 import ./src/timeline { timeline_of }
 
 pub type Module = bytecode.Module
@@ -43,7 +44,9 @@ pub fn optimize(take module: Module) -> Optimized fails Invalid {
   analysis = checker.check(module)
   count = module.functions.size
   before = List.filled_by(count, id => count_updates(module.functions[id], analysis.shapes[id]))
+  signatures = module.functions.map(function => copy function.parameters())
 
+  infer_borrows(edit module, analysis)
   var transfers = List<Size>()
   for id in 0..count {
     timeline = timeline_of(module, analysis, u32(id), module.functions[id])
@@ -55,7 +58,8 @@ pub fn optimize(take module: Module) -> Optimized fails Invalid {
   tallies = List.filled_by(count, id => {
     function = module.functions[id]
     after = count_updates(function, checked.shapes[id])
-    Tally { name: function.name, before: before[id], after, transfers: transfers[id] }
+    borrowed = changed_parameters(signatures[id], function.parameters())
+    Tally { name: function.name, before: before[id], after, borrowed, transfers: transfers[id] }
   })
 
   Optimized { module, tallies }

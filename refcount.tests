@@ -12,7 +12,7 @@ test "the tally counts updates before and after, and those in loops" {
     """)
 
   expect optimize(module).tallies.map(line => "{line}")
-    == ["wrap: retains 2 -> 0, releases 2 -> 0, in loops 2 -> 0, transfers 1"]
+    == ["wrap: retains 2 -> 0, releases 2 -> 0, in loops 2 -> 0, borrowed 0, transfers 1"]
 }
 
 test "a module with wrong counts is refused" {

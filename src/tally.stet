@@ -1,11 +1,13 @@
 // What the pass did to a function.
-import ./bytecode { Function }
+import ./bytecode { Function, Parameter }
 import ./shape { Shape }
 
 pub data Tally {
   name: Text,
   before: Updates,
   after: Updates,
+  // The positions of the function's parameters that were owned, and are now borrowed.
+  borrowed: List<Size>,
   // The last uses that became transfers of ownership.
   transfers: Size,
 }
@@ -23,7 +25,7 @@ Tally is Shown {
     "{@name}: retains {@before.retains} -> {@after.retains}, "
       + "releases {@before.releases} -> {@after.releases}, "
       + "in loops {@before.in_loops} -> {@after.in_loops}, "
-      + "transfers {@transfers}"
+      + "borrowed {@borrowed.size}, transfers {@transfers}"
   }
 }
 
@@ -39,4 +41,13 @@ pub fn count_updates(function: Function, shape: Shape) -> Updates {
   }
 
   updates
+}
+
+pub fn changed_parameters(before: [Parameter], after: [Parameter]) -> List<Size> {
+  var positions = List<Size>()
+  for position, parameter in before {
+    if after[position] != parameter { positions.push(position) }
+  }
+
+  positions
 }
