@@ -3,28 +3,107 @@
 // It keeps every count as it was, by retaining such a parameter on arrival and having the sender
 // release the argument. Pairing then cancels that retain with at least one release, which pays for
 // the two updates that were added.
+import graph { Graph }
 import ./analysis { Analysis }
 import ./bytecode { Convention, Function, FunctionId, Instruction, Module, Parameter, Value }
 import ./candidates { Candidate, Candidates }
+import ./lenders { proposed_loans, unprotected_values }
+import ./shape { Shape }
+import ./timeline { timeline_of }
 
 // Every candidate starts out borrowed, so that functions which only pass a value round among
 // themselves can all borrow it.
 pub fn infer_borrows(edit module: Module, analysis: Analysis) {
-  candidates = Candidates.of(module)
+  candidates = Candidates.of(module, analysis)
   demands = candidates.demands(module, analysis)
   stays_owned = demands.sources.reached(demands.given_away)
+
+  var hopeful = List<Candidate>()
   for number, candidate in candidates.list {
-    if not stays_owned[number] { set_convention(edit module, candidate, :borrowed) }
+    if not stays_owned[number] { hopeful.push(candidate) }
   }
 
+  for group in hopeful.chunks_by(candidate => candidate.function) {
+    id = group[0].function
+    assume_borrowed(edit module.functions[id], analysis.shapes[id], group)
+  }
+
+  withdraw_failed_loans(edit module, analysis, candidates, demands.sources, stays_owned)
   for id in 0..module.functions.size {
     module.functions[id] = rebalanced(module, analysis, candidates, u32(id))
   }
 }
 
-fn set_convention(edit module: Module, candidate: Candidate, convention: Convention) {
-  edit block = module.functions[candidate.function].blocks[candidate.block]
-  block.parameters[candidate.index].convention = convention
+fn assume_borrowed(edit function: Function, shape: Shape, group: [Candidate]) {
+  loans = if group.any(candidate => candidate.block != 0) {
+    proposed_loans(function, shape)
+  } else {
+    []
+  }
+
+  for candidate in group {
+    edit parameter = function.blocks[candidate.block].parameters[candidate.index]
+    parameter.convention = if candidate.block == 0 { :borrowed } else { loans[parameter.value] }
+  }
+}
+
+// A caller's loan lasts for the whole call, but a loan to a block can be cut short by a store or by
+// the lender's release. Such a parameter goes back to being owned, as do those that are passed to
+// it. That can end other loans, so each function that's affected is tried again.
+fn withdraw_failed_loans(
+  edit module: Module,
+  analysis: Analysis,
+  candidates: Candidates,
+  sources: Graph,
+  take stays_owned: List<Bool>,
+) {
+  count = module.functions.size
+  callers = analysis.callees.reversed()
+  var due = Worklist { is_waiting: List.filled(count, false) }
+  for id in analysis.callees.postorder(List.filled_by(count, id => id)) { due.add(id) }
+
+  while due.next() is some(id) {
+    failed = failed_loans(module, analysis, candidates, id)
+    for number in sources.mark_reached(edit stays_owned, failed, (_, _) => true) {
+      Candidate { function, block, index } = candidates.list[number]
+      module.functions[function].blocks[block].parameters[index].convention = :owned
+      due.add(function)
+      if block == 0 {
+        for caller in callers.successors(function) { due.add(caller) }
+      }
+    }
+  }
+}
+
+// Returns the function's candidates that would need a reference of their own.
+fn failed_loans(
+  module: Module,
+  analysis: Analysis,
+  candidates: Candidates,
+  id: FunctionId,
+) -> List<Int> {
+  has_loans = module.functions[id].blocks[1..].any(block => {
+    block.parameters.any(parameter => is_newly_borrowed(candidates, id, parameter))
+  })
+
+  if not has_loans { return [] }
+
+  draft = rebalanced(module, analysis, candidates, id)
+  values = unprotected_values(timeline_of(module, analysis, id, draft))
+  values.filter_map(value => candidates.find(id, value).map(number => Int(number)))
+}
+
+// A queue that has each function at most once.
+type Worklist { queue: Deque<FunctionId> = Deque(), is_waiting: List<Bool> }
+
+fn Worklist.add(edit self, id: FunctionId) {
+  if not replace(edit @is_waiting[id], true) { @queue.push_back(id) }
+}
+
+fn Worklist.next(edit self) -> FunctionId? {
+  id = try @queue.pop_front()
+  @is_waiting[id] = false
+  id
 }
 
 // Returns a function with the updates that make up for the conventions that have been changed.
@@ -54,6 +133,16 @@ fn rebalanced(
           arguments,
         )
       }
+    }
+
+    if block.exit is :jump(target, arguments) {
+      release_arguments(
+        edit code,
+        candidates,
+        id,
+        module.functions[id].blocks[target].parameters,
+        arguments,
+      )
     }
 
     block.instructions = code

@@ -11,11 +11,14 @@ pub type Candidates {
   numbers: List<List<u32?>> = [],
 }
 
-pub fn Candidates.of(module: Module) -> Candidates {
+pub fn Candidates.of(module: Module, analysis: Analysis) -> Candidates {
   var candidates = Candidates {}
   for id, function in module.functions {
     candidates.numbers.push(List.filled(function.value_names.size, none))
-    if not function.is_exported { candidates.add_block(u32(id), 0, function.parameters()) }
+    for block in analysis.shapes[id].order {
+      if block == 0 and function.is_exported { continue }  // We can't change its callers.
+      candidates.add_block(u32(id), block, function.blocks[block].parameters)
+    }
   }
 
   candidates

@@ -109,6 +109,9 @@ pub fn Owners.advance(edit self, event: Event) {
   @now += 1
 }
 
+// Moves past the next step as if it hadn't happened.
+pub fn Owners.skip(edit self) { @now += 1 }
+
 fn Owners.enter(edit self, block: BlockId) {
   for value in @holders { @counts[value] = 0 }
   @holders.clear()

@@ -11,6 +11,8 @@ pub data Shape {
   // For each value, whether it's an object other than a nil constant.
   is_counted: List<Bool>,
   kinds: List<Kind>,
+  // The block that defines each value.
+  homes: List<BlockId>,
   // An edge from each block to those that can run next.
   flow: Graph,
   // The blocks that can be reached, in reverse postorder, so definitions come before uses.
@@ -59,6 +61,7 @@ fn shape_of(module: Module, id: FunctionId) -> Shape {
     ),
     // Only a spare name has none.
     kinds: survey.definitions.map(found => found?.kind else :number),
+    homes: survey.definitions.map(found => found?.block else 0),
     flow,
     order,
   }

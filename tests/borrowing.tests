@@ -71,3 +71,68 @@ test "functions that call each other borrow together, and lend fields with no up
       """,
   )
 }
+
+// A function that walks a list, with some more work to do before, in and after its loop.
+fn walk(before: Str, inside: Str, after: Str) -> Text {
+  """
+    fn walk(list: owned) -> number \{
+      retain list  {before}  jump head(list)
+      head(cell: owned): n = is_nil cell  branch n, done, step
+      step: {inside}  next = get cell.2  retain next  release cell  jump head(next)
+      done: release cell  {after}  return n
+    }
+    """
+}
+
+fn optimized(text: Str) -> Text { print(optimize(parse(text)).module) }
+
+test "a loop's cursor is borrowed from its list" {
+  expect_rewrite(walk("", "", "release list"), """
+    fn walk(list: borrowed) -> number \{
+      jump head(list)
+      head(cell: borrowed from list): n = is_nil cell  branch n, done, step
+      step: next = get cell.2  jump head(next)
+      done: return n
+    }
+    """)
+}
+
+test "an owned list lends its cells only if it outlives the loop" {
+  expect optimized("export " + walk("", "", "release list")).contains("cell: borrowed from list")
+  expect optimized("export " + walk("release list", "", "")).contains("cell: owned")
+}
+
+test "a store in the loop keeps the cursor owned, and the list with it" {
+  text = walk("", "z = nil  set cell.1, z", "release list")
+    + "fn caller(a: owned) -> number \{ n = call walk(a)  return n }"
+
+  expect optimized(text).contains("cell: owned")
+  expect borrowed_in(text) == [[], []]
+}
+
+test "an inner loop borrows from an outer cursor that has to stay owned" {
+  inner_loop = """
+    z = nil  set list.1, z  row = get cell.1  retain row  jump inner(row)
+    inner(item: owned): e = is_nil item  branch e, out, on
+    on: rest = get item.2  retain rest  release item  jump inner(rest)
+    out: release item
+    """
+
+  text = optimized(walk("", inner_loop, "release list"))
+  expect text.contains("cell: owned") and text.contains("item: borrowed from row")
+  expect not text.contains(each("retain row", "retain rest", "release item"))
+}
+
+test "a choice between two parameters is borrowed, unless one turns out to be owned" {
+  choice = """
+    fn f(a: owned, b: owned, n: number) -> number \{
+      branch n, l, r
+      l: release b  jump j(a)
+      r: release a  jump j(b)
+      j(c: owned): m = load c.0  release c  return m
+    }
+    """
+
+  expect optimized(choice).contains("j(c: borrowed)") and not optimized(choice).contains("release")
+  expect_rewrite("export {choice}", "export {choice}")
+}

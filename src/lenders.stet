@@ -1,0 +1,88 @@
+// Chooses a lender for each owned parameter of a block, such as a loop's cursor, and finds the
+// loans that turn out not to last.
+import graph { Graph }
+import ./bytecode { BlockId, Convention, Function, Value }
+import ./owners { Owners }
+import ./shape { Shape }
+import ./timeline { Timeline }
+
+// Returns the convention that each value would have as a borrowed parameter. Its lender is the
+// nearest value that all its arguments were reached through, and that's in scope at its block.
+pub fn proposed_loans(function: Function, shape: Shape) -> List<Convention> {
+  caller = function.value_names.size
+  origins = derivations(function, shape).dominators(caller)
+  scopes = shape.flow.dominators(0)
+
+  var loans = List.filled(caller, Convention.borrowed)
+  for block in shape.order {
+    for parameter in function.blocks[block].parameters {
+      var value = Int(parameter.value)
+      while origins.immediate_dominator(value) is some(lender) and lender != caller {
+        home = shape.homes[lender]
+        if home != block and scopes.dominates(home, block) {
+          loans[parameter.value] = :borrowed_from(u32(lender))
+          break
+        }
+
+        value = lender
+      }
+    }
+  }
+
+  loans
+}
+
+// An edge leads from each object to the values that are read or passed on from it, and from the
+// caller to every other object. Nil has no edge to it, since any lender will do for nil.
+fn derivations(function: Function, shape: Shape) -> Graph {
+  caller = function.value_names.size
+  var edges = List<(Int, Int)>()
+  for parameter in function.parameters() { edges.push((caller, parameter.value)) }
+  for id in shape.order {
+    block = function.blocks[id]
+    for instruction in block.instructions {
+      if instruction is :get(value, field) { edges.push((field.object, value)) }
+      if instruction is :new(value, _) | :call(value, _, _) { edges.push((caller, value)) }
+    }
+
+    :jump(target, arguments) = block.exit else continue
+    for index, parameter in function.blocks[target].parameters {
+      match parameter.convention {
+        :number => {}
+        :owned => edges.push((arguments[index], parameter.value))
+        :borrowed => edges.push((caller, parameter.value))
+        :borrowed_from(lender) => edges.push((lender, parameter.value))
+      }
+    }
+  }
+
+  Graph.from_edges(caller + 1, edges) else panic("a function has under 2^30 values and arguments")
+}
+
+// Returns the values that are used at some point where no lender keeps them alive, along with the
+// borrowed parameters that are passed something their lenders don't keep alive.
+pub fn unprotected_values(timeline: Timeline) -> List<Value> {
+  var owners = Owners.new(timeline), found = List<Value>()
+  var is_found = List.filled(Int(timeline.caller) + 1, false)
+  for step in timeline.steps {
+    culprit: Value? = match step.event {
+      :read(value) | :retain(value) => owners.keeper(value) else value
+      :pass(argument, parameter, lender) if not owners.is_lent_by(argument, lender) => parameter
+      else => none
+    }
+
+    if culprit is some(value) and value != timeline.caller and not is_found[value] {
+      is_found[value] = true
+      found.push(value)
+    }
+
+    // Leaving out a loan that has already failed lets one walk find a whole chain of them.
+    if step.event is :lend(value, _) and is_found[value] {
+      owners.skip()
+    } else {
+      owners.advance(step.event)
+    }
+  }
+
+  found
+}
