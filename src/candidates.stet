@@ -50,8 +50,16 @@ pub fn Candidates.demands(self, module: Module, analysis: Analysis) -> Demands {
     for block in analysis.shapes[id].order {
       gifts.clear()
       @collect_gifts(edit gifts, module, u32(id), function.blocks[block])
+      gifts.retain(gift => @find(u32(id), gift.value) is not none)
+      if gifts.is_empty() { continue }
+
+      used_up = possibly_used_up(function.blocks[block], gifts)
       for gift in gifts {
-        source = @find(u32(id), gift.value) else continue
+        source = @find(u32(id), gift.value) else panic("only gifts of candidates are left")
+
+        // Owning a cursor costs two updates on each turn of its loop, so it's better to retain it
+        // where it's given. That's only free if the cursor also has a release to cancel.
+        if @list[source].block != 0 and not used_up.has(gift.value) { continue }
         if gift.receiver is some(receiver) {
           edges.push((receiver, source))
         } else {
@@ -67,6 +75,19 @@ pub fn Candidates.demands(self, module: Module, analysis: Analysis) -> Demands {
 
 // A value that an instruction takes, and the candidate that gets it, if one does.
 data Gift { value: Value, receiver: u32? = none }
+
+// The values whose last reference the block may give away, without ever releasing one.
+fn possibly_used_up(block: Block, gifts: [Gift]) -> Set<Value> {
+  var unpaid = Map<Value, Int>()
+  for gift in gifts { unpaid.increment(gift.value) }
+  for instruction in block.instructions {
+    if instruction is :release(value) { _ = unpaid.swap_remove(value) }
+    if instruction is :retain(value) and edit unpaid.get(value) is some(count) { count -= 1 }
+  }
+
+  unpaid.retain((_, count) => count > 0)
+  Set.of(unpaid.keys())
+}
 
 fn Candidates.collect_gifts(
   self,

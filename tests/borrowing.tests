@@ -1,4 +1,4 @@
-import refcount { optimize, parse, print }
+import refcount { Updates, optimize, parse, print }
 
 fn borrowed_in(text: Str) -> List<List<Size>> {
   optimize(parse(text)).tallies.map(tally => tally.borrowed)
@@ -135,4 +135,24 @@ test "a choice between two parameters is borrowed, unless one turns out to be ow
 
   expect optimized(choice).contains("j(c: borrowed)") and not optimized(choice).contains("release")
   expect_rewrite("export {choice}", "export {choice}")
+}
+
+fn search(ending: Str) -> Text {
+  """
+    fn find(list: owned) -> object \{
+      jump head(list)
+      head(cell: owned): n = load cell.0  branch n, step, found
+      step: next = get cell.2  retain next  release cell  jump head(next)
+      found: {ending}  return cell
+    }
+    """
+}
+
+test "a search retains only the cell that it returns" {
+  tally = optimize(parse(search("retain cell  release cell"))).tallies[0]
+  expect tally.after == Updates { retains: 1, releases: 0, in_loops: 0 }
+}
+
+test "a search that can end with no updates is left alone, since borrowing would add two" {
+  expect_rewrite(search(""), search(""))
 }
