@@ -1,3 +1,17 @@
+import ./tests/machine { Options, run }
+
+const lists: Str = embed "demo/lists.rc"
+
+test "the demo's loop runs one update for each item that it keeps" {
+  module = parse(lists)
+  before = run(module, Options { size: 100 })
+  after = run(optimize(module).module, Options { size: 100 })
+  expect after.behavior == before.behavior
+
+  // 99 items are kept, and the list is released once.
+  expect (before.updates, after.updates) == (900, 100)
+}
+
 test "the tally counts updates before and after, and those in loops" {
   module = parse("""
     export fn wrap(x: owned, n: number) -> object \{
