@@ -16,6 +16,8 @@ import ./timeline { timeline_of }
 pub fn infer_borrows(edit module: Module, analysis: Analysis) {
   candidates = Candidates.of(module, analysis)
   demands = candidates.demands(module, analysis)
+
+  // allow(slow-guard): The search visits each start anyway.
   stays_owned = demands.sources.reached(demands.given_away)
 
   var hopeful = List<Candidate>()
@@ -60,10 +62,14 @@ fn withdraw_failed_loans(
   count = module.functions.size
   callers = analysis.callees.reversed()
   var due = Worklist { is_waiting: List.filled(count, false) }
+
+  // allow(slow-guard): The search visits each start anyway.
   for id in analysis.callees.postorder(List.filled_by(count, id => id)) { due.add(id) }
 
   while due.next() is some(id) {
     failed = failed_loans(module, analysis, candidates, id)
+
+    // allow(slow-guard): The search visits each start anyway.
     for number in sources.mark_reached(edit stays_owned, failed, (_, _) => true) {
       Candidate { function, block, index } = candidates.list[number]
       module.functions[function].blocks[block].parameters[index].convention = :owned

@@ -1,0 +1,103 @@
+// Optimizes large modules of several shapes, checks what's left of their updates, and prints how
+// long each took. An argument sets how many times each module's pattern is repeated.
+import refcount
+
+fn main() -> u8 {
+  n = Env.args().first()?.to_int() else 10_000
+  passed = [
+    measure("many functions", many_functions(n), updates_left: 0),
+    measure("a chain of calls", call_chain(n), updates_left: 0),
+    measure("loops in a row", loops_in_a_row(n), updates_left: 0),
+    measure("nested loops", nested_loops(n / 10), updates_left: 0),
+    measure("a chain of fields", field_chain(n), updates_left: 0),
+    measure("a chain of choices", choice_chain(n), updates_left: 2 * n + 1),
+    measure("many live objects", many_live(n / 10), updates_left: n / 10),
+  ]
+
+  if passed.has(false) { 1 } else { 0 }
+}
+
+fn measure(title: Str, text: Str, updates_left: Int) -> Bool {
+  module = refcount.parse(text)
+  size = module.functions.sum(function => function.blocks.sum(block => block.instructions.size + 1))
+  start = Clock.monotonic()
+  optimized = refcount.optimize(module)
+  elapsed = Clock.monotonic() - start
+  left = optimized.tallies.sum(tally => tally.after.retains + tally.after.releases)
+  Console.print("{title}: {size} instructions in {elapsed.ms()} ms, {left} updates left")
+  left == updates_left
+}
+
+fn repeated(n: Int, part: fn(Int) -> Text) -> Text {
+  var text = ""
+  for i in 0..n { text.add("{part(i)}\n") }
+  text
+}
+
+// A loop over the cells of x.
+fn walk(i: Int) -> Text {
+  """
+    retain x  jump head{i}(x)
+    head{i}(c{i}: owned): e{i} = is_nil c{i}  branch e{i}, done{i}, step{i}
+    step{i}: d{i} = get c{i}.2  retain d{i}  release c{i}  jump head{i}(d{i})
+    done{i}: release c{i}
+    """
+}
+
+fn many_functions(n: Int) -> Text {
+  repeated(n, i => "fn f{i}(x: owned) -> number \{ {walk(0)} release x  return e0 }")
+}
+
+// Only the last function shows that they all have to own their parameters.
+fn call_chain(n: Int) -> Text {
+  repeated(
+    n,
+    i => "fn f{i}(x: owned) -> object \{ retain x  y = call f{i + 1}(x)  release x  return y }",
+  ) + "fn f{n}(x: owned) -> object \{ return x }"
+}
+
+fn loops_in_a_row(n: Int) -> Text {
+  "fn f(x: owned, n: number) -> number \{ {repeated(n, walk)} release x  return n }"
+}
+
+fn nested_loops(n: Int) -> Text {
+  heads = repeated(n, i => """
+    retain c{i}  jump head{i}(c{i})
+    head{i}(c{i + 1}: owned): branch n, done{i}, body{i}
+    body{i}:
+    """)
+
+  tails = repeated(n, j => {
+    i = n - 1 - j
+    "d{i} = get c{i + 1}.2  retain d{i}  release c{i + 1}  jump head{i}(d{i})"
+      + "  done{i}: release c{i + 1}"
+  })
+
+  "fn f(c0: borrowed, n: number) -> number \{ {heads} {tails} return n }"
+}
+
+fn field_chain(n: Int) -> Text {
+  reads = repeated(n, i => "x{i + 1} = get x{i}.2  retain x{i + 1}  release x{i}")
+  "fn f(x0: owned, n: number) -> number \{ {reads} release x{n}  return n }"
+}
+
+// A variable starts as a new object, and may be set to the parameter again and again. That none of
+// its versions can be borrowed follows from the one before.
+fn choice_chain(n: Int) -> Text {
+  choices = repeated(n, i => """
+    branch n, set{i}, leave{i}
+    set{i}: release x{i}  retain p  jump join{i}(p)
+    leave{i}: jump join{i}(x{i})
+    join{i}(x{i + 1}: owned):
+    """)
+
+  "fn f(p: borrowed, n: number) -> number \{ x0 = new() {choices} release x{n}  return n }"
+}
+
+// Each of n objects is held across each of n joins.
+fn many_live(n: Int) -> Text {
+  objects = repeated(n, i => "x{i} = new()")
+  joins =
+    repeated(n, i => "branch n, a{i}, b{i}  a{i}: retain x{i}  release x{i}  jump b{i}  b{i}:")
+  "fn f(n: number) -> number \{ {objects} {joins} {repeated(n, i => "release x{i}")} return n }"
+}
