@@ -41,6 +41,15 @@ pub data Optimized { module: Module, tallies: List<Tally> }
 // Returns a module that does the same work with no more updates, and usually far fewer. It fails
 // just when `check` does. Functions, blocks and values keep their positions.
 pub fn optimize(take module: Module) -> Optimized fails Invalid {
+  // An exported function is called just as it was before.
+  tested claim if succeeds {
+    every id, function in (old module).functions {
+      if function.is_exported {
+        result.module.functions[id].parameters() == function.parameters()
+      }
+    }
+  }
+
   analysis = checker.check(module)
   count = module.functions.size
   before = List.filled_by(count, id => count_updates(module.functions[id], analysis.shapes[id]))

@@ -39,6 +39,12 @@ fn is_held(stretch: Stretch?, is_dropped: [Bool]) -> Bool {
 fn change_at(held_before: Bool, gives: Bool, held_after: Bool) -> Int {
   require held_before or not (gives and held_after)  // What follows a dropped stretch is dropped.
 
+  // One update is enough to balance the count.
+  claim -1 <= result <= 1 and Int(held_before) + result - Int(gives) == Int(held_after)
+
+  // No reference is released if it's missing, given away or still wanted.
+  claim if result < 0 { held_before and not gives and not held_after }
+
   Int(held_after) + Int(gives) - Int(held_before)
 }
 
