@@ -79,6 +79,15 @@ test "an object isn't transferred while a field is on loan from it" {
   )
 }
 
+test "a field that has to be retained anyway doesn't hold up its object's transfer" {
+  rest = "m = load y.0  c = call clear(b)  e = is_nil y  release y"
+  expect_rewrite(
+    "y = get x.1  retain y  retain x  k = call eat(x)  d = load y.0  release x  {rest}",
+    "y = get x.1  retain y  k = call eat(x)  d = load y.0  {rest}",
+    transfers: 1,
+  )
+}
+
 test "updates that are needed stay where they are" {
   body = each(
     "y = get x.1  retain y  release x  m = load y.0  release y",

@@ -156,3 +156,32 @@ test "a search retains only the cell that it returns" {
 test "a search that can end with no updates is left alone, since borrowing would add two" {
   expect_rewrite(search(""), search(""))
 }
+
+test "a block's parameter stays owned if its loan ends before its last use" {
+  text = """
+    fn f(x: borrowed) -> number \{
+      y = get x.1  retain y  jump j(y)
+      j(c: owned): z = nil  set x.1, z  n = load c.0  release c  return n
+    }
+    """
+
+  expect_rewrite(text, text)
+}
+
+test "a caller is tried again when its callee turns out to take the lender" {
+  // The two call each other, so that the caller can be tried first.
+  text = """
+    fn callee(a: owned, b: borrowed) -> number \{
+      n = load b.0  branch n, l, r
+      l: jump j(a)
+      r: release a  fresh = new()  jump j(fresh)
+      j(d: owned): release d  z = nil  m = call caller(z)  return m
+    }
+    export fn caller(x: owned) -> number \{
+      y = get x.1  retain y  jump j(y)
+      j(c: owned): n = call callee(x, c)  release c  return n
+    }
+    """
+
+  expect_rewrite(text, text)
+}
