@@ -19,3 +19,14 @@
 6. A module whose counts are already wrong is refused, and I'm told where.
 
 ## Other rules
+- An object may be freed at a different time: sooner after a transfer, or later if it's passed to a
+  parameter that's now borrowed, since the caller releases it after the call.
+- A function's parameter stays owned if a `new`, `set` or `return` takes it, or if it's passed to a
+  parameter that stays owned.
+- A loop's cursor that's given away stays owned if borrowing it could add an update to some run.
+- A store to any field ends the loans from all fields.
+- A parameter that's declared borrowed never becomes owned.
+- If one side of a branch needs a release and leads straight to a join, it gets a new block at the
+  function's end, labeled like `entry_to_done`.
+- A block that can't be reached has to be well formed. Otherwise it's left as it is, and isn't tallied.
+- Nothing may jump to a function's first block, whose label in the text form is `entry`.
