@@ -1,262 +1,308 @@
 // Reads a module from text. It resolves names, and leaves every other rule to the checker.
-import scan { ParseError, Scanner }
+import hint
+import parallel
+import scan { ParseError }
+import ./batches { BatchSize, batch_bounds }
 import ./bytecode {
   Block, Convention, Exit, Field, Function, Instruction, Kind, Module, Operator, Parameter, Value,
 }
+import ./lexer { Lexer, Mistake, Word, mistake }
+import ./names { Names }
+import ./outline { Outline, read_heading }
 
-const digits = ascii_set("0123456789")
-const number_characters = ascii_set("-0123456789")
-const name_characters = ascii_set_where(c => c is 'a'..='z' | 'A'..='Z' | '0'..='9' | '_')
-
-// A label or a function can be mentioned before it's defined. So each name is numbered when it's
-// first seen, and that number is swapped for the definition's position once they've all been read.
-type Names { numbers: Map<Text, u32> = Map(), mentions: List<Mention> = [] }
-data Mention { offset: Size, position: u32? = none }
-
-fn Names.mention(edit self, edit scanner: Scanner) -> u32 {
-  name = read_name(edit scanner)
-  number = @numbers.get_or_insert(name, u32(@mentions.size))
-  if number == @mentions.size {
-    @mentions.push(Mention { offset: scanner.offset() - name.size })
+// Each core takes about `batch_size` bytes at a time.
+pub fn parse(text: Str, batch_size: BatchSize = 256 * 1024) -> Module fails ParseError {
+  read_module(text, batch_size) catch Mistake { offset, message } {
+    fail scan.new(text).error_at(offset, message)
   }
-
-  number
 }
 
-// Records where a name that was just read is defined.
-fn Names.define(edit self, scanner: Scanner, name: Str, position: Size) {
-  number = @numbers.get_or_insert(name, u32(@mentions.size))
-  if number == @mentions.size { @mentions.push(Mention { offset: scanner.offset() }) }
-  if @mentions[number].position is not none {
-    fail word_error(scanner, name, "{name} is defined twice")
-  }
+data Batch { functions: List<Function>, unknown_callee: Word? }
 
-  @mentions[number].position = u32(position)
-}
-
-fn Names.positions(self, scanner: Scanner) -> List<u32> {
-  @numbers.map((name, number) => {
-    mention = @mentions[number]
-    mention.position else fail scanner.error_at(mention.offset, "{name} isn't defined")
+fn read_module(text: Str, batch_size: BatchSize) -> Module fails Mistake {
+  outline = Outline.of(text, batch_size)
+  count = outline.bounds.size - 1
+  bounds = batch_bounds(count, batch_size, id => outline.bounds[id + 1] - outline.bounds[id])
+  batches = parallel.filled_by(bounds.size - 1, batch => {
+    var parser = Parser { text, outline }
+    first = bounds[batch]
+    functions = List.filled_by(bounds[batch + 1] - first, index => parser.function(first + index))
+    Batch { functions, unknown_callee: parser.unknown_callee }
   })
-}
 
-type Parser {
-  scanner: Scanner,
-  functions: Names = Names {},
-  labels: Names = Names {},
-  values: Map<Text, Value> = Map(),
-}
-
-pub fn parse(text: Str) -> Module fails ParseError {
-  var parser = Parser { scanner: scan.new(text, scan.Comments { line: "//" }) }
   var functions = List<Function>()
-  while parser.scanner.skip_to_token() is not none {
-    functions.push(parser.function(functions.size))
-  }
-
-  positions = parser.functions.positions(parser.scanner)
-  for edit function in functions {
-    for edit block in function.blocks {
-      for edit instruction in block.instructions {
-        if edit instruction is :call(_, callee, _) { callee = positions[callee] }
-      }
-    }
+  functions.reserve_exact(count)
+  for batch in take batches {
+    if batch.unknown_callee is some(name) { fail misnamed(text, name, "isn't defined") }
+    functions.append(batch.functions)
   }
 
   Module { functions }
 }
 
-fn Parser.function(edit self, position: Size) -> Function {
-  @labels = Names {}
-  @values = Map()
-  is_exported = @scanner.eat_keyword("export", name_characters)
-  if not @scanner.eat_keyword("fn", name_characters) { fail @scanner.error("expected fn") }
-
-  name = read_name(edit @scanner)
-  @functions.define(@scanner, name, position)
-  @scanner.expect_token("(")
-  parameters = @parameters()
-  @scanner.expect_token("->")
-  word = @scanner.eat_word(name_characters)
-  kind = Kind.from_name(word) else fail word_error(@scanner, word, "expected number or object")
-  @scanner.expect_token("\{")
-  blocks = @blocks(parameters)
-  Function { name, is_exported, result: kind, value_names: @values.keys(), blocks }
+type Parser {
+  text: Str,
+  outline: read Outline,
+  // Any other mistake comes first, since it may be why the name wasn't found.
+  unknown_callee: Word? = none,
+  values: Names = Names.new(),
+  // A label can be mentioned before it's defined. So a jump holds the label's number until the
+  // function's end, and then gets the block's position from `positions`.
+  labels: Names = Names.new(),
+  positions: List<u32?> = [],
+  // Callees are looked up at the function's end too, where their cache misses can overlap.
+  calls: List<Call> = [],
+  // Lists are gathered here, and then moved to ones of just the right size.
+  blocks: List<Block> = [],
+  instructions: List<Instruction> = [],
+  parameters: List<Parameter> = [],
+  arguments: List<Value> = [],
 }
 
-fn Parser.blocks(edit self, take entry_parameters: List<Parameter>) -> List<Block> {
-  @labels.define(@scanner, "entry", 0)
-  var blocks: List<Block> = [@block("entry", entry_parameters)]
-  while not @scanner.eat_token("}") {
-    label = read_name(edit @scanner)
-    @labels.define(@scanner, label, blocks.size)
-    parameters = if @scanner.eat_token("(") { @parameters() } else { [] }
-    @scanner.expect_token(":")
-    blocks.push(@block(label, parameters))
+data Call { name: Word, block: Size, position: Size }
+
+const entry_label = "entry"
+
+// These only size the tables of names.
+const bytes_per_value = 48
+const bytes_per_label = 128
+
+simd fn Parser.function(edit self, id: Size) -> Function fails Mistake {
+  text = @text
+  var lexer = Lexer { text, at: @outline.bounds[id] }
+  size = @outline.bounds[id + 1] - lexer.at
+  @values.reset(size / bytes_per_value)
+  @labels.reset(size / bytes_per_label)
+  @positions.clear()
+
+  heading = read_heading(edit lexer)
+  if @outline.find(text, heading.name) != u32(id) {
+    fail misnamed(text, heading.name, "is defined twice")
   }
 
-  positions = @labels.positions(@scanner)
-  for edit block in blocks {
+  lexer.expect_mark('(')
+  var label: Text = entry_label, parameters = @parameter_list(edit lexer)
+  lexer.expect_arrow()
+  word = lexer.word()
+  kind =
+    Kind.from_name(word.spelling(text)) else fail mistake(word.start, "expected number or object")
+
+  lexer.expect_mark('{')
+  loop {
+    exit = @block_body(edit lexer)
+    @blocks.push(Block { label, parameters, instructions: @instructions.split_off(0), exit })
+    lexer.skip_usual("\n")
+    if lexer.eat('}') { break }
+
+    name = lexer.name()
+    number = @label_number(name)
+    if @positions[number] is not none { fail misnamed(text, name, "is defined twice") }
+    @positions[number] = u32(@blocks.size)
+    label = name.spelling(text)
+    parameters = if lexer.eat('(') { @parameter_list(edit lexer) } else { [] }
+    lexer.expect_mark(':')
+  }
+
+  @resolve_labels()
+  @resolve_calls()
+  Function {
+    name: heading.name.spelling(text),
+    is_exported: heading.is_exported,
+    result: kind,
+    value_names: @values.words.map(name => copy name.spelling(text)),
+    blocks: @blocks.split_off(0),
+  }
+}
+
+inline fn Parser.label_number(edit self, name: Word) -> u32 {
+  number = @labels.number(@text, name)
+  if number == @positions.size {
+    @positions.push(if name.spells(entry_label) { 0 } else { none })
+  }
+
+  number
+}
+
+fn Parser.resolve_labels(edit self) fails Mistake {
+  for edit block in @blocks {
     match edit block.exit {
-      :jump(target, _) => target = positions[target]
+      :jump(target, _) => target = @positions[target] else fail undefined(@text, @labels, target)
       :branch(_, if_nonzero, if_zero) => {
-        if_nonzero = positions[if_nonzero]
-        if_zero = positions[if_zero]
+        if_nonzero = @positions[if_nonzero] else fail undefined(@text, @labels, if_nonzero)
+        if_zero = @positions[if_zero] else fail undefined(@text, @labels, if_zero)
       }
       :return(_) => {}
     }
   }
-
-  blocks
 }
 
-fn Parser.block(edit self, label: Str, take parameters: List<Parameter>) -> Block {
-  var instructions = List<Instruction>()
+fn Parser.resolve_calls(edit self) {
+  for call in @calls { @outline.prefetch(call.name) }
+  for Call { name, block, position } in @calls {
+    found = @outline.find(@text, name) else {
+      if @unknown_callee is none { @unknown_callee = name }
+      continue
+    }
+
+    if edit @blocks[block].instructions[position] is :call(_, callee, _) { callee = found }
+  }
+
+  @calls.clear()
+}
+
+fn undefined(text: Str, labels: Names, number: u32) -> Mistake {
+  misnamed(text, labels.words[number], "isn't defined")
+}
+
+fn misnamed(text: Str, name: Word, complaint: Str) -> Mistake {
+  hint.no_inline()
+  Mistake { offset: name.start, message: "{name.spelling(text)} {complaint}" }
+}
+
+// Gathers a block's instructions, and returns its exit.
+inline fn Parser.block_body(edit self, edit lexer: Lexer) -> Exit fails Mistake {
   loop {
-    word = @scanner.eat_word(name_characters)
-    if word.is_empty() { fail @scanner.error("expected an instruction") }
-    start = @scanner.offset() - word.size
+    lexer.skip_usual("\n  ")
+    if lexer.eat_before_name("retain ") {
+      @instructions.push(:retain(@value(edit lexer)))
+      continue
+    }
+
+    if lexer.eat_before_name("release ") {
+      @instructions.push(:release(@value(edit lexer)))
+      continue
+    }
+
+    word = lexer.word()
+    if word.size == 0 { fail mistake(word.start, "expected an instruction") }
 
     // Looking for the = first lets a value have any name, even that of an instruction.
-    if @scanner.eat_token("=") {
-      instructions.push(@definition(@value_named(word)))
-    } else if @effect(word) is some(instruction) {
-      instructions.push(instruction)
+    lexer.skip_usual(" ")
+    if lexer.eat_usual("= ") or lexer.eat('=') {
+      instruction = @definition(edit lexer, @values.number(@text, word))
+      @instructions.push(instruction)
+    } else if word.spells("retain") {
+      @instructions.push(:retain(@value(edit lexer)))
+    } else if word.spells("release") {
+      @instructions.push(:release(@value(edit lexer)))
+    } else if word.spells("set") {
+      @instructions.push(:set(@field(edit lexer), @value_after_comma(edit lexer)))
     } else {
-      exit = @exit(word) else fail @scanner.error_at(start, "expected an instruction")
-      return Block { label, parameters, instructions, exit }
+      return @exit(edit lexer, word)
     }
   }
 }
 
 // Reads what follows `value =`.
-fn Parser.definition(edit self, value: Value) -> Instruction {
-  word = @scanner.eat_word(name_characters)
-  match word {
-    "constant" => :constant(value, @number())
-    "nil" => :nil(value)
-    "is_nil" => :is_nil(value, @value())
-    "load" => :load(value, @field())
-    "get" => :get(value, @field())
-    "new" => {
-      @scanner.expect_token("(")
-      :new(value, @arguments())
-    }
-    "call" => {
-      callee = @functions.mention(edit @scanner)
-      @scanner.expect_token("(")
-      :call(value, callee, @arguments())
-    }
-    else => {
-      operator =
-        Operator.from_name(word) else fail word_error(@scanner, word, "expected an operation")
-      :compute(value, operator, @value(), @value_after_comma())
-    }
+inline fn Parser.definition(edit self, edit lexer: Lexer, value: Value) -> Instruction
+    fails Mistake {
+  _ = lexer.peek()
+  if lexer.eat_keyword("constant") {
+    _ = lexer.peek()
+    start = lexer.at
+    number = lexer.number() else fail mistake(start, "expected a number that fits in 64 bits")
+    :constant(value, number)
+  } else if lexer.eat_keyword("load") {
+    :load(value, @field(edit lexer))
+  } else if lexer.eat_keyword("get") {
+    :get(value, @field(edit lexer))
+  } else if lexer.eat_keyword("call") {
+    @calls.push(Call { name: lexer.name(), block: @blocks.size, position: @instructions.size })
+    lexer.expect_mark('(')
+    :call(value, 0, @argument_list(edit lexer))
+  } else if lexer.eat_keyword("new") {
+    lexer.expect_mark('(')
+    :new(value, @argument_list(edit lexer))
+  } else if lexer.eat_keyword("is_nil") {
+    :is_nil(value, @value(edit lexer))
+  } else if lexer.eat_keyword("nil") {
+    :nil(value)
+  } else {
+    operator = read_operator(edit lexer)
+    :compute(value, operator, @value(edit lexer), @value_after_comma(edit lexer))
   }
 }
 
-// Reads the rest of an instruction that defines no value, if the word starts one.
-fn Parser.effect(edit self, word: Str) -> Instruction? {
-  match word {
-    "set" => :set(@field(), @value_after_comma())
-    "retain" => :retain(@value())
-    "release" => :release(@value())
-    else => none
-  }
+inline fn read_operator(edit lexer: Lexer) -> Operator fails Mistake {
+  if lexer.eat_keyword("add") { return :add }
+  if lexer.eat_keyword("less") { return :less }
+  if lexer.eat_keyword("equal") { return :equal }
+  if lexer.eat_keyword("subtract") { return :subtract }
+  if lexer.eat_keyword("multiply") { return :multiply }
+  fail mistake(lexer.at, "expected an operation")
 }
 
-fn Parser.exit(edit self, word: Str) -> Exit? {
-  match word {
-    "jump" => {
-      target = @labels.mention(edit @scanner)
-      :jump(target, if @scanner.eat_token("(") { @arguments() } else { [] })
-    }
-    "branch" => {
-      condition = @value()
-      @scanner.expect_token(",")
-      if_nonzero = @labels.mention(edit @scanner)
-      @scanner.expect_token(",")
-      :branch(condition, if_nonzero, @labels.mention(edit @scanner))
-    }
-    "return" => :return(@value())
-    else => none
+inline fn Parser.exit(edit self, edit lexer: Lexer, word: Word) -> Exit fails Mistake {
+  if word.spells("jump") {
+    target = @label_number(lexer.name())
+    lexer.skip_usual("\n")
+    :jump(target, if lexer.eat('(') { @argument_list(edit lexer) } else { [] })
+  } else if word.spells("branch") {
+    condition = @value(edit lexer)
+    lexer.expect_comma()
+    if_nonzero = @label_number(lexer.name())
+    lexer.expect_comma()
+    :branch(condition, if_nonzero, @label_number(lexer.name()))
+  } else if word.spells("return") {
+    :return(@value(edit lexer))
+  } else {
+    fail mistake(word.start, "expected an instruction")
   }
 }
 
 // Reads a list whose opening parenthesis has been read.
-fn Parser.parameters(edit self) -> List<Parameter> {
-  var parameters = List<Parameter>()
-  while not @scanner.eat_token(")") {
-    if not parameters.is_empty() { @scanner.expect_token(",") }
-    value = @value()
-    @scanner.expect_token(":")
-    parameters.push(Parameter { value, convention: @convention() })
+inline fn Parser.parameter_list(edit self, edit lexer: Lexer) -> List<Parameter> fails Mistake {
+  @parameters.clear()
+  while not lexer.eat(')') {
+    if not @parameters.is_empty() { lexer.expect_comma() }
+    value = @value(edit lexer)
+    lexer.expect_mark(':')
+    lexer.skip_usual(" ")
+    @parameters.push(Parameter { value, convention: @convention(edit lexer) })
   }
 
-  parameters
+  copy @parameters[..]
 }
 
 // Reads a list whose opening parenthesis has been read.
-fn Parser.arguments(edit self) -> List<Value> {
-  var values = List<Value>()
-  while not @scanner.eat_token(")") {
-    values.push(if values.is_empty() { @value() } else { @value_after_comma() })
+inline fn Parser.argument_list(edit self, edit lexer: Lexer) -> List<Value> fails Mistake {
+  @arguments.clear()
+  while not lexer.eat(')') {
+    if not @arguments.is_empty() { lexer.expect_comma() }
+    @arguments.push(@value(edit lexer))
   }
 
-  values
+  copy @arguments[..]
 }
 
-fn Parser.convention(edit self) -> Convention {
-  word = @scanner.eat_word(name_characters)
-  match word {
-    "number" => :number
-    "owned" => :owned
-    "borrowed" => {
-      if @scanner.eat_keyword("from", name_characters) {
-        :borrowed_from(@value())
-      } else {
-        :borrowed
-      }
-    }
-    else => fail word_error(@scanner, word, "expected number, owned or borrowed")
-  }
-}
-
-fn Parser.field(edit self) -> Field {
-  object = @value()
-  @scanner.expect_token(".")
-  word = @scanner.eat_word(digits)
-  if word.to_int() is some(number) and u32.of(number) is some(index) {
-    return Field { object, index }
+inline fn Parser.convention(edit self, edit lexer: Lexer) -> Convention fails Mistake {
+  word = lexer.word()
+  if word.spells("owned") { return :owned }
+  if word.spells("number") { return :number }
+  if not word.spells("borrowed") {
+    fail mistake(word.start, "expected number, owned or borrowed")
   }
 
-  fail word_error(@scanner, word, "expected a field's position, which fits in 32 bits")
+  _ = lexer.peek()
+  if lexer.eat_keyword("from") { :borrowed_from(@value(edit lexer)) } else { :borrowed }
 }
 
-fn Parser.number(edit self) -> Int {
-  word = @scanner.eat_word(number_characters)
-  word.to_int() else fail word_error(@scanner, word, "expected a number that fits in 64 bits")
+inline fn Parser.field(edit self, edit lexer: Lexer) -> Field fails Mistake {
+  object = @value(edit lexer)
+  lexer.expect_mark('.')
+  _ = lexer.peek()
+  start = lexer.at
+  index = lexer.small_number()
+    else fail mistake(start, "expected a field's position, which fits in 32 bits")
+
+  Field { object, index }
 }
 
-fn Parser.value(edit self) -> Value { @value_named(read_name(edit @scanner)) }
-
-fn Parser.value_after_comma(edit self) -> Value {
-  @scanner.expect_token(",")
-  @value()
+inline fn Parser.value(edit self, edit lexer: Lexer) -> Value fails Mistake {
+  @values.number(@text, lexer.name())
 }
 
-fn Parser.value_named(edit self, name: Str) -> Value {
-  @values.get_or_insert(name, u32(@values.size))
-}
-
-fn read_name(edit scanner: Scanner) -> Str {
-  name = scanner.eat_word(name_characters)
-  if name.is_empty() { fail scanner.error("expected a name") }
-  name
-}
-
-// An error that points at the start of the word that was just read.
-fn word_error(scanner: Scanner, word: Str, message: Str) -> ParseError {
-  scanner.error_at(scanner.offset() - word.size, message)
+inline fn Parser.value_after_comma(edit self, edit lexer: Lexer) -> Value fails Mistake {
+  lexer.expect_comma()
+  @value(edit lexer)
 }

@@ -15,7 +15,9 @@ fn outcome(read_text: fn() -> Module fails ParseError) -> Outcome {
 }
 
 fn expect_same_parse(text: Str) {
-  expect outcome(() => parser.parse(text)) == outcome(() => plain_parser.parse(text))
+  expected = outcome(() => plain_parser.parse(text))
+  expect outcome(() => parser.parse(text)) == expected
+  expect outcome(() => parser.parse(text, batch_size: 40)) == expected
 }
 
 fn expect_same_print(module: Module) { expect printer.print(module) == plain_printer.print(module) }

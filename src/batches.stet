@@ -1,0 +1,18 @@
+// Divides a module's functions among the cores.
+
+pub type BatchSize = Size where it > 0
+
+// Returns the bounds of runs of items that each weigh about as much as the target, from 0 to count.
+// There are many more runs than cores, so that they all finish at about the same time.
+pub fn batch_bounds(count: Size, target: BatchSize, weight: fn(Size) -> Int) -> List<Int> {
+  var bounds: List<Int> = [0], total = 0
+  for index in 0..count {
+    total += weight(index)
+    if total >= target or index == count - 1 {
+      bounds.push(index + 1)
+      total = 0
+    }
+  }
+
+  bounds
+}
