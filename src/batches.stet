@@ -1,4 +1,5 @@
 // Divides a module's functions among the cores.
+import ./bytecode { Function }
 
 pub type BatchSize = Size where it > 0
 
@@ -15,4 +16,13 @@ pub fn batch_bounds(count: Size, target: BatchSize, weight: fn(Size) -> Int) -> 
   }
 
   bounds
+}
+
+pub fn function_batches(functions: [Function], target: BatchSize) -> List<Int> {
+  batch_bounds(functions.size, target, id => weight_of(functions[id]))
+}
+
+// A guess at a function's size that doesn't have to look inside it.
+pub fn weight_of(function: Function) -> Size {
+  1 + function.value_names.size + function.blocks.size
 }

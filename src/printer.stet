@@ -1,97 +1,247 @@
 // Writes a module as text. A position that's out of range prints as `?7`, so that a module which
 // was refused can still be looked at.
-import ./bytecode { BlockId, Exit, Field, Function, Instruction, Module, Parameter, Value }
+import hint
+import ./batches { BatchSize, function_batches, weight_of }
+import ./bytecode { Exit, Field, Function, Instruction, Module, Parameter, Value }
 
-pub fn print(module: Module) -> Text {
-  var out = ""
-  for function in module.functions {
-    if not out.is_empty() { out.add("\n\n") }
-    write_function(edit out, module, function)
+const batches_per_wave = 16
+
+// Room that's reserved and never written takes no memory, so this guess is a generous one.
+const bytes_per_weight = 64
+
+// The cores write a wave of batches into small buffers, while the last wave is added to the text.
+pub fn print(module: Module, batch_size: BatchSize = 4096) -> Text {
+  functions = module.functions
+  var callees = Spellings {}
+  callees.set(functions.size, id => functions[id].name[..])
+
+  bounds = function_batches(functions, batch_size)
+  count = bounds.size - 1
+  if count == 1 {
+    var printer = Printer {}
+    printer.write(functions, callees, 0, functions.size)
+    return printer.text
   }
 
-  out
+  var text = "", waves = List.filled(2, List<Printer>())
+  text.reserve(bytes_per_weight * functions.sum(weight_of))
+  _ = waves.pipeline(
+    count.ceil_div(batches_per_wave),
+    (wave, edit printers) => {
+      first = wave * batches_per_wave
+      size = min(batches_per_wave, count - first)
+      printers.grow_to(size, Printer {})
+      printers.truncate(size)
+      printers.parallel_each((index, edit printer) => {
+        printer.write(functions, callees, bounds[first + index], bounds[first + index + 1])
+      })
+
+      true
+    },
+    (_, edit printers) => {
+      for printer in printers { text.add(printer.text) }
+    },
+  )
+
+  text
 }
 
-fn write_function(edit out: Text, module: Module, function: Function) {
-  if function.is_exported { out.add("export ") }
-  out.add("fn {function.name}(")
-  if not function.blocks.is_empty() { out.add(parameters_text(function, function.parameters())) }
-  out.add(") -> {function.result.name} \{\n")
+// A name this short is copied with whatever follows it, which takes one move of a fixed size.
+const short_size = 32
+
+// Names side by side, and then `short_size` bytes of padding.
+type Spellings { bytes: List<u8> = [], bounds: List<Size> = [] }
+
+inline fn Spellings.set(edit self, count: Size, name: fn(Size) -> Str) {
+  @bytes.clear()
+  @bounds.clear()
+  @bounds.push(0)
+  for index in 0..count {
+    @bytes.extend(name(index))
+    @bounds.push(@bytes.size)
+  }
+
+  @bytes.grow_by(short_size, 0)
+}
+
+type Printer { text: Text = "", values: Spellings = Spellings {}, labels: Spellings = Spellings {} }
+
+// Replaces the printer's text with that of a range of the functions.
+simd fn Printer.write(edit self, functions: [Function], callees: Spellings, from: Size, to: Size) {
+  var out = replace(edit @text, "").into_bytes()
+  out.clear()
+  for id in from..to {
+    function = functions[id]
+    @values.set(function.value_names.size, value => function.value_names[value][..])
+    @labels.set(function.blocks.size, block => function.blocks[block].label[..])
+    if id > 0 { out.extend("\n\n") }
+    write_function(edit out, Names { values: @values, labels: @labels, callees }, function)
+  }
+
+  @text = out.into_text() else panic("only whole names and ASCII are written")
+}
+
+data Names { values: read Spellings, labels: read Spellings, callees: read Spellings }
+
+inline fn write_function(edit out: List<u8>, names: Names, function: Function) {
+  if function.is_exported { out.extend("export ") }
+  out.extend("fn ")
+  out.extend(function.name)
+  out.push('(')
+  if not function.blocks.is_empty() { write_parameters(edit out, names, function.parameters()) }
+  out.extend(") -> ")
+  out.extend(function.result.name)
+  out.extend(" \{")
 
   for id, block in function.blocks {
     if id > 0 {
-      out.add(block.label)
+      out.push('\n')
+      write_name(edit out, names.labels, u32(id))
       if not block.parameters.is_empty() {
-        out.add("({parameters_text(function, block.parameters)})")
+        out.push('(')
+        write_parameters(edit out, names, block.parameters)
+        out.push(')')
       }
 
-      out.add(":\n")
+      out.push(':')
     }
 
-    for instruction in block.instructions {
-      out.add("  ")
-      if instruction.result() is some(value) { out.add("{name(function, value)} = ") }
-      out.add("{operation_text(module, function, instruction)}\n")
-    }
-
-    out.add("  {exit_text(function, block.exit)}\n")
+    for instruction in block.instructions { write_instruction(edit out, names, instruction) }
+    write_exit(edit out, names, block.exit)
   }
 
-  out.add("}")
+  out.extend("\n}")
 }
 
-fn parameters_text(function: Function, parameters: [Parameter]) -> Text {
-  parameters.map(parameter => parameter_text(function, parameter)).join(", ")
-}
-
-fn parameter_text(function: Function, parameter: Parameter) -> Text {
-  value = name(function, parameter.value)
-  match parameter.convention {
-    :borrowed_from(lender) => "{value}: borrowed from {name(function, lender)}"
-    :number | :owned | :borrowed => "{value}: {parameter.convention.name}"
+inline fn write_parameters(edit out: List<u8>, names: Names, parameters: [Parameter]) {
+  for index, parameter in parameters {
+    if index > 0 { out.extend(", ") }
+    write_name(edit out, names.values, parameter.value)
+    match parameter.convention {
+      :number => out.extend(": number")
+      :owned => out.extend(": owned")
+      :borrowed => out.extend(": borrowed")
+      :borrowed_from(lender) => write_value(edit out, names, ": borrowed from ", lender)
+    }
   }
 }
 
-fn operation_text(module: Module, function: Function, instruction: Instruction) -> Text {
+const indent = "\n  "
+
+inline fn write_instruction(edit out: List<u8>, names: Names, instruction: Instruction) {
   match instruction {
-    :constant(_, number) => "constant {number}"
-    :compute(_, operator, left, right) => "{operator.name} {names(function, [left, right])}"
-    :nil(_) => "nil"
-    :is_nil(_, object) | :retain(object) | :release(object) =>
-      "{instruction.name} {name(function, object)}"
-    :new(_, fields) => "new({names(function, fields)})"
-    :load(_, field) | :get(_, field) => "{instruction.name} {field_text(function, field)}"
-    :set(field, value) => "set {field_text(function, field)}, {name(function, value)}"
-    :call(_, callee, arguments) => {
-      "call {module.functions.get(callee)?.name else "?{callee}"}({names(function, arguments)})"
+    :constant(result, number) => {
+      write_value(edit out, names, indent, result)
+      out.extend(" = constant ")
+      out.extend_number(number, 10)
     }
+    :compute(result, operator, left, right) => {
+      write_value(edit out, names, indent, result)
+      match operator {
+        :add => out.extend(" = add ")
+        :subtract => out.extend(" = subtract ")
+        :multiply => out.extend(" = multiply ")
+        :less => out.extend(" = less ")
+        :equal => out.extend(" = equal ")
+      }
+
+      write_name(edit out, names.values, left)
+      write_value(edit out, names, ", ", right)
+    }
+    :nil(result) => {
+      write_value(edit out, names, indent, result)
+      out.extend(" = nil")
+    }
+    :is_nil(result, object) => {
+      write_value(edit out, names, indent, result)
+      write_value(edit out, names, " = is_nil ", object)
+    }
+    :new(result, fields) => {
+      write_value(edit out, names, indent, result)
+      out.extend(" = new")
+      write_arguments(edit out, names, fields)
+    }
+    :load(result, field) => {
+      write_value(edit out, names, indent, result)
+      write_field(edit out, names, " = load ", field)
+    }
+    :get(result, field) => {
+      write_value(edit out, names, indent, result)
+      write_field(edit out, names, " = get ", field)
+    }
+    :set(field, value) => {
+      write_field(edit out, names, "\n  set ", field)
+      write_value(edit out, names, ", ", value)
+    }
+    :call(result, callee, arguments) => {
+      write_value(edit out, names, indent, result)
+      out.extend(" = call ")
+      write_name(edit out, names.callees, callee)
+      write_arguments(edit out, names, arguments)
+    }
+    :retain(object) => write_value(edit out, names, "\n  retain ", object)
+    :release(object) => write_value(edit out, names, "\n  release ", object)
   }
 }
 
-fn exit_text(function: Function, exit: Exit) -> Text {
+inline fn write_exit(edit out: List<u8>, names: Names, exit: Exit) {
   match exit {
-    :jump(target, []) => "jump {label(function, target)}"
-    :jump(target, arguments) => "jump {label(function, target)}({names(function, arguments)})"
-    :branch(condition, if_nonzero, if_zero) => {
-      targets = "{label(function, if_nonzero)}, {label(function, if_zero)}"
-      "branch {name(function, condition)}, {targets}"
+    :jump(target, arguments) => {
+      out.extend("\n  jump ")
+      write_name(edit out, names.labels, target)
+      if not arguments.is_empty() { write_arguments(edit out, names, arguments) }
     }
-    :return(value) => "return {name(function, value)}"
+    :branch(condition, if_nonzero, if_zero) => {
+      write_value(edit out, names, "\n  branch ", condition)
+      out.extend(", ")
+      write_name(edit out, names.labels, if_nonzero)
+      out.extend(", ")
+      write_name(edit out, names.labels, if_zero)
+    }
+    :return(value) => write_value(edit out, names, "\n  return ", value)
   }
 }
 
-fn field_text(function: Function, field: Field) -> Text {
-  "{name(function, field.object)}.{field.index}"
+inline fn write_field(edit out: List<u8>, names: Names, before: Str, field: Field) {
+  write_value(edit out, names, before, field.object)
+  out.push('.')
+  if field.index < 10 {
+    out.push('0' + u8(field.index))
+  } else {
+    out.extend_number(field.index, 10)
+  }
 }
 
-fn names(function: Function, values: [Value]) -> Text {
-  values.map(value => name(function, value)).join(", ")
+inline fn write_arguments(edit out: List<u8>, names: Names, values: [Value]) {
+  out.push('(')
+  for index, value in values {
+    if index > 0 { out.extend(", ") }
+    write_name(edit out, names.values, value)
+  }
+
+  out.push(')')
 }
 
-fn name(function: Function, value: Value) -> Text {
-  function.value_names.get(value) else "?{value}"
+inline fn write_value(edit out: List<u8>, names: Names, before: Str, value: Value) {
+  out.extend(before)
+  write_name(edit out, names.values, value)
 }
 
-fn label(function: Function, block: BlockId) -> Text {
-  function.blocks.get(block)?.label else "?{block}"
+inline fn write_name(edit out: List<u8>, spellings: Spellings, index: u32) {
+  if index >= spellings.bounds.size - 1 {
+    hint.cold_path()
+    out.extend("?{index}")
+    return
+  }
+
+  start = spellings.bounds[index]
+  size = spellings.bounds[Int(index) + 1] - start
+  end = out.size + size
+  if size <= short_size {
+    out.extend(spellings.bytes[start..start + short_size])
+    out.truncate(end)
+  } else {
+    hint.cold_path()
+    out.extend(spellings.bytes[start..start + size])
+  }
 }

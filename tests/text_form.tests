@@ -79,7 +79,7 @@ test "a text can be cut off anywhere" {
 test "a small version of the benchmark's program is read and written alike" {
   set_time_limit(120s)
   text = whole_program(Plan {
-    small_functions: 20,
+    small_functions: 40,
     large_functions: 1,
     large_size: 1000,
     start_up_objects: 40,
