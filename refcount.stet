@@ -3,15 +3,13 @@
 pub module
 
 import scan
-import ./src/borrowing { infer_borrows }
 import ./src/bytecode
-import ./src/checker
-import ./src/pairing { cancel_pairs }
 import ./src/parser
+import ./src/plain/checker
+import ./src/plain/optimizer
 import ./src/printer
 import ./src/problems
-import ./src/tally { changed_parameters, count_updates }
-import ./src/timeline { timeline_of }
+import ./src/tally
 
 pub type Module = bytecode.Module
 pub type Function = bytecode.Function
@@ -50,28 +48,8 @@ pub fn optimize(take module: Module) -> Optimized fails Invalid {
     }
   }
 
-  analysis = checker.check(module)
-  count = module.functions.size
-  before = List.filled_by(count, id => count_updates(module.functions[id], analysis.shapes[id]))
-  signatures = module.functions.map(function => copy function.parameters())
-
-  infer_borrows(edit module, analysis)
-  var transfers = List<Size>()
-  for id in 0..count {
-    timeline = timeline_of(module, analysis, u32(id), module.functions[id])
-    transfers.push(cancel_pairs(edit module.functions[id], timeline, analysis.shapes[id]))
-  }
-
-  // A bug in the pass would corrupt memory in someone else's program, so its work is checked too.
-  checked = checker.check(module) catch error { panic("the pass broke the counts: {error}") }
-  tallies = List.filled_by(count, id => {
-    function = module.functions[id]
-    after = count_updates(function, checked.shapes[id])
-    borrowed = changed_parameters(signatures[id], function.parameters())
-    Tally { name: function.name, before: before[id], after, borrowed, transfers: transfers[id] }
-  })
-
-  Optimized { module, tallies }
+  (optimized, tallies) = optimizer.optimize(module)
+  Optimized { module: optimized, tallies }
 }
 
 // Fails with the first place where the module is malformed, could use a freed object or could leak.

@@ -1,6 +1,4 @@
 // What the pass did to a function.
-import ./bytecode { Function, Parameter }
-import ./shape { Shape }
 
 pub data Tally {
   name: Text,
@@ -27,27 +25,4 @@ Tally is Shown {
       + "in loops {@before.in_loops} -> {@after.in_loops}, "
       + "borrowed {@borrowed.size}, transfers {@transfers}"
   }
-}
-
-pub fn count_updates(function: Function, shape: Shape) -> Updates {
-  loops = shape.flow.cycles()
-  var updates = Updates {}
-  for id in shape.order {
-    retains = function.blocks[id].instructions.count(instruction => instruction is :retain(_))
-    releases = function.blocks[id].instructions.count(instruction => instruction is :release(_))
-    updates.retains += retains
-    updates.releases += releases
-    if loops[id] is not none { updates.in_loops += retains + releases }
-  }
-
-  updates
-}
-
-pub fn changed_parameters(before: [Parameter], after: [Parameter]) -> List<Size> {
-  var positions = List<Size>()
-  for position, parameter in before {
-    if after[position] != parameter { positions.push(position) }
-  }
-
-  positions
 }

@@ -2,8 +2,8 @@
 // real checker. It takes a module's form as given.
 import random
 import /src/bytecode { BlockId, Function, Instruction, Module, Parameter, Value }
-import /src/checker { check }
-import /src/shape { shapes_of }
+import /src/plain/checker { check }
+import /src/plain/shape { shapes_of }
 import ./generator { random_module }
 import ./machine { Options, run }
 import ./mutation { mutated }

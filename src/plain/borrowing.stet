@@ -5,7 +5,7 @@
 // the two updates that were added.
 import graph { Graph }
 import ./analysis { Analysis }
-import ./bytecode { Convention, Function, FunctionId, Instruction, Module, Parameter, Value }
+import /src/bytecode { Convention, Function, FunctionId, Instruction, Module, Parameter, Value }
 import ./candidates { Candidate, Candidates }
 import ./lenders { proposed_loans, unprotected_values }
 import ./shape { Shape }

@@ -1,7 +1,7 @@
 // The owned parameters that might be borrowed instead, and what forces each to stay owned.
 import graph { Graph }
 import ./analysis { Analysis }
-import ./bytecode { Block, BlockId, FunctionId, Module, Parameter, Value }
+import /src/bytecode { Block, BlockId, FunctionId, Module, Parameter, Value }
 
 pub data Candidate { function: FunctionId, block: BlockId, index: Size }
 

@@ -1,7 +1,7 @@
 // The facts about a module that don't depend on its conventions, retains or releases.
 import graph { Graph }
-import ./bytecode { Function, Module }
-import ./problems { Invalid }
+import /src/bytecode { Function, Module }
+import /src/problems { Invalid }
 import ./shape { Shape, shapes_of }
 
 // Each field has an entry for each function.

@@ -1,7 +1,7 @@
-import ./bytecode { Module }
+import /src/bytecode { Module }
 import ./checker { check }
-import ./parser { parse }
-import ./printer { print }
+import /src/parser { parse }
+import /src/printer { print }
 import ./timeline { timeline_of }
 
 fn module_with(body: Str, last_blocks: Str = "") -> Module {

@@ -1,7 +1,7 @@
 // Flattens a function into the events that matter to ownership. This is the one place that says
 // what each instruction reads, takes and lends, and in what order.
 import ./analysis { Analysis }
-import ./bytecode { BlockId, Exit, Function, FunctionId, Instruction, Module, Parameter, Value }
+import /src/bytecode { BlockId, Exit, Function, FunctionId, Instruction, Module, Parameter, Value }
 import ./shape { Shape }
 
 // A position in a timeline's steps. No store happens at time 0, so that also stands for "no store".

@@ -1,7 +1,7 @@
 // Chooses a lender for each owned parameter of a block, such as a loop's cursor, and finds the
 // loans that turn out not to last.
 import graph { Graph }
-import ./bytecode { BlockId, Convention, Function, Value }
+import /src/bytecode { BlockId, Convention, Function, Value }
 import ./owners { Owners }
 import ./shape { Shape }
 import ./timeline { Timeline }

@@ -1,4 +1,4 @@
-import ./parser { parse }
+import /src/parser { parse }
 
 fn module_with(body: Str) -> Module { parse("fn f(x: owned, n: number) -> object \{ {body} }") }
 

@@ -1,5 +1,5 @@
 import ./checker { check }
-import ./parser { parse }
+import /src/parser { parse }
 import ./timeline { timeline_of }
 
 fn cut_up(body: Str) -> Stretches {

@@ -1,5 +1,5 @@
 import ./analysis { analyze }
-import ./parser { parse }
+import /src/parser { parse }
 
 fn first_timeline(text: Str) -> Timeline {
   module = parse(text)

@@ -4,7 +4,7 @@
 // A stretch starts where a count leaves 0, after a reference is given away, or where paths join.
 // How many references are held in it doesn't matter, since one is as good as many.
 import graph { Graph }
-import ./bytecode { BlockId, Value }
+import /src/bytecode { BlockId, Value }
 import ./owners { Holding, Owners }
 import ./shape { Shape }
 import ./timeline { Event, Timeline }

@@ -3,7 +3,7 @@
 // A value is alive if the function holds a reference to it, or if its lender is alive and nothing
 // has been stored since the loan. Its *keeper* is the furthest value along that chain of lenders
 // that holds a reference, which may be the value itself.
-import ./bytecode { BlockId, Value }
+import /src/bytecode { BlockId, Value }
 import ./timeline { Event, Time, Timeline }
 
 const after_every_store = Time.max_value()

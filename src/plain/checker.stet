@@ -1,8 +1,8 @@
 // Checks that on every path, no object is used after it may have been freed, and none is leaked.
 import ./analysis { Analysis, analyze }
-import ./bytecode { BlockId, Module, Value }
+import /src/bytecode { BlockId, Module, Value }
 import ./owners { Owners }
-import ./problems { Invalid, Problem, Site, invalid }
+import /src/problems { Invalid, Problem, Site, invalid }
 import ./timeline { Event, timeline_of }
 
 pub fn check(module: Module) -> Analysis fails Invalid {

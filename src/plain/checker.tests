@@ -1,4 +1,4 @@
-import ./parser { parse }
+import /src/parser { parse }
 
 const callees = """
   fn look(a: borrowed) -> number \{ n = load a.0  return n }

@@ -2,7 +2,7 @@
 //
 // It decides which stretches still hold a reference, deletes every update, and writes back just
 // those that the boundaries between stretches call for. So the counts balance on every path.
-import ./bytecode { Block, BlockId, Function, Instruction }
+import /src/bytecode { Block, BlockId, Function, Instruction }
 import ./shape { Shape }
 import ./stretches { Boundary, Stretch, Stretches, stretches_of }
 import ./timeline { Timeline }

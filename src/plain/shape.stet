@@ -1,10 +1,10 @@
 // Checks all that doesn't depend on counts: positions are in range, kinds match, and each value is
 // defined once and before its uses. The other stages index freely because of it.
 import graph { Dominators, Graph }
-import ./bytecode {
+import /src/bytecode {
   BlockId, Exit, Function, FunctionId, Instruction, Kind, Module, Parameter, Value,
 }
-import ./problems { Invalid, Problem, Site, invalid }
+import /src/problems { Invalid, Problem, Site, invalid }
 
 // What's known of a function however its retains and releases are placed.
 pub data Shape {

@@ -1,0 +1,57 @@
+// The plain version of the whole pass, which takes one stage at a time over the whole module.
+import /src/bytecode { Function, Module, Parameter }
+import /src/problems { Invalid }
+import /src/tally { Tally, Updates }
+import ./borrowing { infer_borrows }
+import ./checker
+import ./pairing { cancel_pairs }
+import ./shape { Shape }
+import ./timeline { timeline_of }
+
+pub fn optimize(take module: Module) -> (Module, List<Tally>) fails Invalid {
+  analysis = checker.check(module)
+  count = module.functions.size
+  before = List.filled_by(count, id => count_updates(module.functions[id], analysis.shapes[id]))
+  signatures = module.functions.map(function => copy function.parameters())
+
+  infer_borrows(edit module, analysis)
+  var transfers = List<Size>()
+  for id in 0..count {
+    timeline = timeline_of(module, analysis, u32(id), module.functions[id])
+    transfers.push(cancel_pairs(edit module.functions[id], timeline, analysis.shapes[id]))
+  }
+
+  // A bug in the pass would corrupt memory in someone else's program, so its work is checked too.
+  checked = checker.check(module) catch error { panic("the pass broke the counts: {error}") }
+  tallies = List.filled_by(count, id => {
+    function = module.functions[id]
+    after = count_updates(function, checked.shapes[id])
+    borrowed = changed_parameters(signatures[id], function.parameters())
+    Tally { name: function.name, before: before[id], after, borrowed, transfers: transfers[id] }
+  })
+
+  (module, tallies)
+}
+
+fn count_updates(function: Function, shape: Shape) -> Updates {
+  loops = shape.flow.cycles()
+  var updates = Updates {}
+  for id in shape.order {
+    retains = function.blocks[id].instructions.count(instruction => instruction is :retain(_))
+    releases = function.blocks[id].instructions.count(instruction => instruction is :release(_))
+    updates.retains += retains
+    updates.releases += releases
+    if loops[id] is not none { updates.in_loops += retains + releases }
+  }
+
+  updates
+}
+
+fn changed_parameters(before: [Parameter], after: [Parameter]) -> List<Size> {
+  var positions = List<Size>()
+  for position, parameter in before {
+    if after[position] != parameter { positions.push(position) }
+  }
+
+  positions
+}
