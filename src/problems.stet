@@ -27,6 +27,14 @@ Invalid is Shown {
   fn text(self) -> Text { @message }
 }
 
+// A problem inside one function. Any position past the block's instructions means its exit.
+pub data Fault { block: BlockId, position: u32, problem: Problem }
+
+pub fn Fault.in_function(self, module: Module, id: FunctionId) -> Invalid {
+  position = min(@position, module.functions[id].blocks[@block].instructions.size)
+  invalid(module, Site { function: id, block: @block, position }, @problem)
+}
+
 pub fn invalid(module: Module, site: Site, problem: Problem) -> Invalid {
   function = module.functions[site.function]
   var message = "fn {function.name}"

@@ -1,0 +1,82 @@
+// A function cut down to what matters to ownership. It's a fraction of the bytecode's size, and
+// stays the same while the pass changes its mind about which parameters are borrowed.
+import ./bytecode { BlockId, FunctionId, Value }
+import ./flow { Place }
+import ./signatures { Passing }
+import ./tally { Updates }
+
+// An instruction's position in its block.
+pub type Position = u32
+
+pub const at_exit = Position.max_value()
+
+// A step's time is its position in `steps` plus 1, so that 0 can stand for "no store".
+pub type Time = u32
+
+// Numbers have no steps, and nil is only ever a lender.
+pub type Step =
+  | read(object: Value, position: Position)
+  | retain(object: Value, position: Position)
+  | release(object: Value, position: Position)
+  // The value is defined, and its lender keeps it alive until the next store.
+  | lend(value: Value, lender: Value)
+  | nil(value: Value)
+  // It holds a position in `calls`. A `new`, `set` or `return` counts as a call with no callee.
+  | call(index: u32, position: Position)
+  | store
+  // Each block ends with one of these. A jump's arguments run to the end of its block's.
+  | jump(target: Place, first_argument: u32)
+  | branch(first: Place, second: Place)
+  | finish
+
+pub const no_callee = FunctionId.max_value()
+pub const no_result = Value.max_value()
+
+// A result is an object that the function then owns. The arguments are a range of `arguments`.
+pub data Call { callee: FunctionId, result: Value, start: u32, end: u32 }
+
+// A call's receiver is a `ParameterId`, and a jump's is a position in `inputs`.
+pub data Argument { value: Value, receiver: u32 }
+
+// A parameter of a block. An owned one's lender is the one that it would have if it were borrowed.
+pub data Input { value: Value, passing: Passing, lender: Value }
+
+// A block that can be reached. Its steps and arguments start where the previous span's end.
+pub data Span {
+  block: BlockId,
+  step_end: u32,
+  argument_end: u32,
+  input_start: u32,
+  input_end: u32,
+  // It's later than a value's definition exactly when a store can run between that definition and
+  // the block's start.
+  last_store_before: Time = 0,
+  edges_in: u32,
+  cycle: u32,
+  is_loop_head: Bool,
+}
+
+pub data Timeline {
+  // There's one for each `Place`.
+  spans: List<Span> = [],
+  steps: List<Step> = [],
+  calls: List<Call> = [],
+  arguments: List<Argument> = [],
+  // The function's own parameters come first.
+  inputs: List<Input> = [],
+  // A made-up value, numbered after the real ones, that stands for the caller as a lender.
+  caller: Value = 0,
+  cycle_count: u32 = 0,
+  is_reducible: Bool = true,
+  has_store: Bool = false,
+  updates: Updates = Updates {},
+}
+
+// This is also the time at which the block's parameters are defined.
+pub inline fn Timeline.step_start(self, place: Place) -> u32 {
+  if place == 0 { 0 } else { @spans[place - 1].step_end }
+}
+
+pub inline fn Timeline.inputs_at(self, place: Place) -> [Input] {
+  @inputs[@spans[place].input_start..@spans[place].input_end]
+}
