@@ -1,0 +1,46 @@
+import random
+
+const value_count = 80
+
+test "holdings and their snapshots behave as plain lists and their copies do" (seed: u32) {
+  var rng = random.new(seed), holdings = Holdings.new()
+  for _ in 0..2 {
+    var model = List<Holding>(), snapshots = List<(Snapshot, List<Holding>)>()
+    holdings.reset(value_count)
+    for _ in 0..300 {
+      value = u32(rng.below(value_count))
+      slot = model.find_where(holding => holding.value == value).map(at => u32(at))
+      expect holdings.slot_of(value) == slot and holdings.has(value) == (slot is not none)
+      match (rng.below(20), slot) {
+        (0 | 1, _) => snapshots.push((holdings.save(), model))
+        (2, _) => if rng.choice(snapshots.last_items(3)) is some((snapshot, listed)) {
+          var visited = List<Holding>()
+          holdings.each_changed(snapshot, holding => visited.push(holding))
+          expect visited == listed.filter(holding => visited.has(holding))
+          expect listed.all(holding => visited.has(holding) or model.has(holding))
+          expect holdings.listed_in(snapshot) == listed
+          holdings.restore(snapshot)
+          model = listed
+        }
+        (_, none) => {
+          holdings.add(value, tag: 7)
+          model.push(Holding { value, count: 1, tag: 7 })
+        }
+        (3..=5, some(at)) => {
+          model[at].count += 1
+          holdings.set_count(at, model[at].count)
+        }
+        (6..=8, some(at)) => {
+          model[at].tag += 1
+          holdings.set_tag(at, model[at].tag)
+        }
+        (_, some(at)) => {
+          holdings.remove(at)
+          model.swap_remove(at)
+        }
+      }
+
+      expect holdings.list == model
+    }
+  }
+}
