@@ -3,9 +3,10 @@
 pub module
 
 import scan
+import ./src/analysis { analyze }
 import ./src/bytecode
 import ./src/parser
-import ./src/plain/checker
+
 import ./src/plain/optimizer
 import ./src/printer
 import ./src/problems
@@ -53,7 +54,7 @@ pub fn optimize(take module: Module) -> Optimized fails Invalid {
 }
 
 // Fails with the first place where the module is malformed, could use a freed object or could leak.
-pub fn check(module: Module) fails Invalid { _ = checker.check(module) }
+pub fn check(module: Module) fails Invalid { _ = analyze(module) }
 
 // Reads a module from text, without checking it.
 pub fn parse(text: Str) -> Module fails ParseError { parser.parse(text) }

@@ -6,7 +6,7 @@ import random { Rng }
 import /src/bytecode {
   Block, BlockId, Convention, Exit, Field, Function, Instruction, Kind, Module, Parameter, Value,
 }
-import /src/plain/checker { check }
+import refcount { check }
 import ./machine { Options, run }
 
 pub fn random_module(edit rng: Rng) -> Module {

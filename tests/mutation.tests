@@ -1,7 +1,7 @@
 // Makes small random changes to a module's ownership. Most leave its counts wrong, and the rest
 // place updates as no simple compiler would.
 import random { Rng }
-import /src/bytecode { Convention, Function, Module, Value }
+import /src/bytecode { Convention, Exit, Field, Function, Instruction, Module, Value }
 
 pub fn mutated(take module: Module, edit rng: Rng) -> Module {
   edit function = module.functions[rng.below(module.functions.size)]
@@ -75,4 +75,42 @@ fn borrow_in_block(edit function: Function, lender: Value, edit rng: Rng) {
       source.instructions.push(:release(arguments[0]))
     }
   }
+}
+
+// Changes one instruction, exit or parameter, usually so that the module's form is wrong.
+pub fn malformed(take module: Module, edit rng: Rng) -> Module {
+  callee = u32(rng.below(module.functions.size + 1))
+  edit function = module.functions[rng.below(module.functions.size)]
+  value = u32(rng.below(function.value_names.size + 1))
+  other = u32(rng.below(function.value_names.size + 1))
+  target = u32(rng.below(function.blocks.size + 1))
+  field = Field { object: other, index: 1 }
+  instructions: List<Instruction> = [
+    :compute(value, :add, other, other),
+    :get(value, field),
+    :set(field, value),
+    :new(value, [other]),
+    :call(value, callee, [other]),
+    :retain(value),
+  ]
+
+  exits: List<Exit> = [
+    :jump(target, []),
+    :jump(target, [value]),
+    :branch(value, target, 1),
+    :return(value),
+  ]
+  edit block = function.blocks[rng.below(function.blocks.size)]
+  match rng.below(4) {
+    0 => block.exit = exits[rng.below(exits.size)]
+    1 if not block.parameters.is_empty() => block.parameters[0].convention = :borrowed_from(value)
+    2 if not block.instructions.is_empty() =>
+      block.instructions.remove(rng.below(block.instructions.size))
+    else => {
+      instruction = instructions[rng.below(instructions.size)]
+      block.instructions.insert(rng.below(block.instructions.size + 1), instruction)
+    }
+  }
+
+  module
 }

@@ -1,8 +1,8 @@
 // The ownership rules, followed along every path in turn. It's slow, and shares no code with the
 // real checker. It takes a module's form as given.
 import random
+import refcount { check }
 import /src/bytecode { BlockId, Function, Instruction, Module, Parameter, Value }
-import /src/plain/checker { check }
 import /src/plain/shape { shapes_of }
 import ./generator { random_module }
 import ./machine { Options, run }
@@ -167,7 +167,7 @@ fn reaches_store(
 }
 
 pub fn is_accepted(module: Module) -> Bool {
-  _ = check(module) catch _ { return false }
+  check(module) catch _ { return false }
   true
 }
 

@@ -1,4 +1,4 @@
-import /src/parser { parse }
+import ./parser { parse }
 
 const callees = """
   fn look(a: borrowed) -> number \{ n = load a.0  return n }
@@ -8,7 +8,7 @@ const callees = """
 
 fn verdict(body: Str) -> Text {
   module = parse("fn f(x: owned, b: borrowed, n: number) -> number \{ {body} return n } {callees}")
-  _ = check(module) catch error { return error.problem.name }
+  _ = analyze(module) catch error { return error.problem.name }
   "accepted"
 }
 
@@ -52,7 +52,7 @@ test verdict {
 
 test "a refusal names the place and the value" {
   module = parse("fn f(x: owned) -> number \{ jump a  a: release x  n = load x.0  return n }")
-  expect check(module) fails Invalid {
+  expect analyze(module) fails Invalid {
     message: "fn f, block a, position 1: x may have been freed",
     ..,
   }

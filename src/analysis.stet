@@ -1,0 +1,73 @@
+// Checks a whole module on all cores, and keeps what the pass needs to know about it.
+import graph { Graph }
+import parallel
+import ./batches { BatchSize, function_batches }
+import ./bytecode { Module }
+import ./checker { check_counts }
+import ./lowering { Lowerer }
+import ./owners { Owners }
+import ./problems { Invalid }
+import ./signatures { Signatures }
+import ./timeline { Timeline, no_callee }
+
+pub data Analysis {
+  signatures: Signatures,
+  // There's a timeline and a node for each function.
+  timelines: List<Timeline>,
+  callees: Graph,
+  // The bounds of the runs of functions that a core takes at a time.
+  batches: List<Int>,
+}
+
+pub const default_batch_size: BatchSize = 16_384
+
+// A fault in any function's form comes before a fault in any function's counts.
+pub fn analyze(module: Module, batch_size: BatchSize = default_batch_size) -> Analysis
+    fails Invalid {
+  var signatures = Signatures.of(module), timelines = List<Timeline>(), callees = Graph.new()
+  batches = function_batches(module.functions, batch_size)
+  lowered = parallel.filled_by(
+    batches.size - 1,
+    batch => lower_batch(module, signatures, batches[batch], batches[batch + 1]),
+  )
+
+  timelines.reserve_exact(module.functions.size)
+  for batch in take lowered {
+    callees.append(batch.callees)
+    timelines.append(batch.timelines)
+  }
+
+  may_store = callees.ancestors(timelines.map(timeline => timeline.has_store))
+  for id, edit signature in signatures.functions { signature.may_store = may_store[id] }
+
+  parallel.parts(edit timelines, batches, (batch, edit part) => {
+    var owners = Owners.new()
+    for index, edit timeline in part {
+      check_counts(edit owners, edit timeline, signatures) catch fault {
+        fail fault.in_function(module, u32(batches[batch] + index))
+      }
+    }
+  })
+
+  Analysis { signatures, timelines, callees, batches }
+}
+
+data Batch { timelines: List<Timeline> = [], callees: Graph = Graph.new() }
+
+fn lower_batch(module: Module, signatures: Signatures, from: Int, to: Int) -> Batch fails Invalid {
+  var lowerer = Lowerer.new(), batch = Batch {}
+  for id in from..to {
+    lowerer.lower(module.functions[id], signatures) catch fault {
+      fail fault.in_function(module, u32(id))
+    }
+
+    batch.timelines.push(copy lowerer.timeline)
+    for call in lowerer.timeline.calls {
+      if call.callee != no_callee { batch.callees.add(call.callee) }
+    }
+
+    batch.callees.end_node()
+  }
+
+  batch
+}

@@ -1,0 +1,251 @@
+// Follows a timeline's blocks in order, keeps the owners up to date and tells an observer. This is
+// the one place that says what a call or a jump reads, takes and lends, and in what order.
+import ./bytecode { Value }
+import ./flow { Place }
+import ./holdings { Holding, Holdings }
+import ./owners { Owners, after_every_store }
+import ./problems { Fault }
+import ./signatures { Signatures }
+import ./timeline { Argument, Call, Input, Position, Time, Timeline, at_exit, no_callee, no_result }
+
+// Each member sees the owners as they stand before its event. A u32 that it returns is the tag of
+// the holding that the event leaves.
+pub trait Observer {
+  enter(edit self, edit _holdings: Holdings, _timeline: Timeline, _place: Place) {}
+
+  // The value is defined, and comes with a reference.
+  own(edit self) -> u32 { 0 }
+
+  // The value has to be alive.
+  use(edit self, owners: Owners, value: Value, position: Position) fails Fault
+  first_retain(edit self, _value: Value, _position: Position) -> u32 { 0 }
+  later_retain(edit self, _owners: Owners, _value: Value) {}
+  last_release(edit self, _holding: Holding, _position: Position) {}
+
+  // An instruction takes one of the holding's references.
+  give(edit self, _holding: Holding, _position: Position) -> u32 { 0 }
+
+  // A jump passes an argument to a borrowed parameter.
+  pass(edit self, _owners: Owners, _argument: Argument, _input: Input) fails Fault {}
+
+  // Whether a block's borrowed parameter, at this position in the inputs, gets its loan.
+  is_lent(self, _input: Size) -> Bool { true }
+
+  // `side` is 1 for a branch's second target, and otherwise 0.
+  leave_for(edit self, _owners: Owners, _timeline: Timeline, _target: Place, _side: u32)
+    fails Fault {}
+
+  finish(edit self, _owners: Owners) fails Fault {}
+}
+
+// Apart from the observer's failures, it fails if there's no reference to release or give.
+pub fn walk<O: Observer>(
+  edit owners: Owners,
+  edit observer: O,
+  timeline: Timeline,
+  signatures: Signatures,
+) fails Fault {
+  owners.reset(timeline)
+  var place: Place = 0
+  enter(edit owners, edit observer, timeline, place)
+  for index, step in timeline.steps {
+    now = u32(index + 1)
+    match step {
+      :read(value, position) => observer.use(owners, value, position)
+      :retain(value, position) => retain(edit owners, edit observer, value, position)
+      :release(value, position) => release(edit owners, edit observer, value, position)
+      :lend(value, lender) => owners.define_lent(value, lender, now)
+      :nil(value) => owners.define_lent(value, timeline.caller, after_every_store)
+      :store => owners.last_store = now
+      :call(number, position) => call(
+        edit owners,
+        edit observer,
+        timeline,
+        signatures,
+        timeline.calls[number],
+        position,
+        now,
+      )
+      :jump(_, _) | :branch(_, _) | :finish => {
+        if step is :jump(target, first) {
+          arguments = timeline.arguments[first..timeline.spans[place].argument_end]
+          if not arguments.is_empty() {
+            jump(edit owners, edit observer, timeline.inputs, arguments)
+          }
+
+          leave_for(edit owners, edit observer, timeline, place, target, 0)
+        } else if step is :branch(first, second) {
+          leave_for(edit owners, edit observer, timeline, place, first, 0)
+          if second != 0 {
+            leave_for(edit owners, edit observer, timeline, place, second, 1)
+          }
+        } else {
+          observer.finish(owners)
+        }
+
+        place += 1
+        if place < timeline.spans.size { enter(edit owners, edit observer, timeline, place) }
+      }
+    }
+  }
+}
+
+fn enter<O: Observer>(edit owners: Owners, edit observer: O, timeline: Timeline, place: Place)
+    fails Fault {
+  span = timeline.spans[place]
+  if owners.entries[place] is some(snapshot) { owners.holdings.restore(snapshot) }
+  (owners.block, owners.last_store) = (span.block, span.last_store_before)
+  observer.enter(edit owners.holdings, timeline, place)
+
+  // The caller's loan lasts for the whole call.
+  since = if place == 0 { after_every_store } else { timeline.step_start(place) }
+  inputs = timeline.inputs_at(place)
+  var owes_retains = false
+  for index, Input { value, passing, lender } in inputs {
+    if passing == :number { continue }
+    owes_retains = owes_retains | (passing == :newly_borrowed)
+    if passing == :owned {
+      own(edit owners, edit observer, value)
+    } else if observer.is_lent(span.input_start + index) {
+      owners.define_lent(value, lender, since)
+    } else {
+      owners.define_unlent(value)
+    }
+  }
+
+  if not owes_retains { return }
+  for input in inputs {
+    if input.passing == :newly_borrowed { retain(edit owners, edit observer, input.value, 0) }
+  }
+}
+
+inline fn call<O: Observer>(
+  edit owners: Owners,
+  edit observer: O,
+  timeline: Timeline,
+  signatures: Signatures,
+  details: Call,
+  position: Position,
+  now: Time,
+) fails Fault {
+  arguments = timeline.arguments[details.start..details.end]
+  var owned = 0
+  for Argument { value, receiver } in arguments {
+    if signatures.passing[receiver] != :owned { continue }
+    observer.use(owners, value, position)
+    owned += 1
+  }
+
+  if owned > 0 {
+    for Argument { value, receiver } in arguments {
+      if signatures.passing[receiver] == :owned {
+        give(edit owners, edit observer, value, position)
+      }
+    }
+  }
+
+  if details.callee != no_callee and signatures.functions[details.callee].may_store {
+    owners.last_store = now
+  }
+
+  // These come last, since a borrowed argument has to outlast whatever the callee frees.
+  if owned < arguments.size {
+    for Argument { value, receiver } in arguments {
+      if signatures.passing[receiver] != :owned { observer.use(owners, value, position) }
+    }
+  }
+
+  if details.result != no_result { own(edit owners, edit observer, details.result) }
+  if owned == arguments.size { return }
+  for Argument { value, receiver } in arguments {
+    if signatures.passing[receiver] == :newly_borrowed {
+      release(edit owners, edit observer, value, position + 1)
+    }
+  }
+}
+
+fn jump<O: Observer>(edit owners: Owners, edit observer: O, inputs: [Input], arguments: [Argument])
+    fails Fault {
+  for Argument { value, receiver } in arguments {
+    if inputs[receiver].passing == :newly_borrowed {
+      release(edit owners, edit observer, value, at_exit)
+    }
+  }
+
+  for argument in arguments {
+    input = inputs[argument.receiver]
+    if input.passing != :owned { observer.pass(owners, argument, input) }
+  }
+
+  for Argument { value, receiver } in arguments {
+    if inputs[receiver].passing == :owned { observer.use(owners, value, at_exit) }
+  }
+
+  for Argument { value, receiver } in arguments {
+    if inputs[receiver].passing == :owned { give(edit owners, edit observer, value, at_exit) }
+  }
+}
+
+inline fn leave_for<O: Observer>(
+  edit owners: Owners,
+  edit observer: O,
+  timeline: Timeline,
+  source: Place,
+  target: Place,
+  side: u32,
+) fails Fault {
+  observer.leave_for(owners, timeline, target, side)
+
+  // If the next block can only be entered from here, it just carries on with these holdings.
+  if target == source + 1 and timeline.spans[target].edges_in == 1 { return }
+  if owners.entries[target] is none { owners.entries[target] = owners.holdings.save() }
+}
+
+inline fn own<O: Observer>(edit owners: Owners, edit observer: O, value: Value) {
+  owners.define_unlent(value)
+  owners.holdings.add(value, observer.own())
+}
+
+inline fn retain<O: Observer>(
+  edit owners: Owners,
+  edit observer: O,
+  value: Value,
+  position: Position,
+) fails Fault {
+  if owners.holdings.slot_of(value) is some(slot) {
+    observer.later_retain(owners, value)
+    owners.holdings.set_count(slot, owners.holdings.list[slot].count + 1)
+  } else {
+    observer.use(owners, value, position)
+    owners.holdings.add(value, observer.first_retain(value, position))
+  }
+}
+
+inline fn release<O: Observer>(
+  edit owners: Owners,
+  edit observer: O,
+  value: Value,
+  position: Position,
+) fails Fault {
+  slot = owners.holdings.slot_of(value) else fail owners.fault(position, :not_owned(value))
+  holding = owners.holdings.list[slot]
+  if holding.count > 1 {
+    owners.holdings.set_count(slot, holding.count - 1)
+  } else {
+    observer.last_release(holding, position)
+    owners.holdings.remove(slot)
+  }
+}
+
+inline fn give<O: Observer>(edit owners: Owners, edit observer: O, value: Value, position: Position)
+    fails Fault {
+  slot = owners.holdings.slot_of(value) else fail owners.fault(position, :not_owned(value))
+  holding = owners.holdings.list[slot]
+  tag = observer.give(holding, position)
+  if holding.count > 1 {
+    owners.holdings.set_count(slot, holding.count - 1)
+    owners.holdings.set_tag(slot, tag)
+  } else {
+    owners.holdings.remove(slot)
+  }
+}
