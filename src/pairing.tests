@@ -1,8 +1,7 @@
-import /src/bytecode { Module }
-import ./checker { check }
-import /src/parser { parse }
-import /src/printer { print }
-import ./timeline { timeline_of }
+import ./analysis { Analysis, analyze }
+import ./bytecode { Module }
+import ./parser { parse }
+import ./printer { print }
 
 fn module_with(body: Str, last_blocks: Str = "") -> Module {
   parse("""
@@ -15,9 +14,10 @@ fn module_with(body: Str, last_blocks: Str = "") -> Module {
 
 fn expect_rewrite(before: Str, after: Str, transfers: Size = 0, new_blocks: Str = "") {
   var module = module_with(before)
-  analysis = check(module)
-  timeline = timeline_of(module, analysis, 0, module.functions[0])
-  expect cancel_pairs(edit module.functions[0], timeline, analysis.shapes[0]) == transfers
+  Analysis { timelines, signatures, .. } = analyze(module)
+  var pairer = Pairer.new(), owners = Owners.new()
+  expect pairer.cancel_pairs(edit owners, edit module.functions[0], timelines[0], signatures)
+    == transfers
   expect print(module) == print(module_with(after, new_blocks))
 }
 
@@ -99,4 +99,11 @@ test "updates that are needed stay where they are" {
   )
 
   expect_rewrite(body, body)
+}
+
+test "a block can gain more updates than it loses" {
+  expect_rewrite(
+    "retain b  retain b  jump a  a: k = call eat(b)  e = is_nil x  m = call eat(b)  release x",
+    "jump a  a: retain b  k = call eat(b)  e = is_nil x  retain b  m = call eat(b)  release x",
+  )
 }

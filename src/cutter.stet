@@ -1,0 +1,208 @@
+// Walks a function, and cuts it into stretches. Each holding's tag is its stretch.
+//
+// A value that's held across a join usually brings the same stretch on every edge, and then keeps
+// it. So the work follows the values that a branch or a loop changes, and not all that are held.
+import ./bytecode { Value }
+import ./flow { Place }
+import ./holdings { Holding, Holdings, Slot }
+import ./owners { Owners }
+import ./problems { Fault }
+import ./signatures { Signatures }
+import ./stretches { Stretch, Stretches, unheld }
+import ./timeline { Position, Timeline }
+import ./walk { Observer, walk }
+
+// A first retain, a last release or a give.
+pub data Boundary { value: Value, position: Position, before: Stretch, after: Stretch, gives: Bool }
+
+// The slot is where the value is in the holdings at the join.
+pub data Merge { stretch: Stretch, value: Value, place: Place, slot: Slot }
+
+// `side` is 1 for a branch's second target, and otherwise 0.
+pub data Arrival { source: Place, side: u32 }
+
+data Join {
+  // Its edges are numbered in the order that they're followed, and are in `arrivals` from here on.
+  first_arrival: u32,
+  arrived: u32 = 0,
+  last_difference: u32 = 0,
+  first_merge: u32 = 0,
+  merge_end: u32 = 0,
+}
+
+// On this edge to a join, the value's stretch isn't the one that it had on the first edge.
+data Difference { value: Value, edge: u32, stretch: Stretch, previous: u32 }
+
+// The values that a cycle retains, by their remainders. A false match only adds a harmless merge.
+type Filter = [u64; 8]
+
+// One of these is reused for many functions. Its public fields describe the last of them.
+pub type Cutter {
+  pub readonly stretches: Stretches = Stretches.new(),
+  pub readonly merges: List<Merge> = [],
+  boundaries: List<Boundary> = [],
+  // Where each place's boundaries start, and then where the last one's end.
+  boundary_starts: List<Size> = [],
+  place: Place = 0,
+  joins: List<Join> = [],
+  arrivals: List<Arrival> = [],
+  differences: List<Difference> = [],
+  retained_in_cycle: List<Filter> = [],
+}
+
+pub fn Cutter.new() -> Cutter { Cutter {} }
+
+// The function's counts have to be right.
+pub fn Cutter.cut(edit self, edit owners: Owners, timeline: Timeline, signatures: Signatures) {
+  @stretches.reset()
+  @merges.clear()
+  @boundaries.clear()
+  @boundary_starts.clear()
+  @joins.clear()
+  @differences.clear()
+  @differences.push(Difference { value: 0, edge: 0, stretch: unheld, previous: 0 })
+
+  var edge_count: u32 = 0
+  for span in timeline.spans {
+    @joins.push(Join { first_arrival: edge_count })
+    edge_count += span.edges_in
+  }
+
+  @arrivals.grow_to(edge_count, Arrival { source: 0, side: 0 })
+  @find_retains_in_cycles(timeline)
+  walk(edit owners, edit self, timeline, signatures) catch _ { panic("the counts were checked") }
+  @boundary_starts.push(@boundaries.size)
+  @stretches.decide()
+}
+
+pub inline fn Cutter.boundaries_at(self, place: Place) -> [Boundary] {
+  @boundaries[@boundary_starts[place]..@boundary_starts[place + 1]]
+}
+
+pub inline fn Cutter.arrival(self, place: Place, edge: Size) -> Arrival {
+  @arrivals[@joins[place].first_arrival + edge]
+}
+
+// Counts balance, so a value can only come round a loop in a new stretch if the loop retains it.
+// But a loop with several entries can bring any value to its head from somewhere else.
+fn Cutter.find_retains_in_cycles(edit self, timeline: Timeline) {
+  @retained_in_cycle.clear()
+  bits = if timeline.is_reducible { u64(0) } else { u64.max_value() }
+  @retained_in_cycle.grow_to(timeline.cycle_count, [bits; 8])
+  for place, span in timeline.spans {
+    if span.cycle == 0 { continue }
+    edit filter = @retained_in_cycle[span.cycle - 1]
+    for step in timeline.steps[timeline.step_start(u32(place))..span.step_end] {
+      if step is :retain(value, _) { filter[value / 64 % 8] |= u64(1) << (value % 64) }
+    }
+  }
+}
+
+inline fn may_have(filter: Filter, value: Value) -> Bool {
+  (filter[value / 64 % 8] >> (value % 64)) & 1 != 0
+}
+
+Cutter is Observer {
+  inline fn enter(edit self, edit holdings: Holdings, timeline: Timeline, place: Place) {
+    @place = place
+    @boundary_starts.push(@boundaries.size)
+    if timeline.spans[place].edges_in > 1 { @enter_join(edit holdings, timeline) }
+  }
+
+  inline fn own(edit self) -> u32 { @stretches.start(saves_retain: false) }
+
+  inline fn use(edit self, owners: Owners, value: Value, position: Position) fails Fault {
+    keeper = owners.keeper(value) else fail owners.fault(position, :may_be_freed(value))
+    @stretches.use(stretch_of(owners.holdings, value), stretch_of(owners.holdings, keeper))
+  }
+
+  inline fn first_retain(edit self, value: Value, position: Position) -> u32 {
+    after = @stretches.start(saves_retain: true)
+    @boundaries.push(Boundary { value, position, before: unheld, after, gives: false })
+    after
+  }
+
+  inline fn last_release(edit self, holding: Holding, position: Position) {
+    Holding { value, tag, .. } = holding
+    @boundaries.push(Boundary { value, position, before: tag, after: unheld, gives: false })
+  }
+
+  inline fn give(edit self, holding: Holding, position: Position) -> u32 {
+    Holding { value, count, tag } = holding
+    after = if count > 1 { @stretches.after_give(tag) } else { unheld }
+    @boundaries.push(Boundary { value, position, before: tag, after, gives: true })
+    after
+  }
+
+  inline fn leave_for(edit self, owners: Owners, timeline: Timeline, target: Place, side: u32)
+      fails Fault {
+    if timeline.spans[target].edges_in > 1 { @arrive(owners, target, side) }
+  }
+}
+
+inline fn stretch_of(holdings: Holdings, value: Value) -> Stretch {
+  if holdings.slot_of(value) is some(slot) { holdings.list[slot].tag } else { unheld }
+}
+
+fn Cutter.arrive(edit self, owners: Owners, target: Place, side: u32) {
+  edit join = @joins[target]
+  edge = join.arrived
+  join.arrived += 1
+  @arrivals[join.first_arrival + edge] = Arrival { source: @place, side }
+  first = owners.entries[target] else return
+
+  if target <= @place {
+    for merge in @merges[join.first_merge..join.merge_end] {
+      @stretches.connect(merge.stretch, edge, stretch_of(owners.holdings, merge.value))
+    }
+
+    return
+  }
+
+  owners.holdings.each_changed(first, Holding { value, tag, .. } => {
+    stretch = stretch_of(owners.holdings, value)
+    if stretch == tag { return }
+    @differences.push(Difference { value, edge, stretch, previous: join.last_difference })
+    join.last_difference = u32(@differences.size - 1)
+  })
+}
+
+// The holdings are those of the first edge.
+fn Cutter.enter_join(edit self, edit holdings: Holdings, timeline: Timeline) {
+  span = timeline.spans[@place]
+  first_merge = u32(@merges.size)
+  var next = @joins[@place].last_difference
+  while next != 0 {
+    Difference { value, edge, stretch, previous } = @differences[next]
+    slot = holdings.slot_of(value) else panic("it's held on every edge")
+    merge = @merge_at(edit holdings, slot, first_merge, span.edges_in)
+    @stretches.connect(merge, edge, stretch)
+    next = previous
+  }
+
+  if span.is_loop_head {
+    for slot in 0..u32(holdings.list.size) {
+      if not may_have(@retained_in_cycle[span.cycle - 1], holdings.list[slot].value) { continue }
+      _ = @merge_at(edit holdings, slot, first_merge, span.edges_in)
+    }
+  }
+
+  (@joins[@place].first_merge, @joins[@place].merge_end) = (first_merge, u32(@merges.size))
+}
+
+// Gives a holding a merge at this join, unless it has one.
+inline fn Cutter.merge_at(
+  edit self,
+  edit holdings: Holdings,
+  slot: Slot,
+  first_merge: u32,
+  edge_count: u32,
+) -> Stretch {
+  Holding { value, tag, .. } = holdings.list[slot]
+  if @merges.get(first_merge) is some(first) and tag >= first.stretch { return tag }
+
+  stretch = @stretches.merge(tag, edge_count)
+  @merges.push(Merge { stretch, value, place: @place, slot })
+  holdings.set_tag(slot, stretch)
+  stretch
+}

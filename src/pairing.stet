@@ -1,0 +1,177 @@
+// Cancels a function's needless retains and releases, and turns last uses into transfers.
+//
+// It decides which stretches still hold a reference, deletes every update, and writes back just
+// those that the boundaries between stretches call for. So the counts balance on every path.
+import ./bytecode { Block, BlockId, Function, Instruction, Value }
+import ./cutter { Arrival, Boundary, Cutter }
+import ./flow { Place }
+import ./holdings { Slot }
+import ./owners { Owners }
+import ./signatures { Signatures }
+import ./stretches { unheld }
+import ./timeline { Position, Timeline, at_exit }
+
+// It goes before the instruction that's at this position now.
+data Update { value: Value, position: Position, is_retain: Bool }
+
+data EdgeRelease { edge: Arrival, target: Place, slot: Slot, value: Value }
+
+// One of these is reused for many functions.
+pub type Pairer {
+  cutter: Cutter = Cutter.new(),
+  updates: List<Update> = [],
+  edge_releases: List<EdgeRelease> = [],
+}
+
+pub fn Pairer.new() -> Pairer { Pairer {} }
+
+// Returns the number of last uses that became transfers.
+pub fn Pairer.cancel_pairs(
+  edit self,
+  edit owners: Owners,
+  edit function: Function,
+  timeline: Timeline,
+  signatures: Signatures,
+) -> Size {
+  @cutter.cut(edit owners, timeline, signatures)
+  @find_edge_releases()
+
+  var transfers = 0, done = 0, labels = Set<Text>()
+  for place, span in timeline.spans {
+    transfers += @find_updates(u32(place))
+
+    // A release for one side of a branch can't go before the branch, or in the join after it.
+    while @edge_releases.get(done) is some(first) and first.edge.source == place {
+      rest = @edge_releases[done..]
+      releases = rest[..(rest.find_where(release => release.edge != first.edge) else rest.size)]
+      done += releases.size
+      if function.blocks[span.block].exit is :branch(_, _, _) {
+        target = timeline.spans[first.target].block
+        split_edge(edit function, edit labels, span.block, target, releases)
+      } else {
+        for EdgeRelease { value, .. } in releases {
+          @updates.push(Update { value, position: at_exit, is_retain: false })
+        }
+      }
+    }
+
+    replace_updates(edit function.blocks[span.block].instructions, @updates)
+  }
+
+  transfers
+}
+
+// Lists the updates inside a block, and returns its number of transfers.
+inline fn Pairer.find_updates(edit self, place: Place) -> Size {
+  @updates.clear()
+  var transfers = 0
+  for Boundary { value, position, before, after, gives } in @cutter.boundaries_at(place) {
+    (held_before, held_after) =
+      (@cutter.stretches.is_held(before), @cutter.stretches.is_held(after))
+    transfers += Int(gives & held_before & (after != unheld) & (not held_after))
+    change = change_at(held_before, gives, held_after)
+
+    // Taking it back off saves a branch that's hard to predict.
+    @updates.push(Update { value, position, is_retain: change > 0 })
+    @updates.truncate(@updates.size - Int(change == 0))
+  }
+
+  transfers
+}
+
+// Lists them by edge, and on each edge in the order of the join's holdings.
+fn Pairer.find_edge_releases(edit self) {
+  @edge_releases.clear()
+  stretches = @cutter.stretches
+  for merge in @cutter.merges {
+    // What follows a dropped stretch is dropped, so an edge never needs a retain.
+    if stretches.is_held(merge.stretch) { continue }
+    for number, source in stretches.sources_of(merge.stretch) {
+      if change_at(stretches.is_held(source), false, false) == 0 { continue }
+      edge = @cutter.arrival(merge.place, number)
+      @edge_releases.push(EdgeRelease {
+        edge,
+        target: merge.place,
+        slot: merge.slot,
+        value: merge.value,
+      })
+    }
+  }
+
+  if @edge_releases.size > 1 {
+    @edge_releases.sort_by(release => (release.edge.source, release.edge.side, release.slot))
+  }
+}
+
+// Returns 1 if a boundary needs a retain, -1 if it needs a release, and 0 if it needs neither.
+fn change_at(held_before: Bool, gives: Bool, held_after: Bool) -> Int {
+  require held_before or not (gives and held_after)  // What follows a dropped stretch is dropped.
+
+  // One update is enough to balance the count.
+  claim -1 <= result <= 1 and Int(held_before) + result - Int(gives) == Int(held_after)
+
+  // No reference is released if it's missing, given away or still wanted.
+  claim if result < 0 { held_before and not gives and not held_after }
+
+  Int(held_after) + Int(gives) - Int(held_before)
+}
+
+// This works in place. The new updates usually fit in the gaps that the old ones leave.
+fn replace_updates(edit code: List<Instruction>, updates: [Update]) {
+  var written = 0, read = 0, added = 0
+  for index, update in updates {
+    end = min(update.position + added, code.size)
+    (written, read) = (close_gaps(edit code, written, read, end), end)
+    if written == read {
+      added = updates.size - index
+      code.grow_by(added, :release(0))
+      code[read..].rotate_right(added)
+      read += added
+    }
+
+    code[written] = if update.is_retain { :retain(update.value) } else { :release(update.value) }
+    written += 1
+  }
+
+  size = code.size
+  code.truncate(close_gaps(edit code, written, read, size))
+}
+
+// Moves the instructions in `start..end` that aren't updates down to `to`, and returns their end.
+inline fn close_gaps(edit code: [Instruction], to: Size, start: Size, end: Size) -> Size {
+  var written = to
+  for read in start..end {
+    is_kept = code[read] is not (:retain(_) | :release(_))
+    code.swap(written, read)
+    written += Int(is_kept)
+  }
+
+  written
+}
+
+// Puts the releases for one side of a branch in a new block.
+fn split_edge(
+  edit function: Function,
+  edit labels: Set<Text>,
+  source: BlockId,
+  target: BlockId,
+  releases: [EdgeRelease],
+) {
+  // Only a label that's built the same way could clash.
+  if labels.is_empty() {
+    for block in function.blocks {
+      if block.label.contains("_to_") { _ = labels.add(block.label) }
+    }
+  }
+
+  var label = "{function.blocks[source].label}_to_{function.blocks[target].label}"
+  middle = u32(function.blocks.size)
+  while not labels.add(label) { label.add("_{middle}") }
+
+  instructions = releases.map(release => Instruction.release(release.value))
+  function.blocks.push(Block { label, instructions, exit: :jump(target, []) })
+  if edit function.blocks[source].exit is :branch(_, if_nonzero, if_zero) {
+    if if_nonzero == target { if_nonzero = middle }
+    if if_zero == target { if_zero = middle }
+  }
+}
