@@ -5,9 +5,9 @@ pub module
 import scan
 import ./src/analysis { analyze }
 import ./src/bytecode
+import ./src/optimizer
 import ./src/parser
 
-import ./src/plain/optimizer
 import ./src/printer
 import ./src/problems
 import ./src/tally
@@ -49,8 +49,8 @@ pub fn optimize(take module: Module) -> Optimized fails Invalid {
     }
   }
 
-  (optimized, tallies) = optimizer.optimize(module)
-  Optimized { module: optimized, tallies }
+  tallies = optimizer.optimize(edit module)
+  Optimized { module, tallies }
 }
 
 // Fails with the first place where the module is malformed, could use a freed object or could leak.

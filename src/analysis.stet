@@ -4,6 +4,7 @@ import parallel
 import ./batches { BatchSize, function_batches }
 import ./bytecode { Module }
 import ./checker { check_counts }
+import ./lenders { Proposer }
 import ./lowering { Lowerer }
 import ./owners { Owners }
 import ./problems { Invalid }
@@ -22,13 +23,16 @@ pub data Analysis {
 pub const default_batch_size: BatchSize = 16_384
 
 // A fault in any function's form comes before a fault in any function's counts.
-pub fn analyze(module: Module, batch_size: BatchSize = default_batch_size) -> Analysis
-    fails Invalid {
+pub fn analyze(
+  module: Module,
+  batch_size: BatchSize = default_batch_size,
+  proposes_lenders: Bool = false,
+) -> Analysis fails Invalid {
   var signatures = Signatures.of(module), timelines = List<Timeline>(), callees = Graph.new()
   batches = function_batches(module.functions, batch_size)
   lowered = parallel.filled_by(
     batches.size - 1,
-    batch => lower_batch(module, signatures, batches[batch], batches[batch + 1]),
+    batch => lower_batch(module, signatures, batches[batch], batches[batch + 1], proposes_lenders),
   )
 
   timelines.reserve_exact(module.functions.size)
@@ -54,13 +58,20 @@ pub fn analyze(module: Module, batch_size: BatchSize = default_batch_size) -> An
 
 data Batch { timelines: List<Timeline> = [], callees: Graph = Graph.new() }
 
-fn lower_batch(module: Module, signatures: Signatures, from: Int, to: Int) -> Batch fails Invalid {
-  var lowerer = Lowerer.new(), batch = Batch {}
+fn lower_batch(
+  module: Module,
+  signatures: Signatures,
+  from: Int,
+  to: Int,
+  proposes_lenders: Bool,
+) -> Batch fails Invalid {
+  var lowerer = Lowerer.new(), proposer = Proposer.new(), batch = Batch {}
   for id in from..to {
     lowerer.lower(module.functions[id], signatures) catch fault {
       fail fault.in_function(module, u32(id))
     }
 
+    if proposes_lenders { proposer.propose_lenders(edit lowerer) }
     batch.timelines.push(copy lowerer.timeline)
     for call in lowerer.timeline.calls {
       if call.callee != no_callee { batch.callees.add(call.callee) }

@@ -24,6 +24,8 @@ pub type Lowerer {
   // An edge from each object to those that are read from it, and from the caller to each that's
   // made or returned by a call.
   pub readonly origins: List<Edge> = [],
+  // For each place, where its origins end.
+  pub readonly origin_ends: List<Size> = [],
   definitions: List<Definition> = [],
   // For each block, where its parameters start in the timeline's inputs.
   input_starts: List<u32> = [],
@@ -39,9 +41,8 @@ pub inline fn Lowerer.scope_of(self, value: Value) -> Region { @definitions[valu
 // Visiting the blocks in reverse postorder takes only one pass, but it leaves out those that can't
 // be reached, and may not meet the first fault first.
 pub fn Lowerer.lower(edit self, function: Function, signatures: Signatures) fails Fault {
-  if not @flow.trace(function.blocks) or @flow.order.size < function.blocks.size {
-    @check_in_written_order(function, signatures)
-  }
+  is_all_reached = @flow.trace(function.blocks) and @flow.order.size == function.blocks.size
+  if not is_all_reached { @check_in_written_order(function, signatures) }
 
   @begin(function)
   for index in 0..@flow.order.size {
@@ -50,12 +51,22 @@ pub fn Lowerer.lower(edit self, function: Function, signatures: Signatures) fail
       fail fault
     }
   }
+
+  if is_all_reached { return }
+  for id, block in function.blocks {
+    if @flow.nodes[id].place != unreached { continue }
+    start = @input_starts[id]
+    for edit input in @timeline.inputs[start..start + block.parameters.size] {
+      input.passing = :number
+    }
+  }
 }
 
 fn Lowerer.begin(edit self, function: Function) {
   @definitions.clear()
   @definitions.grow_to(function.value_names.size, missing)
   @origins.clear()
+  @origin_ends.clear()
   @input_starts.clear()
 
   edit timeline = @timeline
@@ -172,6 +183,7 @@ fn Lowerer.add_block(edit self, function: Function, signatures: Signatures, id: 
 
   @add_exit(function, block.exit)
 
+  @origin_ends.push(@origins.size)
   node = @flow.nodes[id]
   edit timeline = @timeline
   updates = timeline.updates.retains + timeline.updates.releases - before

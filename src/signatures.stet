@@ -61,6 +61,12 @@ pub fn Signatures.of(module: Module) -> Signatures fails Invalid {
   signatures
 }
 
+// The signatures once the updates that make up for each new loan have been written down.
+pub fn Signatures.settled(self) -> Signatures {
+  passing = @passing.map(it => if it == :newly_borrowed { Passing.borrowed } else { it })
+  Signatures { functions: @functions, passing }
+}
+
 pub inline fn Signatures.parameters(self, id: FunctionId) -> [Passing] {
   Signature { first, count, .. } = @functions[id]
   @passing[first..first + count]

@@ -62,7 +62,8 @@ pub data Timeline {
   steps: List<Step> = [],
   calls: List<Call> = [],
   arguments: List<Argument> = [],
-  // The function's own parameters come first.
+  // The function's own parameters come first. Those of a block that can't be reached count as
+  // numbers.
   inputs: List<Input> = [],
   // A made-up value, numbered after the real ones, that stands for the caller as a lender.
   caller: Value = 0,
@@ -75,6 +76,11 @@ pub data Timeline {
 // This is also the time at which the block's parameters are defined.
 pub inline fn Timeline.step_start(self, place: Place) -> u32 {
   if place == 0 { 0 } else { @spans[place - 1].step_end }
+}
+
+pub inline fn Timeline.jump_arguments(self, span: Span) -> [Argument] {
+  start = if @steps[span.step_end - 1] is :jump(_, first) { first } else { span.argument_end }
+  @arguments[start..span.argument_end]
 }
 
 pub inline fn Timeline.inputs_at(self, place: Place) -> [Input] {

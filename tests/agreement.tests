@@ -1,9 +1,11 @@
 // Compares the checker and the pass with their plain versions. Every answer has to be the same.
 import random { Rng }
-import refcount { Invalid, Module, check, parse }
+import refcount { Invalid, Module, Optimized, check, optimize, parse }
 import /bench/program { Plan, whole_program }
 import /src/analysis { analyze }
+import /src/optimizer
 import /src/plain/checker as plain_checker
+import /src/plain/optimizer as plain_optimizer
 import ./generator { random_module }
 import ./mutation { malformed, mutated }
 
@@ -17,7 +19,14 @@ fn expect_agreement(module: Module) -> Bool {
   expected = refusal(() => _ = plain_checker.check(module))
   expect refusal(() => check(module)) == expected
   expect refusal(() => _ = analyze(module, batch_size: 1)) == expected
-  expected is none
+  if expected is not none { return false }
+
+  (plain_module, plain_tallies) = plain_optimizer.optimize(module)
+  expect optimize(module) == Optimized { module: plain_module, tallies: plain_tallies }
+  var changed = module
+  expect optimizer.optimize(edit changed, batch_size: 1) == plain_tallies
+  expect changed == plain_module
+  true
 }
 
 // Keeps each change that leaves the module right.

@@ -1,0 +1,158 @@
+// The owned parameters that might be borrowed instead, and what forces each to stay owned.
+import graph { Graph }
+import parallel
+import ./analysis { Analysis }
+import ./bytecode { FunctionId, Value }
+import ./signatures { Signatures }
+import ./timeline { Argument, Span, Timeline }
+
+// Every input in the module has a number, whether or not it's a candidate.
+pub type Candidate = u32
+
+const no_candidate = Candidate.max_value()
+
+pub type Candidates {
+  // For each function, the number of its first input.
+  pub readonly firsts: List<Candidate> = [],
+  // For each number, the function that it's in.
+  pub readonly functions: List<FunctionId> = [],
+  // For each `ParameterId`, its number if it's a candidate.
+  receivers: List<Candidate>,
+}
+
+pub fn Candidates.of(analysis: Analysis) -> Candidates {
+  signatures = analysis.signatures
+  var candidates = Candidates { receivers: List.filled(signatures.passing.size, no_candidate) }
+  for id, signature in signatures.functions {
+    first = u32(candidates.functions.size)
+    candidates.firsts.push(first)
+    candidates.functions.grow_by(analysis.timelines[id].inputs.size, u32(id))
+    if signature.is_exported { continue }
+    for index in 0..signature.count {
+      candidates.receivers[signature.first + index] = first + index
+    }
+  }
+
+  candidates
+}
+
+// Where the inputs that may be candidates start. We can't change an exported function's callers.
+pub inline fn first_changeable(signatures: Signatures, id: Size) -> Size {
+  if signatures.functions[id].is_exported { signatures.functions[id].count } else { 0 }
+}
+
+// A parameter that's given away is better owned, since its callers can then transfer it.
+pub data Demands {
+  // The candidates that are stored, returned, or passed to a parameter that has to stay owned.
+  given_away: List<Int>,
+  // An edge from each candidate to those that are passed to it, and stay owned if it does.
+  sources: Graph,
+}
+
+pub fn Candidates.demands(self, analysis: Analysis) -> Demands {
+  batches = analysis.batches
+  found = parallel.filled_by(batches.size - 1, batch => {
+    var collector = Collector { candidates: self, signatures: analysis.signatures }
+    for id in batches[batch]..batches[batch + 1] {
+      collector.add_function(id, analysis.timelines[id])
+    }
+
+    (collector.given_away, collector.edges)
+  })
+
+  var given_away = List<Int>(), edges = List<(Int, Int)>()
+  edges.reserve_exact(found.sum(batch => batch.1.size))
+  for batch in found {
+    given_away.extend(batch.0)
+    edges.extend(batch.1)
+  }
+
+  sources = Graph.from_edges(@functions.size, edges) else panic("a module has under 2^30 arguments")
+
+  Demands { given_away, sources }
+}
+
+// A candidate that an instruction takes, and the one that gets it, if one does.
+data Gift { input: u32, receiver: Candidate }
+
+type Collector {
+  candidates: read Candidates,
+  signatures: read Signatures,
+  given_away: List<Int> = [],
+  edges: List<(Int, Int)> = [],
+  // For each of the function's values that's a candidate, its position in the inputs.
+  inputs: List<u32> = [],
+  gifts: List<Gift> = [],
+  // For each input that the block gives away, its gifts less its retains, or none if it's released.
+  unpaid: List<Int?> = [],
+}
+
+fn Collector.add_function(edit self, id: Size, timeline: Timeline) {
+  @inputs.clear()
+  @inputs.grow_to(timeline.caller, no_candidate)
+  @unpaid.grow_to(timeline.inputs.size, none)
+  for index in first_changeable(@signatures, id)..timeline.inputs.size {
+    input = timeline.inputs[index]
+    if input.passing == :owned { @inputs[input.value] = u32(index) }
+  }
+
+  (first, own_count) = (@candidates.firsts[id], @signatures.functions[id].count)
+  var start = 0
+  for place, span in timeline.spans {
+    @collect_gifts(timeline, first, start, span)
+    start = span.argument_end
+    if @gifts.any(gift => gift.input >= own_count) { @count_unpaid(timeline, u32(place)) }
+
+    for Gift { input, receiver } in @gifts {
+      // Owning a cursor costs two updates on each turn of its loop, so it's better to retain it
+      // where it's given. That's only free if the block can't give away its last reference without
+      // ever releasing one.
+      if input >= own_count and (@unpaid[input] else 0) <= 0 { continue }
+      if receiver == no_candidate {
+        @given_away.push(first + input)
+      } else {
+        @edges.push((receiver, first + input))
+      }
+    }
+  }
+}
+
+inline fn Collector.collect_gifts(
+  edit self,
+  timeline: Timeline,
+  first: u32,
+  start: Size,
+  span: Span,
+) {
+  @gifts.clear()
+  jump_start = span.argument_end - timeline.jump_arguments(span).size
+  for index in start..span.argument_end {
+    Argument { value, receiver } = timeline.arguments[index]
+    input = @inputs[value]
+    if input == no_candidate { continue }
+    if index < jump_start {
+      if @signatures.passing[receiver] != :owned { continue }
+      @gifts.push(Gift { input, receiver: @candidates.receivers[receiver] })
+    } else if timeline.inputs[receiver].passing == :owned {
+      @gifts.push(Gift { input, receiver: first + receiver })
+    }
+  }
+}
+
+fn Collector.count_unpaid(edit self, timeline: Timeline, place: u32) {
+  for gift in @gifts { @unpaid[gift.input] = 0 }
+  for gift in @gifts {
+    @unpaid[gift.input] = @unpaid[gift.input].map(count => count + 1)
+  }
+
+  for step in timeline.steps[timeline.step_start(place)..timeline.spans[place].step_end] {
+    (:retain(value, _) | :release(value, _)) = step else continue
+    input = @inputs[value]
+    if input == no_candidate { continue }
+    @unpaid[input] = if step is :retain(_, _) {
+      @unpaid[input].map(count => count - 1)
+    } else {
+      none
+    }
+  }
+}

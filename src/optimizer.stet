@@ -1,0 +1,86 @@
+// Runs the whole pass. Once the conventions are settled, each function is finished on its own.
+import parallel
+import ./analysis { Analysis, analyze, default_batch_size }
+import ./batches { BatchSize }
+import ./borrowing { infer_borrows, write_conventions }
+import ./bytecode { Function, Module }
+import ./checker { check_counts }
+import ./lowering { Lowerer }
+import ./owners { Owners }
+import ./pairing { Pairer }
+import ./problems { Fault, Invalid }
+import ./signatures { Passing, Signatures }
+import ./tally { Tally }
+import ./timeline { Timeline, no_callee }
+
+pub fn optimize(edit module: Module, batch_size: BatchSize = default_batch_size) -> List<Tally>
+    fails Invalid {
+  var analysis = analyze(module, batch_size, proposes_lenders: true)
+  infer_borrows(edit analysis)
+
+  Analysis { signatures, timelines, batches, .. } = take analysis
+  settled = signatures.settled()
+  tallies = parallel.map_parts(edit module.functions, batches, (batch, edit functions) => {
+    var finisher = Finisher { signatures, settled }, part = List<Tally>()
+    for index, edit function in functions {
+      id = batches[batch] + index
+      part.push(finisher.finish(edit function, u32(id), timelines[id]))
+    }
+
+    part
+  })
+
+  var all = List<Tally>()
+  all.reserve_exact(module.functions.size)
+  for part in take tallies { all.append(part) }
+  all
+}
+
+type Finisher {
+  signatures: read Signatures,
+  // The same, as the finished module has them, with nothing left that's newly borrowed.
+  settled: read Signatures,
+  owners: Owners = Owners.new(),
+  pairer: Pairer = Pairer.new(),
+  lowerer: Lowerer = Lowerer.new(),
+}
+
+fn Finisher.finish(edit self, edit function: Function, id: u32, timeline: Timeline) -> Tally {
+  write_conventions(edit function, timeline)
+  transfers = @pairer.cancel_pairs(edit @owners, edit function, timeline, @signatures)
+
+  // A bug in the pass would corrupt memory in someone else's program, so its work is checked too.
+  @check(function, id) catch fault {
+    panic("the pass broke the counts: {fault.in_function(Module { functions: [function] }, 0)}")
+  }
+
+  var borrowed = List<Size>()
+  for position, input in timeline.inputs_at(0) {
+    if input.passing == :newly_borrowed { borrowed.push(position) }
+  }
+
+  (before, after) = (timeline.updates, @lowerer.timeline.updates)
+  Tally { name: function.name, before, after, borrowed, transfers }
+}
+
+// This starts again from the function's bytecode, and holds it to what its callers were told.
+fn Finisher.check(edit self, function: Function, id: u32) fails Fault {
+  @lowerer.lower(function, @settled)
+  check_counts(edit @owners, edit @lowerer.timeline, @settled)
+  if not fits_signature(@lowerer.timeline, @settled, id) {
+    panic("the pass broke the signature of {function.name}")
+  }
+}
+
+fn fits_signature(timeline: Timeline, signatures: Signatures, id: u32) -> Bool {
+  (inputs, expected) = (timeline.inputs_at(0), signatures.parameters(id))
+  if inputs.size != expected.size { return false }
+  for index, input in inputs {
+    if input.passing != expected[index] { return false }
+  }
+
+  signatures.functions[id].may_store
+    or not (timeline.has_store or timeline.calls.any(call => {
+      call.callee != no_callee and signatures.functions[call.callee].may_store
+    }))
+}
