@@ -4,8 +4,8 @@ import refcount { Invalid, Module, Optimized, check, optimize, parse }
 import /bench/program { Plan, whole_program }
 import /src/analysis { analyze }
 import /src/optimizer
-import /src/plain/checker as plain_checker
-import /src/plain/optimizer as plain_optimizer
+import ./plain/checker as plain_checker
+import ./plain/optimizer as plain_optimizer
 import ./generator { random_module }
 import ./mutation { malformed, mutated }
 

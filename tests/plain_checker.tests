@@ -3,7 +3,7 @@
 import random
 import refcount { check }
 import /src/bytecode { BlockId, Function, Instruction, Module, Parameter, Value }
-import /src/plain/shape { shapes_of }
+import ./plain/shape { shapes_of }
 import ./generator { random_module }
 import ./machine { Options, run }
 import ./mutation { mutated }
