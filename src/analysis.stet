@@ -1,7 +1,7 @@
 // Checks a whole module on all cores, and keeps what the pass needs to know about it.
 import graph { Graph }
 import parallel
-import ./batches { BatchSize, function_batches }
+import ./batches { BatchSize, function_batches, joined }
 import ./bytecode { Module }
 import ./checker { check_counts }
 import ./lenders { Proposer }
@@ -28,23 +28,24 @@ pub fn analyze(
   batch_size: BatchSize = default_batch_size,
   proposes_lenders: Bool = false,
 ) -> Analysis fails Invalid {
-  var signatures = Signatures.of(module), timelines = List<Timeline>(), callees = Graph.new()
+  var signatures = Signatures.of(module)
   batches = function_batches(module.functions, batch_size)
   lowered = parallel.filled_by(
     batches.size - 1,
     batch => lower_batch(module, signatures, batches[batch], batches[batch + 1], proposes_lenders),
   )
 
-  timelines.reserve_exact(module.functions.size)
+  var parts = List<List<Timeline>>(), callees = Graph.new(), has_store = List<Bool>()
   for batch in take lowered {
     callees.append(batch.callees)
-    timelines.append(batch.timelines)
+    has_store.extend(batch.has_store)
+    parts.push(batch.timelines)
   }
 
-  may_store = callees.ancestors(timelines.map(timeline => timeline.has_store))
+  may_store = callees.ancestors(has_store)
   for id, edit signature in signatures.functions { signature.may_store = may_store[id] }
 
-  parallel.parts(edit timelines, batches, (batch, edit part) => {
+  parts.parallel_each((batch, edit part) => {
     var owners = Owners.new()
     for index, edit timeline in part {
       check_counts(edit owners, edit timeline, signatures) catch fault {
@@ -53,10 +54,14 @@ pub fn analyze(
     }
   })
 
-  Analysis { signatures, timelines, callees, batches }
+  Analysis { signatures, timelines: joined(parts), callees, batches }
 }
 
-data Batch { timelines: List<Timeline> = [], callees: Graph = Graph.new() }
+data Batch {
+  timelines: List<Timeline> = [],
+  callees: Graph = Graph.new(),
+  has_store: List<Bool> = [],
+}
 
 fn lower_batch(
   module: Module,
@@ -72,6 +77,7 @@ fn lower_batch(
     }
 
     if proposes_lenders { proposer.propose_lenders(edit lowerer) }
+    batch.has_store.push(lowerer.timeline.has_store)
     batch.timelines.push(copy lowerer.timeline)
     for call in lowerer.timeline.calls {
       if call.callee != no_callee { batch.callees.add(call.callee) }

@@ -26,3 +26,19 @@ pub fn function_batches(functions: [Function], target: BatchSize) -> List<Int> {
 pub fn weight_of(function: Function) -> Size {
   1 + function.value_names.size + function.blocks.size
 }
+
+// Moves the items into a list for each batch. `parallel.parts` could edit them where they are, but
+// it shares them out by their number, and so gives a run of large functions to one core.
+pub fn split_up<T>(take items: List<T>, bounds: [Int]) -> List<List<T>> {
+  var parts = List<List<T>>()
+  for batch in reverse 0..bounds.size - 1 { parts.push(items.split_off(bounds[batch])) }
+  parts.reverse()
+  parts
+}
+
+pub fn joined<T>(take parts: List<List<T>>) -> List<T> {
+  var items = List<T>()
+  items.reserve_exact(parts.sum(part => part.size))
+  for part in take parts { items.append(part) }
+  items
+}

@@ -1,7 +1,6 @@
 // Runs the whole pass. Once the conventions are settled, each function is finished on its own.
-import parallel
 import ./analysis { Analysis, analyze, default_batch_size }
-import ./batches { BatchSize }
+import ./batches { BatchSize, split_up }
 import ./borrowing { infer_borrows, write_conventions }
 import ./bytecode { Function, Module }
 import ./checker { check_counts }
@@ -20,21 +19,31 @@ pub fn optimize(edit module: Module, batch_size: BatchSize = default_batch_size)
 
   Analysis { signatures, timelines, batches, .. } = take analysis
   settled = signatures.settled()
-  tallies = parallel.map_parts(edit module.functions, batches, (batch, edit functions) => {
-    var finisher = Finisher { signatures, settled }, part = List<Tally>()
-    for index, edit function in functions {
-      id = batches[batch] + index
-      part.push(finisher.finish(edit function, u32(id), timelines[id]))
-    }
+  var parts = List<Part>(), functions = split_up(module.functions.take(), batches)
+  for batch, part in take split_up(timelines, batches) {
+    parts.push(Part { functions: functions[batch].take(), timelines: part })
+  }
 
-    part
+  parts.parallel_each((batch, edit part) => {
+    var finisher = Finisher { signatures, settled }
+    for index, timeline in take part.timelines.take() {
+      id = u32(batches[batch] + index)
+      part.tallies.push(finisher.finish(edit part.functions[index], id, timeline))
+    }
   })
 
-  var all = List<Tally>()
-  all.reserve_exact(module.functions.size)
-  for part in take tallies { all.append(part) }
-  all
+  var tallies = List<Tally>()
+  tallies.reserve_exact(signatures.functions.size)
+  module.functions.reserve_exact(signatures.functions.size)
+  for part in take parts {
+    module.functions.append(part.functions)
+    tallies.append(part.tallies)
+  }
+
+  tallies
 }
+
+data Part { functions: List<Function>, timelines: List<Timeline>, tallies: List<Tally> = [] }
 
 type Finisher {
   signatures: read Signatures,
