@@ -7,6 +7,7 @@ import ./checker { check_counts }
 import ./lenders { Proposer }
 import ./lowering { Lowerer }
 import ./owners { Owners }
+import ./prefetch { prefetch_blocks, prefetch_timeline }
 import ./problems { Invalid }
 import ./signatures { Signatures }
 import ./timeline { Timeline, no_callee }
@@ -42,13 +43,12 @@ pub fn analyze(
     parts.push(batch.timelines)
   }
 
-  may_store = callees.ancestors(has_store)
-  for id, edit signature in signatures.functions { signature.may_store = may_store[id] }
-
+  signatures.may_store = callees.ancestors(has_store)
   parts.parallel_each((batch, edit part) => {
     var owners = Owners.new()
-    for index, edit timeline in part {
-      check_counts(edit owners, edit timeline, signatures) catch fault {
+    for index in 0..part.size {
+      if part.get(index + 1) is some(next) { prefetch_timeline(next) }
+      check_counts(edit owners, edit part[index], signatures) catch fault {
         fail fault.in_function(module, u32(batches[batch] + index))
       }
     }
@@ -72,6 +72,7 @@ fn lower_batch(
 ) -> Batch fails Invalid {
   var lowerer = Lowerer.new(), proposer = Proposer.new(), batch = Batch {}
   for id in from..to {
+    if id + 1 < to { prefetch_blocks(module.functions[id + 1]) }
     lowerer.lower(module.functions[id], signatures) catch fault {
       fail fault.in_function(module, u32(id))
     }

@@ -9,6 +9,7 @@ import ./bytecode { Function, FunctionId }
 import ./candidates { Candidate, Candidates, Demands, first_changeable }
 import ./lenders { Auditor }
 import ./owners { Owners }
+import ./prefetch { prefetch_timeline }
 import ./timeline { Timeline }
 
 // Every candidate starts out borrowed, so that functions which only pass a value round among
@@ -107,7 +108,9 @@ type Try {
 
 fn Try.run(edit self, analysis: Analysis, ids: [FunctionId]) {
   @failed.clear()
-  for id in ids {
+  for index, id in ids {
+    if ids.get(index + 2) is some(later) { analysis.timelines.prefetch(later) }
+    if ids.get(index + 1) is some(next) { prefetch_timeline(analysis.timelines[next]) }
     @failed.push(@auditor.failed_loans(edit @owners, analysis.timelines[id], analysis.signatures))
   }
 }

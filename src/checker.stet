@@ -41,27 +41,24 @@ Checker is Observer {
   }
 
   inline fn finish(edit self, owners: Owners) fails Fault {
-    holding = owners.holdings.list.first() else return
-    fail owners.fault(at_exit, :leaked(holding.value))
+    if owners.holdings.size > 0 {
+      fail owners.fault(at_exit, :leaked(owners.holdings.at(0).value))
+    }
   }
 }
 
 // A value whose count on this edge differs from its count on the first edge to the same block.
 fn unbalanced_value(holdings: Holdings, expected: Snapshot) -> Value? {
   var found: Value? = none
-  holdings.each_changed(expected, holding => {
-    count = if holdings.slot_of(holding.value) is some(slot) {
-      holdings.list[slot].count
-    } else {
-      0
-    }
+  holdings.each_changed(expected, :count, holding => {
+    count = if holdings.slot_of(holding.value) is some(slot) { holdings.at(slot).count } else { 0 }
 
     if count != holding.count and found is none { found = holding.value }
   })
 
-  if found is not none or expected.size == holdings.list.size { return found }
+  if found is not none or expected.size == holdings.size { return found }
 
   hint.cold_path()
   known = Set.of(holdings.listed_in(expected).map(holding => holding.value))
-  holdings.list.first_where(holding => not known.has(holding.value))?.value
+  holdings.list().first_where(holding => not known.has(holding.value))?.value
 }

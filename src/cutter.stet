@@ -141,10 +141,10 @@ Cutter is Observer {
 }
 
 inline fn stretch_of(holdings: Holdings, value: Value) -> Stretch {
-  if holdings.slot_of(value) is some(slot) { holdings.list[slot].tag } else { unheld }
+  if holdings.slot_of(value) is some(slot) { holdings.at(slot).tag } else { unheld }
 }
 
-fn Cutter.arrive(edit self, owners: Owners, target: Place, side: u32) {
+simd fn Cutter.arrive(edit self, owners: Owners, target: Place, side: u32) {
   edit join = @joins[target]
   edge = join.arrived
   join.arrived += 1
@@ -159,7 +159,7 @@ fn Cutter.arrive(edit self, owners: Owners, target: Place, side: u32) {
     return
   }
 
-  owners.holdings.each_changed(first, Holding { value, tag, .. } => {
+  owners.holdings.each_changed(first, :tag, Holding { value, tag, .. } => {
     stretch = stretch_of(owners.holdings, value)
     if stretch == tag { return }
     @differences.push(Difference { value, edge, stretch, previous: join.last_difference })
@@ -181,8 +181,8 @@ fn Cutter.enter_join(edit self, edit holdings: Holdings, timeline: Timeline) {
   }
 
   if span.is_loop_head {
-    for slot in 0..u32(holdings.list.size) {
-      if not may_have(@retained_in_cycle[span.cycle - 1], holdings.list[slot].value) { continue }
+    for slot in 0..holdings.size {
+      if not may_have(@retained_in_cycle[span.cycle - 1], holdings.at(slot).value) { continue }
       _ = @merge_at(edit holdings, slot, first_merge, span.edges_in)
     }
   }
@@ -198,7 +198,7 @@ inline fn Cutter.merge_at(
   first_merge: u32,
   edge_count: u32,
 ) -> Stretch {
-  Holding { value, tag, .. } = holdings.list[slot]
+  Holding { value, tag, .. } = holdings.at(slot)
   if @merges.get(first_merge) is some(first) and tag >= first.stretch { return tag }
 
   stretch = @stretches.merge(tag, edge_count)

@@ -2,6 +2,19 @@ import random
 
 const value_count = 80
 
+fn changed(before: [Holding], now: [Holding], aspect: Aspect) -> List<Holding> {
+  var found = List<Holding>()
+  for slot, holding in before {
+    is_same = now.get(slot) is some(it)
+      and it.value == holding.value
+      and (if aspect == :count { it.count == holding.count } else { it.tag == holding.tag })
+
+    if not is_same { found.push(holding) }
+  }
+
+  found
+}
+
 test "holdings and their snapshots behave as plain lists and their copies do" (seed: u32) {
   var rng = random.new(seed), holdings = Holdings.new()
   for _ in 0..2 {
@@ -14,10 +27,12 @@ test "holdings and their snapshots behave as plain lists and their copies do" (s
       match (rng.below(20), slot) {
         (0 | 1, _) => snapshots.push((holdings.save(), model))
         (2, _) => if rng.choice(snapshots.last_items(3)) is some((snapshot, listed)) {
-          var visited = List<Holding>()
-          holdings.each_changed(snapshot, holding => visited.push(holding))
-          expect visited == listed.filter(holding => visited.has(holding))
-          expect listed.all(holding => visited.has(holding) or model.has(holding))
+          for aspect in Aspect.all {
+            var visited = List<Holding>()
+            holdings.each_changed(snapshot, aspect, holding => visited.push(holding))
+            expect visited == changed(listed, model, aspect)
+          }
+
           expect holdings.listed_in(snapshot) == listed
           holdings.restore(snapshot)
           model = listed
@@ -40,7 +55,7 @@ test "holdings and their snapshots behave as plain lists and their copies do" (s
         }
       }
 
-      expect holdings.list == model
+      expect holdings.list() == model
     }
   }
 }

@@ -5,6 +5,7 @@ import hint
 import ./bytecode { Block, BlockId, Exit, Field, Function, Instruction, Kind, Parameter, Value }
 import ./dominators { Edge }
 import ./flow { Flow, Region, unreached }
+import ./prefetch { prefetch_code }
 import ./problems { Fault, Problem }
 import ./signatures { Signatures, passing_of, sink }
 import ./tally { Updates }
@@ -81,7 +82,7 @@ fn Lowerer.begin(edit self, function: Function) {
 
   for block in function.blocks {
     @input_starts.push(u32(timeline.inputs.size))
-    block.instructions.prefetch(0)
+    prefetch_code(block)
     for Parameter { value, convention } in block.parameters {
       lender = if convention is :borrowed_from(named) { named } else { caller }
       timeline.inputs.push(Input { value, passing: passing_of(convention), lender })
@@ -236,11 +237,10 @@ inline fn Lowerer.add_instruction(
     :set(field, value) => {
       @read(field.object, position)
       sort = @use(value, position)
+      if sort == :number { return }
       @give_up(value, sort, position)
-      if sort != :number {
-        @timeline.steps.push(:store)
-        @timeline.has_store = true
-      }
+      @timeline.calls[@timeline.calls.size - 1].may_store = true
+      @timeline.has_store = true
     }
     :call(result, callee, arguments) => {
       signature =
@@ -311,7 +311,6 @@ inline fn Lowerer.read(edit self, object: Value, position: Position) fails Fault
 }
 
 inline fn Lowerer.give_up(edit self, value: Value, sort: Sort, position: Position) {
-  if sort != :counted { return }
   start = @timeline.arguments.size
   @add_argument(value, sort, sink)
   @add_call(no_callee, no_result, start, position)
@@ -326,7 +325,8 @@ inline fn Lowerer.add_argument(edit self, value: Value, sort: Sort, receiver: u3
 inline fn Lowerer.add_call(edit self, callee: u32, result: Value, start: Size, position: Position) {
   edit timeline = @timeline
   timeline.steps.push(:call(u32(timeline.calls.size), position))
-  timeline.calls.push(Call { callee, result, start: u32(start), end: u32(timeline.arguments.size) })
+  (end, time) = (u32(timeline.arguments.size), u32(timeline.steps.size))
+  timeline.calls.push(Call { callee, result, start: u32(start), end, time, may_store: false })
   if result != no_result {
     @origins.push(Edge { source: timeline.caller, target: result })
   }

@@ -82,9 +82,9 @@ test "a timeline leaves out dead blocks, numbers and the updates of nil" {
     :jump(1, 0),
     :read(0, 0),
     :read(0, 1),
-    :store,
+    :call(0, 1),
     :jump(2, 0),
-    :call(0, at_exit),
+    :call(1, at_exit),
     :finish,
   ]
 }

@@ -7,6 +7,7 @@ import ./checker { check_counts }
 import ./lowering { Lowerer }
 import ./owners { Owners }
 import ./pairing { Pairer }
+import ./prefetch { prefetch_blocks, prefetch_code, prefetch_timeline }
 import ./problems { Fault, Invalid }
 import ./signatures { Passing, Signatures }
 import ./tally { Tally }
@@ -26,7 +27,13 @@ pub fn optimize(edit module: Module, batch_size: BatchSize = default_batch_size)
 
   parts.parallel_each((batch, edit part) => {
     var finisher = Finisher { signatures, settled }
-    for index, timeline in take part.timelines.take() {
+    own = part.timelines.take()
+    for index, timeline in own {
+      if own.get(index + 1) is some(next) {
+        prefetch_timeline(next)
+        prefetch_blocks(part.functions[index + 1])
+      }
+
       id = u32(batches[batch] + index)
       part.tallies.push(finisher.finish(edit part.functions[index], id, timeline))
     }
@@ -55,6 +62,7 @@ type Finisher {
 }
 
 fn Finisher.finish(edit self, edit function: Function, id: u32, timeline: Timeline) -> Tally {
+  for block in function.blocks { prefetch_code(block) }
   write_conventions(edit function, timeline)
   transfers = @pairer.cancel_pairs(edit @owners, edit function, timeline, @signatures)
 
@@ -88,8 +96,5 @@ fn fits_signature(timeline: Timeline, signatures: Signatures, id: u32) -> Bool {
     if input.passing != expected[index] { return false }
   }
 
-  signatures.functions[id].may_store
-    or not (timeline.has_store or timeline.calls.any(call => {
-      call.callee != no_callee and signatures.functions[call.callee].may_store
-    }))
+  signatures.may_store[id] == timeline.calls.any(call => call.may_store)
 }

@@ -3,6 +3,7 @@
 import hint
 import ./batches { BatchSize, function_batches, weight_of }
 import ./bytecode { Exit, Field, Function, Instruction, Module, Parameter, Value }
+import ./prefetch { prefetch_blocks, prefetch_code }
 
 const batches_per_wave = 16
 
@@ -72,6 +73,8 @@ simd fn Printer.write(edit self, functions: [Function], callees: Spellings, from
   out.clear()
   for id in from..to {
     function = functions[id]
+    if id + 1 < to { prefetch_blocks(functions[id + 1]) }
+    for block in function.blocks { prefetch_code(block) }
     @values.set(function.value_names.size, value => function.value_names[value][..])
     @labels.set(function.blocks.size, block => function.blocks[block].label[..])
     if id > 0 { out.extend("\n\n") }

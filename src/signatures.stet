@@ -1,4 +1,4 @@
-// What a caller has to know about each function, in two flat lists that stay in the cache.
+// What a caller has to know about each function, in flat lists that stay in the cache.
 import ./bytecode { Convention, FunctionId, Kind, Module }
 import ./problems { Invalid, Site, invalid }
 
@@ -24,16 +24,15 @@ pub type ParameterId = u32
 // A made-up owned parameter, to which `new`, `set` and `return` pass what they take.
 pub const sink: ParameterId = 0
 
-pub data Signature {
-  first: ParameterId,
-  count: u32,
-  result: Kind,
-  is_exported: Bool,
-  // Whether a call may overwrite a field that holds an object, and so free what was lent from it.
-  may_store: Bool = false,
-}
+pub data Signature { first: ParameterId, count: u32, result: Kind, is_exported: Bool }
 
-pub data Signatures { functions: List<Signature>, passing: List<Passing> }
+pub data Signatures {
+  functions: List<Signature>,
+  passing: List<Passing>,
+  // For each function, whether a call may overwrite a field that holds an object, and so free what
+  // was lent from it. It's filled in once they've all been lowered.
+  may_store: List<Bool> = [],
+}
 
 pub fn Signatures.of(module: Module) -> Signatures fails Invalid {
   var signatures = Signatures { functions: [], passing: [:owned] }
@@ -64,7 +63,7 @@ pub fn Signatures.of(module: Module) -> Signatures fails Invalid {
 // The signatures once the updates that make up for each new loan have been written down.
 pub fn Signatures.settled(self) -> Signatures {
   passing = @passing.map(it => if it == :newly_borrowed { Passing.borrowed } else { it })
-  Signatures { functions: @functions, passing }
+  Signatures { ..self, passing }
 }
 
 pub inline fn Signatures.parameters(self, id: FunctionId) -> [Passing] {

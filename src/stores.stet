@@ -7,9 +7,19 @@ import ./timeline { Time, Timeline, no_callee }
 // definition. So each path counts as its earliest time, and each block wants its latest path.
 // Going from the last block to the first finds that path first, so each block is settled once.
 pub fn spread_stores(edit timeline: Timeline, signatures: Signatures) {
-  var pending = List<Place>()
+  for edit call in timeline.calls {
+    if call.callee != no_callee { call.may_store = signatures.may_store[call.callee] }
+  }
+
+  var pending = List<Place>(), calls_left = timeline.calls.size
   for source in reverse 0..u32(timeline.spans.size) {
-    time = max(last_store(timeline, signatures, source), timeline.spans[source].last_store_before)
+    var time = timeline.spans[source].last_store_before
+    while calls_left > 0 and timeline.calls[calls_left - 1].time > timeline.step_start(source) {
+      calls_left -= 1
+      call = timeline.calls[calls_left]
+      time = max(time, if call.may_store { call.time } else { 0 })
+    }
+
     if time == 0 { continue }
 
     var place = source
@@ -24,23 +34,6 @@ pub fn spread_stores(edit timeline: Timeline, signatures: Signatures) {
       place = pending.pop() else break
     }
   }
-}
-
-inline fn last_store(timeline: Timeline, signatures: Signatures, place: Place) -> Time {
-  for index in reverse timeline.step_start(place)..timeline.spans[place].step_end {
-    stores = match timeline.steps[index] {
-      :store => true
-      :call(number, _) => {
-        callee = timeline.calls[number].callee
-        callee != no_callee and signatures.functions[callee].may_store
-      }
-      else => false
-    }
-
-    if stores { return index + 1 }
-  }
-
-  0
 }
 
 inline fn targets(timeline: Timeline, place: Place) -> [Place; 2] {

@@ -23,7 +23,6 @@ pub type Step =
   | nil(value: Value)
   // It holds a position in `calls`. A `new`, `set` or `return` counts as a call with no callee.
   | call(index: u32, position: Position)
-  | store
   // Each block ends with one of these. A jump's arguments run to the end of its block's.
   | jump(target: Place, first_argument: u32)
   | branch(first: Place, second: Place)
@@ -32,8 +31,17 @@ pub type Step =
 pub const no_callee = FunctionId.max_value()
 pub const no_result = Value.max_value()
 
-// A result is an object that the function then owns. The arguments are a range of `arguments`.
-pub data Call { callee: FunctionId, result: Value, start: u32, end: u32 }
+pub data Call {
+  callee: FunctionId,
+  // An object that the function then owns.
+  result: Value,
+  // The arguments are this range of the timeline's.
+  start: u32,
+  end: u32,
+  time: Time,
+  // For a real call, `spread_stores` fills this in.
+  may_store: Bool,
+}
 
 // A call's receiver is a `ParameterId`, and a jump's is a position in `inputs`.
 pub data Argument { value: Value, receiver: u32 }

@@ -39,7 +39,7 @@ pub trait Observer {
 }
 
 // Apart from the observer's failures, it fails if there's no reference to release or give.
-pub fn walk<O: Observer>(
+pub simd fn walk<O: Observer>(
   edit owners: Owners,
   edit observer: O,
   timeline: Timeline,
@@ -49,23 +49,14 @@ pub fn walk<O: Observer>(
   var place: Place = 0
   enter(edit owners, edit observer, timeline, place)
   for index, step in timeline.steps {
-    now = u32(index + 1)
     match step {
       :read(value, position) => observer.use(owners, value, position)
       :retain(value, position) => retain(edit owners, edit observer, value, position)
       :release(value, position) => release(edit owners, edit observer, value, position)
-      :lend(value, lender) => owners.define_lent(value, lender, now)
+      :lend(value, lender) => owners.define_lent(value, lender, u32(index + 1))
       :nil(value) => owners.define_lent(value, timeline.caller, after_every_store)
-      :store => owners.last_store = now
-      :call(number, position) => call(
-        edit owners,
-        edit observer,
-        timeline,
-        signatures,
-        timeline.calls[number],
-        position,
-        now,
-      )
+      :call(number, position) =>
+        call(edit owners, edit observer, timeline, signatures, timeline.calls[number], position)
       :jump(_, _) | :branch(_, _) | :finish => {
         if step is :jump(target, first) {
           arguments = timeline.arguments[first..timeline.spans[place].argument_end]
@@ -90,8 +81,12 @@ pub fn walk<O: Observer>(
   }
 }
 
-fn enter<O: Observer>(edit owners: Owners, edit observer: O, timeline: Timeline, place: Place)
-    fails Fault {
+inline fn enter<O: Observer>(
+  edit owners: Owners,
+  edit observer: O,
+  timeline: Timeline,
+  place: Place,
+) fails Fault {
   span = timeline.spans[place]
   if owners.entries[place] is some(snapshot) { owners.holdings.restore(snapshot) }
   (owners.block, owners.last_store) = (span.block, span.last_store_before)
@@ -126,7 +121,6 @@ inline fn call<O: Observer>(
   signatures: Signatures,
   details: Call,
   position: Position,
-  now: Time,
 ) fails Fault {
   arguments = timeline.arguments[details.start..details.end]
   var owned = 0
@@ -144,9 +138,7 @@ inline fn call<O: Observer>(
     }
   }
 
-  if details.callee != no_callee and signatures.functions[details.callee].may_store {
-    owners.last_store = now
-  }
+  owners.last_store = if details.may_store { details.time } else { owners.last_store }
 
   // These come last, since a borrowed argument has to outlast whatever the callee frees.
   if owned < arguments.size {
@@ -214,7 +206,7 @@ inline fn retain<O: Observer>(
 ) fails Fault {
   if owners.holdings.slot_of(value) is some(slot) {
     observer.later_retain(owners, value)
-    owners.holdings.set_count(slot, owners.holdings.list[slot].count + 1)
+    owners.holdings.set_count(slot, owners.holdings.at(slot).count + 1)
   } else {
     observer.use(owners, value, position)
     owners.holdings.add(value, observer.first_retain(value, position))
@@ -228,7 +220,7 @@ inline fn release<O: Observer>(
   position: Position,
 ) fails Fault {
   slot = owners.holdings.slot_of(value) else fail owners.fault(position, :not_owned(value))
-  holding = owners.holdings.list[slot]
+  holding = owners.holdings.at(slot)
   if holding.count > 1 {
     owners.holdings.set_count(slot, holding.count - 1)
   } else {
@@ -240,7 +232,7 @@ inline fn release<O: Observer>(
 inline fn give<O: Observer>(edit owners: Owners, edit observer: O, value: Value, position: Position)
     fails Fault {
   slot = owners.holdings.slot_of(value) else fail owners.fault(position, :not_owned(value))
-  holding = owners.holdings.list[slot]
+  holding = owners.holdings.at(slot)
   tag = observer.give(holding, position)
   if holding.count > 1 {
     owners.holdings.set_count(slot, holding.count - 1)
