@@ -6,10 +6,14 @@ import masks
 pub data Mistake { offset: Size, message: Text }
 
 // A run of letters, digits and underscores, which may be empty. `head` and `tail` hold its first 16
-// bytes, padded with zeros. In a longer word, `tail` is a hash of all that follows the head.
-pub data Word { start: Size, size: Size, head: u64, tail: u64 }
+// bytes, padded with zeros. In a longer word, `tail` is a hash of all that follows the head, with
+// the top bit set, which no ASCII has.
+pub data Word { start: Int, size: Int, head: u64, tail: u64 }
 
-pub const packed_size = 16
+const packed_size = 16
+const long_mark: u64 = 1 << 63
+
+pub inline fn Word.is_long(self) -> Bool { @tail & long_mark != 0 }
 
 pub inline fn Word.spelling(self, text: Str) -> Str { text[@start..@start + @size] }
 
@@ -91,6 +95,11 @@ pub inline fn Lexer.eat(edit self, mark: u8) -> Bool {
   true
 }
 
+pub inline fn Lexer.eat_after_space(edit self, mark: u8) -> Bool {
+  @skip_usual(" ")
+  @eat(mark)
+}
+
 pub inline fn Lexer.expect_mark(edit self, mark: u8) fails Mistake {
   if not @eat(mark) { fail missing_mark(@at, mark) }
 }
@@ -136,8 +145,12 @@ pub inline fn Lexer.eat_keyword(edit self, literal: Str) -> Bool {
   true
 }
 
-inline fn is_in_word(byte: u8) -> Bool {
-  ((byte | 0x20) -% 'a' < 26) | (byte -% '0' < 10) | (byte == '_')
+// The sums move the letters, and then the digits, to the lowest signed bytes, since vectors only
+// compare those in one step.
+inline fn ends_word(byte: u8) -> Bool {
+  letter = i8.wrap((byte | 0x20) +% (128 - 'a'))
+  digit = i8.wrap(byte +% (128 - '0'))
+  (letter > -128 + 25) & (digit > -128 + 9) & (byte != '_')
 }
 
 // For each size of word, the bytes of its head and its tail that it fills.
@@ -150,15 +163,14 @@ inline fn low_bytes(count: Int) -> u64 {
 inline fn short_word_at(text: [u8], start: Size) -> Word? {
   if start + packed_size > text.size { return none }
   row = text[start..start + packed_size]
-  ends = ~masks.bitmask_x16(lane => is_in_word(row[lane]))
-  size = ends.trailing_zeros()
+  size = masks.bitmask_x16(lane => ends_word(row[lane])).trailing_zeros()
   if not (0 < size < packed_size) { return none }
 
   (head, tail) = filled_bytes[size]
   Word { start, size, head: row.load_le64(0) & head, tail: row.load_le64(8) & tail }
 }
 
-const word_characters = ascii_set_where(byte => is_in_word(byte))
+const word_characters = ascii_set_where(byte => not ends_word(byte))
 
 fn next_word(text: [u8], from: Size) -> Word {
   hint.no_inline()
@@ -169,6 +181,7 @@ fn next_word(text: [u8], from: Size) -> Word {
   var tail = bytes[min(8, bytes.size)..].load_le64_padded()
   for at in packed_size..bytes.size by 8 {
     tail = scrambled(tail) +% bytes.load_le64(min(at, bytes.size - 8))
+    tail |= long_mark
   }
 
   Word { start, size: bytes.size, head: bytes.load_le64_padded(), tail }

@@ -1,6 +1,6 @@
 // Numbers the names in a text, in the order that they're first seen.
 import hint
-import ./lexer { Word, packed_size, scrambled }
+import ./lexer { Word, scrambled }
 
 pub type Names {
   // Where each name was first seen.
@@ -40,22 +40,27 @@ pub inline fn Names.prefetch(self, word: Word) {
   @words.prefetch(Int(@slots[@first_slot(word)]) - 1)
 }
 
-inline fn Names.first_slot(self, word: Word) -> Size {
-  Int.wrap(scrambled(word.head +% (word.tail *% 0x2545_f491_4f6c_dd1d))) & (@slots.size - 1)
+inline fn Names.first_slot(self, word: Word) -> Int {
+  Int.wrap(scrambled(word.head +% (word.tail *% 0x4f6c_dd1d))) & (@slots.size - 1)
 }
 
-inline fn Names.slot_for(self, text: Str, word: Word, word_text: Str) -> Size {
+inline fn Names.slot_for(self, text: Str, word: Word, word_text: Str) -> Int {
   var slot = @first_slot(word)
   while @slots[slot] != 0 {
     known = @words[@slots[slot] - 1]
-    if known.head == word.head and known.tail == word.tail and known.size == word.size {
-      if word.size <= packed_size or known.spelling(text) == word.spelling(word_text) { break }
+    if known.head == word.head and known.tail == word.tail {
+      if not word.is_long() or is_same_spelling(text, known, word_text, word) { break }
     }
 
     slot = (slot + 1) & (@slots.size - 1)
   }
 
   slot
+}
+
+fn is_same_spelling(text: Str, word: Word, other_text: Str, other: Word) -> Bool {
+  hint.no_inline()
+  word.spelling(text) == other.spelling(other_text)
 }
 
 fn Names.grow(edit self, text: Str) {

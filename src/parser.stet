@@ -177,8 +177,7 @@ inline fn Parser.block_body(edit self, edit lexer: Lexer) -> Exit fails Mistake 
     if word.size == 0 { fail mistake(word.start, "expected an instruction") }
 
     // Looking for the = first lets a value have any name, even that of an instruction.
-    lexer.skip_usual(" ")
-    if lexer.eat_usual("= ") or lexer.eat('=') {
+    if lexer.eat_usual(" = ") or lexer.eat_after_space('=') {
       instruction = @definition(edit lexer, @values.number(@text, word))
       @instructions.push(instruction)
     } else if word.spells("retain") {
