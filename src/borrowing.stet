@@ -4,6 +4,7 @@
 // release the argument. Pairing then cancels that retain with at least one release, which pays for
 // the two updates that were added.
 import graph { Graph }
+import parallel
 import ./analysis { Analysis }
 import ./bytecode { Function, FunctionId }
 import ./candidates { Candidate, Candidates, Demands, first_changeable }
@@ -14,30 +15,48 @@ import ./timeline { Timeline }
 
 // Every candidate starts out borrowed, so that functions which only pass a value round among
 // themselves can all borrow it.
-pub fn infer_borrows(edit analysis: Analysis, window: Size = 512) {
+pub fn infer_borrows(edit analysis: Analysis) {
   candidates = Candidates.of(analysis)
-  demands = candidates.demands(analysis)
+  (demands, (callers, order)) = parallel.both_complete(
+    () => candidates.demands(analysis),
+    () => (analysis.callees.reversed(), callees_first(analysis.callees)),
+  )
 
   // allow(slow-guard): The search visits each start anyway.
   stays_owned = demands.sources.reached(demands.given_away)
 
   assume_borrowed(edit analysis, candidates, stays_owned)
-  withdraw_failed_loans(edit analysis, candidates, demands.sources, stays_owned, window)
+  withdraw_failed_loans(edit analysis, candidates, demands.sources, stays_owned, callers, order)
+}
+
+fn callees_first(callees: Graph) -> List<FunctionId> {
+  // allow(slow-guard): The search visits each start anyway.
+  callees.postorder(List.filled_by(callees.node_count, id => id))
 }
 
 fn assume_borrowed(edit analysis: Analysis, candidates: Candidates, stays_owned: [Bool]) {
   edit signatures = analysis.signatures
-  for id, edit timeline in analysis.timelines {
-    first = candidates.firsts[id]
-    for index in first_changeable(signatures, id)..timeline.inputs.size {
-      if timeline.inputs[index].passing != :owned or stays_owned[first + index] { continue }
-      timeline.inputs[index].passing = :newly_borrowed
-      if index < signatures.functions[id].count {
-        signatures.passing[signatures.functions[id].first + index] = :newly_borrowed
+  parallel.parts(edit analysis.timelines, analysis.batches, (batch, edit timelines) => {
+    for offset, edit timeline in timelines {
+      id = analysis.batches[batch] + offset
+      for index in first_changeable(signatures, id)..timeline.inputs.size {
+        if timeline.inputs[index].passing == :owned
+            and not stays_owned[candidates.firsts[id] + index] {
+          timeline.inputs[index].passing = :newly_borrowed
+        }
       }
+    }
+  })
+
+  for id, edit passing in signatures.passing {
+    if passing == :owned and candidates.find(u32(id)) is some(number) and not stays_owned[number] {
+      passing = :newly_borrowed
     }
   }
 }
+
+const window = 512
+const most_tasks = 32
 
 // A loan to a block can be cut short by a store or by the lender's release. Such a parameter goes
 // back to being owned, as do those that are passed to it. That can end other loans, so each
@@ -51,22 +70,21 @@ fn withdraw_failed_loans(
   candidates: Candidates,
   sources: Graph,
   take stays_owned: List<Bool>,
-  window: Size,
+  callers: Graph,
+  order: [FunctionId],
 ) {
   count = analysis.timelines.size
-  callers = analysis.callees.reversed()
   var due = Worklist {
     is_waiting: List.filled(count, false),
     has_changed: List.filled(count, false),
   }
 
-  // allow(slow-guard): The search visits each start anyway.
-  for id in analysis.callees.postorder(List.filled_by(count, id => id)) { due.add(id) }
+  for id in order { due.add(id) }
 
   var tries = List<Try>(), again = Try {}
   while not due.queue.is_empty() {
     ids = due.look_ahead(window)
-    tries.grow_to(min(ids.size.ceil_div(8), 32), Try {})
+    tries.grow_to(min(ids.size.ceil_div(8), most_tasks), Try {})
     share = ids.size.ceil_div(tries.size)
     tries.parallel_each((index, edit it) => {
       it.run(analysis, ids[min(index * share, ids.size)..min((index + 1) * share, ids.size)])

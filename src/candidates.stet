@@ -3,7 +3,8 @@ import graph { Graph }
 import parallel
 import ./analysis { Analysis }
 import ./bytecode { FunctionId, Value }
-import ./signatures { Signatures }
+import ./prefetch { prefetch_timeline }
+import ./signatures { ParameterId, Signatures }
 import ./timeline { Argument, Span, Timeline }
 
 // Every input in the module has a number, whether or not it's a candidate.
@@ -36,6 +37,11 @@ pub fn Candidates.of(analysis: Analysis) -> Candidates {
   candidates
 }
 
+// Returns none for a parameter that can't change, even if it's owned.
+pub inline fn Candidates.find(self, parameter: ParameterId) -> Candidate? {
+  if @receivers[parameter] == no_candidate { none } else { @receivers[parameter] }
+}
+
 // Where the inputs that may be candidates start. We can't change an exported function's callers.
 pub inline fn first_changeable(signatures: Signatures, id: Size) -> Size {
   if signatures.functions[id].is_exported { signatures.functions[id].count } else { 0 }
@@ -54,6 +60,7 @@ pub fn Candidates.demands(self, analysis: Analysis) -> Demands {
   found = parallel.filled_by(batches.size - 1, batch => {
     var collector = Collector { candidates: self, signatures: analysis.signatures }
     for id in batches[batch]..batches[batch + 1] {
+      if analysis.timelines.get(id + 1) is some(next) { prefetch_timeline(next) }
       collector.add_function(id, analysis.timelines[id])
     }
 
