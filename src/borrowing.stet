@@ -17,10 +17,11 @@ import ./timeline { Timeline }
 // themselves can all borrow it.
 pub fn infer_borrows(edit analysis: Analysis) {
   candidates = Candidates.of(analysis)
-  (demands, (callers, order)) = parallel.both_complete(
-    () => candidates.demands(analysis),
-    () => (analysis.callees.reversed(), callees_first(analysis.callees)),
-  )
+  (demands, (callers, order)) = if analysis.batches.size > 2 {
+    parallel.both_complete(() => candidates.demands(analysis), () => call_order(analysis.callees))
+  } else {
+    (candidates.demands(analysis), call_order(analysis.callees))  // It isn't worth a thread.
+  }
 
   // allow(slow-guard): The search visits each start anyway.
   stays_owned = demands.sources.reached(demands.given_away)
@@ -29,9 +30,10 @@ pub fn infer_borrows(edit analysis: Analysis) {
   withdraw_failed_loans(edit analysis, candidates, demands.sources, stays_owned, callers, order)
 }
 
-fn callees_first(callees: Graph) -> List<FunctionId> {
+// Returns each function's callers, and the functions with callees first.
+fn call_order(callees: Graph) -> (Graph, List<FunctionId>) {
   // allow(slow-guard): The search visits each start anyway.
-  callees.postorder(List.filled_by(callees.node_count, id => id))
+  (callees.reversed(), callees.postorder(List.filled_by(callees.node_count, id => id)))
 }
 
 fn assume_borrowed(edit analysis: Analysis, candidates: Candidates, stays_owned: [Bool]) {

@@ -120,13 +120,18 @@ fn change_at(held_before: Bool, gives: Bool, held_after: Bool) -> Int {
 fn replace_updates(edit code: List<Instruction>, updates: [Update]) {
   var written = 0, read = 0, added = 0
   for index, update in updates {
-    end = min(update.position + added, code.size)
+    end = (update.position + added).clamp(read, code.size)
     (written, read) = (close_gaps(edit code, written, read, end), end)
     if written == read {
-      added = updates.size - index
-      code.grow_by(added, :release(0))
-      code[read..].rotate_right(added)
-      read += added
+      if code.get(read) is some(next) and is_update(next) {
+        read += 1
+      } else {
+        added = updates.size - index
+        code.reserve_exact(added)
+        code.grow_by(added, :release(0))
+        code[read..].rotate_right(added)
+        read += added
+      }
     }
 
     code[written] = if update.is_retain { :retain(update.value) } else { :release(update.value) }
@@ -137,11 +142,13 @@ fn replace_updates(edit code: List<Instruction>, updates: [Update]) {
   code.truncate(close_gaps(edit code, written, read, size))
 }
 
+inline fn is_update(instruction: Instruction) -> Bool { instruction is :retain(_) | :release(_) }
+
 // Moves the instructions in `start..end` that aren't updates down to `to`, and returns their end.
 inline fn close_gaps(edit code: [Instruction], to: Size, start: Size, end: Size) -> Size {
   var written = to
   for read in start..end {
-    is_kept = code[read] is not (:retain(_) | :release(_))
+    is_kept = not is_update(code[read])
     code.swap(written, read)
     written += Int(is_kept)
   }
