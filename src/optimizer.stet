@@ -25,19 +25,11 @@ pub fn optimize(edit module: Module, batch_size: BatchSize = default_batch_size)
     parts.push(Part { functions: functions[batch].take(), timelines: part })
   }
 
-  parts.parallel_each((batch, edit part) => {
-    var finisher = Finisher { signatures, settled }
-    own = part.timelines.take()
-    for index, timeline in own {
-      if own.get(index + 1) is some(next) {
-        prefetch_timeline(next)
-        prefetch_blocks(part.functions[index + 1])
-      }
+  parts.parallel_each((batch, edit part) => part.finish(batches[batch], signatures, settled))
 
-      id = u32(batches[batch] + index)
-      part.tallies.push(finisher.finish(edit part.functions[index], id, timeline))
-    }
-  })
+  // If the timelines went sooner, small things that last would be scattered through their memory,
+  // and it couldn't be used for anything large.
+  parts.parallel_each((_, edit part) => part.timelines = [])
 
   var tallies = List<Tally>()
   tallies.reserve_exact(signatures.functions.size)
@@ -51,6 +43,18 @@ pub fn optimize(edit module: Module, batch_size: BatchSize = default_batch_size)
 }
 
 data Part { functions: List<Function>, timelines: List<Timeline>, tallies: List<Tally> = [] }
+
+fn Part.finish(edit self, first_id: Int, signatures: Signatures, settled: Signatures) {
+  var finisher = Finisher { signatures, settled }
+  for index, timeline in @timelines {
+    if @timelines.get(index + 1) is some(next) {
+      prefetch_timeline(next)
+      prefetch_blocks(@functions[index + 1])
+    }
+
+    @tallies.push(finisher.finish(edit @functions[index], u32(first_id + index), timeline))
+  }
+}
 
 type Finisher {
   signatures: read Signatures,
