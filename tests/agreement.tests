@@ -70,3 +70,50 @@ test "they agree on which fault of a malformed module comes first" (seed: u32) {
 }
 
 test "they agree on any module at all" (module: Module) { _ = expect_agreement(module) }
+
+// Random modules seldom have the shapes below.
+const callees = """
+  export fn eat(a: owned) -> number \{ n = load a.0  release a  return n }
+  fn choose(a: owned, b: borrowed) -> number \{
+    n = load b.0  branch n, l, r
+    l: jump j(a)
+    r: release a  fresh = new()  jump j(fresh)
+    j(d: owned): release d  return n
+  }
+  """
+
+fn expect_agreement_on(body: Str) {
+  expect expect_agreement(parse("export fn f(x: owned, n: number) -> number \{ {body} } {callees}"))
+}
+
+test "they agree on the order of the releases on one edge" {
+  expect_agreement_on("""
+    y = new()  z = new()  release x  branch n, l, j
+    l: retain y  retain z  pair = new(y, z)  release pair  jump j
+    j: release y  release z  return n
+    """)
+}
+
+test "they agree on the order of the new blocks for both sides of a branch" {
+  expect_agreement_on("""
+    branch n, l, r
+    l: retain x  m = call eat(x)  branch n, j, k
+    r: branch n, j, k
+    j: release x  return n
+    k: release x  return n
+    """)
+}
+
+test "they agree where a value is a keeper on only one side of a join" {
+  keeps = "retain y  release x  a = load y.0  jump j"
+  shares = "retain y  retain x  m = call eat(x)  b = load y.0  release x  jump j"
+  (left, right) = each((keeps, shares), (shares, keeps))
+  expect_agreement_on("y = get x.1  branch n, l, r  l: {left}  r: {right}  j: release y  return n")
+}
+
+test "they agree where a callee changes just before its caller's turn" {
+  expect_agreement_on("""
+    y = get x.1  retain y  jump j(y)
+    j(c: owned): m = call choose(x, c)  release c  return m
+    """)
+}
