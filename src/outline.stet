@@ -55,27 +55,29 @@ const brace_or_slash = ascii_set("}/")
 // Outside a comment, a closing brace can only end a function.
 fn survey(text: Str, start: Size, end: Size) -> Piece {
   var piece = Piece {}, at = start
-  if start == 0 { piece.add_function(text, 0) }
+  if start == 0 and not piece.add_function(text, 0) { return piece }
   while text.bytes[at..end].find_in(brace_or_slash) is some(distance) {
     at += distance + 1
-    if text.bytes[at - 1] == '}' {
-      piece.add_function(text, at)
-    } else {
+    if text.bytes[at - 1] == '/' {
       at += text.bytes[at..end].find_or_end('\n')
+    } else if not piece.add_function(text, at) {
+      break
     }
   }
 
   piece
 }
 
-fn Piece.add_function(edit self, text: Str, start: Size) {
+// Returns false at the end of the text, or at a mistake, which the parser will report.
+fn Piece.add_function(edit self, text: Str, start: Size) -> Bool {
   var lexer = Lexer { text, at: start }
-  if lexer.is_at_end() { return }
+  if lexer.is_at_end() { return false }
 
   @starts.push(start)
-  heading = read_heading(edit lexer) catch _ { return }  // The parser will report this.
+  heading = read_heading(edit lexer) catch _ { return false }
   @words.push(Word { ..heading.name, start: @spellings.size })
   @spellings.add(heading.name.spelling(text))
+  true
 }
 
 pub data Heading { is_exported: Bool, name: Word }
