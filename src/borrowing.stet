@@ -7,7 +7,7 @@ import graph { Graph }
 import parallel
 import ./analysis { Analysis }
 import ./bytecode { Function, FunctionId }
-import ./candidates { Candidate, Candidates, Demands, first_changeable }
+import ./candidates { Candidates, first_changeable }
 import ./lenders { Auditor }
 import ./owners { Owners }
 import ./prefetch { prefetch_timeline }
@@ -57,9 +57,6 @@ fn assume_borrowed(edit analysis: Analysis, candidates: Candidates, stays_owned:
   }
 }
 
-const window = 512
-const most_tasks = 32
-
 // A loan to a block can be cut short by a store or by the lender's release. Such a parameter goes
 // back to being owned, as do those that are passed to it. That can end other loans, so each
 // function that's affected is tried again.
@@ -83,24 +80,13 @@ fn withdraw_failed_loans(
 
   for id in order { due.add(id) }
 
-  var tries = List<Try>(), again = Try {}
+  var tries = Tries {}, retry = Worker {}
   while not due.queue.is_empty() {
     ids = due.look_ahead(window)
-    tries.grow_to(min(ids.size.ceil_div(8), most_tasks), Try {})
-    share = ids.size.ceil_div(tries.size)
-    tries.parallel_each((index, edit it) => {
-      it.run(analysis, ids[min(index * share, ids.size)..min((index + 1) * share, ids.size)])
-    })
-
+    tries.run(analysis, ids)
     for index, id in ids {
       has_changed = due.pop()
-      if has_changed { again.run(analysis, [id]) }
-      failed = if has_changed {
-        again.failed[0]
-      } else {
-        tries[index / share].failed[index % share]
-      }
-
+      failed = if has_changed { retry.failed_loans(analysis, id) } else { tries.take(index) }
       if failed.is_empty() { continue }
       starts = failed.map(input => Int(candidates.firsts[id] + input))
 
@@ -120,19 +106,41 @@ fn withdraw_failed_loans(
   }
 }
 
-type Try {
+const window = 512
+const most_workers = 32
+const least_share = 8
+
+// The tries of one window. Each worker has a run of `share` of them.
+type Tries { workers: List<Worker> = [], share: Size = 1 }
+
+type Worker {
   owners: Owners = Owners.new(),
   auditor: Auditor = Auditor.new(),
-  failed: List<List<u32>> = [],
+  results: List<List<u32>> = [],
 }
 
-fn Try.run(edit self, analysis: Analysis, ids: [FunctionId]) {
-  @failed.clear()
-  for index, id in ids {
-    if ids.get(index + 2) is some(later) { analysis.timelines.prefetch(later) }
-    if ids.get(index + 1) is some(next) { prefetch_timeline(analysis.timelines[next]) }
-    @failed.push(@auditor.failed_loans(edit @owners, analysis.timelines[id], analysis.signatures))
-  }
+fn Tries.run(edit self, analysis: Analysis, ids: [FunctionId]) {
+  share = max(ids.size.ceil_div(most_workers), least_share)
+  count = ids.size.ceil_div(share)
+  @share = share
+  @workers.grow_to(count, Worker {})
+  @workers[..count].parallel_each((number, edit worker) => {
+    worker.results.clear()
+    own = ids.chunk_up_to(number, share)
+    for index, id in own {
+      if own.get(index + 2) is some(later) { analysis.timelines.prefetch(later) }
+      if own.get(index + 1) is some(next) { prefetch_timeline(analysis.timelines[next]) }
+      worker.results.push(worker.failed_loans(analysis, id))
+    }
+  })
+}
+
+fn Tries.take(edit self, index: Size) -> List<u32> {
+  @workers[index / @share].results[index % @share].take()
+}
+
+fn Worker.failed_loans(edit self, analysis: Analysis, id: FunctionId) -> List<u32> {
+  @auditor.failed_loans(edit @owners, analysis.timelines[id], analysis.signatures)
 }
 
 // A queue that has each function at most once.
@@ -166,12 +174,9 @@ pub fn write_conventions(edit function: Function, timeline: Timeline) {
   for span in timeline.spans {
     for index, input in timeline.inputs[span.input_start..span.input_end] {
       if input.passing != :newly_borrowed { continue }
-      function.blocks[span.block].parameters[index].convention = if input.lender
-          == timeline.caller {
-        :borrowed
-      } else {
-        :borrowed_from(input.lender)
-      }
+      edit convention = function.blocks[span.block].parameters[index].convention
+      lender = input.lender
+      convention = if lender == timeline.caller { :borrowed } else { :borrowed_from(lender) }
     }
   }
 }

@@ -2,7 +2,7 @@
 import graph { Graph }
 import parallel
 import ./analysis { Analysis }
-import ./bytecode { FunctionId, Value }
+import ./bytecode { FunctionId }
 import ./prefetch { prefetch_timeline }
 import ./signatures { ParameterId, Signatures }
 import ./timeline { Argument, Span, Timeline }

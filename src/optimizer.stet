@@ -9,9 +9,9 @@ import ./owners { Owners }
 import ./pairing { Pairer }
 import ./prefetch { prefetch_blocks, prefetch_code, prefetch_timeline }
 import ./problems { Fault, Invalid }
-import ./signatures { Passing, Signatures }
+import ./signatures { Signatures }
 import ./tally { Tally }
-import ./timeline { Timeline, no_callee }
+import ./timeline { Timeline }
 
 pub fn optimize(edit module: Module, batch_size: BatchSize = default_batch_size) -> List<Tally>
     fails Invalid {

@@ -1,7 +1,7 @@
 // Finds which stores can run before each block.
 import ./flow { Place }
 import ./signatures { Signatures }
-import ./timeline { Time, Timeline, no_callee }
+import ./timeline { Timeline, no_callee }
 
 // A path from a store to a block skips a value's definition only if it stays later than that
 // definition. So each path counts as its earliest time, and each block wants its latest path.

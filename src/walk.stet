@@ -6,7 +6,7 @@ import ./holdings { Holding, Holdings }
 import ./owners { Owners, after_every_store }
 import ./problems { Fault }
 import ./signatures { Signatures }
-import ./timeline { Argument, Call, Input, Position, Time, Timeline, at_exit, no_callee, no_result }
+import ./timeline { Argument, Call, Input, Position, Timeline, at_exit, no_result }
 
 // Each member sees the owners as they stand before its event. A u32 that it returns is the tag of
 // the holding that the event leaves.
