@@ -19,7 +19,7 @@ pub inline fn Dominators.immediate(self, node: u32) -> u32? {
 // Raising each target to the common ancestor of its sources usually settles in two passes, if the
 // edges are in program order. It can be quadratic, so after `patience` steps for each edge, the
 // graph goes to Lengauer and Tarjan's algorithm instead.
-pub fn Dominators.find(edit self, node_count: Size, root: u32, edges: [Edge], patience: Size = 32) {
+pub fn Dominators.find(edit self, node_count: Size, root: u32, edges: [Edge], patience: Size = 10) {
   @ranks.clear()
   @ranks.grow_to(node_count, 0)
   @parents.grow_to(node_count, 0)
