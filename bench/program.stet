@@ -94,6 +94,7 @@ fn Writer.function(
 }
 
 // Writes statements until the function, with the releases that it owes, has `end` instructions.
+// allow(may-not-terminate): Scopes nest at most four deep, and `end` limits each one.
 fn Writer.statements(edit self, end: Int, depth: Size) {
   while @written + @objects.size < end {
     room = min(end - @written - @objects.size, 120)
