@@ -70,21 +70,40 @@ A parameter is `number`, `owned` or `borrowed`, which means that the function's 
 ## How it works
 | In src/ | Its job |
 |-|-|
-| shape, analysis | Check the module's form, and find the functions that might store. |
-| timeline, owners, checker | Flatten a function into ownership events, track what keeps each value alive, and refuse wrong counts. |
+| outline, lexer, names, parser, printer | Find where each function's text starts, and read and write the functions. |
+| signatures, flow, dominators, lowering | Check a function's form, and cut it down to a *timeline* of what matters to ownership. |
+| walk, holdings, owners, stores, checker | Follow a timeline, track what keeps each value alive, and refuse wrong counts. |
 | candidates, lenders, borrowing | Assume that every parameter can be borrowed, and take that back for those that are given away or outlive their loans. |
-| stretches, pairing | Find where a reference is really needed, and write back only the updates for that. |
+| cutter, stretches, pairing | Find where a reference is really needed, and write back only the updates for that. |
+| analysis, optimizer, batches, prefetch | Run those stages over a whole module. |
 
-A module of 440,000 instructions in 40,000 functions takes about 0.3 s. Time and memory also grow with a function's blocks times the objects that it holds at once. Holding 1,000 objects across 1,000 joins takes 0.13 s, and 4,000 across 4,000 takes 2 s and 2.3 GB.
+tests/plain has a slower and simpler version of the whole package, which is easier to read first.
+
+## Speed
+All four calls share a large module's functions among the cores, and give the same answers on any number of them. The benchmark is a program of 5.2 million instructions in 30,041 functions, which is 130 MB of text.
+
+    stet build bench/main.stet -o tmp/bench && tmp/bench > tmp/program.rc
+    tmp/bench tmp/program.rc > /dev/null
+
+| | `parse` | `optimize` | `print` | Peak memory |
+|-|-|-|-|-|
+| Four cores | 0.10 s | 0.25 s | 0.05 s | 560 MB |
+| One core | 0.3 s | 0.8 s | 0.14 s | 550 MB |
+| The plain version | 0.9 s | 5.1 s | 0.43 s | 1,050 MB |
+
+About 390 MB of that is the `Module` itself, and freeing it takes another 0.12 s.
+
+A join costs little for the objects that its branches leave alone, so holding 4,000 objects across 4,000 joins takes 6 ms. But each loop's head costs something for every held object that's retained anywhere in its outermost loop. So 4,000 loops inside one another, each with its own cursor, take about 1.3 s and 600 MB.
 
 ## What's proved, checked and tested
 **Proved:** only one small step. Given whether a reference is held before a point, given away there and held after it, the update chosen for that point balances the count. The pass as a whole isn't proved.
 
-**Checked on every call:** no object can be used after it's freed, and the counts balance on every path, so none is leaked. `optimize` runs the checker on its own result, and panics if that's refused.
+**Checked on every call:** no object can be used after it's freed, and the counts balance on every path, so none is leaked. `optimize` runs the checker on each function of its own result, and panics if that's refused.
 
 **Only tested:**
 - That checker. It's compared with a plain one that follows every path, on randomly damaged modules.
 - Exported functions keep their conventions, programs compute the same results, and no call of an export that returns runs more updates than before. Random modules are run before and after the pass, on an interpreter with real counts.
 - Which updates are removed, the tallies and the text form.
+- Every module, tally, text and refusal is the same as the plain version's. The two are compared on random and damaged input, and on the whole benchmark.
 
 Fields have no declared types, so nothing checks that a field exists, that it holds the kind that's read or written, or that its object isn't nil. That's up to your compiler.
