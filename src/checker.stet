@@ -1,5 +1,4 @@
 // Checks that on every path, no object is used after it may have been freed, and none is leaked.
-import hint
 import ./bytecode { Value }
 import ./flow { Place }
 import ./holdings { Holdings, Snapshot }
@@ -58,7 +57,6 @@ fn unbalanced_value(holdings: Holdings, expected: Snapshot) -> Value? {
 
   if found is not none or expected.size == holdings.size { return found }
 
-  hint.cold_path()
   known = Set.of(holdings.listed_in(expected).map(holding => holding.value))
   holdings.list().first_where(holding => not known.has(holding.value))?.value
 }

@@ -1,5 +1,4 @@
 // Splits text into words and marks, which whitespace and `//` comments may separate.
-import hint
 import masks
 
 // Counting lines takes a pass over the text, so that's left until the first mistake is known.
@@ -34,14 +33,10 @@ pub data Lexer { text: Str, at: Size }
 
 inline fn Lexer.next_bytes(self) -> u64 {
   if @at + 8 <= @text.size { return @text.bytes.load_le64(@at) }
-  hint.cold_path()
   last_bytes(@text.bytes, @at)
 }
 
-fn last_bytes(text: [u8], at: Size) -> u64 {
-  hint.no_inline()
-  text[at..].load_le64_padded()
-}
+fn last_bytes(text: [u8], at: Size) -> u64 { text[at..].load_le64_padded() }
 
 // Consumes these very bytes if they come next.
 pub inline fn Lexer.eat_usual(edit self, literal: Str) -> Bool {
@@ -63,7 +58,6 @@ pub inline fn Lexer.eat_before_name(edit self, literal: Str) -> Bool {
 pub inline fn Lexer.skip_to_token(edit self) { @at = next_token(@text.bytes, @at) }
 
 fn next_token(text: [u8], from: Size) -> Size {
-  hint.no_inline()
   var at = from
   while at < text.size {
     match text[at] {
@@ -79,7 +73,6 @@ fn next_token(text: [u8], from: Size) -> Size {
 // Moves to the next token, and returns its first byte, or 0 at the end of the text.
 pub inline fn Lexer.peek(edit self) -> u8 {
   if @text.get(@at) is some(byte) and byte > ' ' and byte != '/' { return byte }
-  hint.cold_path()
   @skip_to_token()
   @text.get(@at) else 0
 }
@@ -109,7 +102,6 @@ pub inline fn Lexer.expect_comma(edit self) fails Mistake {
 }
 
 fn missing_mark(offset: Size, mark: u8) -> Mistake {
-  hint.no_inline()
   Mistake { offset, message: "expected `{Char(mark)}`" }
 }
 
@@ -118,10 +110,7 @@ pub inline fn Lexer.expect_arrow(edit self) fails Mistake {
   @at += 2
 }
 
-pub fn mistake(offset: Size, message: Str) -> Mistake {
-  hint.no_inline()
-  Mistake { offset, message }
-}
+pub fn mistake(offset: Size, message: Str) -> Mistake { Mistake { offset, message } }
 
 pub inline fn Lexer.word(edit self) -> Word {
   word = short_word_at(@text.bytes, @at) else next_word(@text.bytes, @at)
@@ -173,7 +162,6 @@ inline fn short_word_at(text: [u8], start: Size) -> Word? {
 const word_characters = ascii_set_where(byte => not ends_word(byte))
 
 fn next_word(text: [u8], from: Size) -> Word {
-  hint.no_inline()
   start = next_token(text, from)
   if short_word_at(text, start) is some(word) { return word }
 

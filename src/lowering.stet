@@ -1,7 +1,6 @@
 // Turns a function into a timeline. On the way it checks all that doesn't depend on counts:
 // positions are in range, kinds match, and each value is defined once and before its uses. The
 // other stages index freely because of it.
-import hint
 import ./bytecode { Block, BlockId, Exit, Field, Function, Instruction, Kind, Parameter, Value }
 import ./dominators { Edge }
 import ./flow { Flow, Region, unreached }
@@ -342,8 +341,6 @@ inline fn Lowerer.use(self, value: Value, position: Position) -> Sort fails Faul
   if value >= @definitions.size { fail @fault(position, :no_such_value(value)) }
   Definition { scope, sort } = @definitions[value]
   if not scope.has(@here.start) {
-    hint.cold_path()
-
     // No path leads to a block that can't be reached, so any value that's defined is in scope
     // there.
     if scope.size == 0 or @here.start < @flow.order.size {
@@ -361,6 +358,5 @@ inline fn Lowerer.use_as(self, value: Value, kind: Kind, position: Position) -> 
 }
 
 inline fn Lowerer.fault(self, position: Position, problem: Problem) -> Fault {
-  hint.cold_path()
   Fault { block: @block, position, problem }
 }

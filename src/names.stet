@@ -1,5 +1,4 @@
 // Numbers the names in a text, in the order that they're first seen.
-import hint
 import ./lexer { Word, scrambled }
 
 pub type Names {
@@ -59,12 +58,10 @@ inline fn Names.slot_for(self, text: Str, word: Word, word_text: Str) -> Int {
 }
 
 fn is_same_spelling(text: Str, word: Word, other_text: Str, other: Word) -> Bool {
-  hint.no_inline()
   word.spelling(text) == other.spelling(other_text)
 }
 
 fn Names.grow(edit self, text: Str) {
-  hint.no_inline()
   @slots = List.filled(2 * @slots.size, 0)
   for number in 0..@words.size {
     slot = @slot_for(text, @words[number], text)

@@ -3,7 +3,6 @@
 // A value is alive if the function holds a reference to it, or if its lender is alive and nothing
 // has been stored since the loan. Its *keeper* is the furthest value along that chain of lenders
 // that holds a reference, which may be the value itself.
-import hint
 import ./bytecode { BlockId, Value }
 import ./holdings { Holdings, Snapshot }
 import ./problems { Fault, Problem }
@@ -89,6 +88,5 @@ pub fn Owners.is_lent_by(self, value: Value, lender: Value) -> Bool {
 }
 
 pub inline fn Owners.fault(self, position: Position, problem: Problem) -> Fault {
-  hint.cold_path()
   Fault { block: @block, position, problem }
 }

@@ -1,5 +1,4 @@
 // Reads a module from text. It resolves names, and leaves every other rule to the checker.
-import hint
 import parallel
 import scan { ParseError }
 import ./batches { BatchSize, batch_bounds }
@@ -155,7 +154,6 @@ fn undefined(text: Str, labels: Names, number: u32) -> Mistake {
 }
 
 fn misnamed(text: Str, name: Word, complaint: Str) -> Mistake {
-  hint.no_inline()
   Mistake { offset: name.start, message: "{name.spelling(text)} {complaint}" }
 }
 

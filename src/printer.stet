@@ -1,6 +1,5 @@
 // Writes a module as text. A position that's out of range prints as `?7`, so that a module which
 // was refused can still be looked at.
-import hint
 import ./batches { BatchSize, function_batches, weight_of }
 import ./bytecode { Exit, Field, Function, Instruction, Module, Parameter, Value }
 import ./prefetch { prefetch_blocks, prefetch_code }
@@ -232,7 +231,6 @@ inline fn write_value(edit out: List<u8>, names: Names, before: Str, value: Valu
 
 inline fn write_name(edit out: List<u8>, spellings: Spellings, index: u32) {
   if index >= spellings.bounds.size - 1 {
-    hint.cold_path()
     out.extend("?{index}")
     return
   }
@@ -244,7 +242,6 @@ inline fn write_name(edit out: List<u8>, spellings: Spellings, index: u32) {
     out.extend(spellings.bytes[start..start + short_size])
     out.truncate(end)
   } else {
-    hint.cold_path()
     out.extend(spellings.bytes[start..start + size])
   }
 }
