@@ -3,6 +3,7 @@
 // It decides which stretches still hold a reference, deletes every update, and writes back just
 // those that the boundaries between stretches call for. So the counts balance on every path.
 import ./bytecode { Block, BlockId, Function, Instruction, Value }
+import ./changes { are_rewritten, does_the_same_work, is_called_alike, work_in }
 import ./cutter { Arrival, Boundary, Cutter }
 import ./flow { Place }
 import ./holdings { Slot }
@@ -33,21 +34,29 @@ pub fn Pairer.cancel_pairs(
   timeline: Timeline,
   signatures: Signatures,
 ) -> Size {
+  claim does_the_same_work(old function, function) and is_called_alike(old function, function)
+
   @cutter.cut(edit owners, timeline, signatures)
   @find_edge_releases()
 
-  var transfers = 0, done = 0, labels = Set<Text>()
+  var transfers = 0, done = 0, added = List<Block>(), labels = Set<Text>()
+  edit blocks = function.blocks
+  spec original = blocks
   for place, span in timeline.spans {
+    invariant are_partly_done(original, blocks, added)
+
     transfers += @find_updates(u32(place))
 
     // A release for one side of a branch can't go before the branch, or in the join after it.
     while @edge_releases.get(done) is some(first) and first.edge.source == place {
+      invariant are_partly_done(original, blocks, added)
+
       rest = @edge_releases[done..]
       releases = rest[..(rest.find_where(release => release.edge != first.edge) else rest.size)]
       done += releases.size
-      if function.blocks[span.block].exit is :branch(_, _, _) {
+      if blocks[span.block].exit is :branch(_, _, _) {
         target = timeline.spans[first.target].block
-        split_edge(edit function, edit labels, span.block, target, releases)
+        split_edge(edit blocks, edit added, edit labels, span.block, target, releases)
       } else {
         for EdgeRelease { value, .. } in releases {
           @updates.push(Update { value, position: at_exit, is_retain: false })
@@ -55,10 +64,17 @@ pub fn Pairer.cancel_pairs(
       }
     }
 
-    replace_updates(edit function.blocks[span.block].instructions, @updates)
+    replace_updates(edit blocks[span.block].instructions, @updates)
   }
 
+  blocks.append(added)
   transfers
+}
+
+spec fn are_partly_done(original: [Block], blocks: [Block], added: [Block]) -> Bool {
+  blocks.size == original.size
+    and are_rewritten(original, blocks, added)
+    and every id, block in original { blocks[id].parameters == block.parameters }
 }
 
 // Lists the updates inside a block, and returns its number of transfers.
@@ -118,8 +134,13 @@ fn change_at(held_before: Bool, gives: Bool, held_after: Bool) -> Int {
 
 // This works in place. The new updates usually fit in the gaps that the old ones leave.
 fn replace_updates(edit code: List<Instruction>, updates: [Update]) {
+  claim work_in(code) == work_in(old code)
+
   var written = 0, read = 0, added = 0
   for index, update in updates {
+    invariant 0 <= written <= read <= code.size
+    invariant work_in(code[..written]) + work_in(code[read..]) == work_in(old code)
+
     end = (update.position + added).clamp(read, code.size)
     (written, read) = (close_gaps(edit code, written, read, end), end)
     if written == read {
@@ -146,8 +167,17 @@ inline fn is_update(instruction: Instruction) -> Bool { instruction is :retain(_
 
 // Moves the instructions in `start..end` that aren't updates down to `to`, and returns their end.
 inline fn close_gaps(edit code: [Instruction], to: Size, start: Size, end: Size) -> Size {
+  proved require to <= start <= end <= code.size
+  claim to <= result <= end
+  claim work_in(code[..result]) + work_in(code[end..])
+    == work_in((old code)[..to]) + work_in((old code)[start..])
+
   var written = to
   for read in start..end {
+    invariant to <= written <= read
+    invariant work_in(code[..written]) + work_in(code[read..])
+      == work_in((old code)[..to]) + work_in((old code)[start..])
+
     is_kept = not is_update(code[read])
     code.swap(written, read)
     written += Int(is_kept)
@@ -156,9 +186,10 @@ inline fn close_gaps(edit code: [Instruction], to: Size, start: Size, end: Size)
   written
 }
 
-// Puts the releases for one side of a branch in a new block.
+// Puts the releases for one side of a branch in a new block, which will follow those added so far.
 fn split_edge(
-  edit function: Function,
+  edit blocks: [Block],
+  edit added: List<Block>,
   edit labels: Set<Text>,
   source: BlockId,
   target: BlockId,
@@ -166,18 +197,18 @@ fn split_edge(
 ) {
   // Only a label that's built the same way could clash.
   if labels.is_empty() {
-    for block in function.blocks {
+    for block in blocks {
       if block.label.contains("_to_") { _ = labels.add(block.label) }
     }
   }
 
-  var label = "{function.blocks[source].label}_to_{function.blocks[target].label}"
-  middle = u32(function.blocks.size)
+  var label = "{blocks[source].label}_to_{blocks[target].label}"
+  middle = u32(blocks.size + added.size)
   while not labels.add(label) { label.add("_{middle}") }
 
   instructions = releases.map(release => Instruction.release(release.value))
-  function.blocks.push(Block { label, instructions, exit: :jump(target, []) })
-  if edit function.blocks[source].exit is :branch(_, if_nonzero, if_zero) {
+  added.push(Block { label, instructions, exit: :jump(target, []) })
+  if edit blocks[source].exit is :branch(_, if_nonzero, if_zero) {
     if if_nonzero == target { if_nonzero = middle }
     if if_zero == target { if_zero = middle }
   }
