@@ -5,6 +5,7 @@ pub module
 import scan
 import ./src/analysis { analyze }
 import ./src/bytecode
+import ./src/changes { does_the_same_work, is_called_alike }
 import ./src/optimizer
 import ./src/parser
 
@@ -40,12 +41,19 @@ pub data Optimized { module: Module, tallies: List<Tally> }
 // Returns a module that does the same work with no more updates, and usually far fewer. It fails
 // just when `check` does. Functions, blocks and values keep their positions.
 pub fn optimize(take module: Module) -> Optimized fails Invalid {
-  // An exported function is called just as it was before.
-  tested claim if succeeds {
-    every id, function in (old module).functions {
-      if function.is_exported {
-        result.module.functions[id].parameters() == function.parameters()
+  // No function is lost, added or moved. Each keeps its name, its result and whether it's exported,
+  // and only its updates, its conventions and the blocks on its edges change.
+  claim if succeeds {
+    result.module.functions.size == (old module).functions.size
+      and every id, function in (old module).functions {
+        does_the_same_work(function, result.module.functions[id])
       }
+  }
+
+  // An exported function keeps its conventions too.
+  claim if succeeds {
+    every id, function in (old module).functions {
+      if function.is_exported { is_called_alike(function, result.module.functions[id]) }
     }
   }
 

@@ -29,6 +29,10 @@ pub fn analyze(
   batch_size: BatchSize = default_batch_size,
   proposes_lenders: Bool = false,
 ) -> Analysis fails Invalid {
+  claim if succeeds {
+    result.batches.size > Int(module.functions.size > 0) and result.batches[0] == 0
+  }
+
   var signatures = Signatures.of(module)
   batches = function_batches(module.functions, batch_size)
   lowered = parallel.filled_by(

@@ -6,6 +6,8 @@ pub type BatchSize = Size where it > 0
 // Returns the bounds of runs of items that each weigh about as much as the target, from 0 to count.
 // There are many more runs than cores, so that they all finish at about the same time.
 pub fn batch_bounds(count: Size, target: BatchSize, weight: fn(Size) -> Int) -> List<Int> {
+  claim result.size > Int(count > 0) and result[0] == 0
+
   var bounds: List<Int> = [0], total = 0
   for index in 0..count {
     total += weight(index)
@@ -30,8 +32,19 @@ pub fn weight_of(function: Function) -> Size {
 // Moves the items into a list for each batch. `parallel.parts` could edit them where they are, but
 // it shares them out by their number, and so gives a run of large functions to one core.
 pub fn split_up<T>(take items: List<T>, bounds: [Int]) -> List<List<T>> {
+  // No item is lost, repeated or moved.
+  claim if bounds.size > Int(old items.size > 0) and bounds[0] == 0 {
+    identical(result.flat_map(part => part), old items)
+  }
+
   var parts = List<List<T>>()
-  for batch in reverse 0..bounds.size - 1 { parts.push(items.split_off(bounds[batch])) }
+  for batch in reverse 0..bounds.size - 1 {
+    invariant identical(items + parts.reversed().flat_map(part => part), old items)
+    invariant batch >= bounds.size - 1 or items.size == bounds[batch]
+
+    parts.push(items.split_off(bounds[batch]))
+  }
+
   parts.reverse()
   parts
 }

@@ -8,6 +8,7 @@ import parallel
 import ./analysis { Analysis }
 import ./bytecode { Function, FunctionId }
 import ./candidates { Candidates, first_changeable }
+import ./changes { does_the_same_work, is_called_alike }
 import ./lenders { Auditor }
 import ./owners { Owners }
 import ./prefetch { prefetch_timeline }
@@ -169,12 +170,27 @@ fn Worklist.pop(edit self) -> Bool {
   @has_changed[id]
 }
 
-// Changes the function's parameters to agree with its timeline.
+// Changes the function's parameters to agree with its timeline. Whatever that says, it changes only
+// owned ones, and none of an export's own, so those rules don't depend on the inference.
 pub fn write_conventions(edit function: Function, timeline: Timeline) {
+  claim does_the_same_work(old function, function)
+  claim function.blocks.size == old function.blocks.size
+  claim if function.is_exported { is_called_alike(old function, function) }
+
   for span in timeline.spans {
+    invariant does_the_same_work(old function, function)
+    invariant function.blocks.size == old function.blocks.size
+    invariant if function.is_exported { is_called_alike(old function, function) }
+
+    if span.block == 0 and function.is_exported { continue }
     for index, input in timeline.inputs[span.input_start..span.input_end] {
+      invariant does_the_same_work(old function, function)
+      invariant function.blocks.size == old function.blocks.size
+      invariant if function.is_exported { is_called_alike(old function, function) }
+
       if input.passing != :newly_borrowed { continue }
       edit convention = function.blocks[span.block].parameters[index].convention
+      if convention != :owned { continue }
       lender = input.lender
       convention = if lender == timeline.caller { :borrowed } else { :borrowed_from(lender) }
     }

@@ -1,6 +1,18 @@
 // Says what the pass may change in a function. Only claims use this.
 import ./bytecode { Block, BlockId, Exit, Function, Instruction, Parameter }
 
+// No function is lost, added or moved, and each is changed only as it may be.
+pub spec fn are_allowed_changes(before: [Function], after: [Function]) -> Bool {
+  after.size == before.size
+    and every id, function in before { is_allowed_change(function, after[id]) }
+}
+
+pub spec fn is_allowed_change(before: Function, after: Function) -> Bool {
+  opaque
+
+  does_the_same_work(before, after) and (not before.is_exported or is_called_alike(before, after))
+}
+
 // The two differ at most in their updates, in owned parameters that are now borrowed, and in new
 // blocks at the end, which hold the releases for one side of a branch.
 pub spec fn does_the_same_work(before: Function, after: Function) -> Bool {

@@ -3,6 +3,7 @@ import ./analysis { Analysis, analyze, default_batch_size }
 import ./batches { BatchSize, split_up }
 import ./borrowing { infer_borrows, write_conventions }
 import ./bytecode { Function, Module }
+import ./changes { are_allowed_changes, is_allowed_change }
 import ./checker { check_counts }
 import ./lowering { Lowerer }
 import ./owners { Owners }
@@ -15,17 +16,32 @@ import ./timeline { Timeline }
 
 pub fn optimize(edit module: Module, batch_size: BatchSize = default_batch_size) -> List<Tally>
     fails Invalid {
+  claim if succeeds { are_allowed_changes(old module.functions, module.functions) }
+
   var analysis = analyze(module, batch_size, proposes_lenders: true)
   infer_borrows(edit analysis)
 
   Analysis { signatures, timelines, batches, .. } = take analysis
   settled = signatures.settled()
-  var parts = List<Part>(), functions = split_up(module.functions.take(), batches)
-  for batch, part in take split_up(timelines, batches) {
-    parts.push(Part { functions: functions[batch].take(), timelines: part })
+  var parts = List<Part>(), timeline_runs = split_up(timelines, batches)
+  runs = split_up(module.functions.take(), batches)
+  spec originals = runs
+  for batch, functions in take runs {
+    invariant parts.size == batch
+    invariant every index in 0..batch { parts[index].functions == originals[index] }
+
+    parts.push(Part { functions, timelines: timeline_runs[batch].take() })
   }
 
-  parts.parallel_each((batch, edit part) => part.finish(batches[batch], signatures, settled))
+  parts.parallel_each((batch, edit part) => {
+    invariant every index in 0..batch {
+      are_allowed_changes(originals[index], parts[index].functions)
+    }
+
+    invariant every index in batch..parts.size { parts[index].functions == originals[index] }
+
+    part.finish(batches[batch], signatures, settled)
+  })
 
   // If the timelines went sooner, small things that last would be scattered through their memory,
   // and it couldn't be used for anything large.
@@ -34,7 +50,10 @@ pub fn optimize(edit module: Module, batch_size: BatchSize = default_batch_size)
   var tallies = List<Tally>()
   tallies.reserve_exact(signatures.functions.size)
   module.functions.reserve_exact(signatures.functions.size)
-  for part in take parts {
+  prove every index, part in parts { are_allowed_changes(originals[index], part.functions) }
+  for batch, part in take parts {
+    invariant are_allowed_changes(originals[..batch].flat_map(run => run), module.functions)
+
     module.functions.append(part.functions)
     tallies.append(part.tallies)
   }
@@ -45,8 +64,15 @@ pub fn optimize(edit module: Module, batch_size: BatchSize = default_batch_size)
 data Part { functions: List<Function>, timelines: List<Timeline>, tallies: List<Tally> = [] }
 
 fn Part.finish(edit self, first_id: Int, signatures: Signatures, settled: Signatures) {
+  require @timelines.size == @functions.size  // Otherwise a function could go unchecked.
+  claim are_allowed_changes(old @functions, @functions)
+
   var finisher = Finisher { signatures, settled }
   for index, timeline in @timelines {
+    invariant @functions.size == old @functions.size
+    invariant every done in 0..index { is_allowed_change((old @functions)[done], @functions[done]) }
+    invariant every later in index..@functions.size { @functions[later] == (old @functions)[later] }
+
     if @timelines.get(index + 1) is some(next) {
       prefetch_timeline(next)
       prefetch_blocks(@functions[index + 1])
@@ -66,6 +92,8 @@ type Finisher {
 }
 
 fn Finisher.finish(edit self, edit function: Function, id: u32, timeline: Timeline) -> Tally {
+  claim is_allowed_change(old function, function)
+
   for block in function.blocks { prefetch_code(block) }
   write_conventions(edit function, timeline)
   transfers = @pairer.cancel_pairs(edit @owners, edit function, timeline, @signatures)
