@@ -1,0 +1,40 @@
+// Shows that the machine sees each kind of harm, so that `is_memory_safe` isn't true of everything.
+import ../bytecode { Block, Field, Function, Instruction, Module, Parameter, Value }
+import ./heap { Heap, Object }
+import ./machine { HostCall, ends_well, keeps_conventions, run_call }
+
+const x: Value = 0
+const y: Value = 1
+const z: Value = 2
+const n: Value = 3
+const x_field = Field { object: x, index: 0 }
+
+// Runs the code in a function that owns x, whose one field holds another object.
+spec fn goes_well(instructions: [Instruction]) -> Bool {
+  entry = Block { label: "entry", parameters: parameters(), instructions, exit: :return(n) }
+  function = Function { name: "f", result: :number, value_names: [], blocks: [entry] }
+  ends_well(run_call(Module { functions: [function] }, function, sample_call()), [])
+}
+
+spec fn parameters() -> [Parameter] { [Parameter { value: x, convention: :owned }] }
+
+spec fn sample_call() -> HostCall {
+  objects = [Object { count: 1, fields: [:object(1)] }, Object { count: 1, fields: [] }]
+  HostCall { arguments: [:object(0)], kept: [], heap: Heap { objects }, choices: [], fuel: 9 }
+}
+
+pub proof fn a_host_can_keep_the_conventions() {
+  claim keeps_conventions(sample_call(), parameters())
+}
+
+pub proof fn a_leak_is_seen() { claim not goes_well([]) }
+
+pub proof fn a_second_release_is_seen() { claim not goes_well([:release(x), :release(x)]) }
+
+pub proof fn a_field_goes_with_its_object() {
+  claim not goes_well([:get(y, x_field), :release(x), :is_nil(n, y)])
+}
+
+pub proof fn a_store_frees_what_was_lent() {
+  claim not goes_well([:get(y, x_field), :nil(z), :set(x_field, z), :is_nil(n, y), :release(x)])
+}
