@@ -66,6 +66,8 @@ pub spec fn keeps_promise(function: Function, promise: Promise) -> Bool {
 }
 
 pub spec fn all_blocks_pass(setting: Setting, function: Function, starts: [State?]) -> Bool {
+  opaque
+
   starts.size == function.blocks.size and every id, start in starts {
     if start is some(state) {
       state.after_block(setting, function, id) is some(last)

@@ -93,13 +93,19 @@ pub proof fn chain_keeps(
   }
 }
 
-pub proof fn use_is_safe(context: Context, state: State, frame: Frame, value: Value) {
-  require context.describes(state, frame, []),
-    is_kept(context.sorts, state.loans, state.held, value)
+pub proof fn use_is_safe(
+  context: Context,
+  state: State,
+  frame: Frame,
+  moving: [Word],
+  value: Value,
+) {
+  require context.describes(state, frame, moving)
+  require is_kept(context.sorts, state.loans, state.held, value)
   claim frame.heap.is_usable(frame.word(value))
 
-  chain_keeps(context, state.loans, frame, state.held, frame.words(state.held), value)
-  kept_is_usable(frame.heap, context.roots(state, frame), frame.word(value))
+  chain_keeps(context, state.loans, frame, state.held, frame.words(state.held) + moving, value)
+  kept_is_usable(frame.heap, context.roots(state, frame) + moving, frame.word(value))
 }
 
 pub proof fn loans_last(context: Context, loans: [Loan], frame: Frame, heap: Heap) {
@@ -345,11 +351,11 @@ pub proof fn instruction_is_sound(
       definition_is_sound(context, state, frame, [], to, :number)
     :nil(to) => definition_is_sound(context, state, frame, [], to, :nil)
     :is_nil(to, object) | :load(to, Field { object, .. }) => {
-      use_is_safe(context, state, frame, object)
+      use_is_safe(context, state, frame, [], object)
       definition_is_sound(context, state, frame, [], to, :number)
     }
     :get(to, Field { object, index }) => {
-      use_is_safe(context, state, frame, object)
+      use_is_safe(context, state, frame, [], object)
       parent = frame.word(object)
       word = heap.fields(parent).get(index) else :nil
       field_is_kept(heap, outer + [parent], parent, word)
@@ -358,7 +364,7 @@ pub proof fn instruction_is_sound(
     :new(to, fields) => new_is_sound(setting, outer, state, frame, to, fields, next)
     :set(field, value) => set_is_sound(setting, outer, state, frame, field, value, next)
     :retain(object) => {
-      use_is_safe(context, state, frame, object)
+      use_is_safe(context, state, frame, [], object)
       word = frame.word(object)
       after = heap.with_count(word, heap.count(word) + 1)
       retain_balances(heap, roots, word)
@@ -420,8 +426,8 @@ proof fn set_is_sound(
 
   claim context.runs_to(frame, :set(field, value), next)
 
-  use_is_safe(context, state, frame, field.object)
-  use_is_safe(context, state, frame, value)
+  use_is_safe(context, state, frame, [], field.object)
+  use_is_safe(context, state, frame, [], value)
   (heap, parent, word) = (frame.heap, frame.word(field.object), frame.word(value))
   if sort_of(context.sorts, value) == :number {
     prove word == :number and heap.released([word]) == heap
