@@ -1,3 +1,4 @@
+import /tests/verification { is_verified }
 import ./parser { parse }
 
 const callees = """
@@ -8,7 +9,12 @@ const callees = """
 
 fn verdict(body: Str) -> Text {
   module = parse("fn f(x: owned, b: borrowed, n: number) -> number \{ {body} return n } {callees}")
-  _ = analyze(module) catch error { return error.problem.name }
+  _ = analyze(module) catch error {
+    expect not is_verified(module)
+    return error.problem.name
+  }
+
+  expect is_verified(module)
   "accepted"
 }
 

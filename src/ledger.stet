@@ -199,6 +199,12 @@ pub fn Ledger.is_lent_by(self, value: Value, lender: Value) -> Bool {
   true
 }
 
+pub inline fn Ledger.holds_nothing(self) -> Bool {
+  claim if result { @state.held.is_empty() }
+
+  @held.is_empty()
+}
+
 pub inline fn Ledger.is_reached(self, block: Size) -> Bool {
   claim block < @starts.size and result == (@starts[block] is not none)
 

@@ -10,7 +10,7 @@ import ./signatures { Signatures, passing_of, sink }
 import ./tally { Updates }
 import ./timeline { Argument, Call, Input, Position, Span, Timeline, at_exit, no_callee, no_result }
 
-type Sort = number | nil | counted
+pub type Sort = number | nil | counted
 
 // The scope is the region of the block that defines the value. It's empty until then.
 data Definition { scope: Region, sort: Sort }
@@ -37,6 +37,8 @@ pub fn Lowerer.new() -> Lowerer { Lowerer {} }
 
 // The region of the block that defines a value.
 pub inline fn Lowerer.scope_of(self, value: Value) -> Region { @definitions[value].scope }
+
+pub inline fn Lowerer.sort_of(self, value: Value) -> Sort { @definitions[value].sort }
 
 // Visiting the blocks in reverse postorder takes only one pass, but it leaves out those that can't
 // be reached, and may not meet the first fault first.

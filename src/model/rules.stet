@@ -68,12 +68,17 @@ pub spec fn keeps_promise(function: Function, promise: Promise) -> Bool {
 pub spec fn all_blocks_pass(setting: Setting, function: Function, starts: [State?]) -> Bool {
   opaque
 
-  starts.size == function.blocks.size and every id, start in starts {
-    if start is some(state) {
-      state.after_block(setting, function, id) is some(last)
-        and reaches_targets(last, function.blocks[id].exit, starts)
-    }
-  }
+  starts.size == function.blocks.size
+    and every id, start in starts { start is none or block_passes(setting, function, id, starts) }
+}
+
+pub spec fn block_passes(setting: Setting, function: Function, id: Int, starts: [State?]) -> Bool {
+  opaque
+
+  0 <= id < min(starts.size, function.blocks.size)
+    and starts[id] is some(start)
+    and start.after_block(setting, function, id) is some(last)
+    and reaches_targets(last, function.blocks[id].exit, starts)
 }
 
 pub spec fn reaches_targets(state: State, exit: Exit, starts: [State?]) -> Bool {
@@ -129,7 +134,7 @@ pub spec fn State.after(self, setting: Setting, instruction: Instruction) -> Sta
     :load(to, field) => (try @used(sorts, field.object)).defined(sorts, to, :number)
     :get(to, field) => (try @used(sorts, field.object)).lent(sorts, to, field.object)
     :new(to, fields) =>
-      (try @all_given(sorts, fields, fields.map(_ => true), fields.size)).owned(sorts, to)
+      (try @all_given(sorts, fields, all_flags(fields.size), fields.size)).owned(sorts, to)
     :set(field, value) => {
       state = try @used(sorts, field.object)
       if sort_of(sorts, value) == :number {
@@ -163,7 +168,7 @@ pub spec fn State.during_call(
   arguments: [Value],
 ) -> State? {
   if arguments.size != promise.passing.size { return none }
-  takes = promise.passing.map(passing => passing == :owned)
+  takes = taken_flags(promise.passing)
   given = try @all_given(setting.sorts, arguments, takes, arguments.size)
   state = if promise.may_store { try given.stored(setting) } else { given }
   are_fit = every index, value in arguments {
@@ -185,17 +190,8 @@ pub spec fn State.after_exit(self, sorts: [Sort], function: Function, exit: Exit
   opaque
 
   match exit {
-    :jump(target, arguments) => {
-      parameters = (try function.blocks.get(target)).parameters
-      are_fit = arguments.size == parameters.size
-        and every index, value in arguments { can_send(sorts, @loans, value, parameters[index]) }
-
-      if are_fit {
-        @all_given(sorts, arguments, owned_flags(parameters), arguments.size)
-      } else {
-        none
-      }
-    }
+    :jump(target, arguments) =>
+      @sent(sorts, arguments, (try function.blocks.get(target)).parameters)
     :branch(_, first, second) => {
       (one, other) = (try function.blocks.get(first), try function.blocks.get(second))
       if one.parameters.is_empty() and other.parameters.is_empty() { self } else { none }
@@ -205,6 +201,17 @@ pub spec fn State.after_exit(self, sorts: [Sort], function: Function, exit: Exit
     } else {
       none
     }
+  }
+}
+
+pub spec fn State.sent(self, sorts: [Sort], arguments: [Value], parameters: [Parameter]) -> State? {
+  are_fit = arguments.size == parameters.size
+    and every index, value in arguments { can_send(sorts, @loans, value, parameters[index]) }
+
+  if are_fit {
+    @all_given(sorts, arguments, owned_flags(parameters), arguments.size)
+  } else {
+    none
   }
 }
 
@@ -262,6 +269,10 @@ pub spec fn State.received_one(
     @defined(sorts, value, :number)
   }
 }
+
+pub spec fn all_flags(count: Int) -> [Bool] { range_list(0, count).map(_ => true) }
+
+pub spec fn taken_flags(passing: [Passing]) -> [Bool] { passing.map(each => each == :owned) }
 
 // Of the first `count` values, those that are flagged are given away.
 pub spec fn State.all_given(

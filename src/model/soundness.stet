@@ -10,7 +10,7 @@ import ./machine {
 }
 import ./rules {
   Evidence, Promise, Setting, State, all_blocks_pass, follows_the_rules, is_shown_by, keeps_promise,
-  lender_of, promise_of, reaches, reaches_targets,
+  lender_of, promise_of, reaches, reaches_targets, taken_flags,
 }
 import ./steps {
   Context, chain_keeps, context_of, definition_is_sound, give_is_sound, gives_are_sound,
@@ -57,7 +57,7 @@ proof fn host_call_is_sound(module: Module, signatures: Signatures, id: Int, cal
   call_is_sound(module, signatures, id, promise, call)
 }
 
-spec fn takes(promise: Promise) -> [Bool] { promise.passing.map(passing => passing == :owned) }
+spec fn takes(promise: Promise) -> [Bool] { taken_flags(promise.passing) }
 
 // To its callee, a function is a host. But it may also lend what it only keeps through fields.
 spec fn is_fair(call: HostCall, promise: Promise) -> Bool {

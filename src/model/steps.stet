@@ -12,7 +12,7 @@ import ./machine {
   operands, owned_flags, run, run_call, stored,
 }
 import ./rules {
-  Evidence, Loan, Promise, Setting, Sort, State, all_blocks_pass, are_lenders_outside, can_send,
+  Evidence, Loan, Promise, Setting, Sort, State, all_flags, are_lenders_outside, can_send,
   follows_the_rules, has_count, is_kept, is_shown_by, lender_of, promise_of, reaches,
   reaches_targets, sort_of, keeps_promise,
 }
@@ -396,7 +396,7 @@ proof fn new_is_sound(
 
   claim context.runs_to(frame, :new(to, fields), next)
 
-  (words, flags) = (frame.words(fields), fields.map(_ => true))
+  (words, flags) = (frame.words(fields), all_flags(fields.size))
   gives_are_sound(context, state, frame, fields, flags, fields.size)
   all_are_chosen(words, flags, fields.size)
   given = state.all_given(context.sorts, fields, flags, fields.size) else return
