@@ -6,6 +6,7 @@ import scan
 import ./src/analysis { analyze }
 import ./src/bytecode
 import ./src/changes { does_the_same_work, is_called_alike }
+import ./src/model/machine { is_memory_safe }
 import ./src/optimizer
 import ./src/parser
 
@@ -41,6 +42,10 @@ pub data Optimized { module: Module, tallies: List<Tally> }
 // Returns a module that does the same work with no more updates, and usually far fewer. It fails
 // just when `check` does. Functions, blocks and values keep their positions.
 pub fn optimize(take module: Module) -> Optimized fails Invalid {
+  // No run of the result uses a freed object or leaks one. That's because a proved verifier checks
+  // each function, and the call panics if one is refused.
+  claim if succeeds { is_memory_safe(result.module) }
+
   // No function is lost, added or moved. Each keeps its name, its result and whether it's exported,
   // and only its updates, its conventions and the blocks on its edges change.
   claim if succeeds {

@@ -1,4 +1,4 @@
-import ./tests/machine { Options, run }
+import ./tests/machine as interpreter { Options, run }
 
 const lists: Str = embed "demo/lists.rc"
 

@@ -22,6 +22,8 @@ pub type Ledger {
   loans: Loans = Loans.new(),
   entries: List<Entry> = [],
   is_seen: List<Bool> = [],
+  // Old lists of references, so that an edge needn't allocate one.
+  spares: List<List<Value>> = [],
 }
   claim stands_for(@held, @list, @loans.lists, @state)
   claim @starts.size == @entries.size
@@ -68,7 +70,7 @@ pub fn Ledger.begin(edit self, edit sorts: List<Sort>, block_count: Size) {
   @list = no_loans
   @entries.clear()
   @entries.grow_to(block_count, :unreached)
-  @entries[0] = :open([], no_loans)
+  @entries[0] = :open(copy_of([], edit @spares), no_loans)
   @state = proof_only(State { held: [], loans: [] })
   @starts =
     proof_only(range_list(0, block_count).map(id => if id == 0 { some(@state) } else { none }))
@@ -215,9 +217,11 @@ pub inline fn Ledger.is_reached(self, block: Size) -> Bool {
 pub fn Ledger.enter(edit self, block: BlockId, is_loop_head: Bool) fails Refused {
   claim if succeeds { block < @starts.size and @starts[block] == @state }
 
-  if @entries[block] is not :open(_, _) { fail Refused {} }
-  entry = if is_loop_head { copy @entries[block] } else { replace(edit @entries[block], :closed) }
-  if take entry is :open(held, list) { (@held, @list) = (held, list) }
+  if not @is_reached(block) { fail Refused {} }
+  :open(held, list) = replace(edit @entries[block], :closed) else fail Refused {}
+  @spares.push(replace(edit @held, held))
+  @list = list
+  if is_loop_head { @entries[block] = :open(copy_of(@held, edit @spares), list) }
   @state = proof_only(@starts[block] else @state)
 }
 
@@ -237,8 +241,15 @@ pub inline fn Ledger.leave_for(edit self, target: BlockId, do_loans_last: pure f
 
   if @entries[target] is :closed { fail Refused {} }
   list = @loans.shortened(@list, id => do_loans_last(@loans.links[id].block))
-  @entries[target] = :open(@held, list)
+  @entries[target] = :open(copy_of(@held, edit @spares), list)
   @starts = proof_only(@starts.with_item_at(target, State { ..@state, loans: @loans.lists[list] }))
+}
+
+inline fn copy_of(held: [Value], edit spares: List<List<Value>>) -> List<Value> {
+  var list = spares.pop() else []
+  list.clear()
+  list.extend(held)
+  list
 }
 
 // No block's start has changed, though more blocks may have one.

@@ -4,19 +4,25 @@ import ./batches { BatchSize, split_up }
 import ./borrowing { infer_borrows, write_conventions }
 import ./bytecode { Function, Module }
 import ./changes { are_allowed_changes, is_allowed_change }
-import ./checker { check_counts }
+import ./hints { Hints }
 import ./lowering { Lowerer }
+import ./model/machine { is_memory_safe }
+import ./model/rules { follows_the_rules }
+import ./model/soundness { all_follow_the_rules, rules_are_sound }
 import ./owners { Owners }
 import ./pairing { Pairer }
 import ./prefetch { prefetch_blocks, prefetch_code, prefetch_timeline }
 import ./problems { Fault, Invalid }
 import ./signatures { Signatures }
+import ./stores { spread_stores }
 import ./tally { Tally }
 import ./timeline { Timeline }
+import ./verifier { Verifier }
 
 pub fn optimize(edit module: Module, batch_size: BatchSize = default_batch_size) -> List<Tally>
     fails Invalid {
   claim if succeeds { are_allowed_changes(old module.functions, module.functions) }
+  claim if succeeds { is_memory_safe(module) }
 
   var analysis = analyze(module, batch_size, proposes_lenders: true)
   infer_borrows(edit analysis)
@@ -38,6 +44,10 @@ pub fn optimize(edit module: Module, batch_size: BatchSize = default_batch_size)
       are_allowed_changes(originals[index], parts[index].functions)
     }
 
+    invariant every index in 0..batch {
+      all_follow_the_rules(parts[index].functions, batches[index], settled)
+    }
+
     invariant every index in batch..parts.size { parts[index].functions == originals[index] }
 
     part.finish(batches[batch], signatures, settled)
@@ -53,11 +63,14 @@ pub fn optimize(edit module: Module, batch_size: BatchSize = default_batch_size)
   prove every index, part in parts { are_allowed_changes(originals[index], part.functions) }
   for batch, part in take parts {
     invariant are_allowed_changes(originals[..batch].flat_map(run => run), module.functions)
+    invariant all_follow_the_rules(module.functions, 0, settled)
+    invariant batch >= originals.size or module.functions.size == batches[batch]
 
     module.functions.append(part.functions)
     tallies.append(part.tallies)
   }
 
+  proof rules_are_sound(module, settled)
   tallies
 }
 
@@ -66,11 +79,17 @@ data Part { functions: List<Function>, timelines: List<Timeline>, tallies: List<
 fn Part.finish(edit self, first_id: Int, signatures: Signatures, settled: Signatures) {
   require @timelines.size == @functions.size  // Otherwise a function could go unchecked.
   claim are_allowed_changes(old @functions, @functions)
+  claim all_follow_the_rules(@functions, first_id, settled)
 
   var finisher = Finisher { signatures, settled }
   for index, timeline in @timelines {
     invariant @functions.size == old @functions.size
     invariant every done in 0..index { is_allowed_change((old @functions)[done], @functions[done]) }
+    invariant every done in 0..index {
+      follows_the_rules(@functions[done], first_id + done, settled)
+    }
+
+    invariant finisher.settled == settled
     invariant every later in index..@functions.size { @functions[later] == (old @functions)[later] }
 
     if @timelines.get(index + 1) is some(next) {
@@ -89,19 +108,18 @@ type Finisher {
   owners: Owners = Owners.new(),
   pairer: Pairer = Pairer.new(),
   lowerer: Lowerer = Lowerer.new(),
+  verifier: Verifier = Verifier.new(),
 }
 
 fn Finisher.finish(edit self, edit function: Function, id: u32, timeline: Timeline) -> Tally {
-  claim is_allowed_change(old function, function)
+  claim is_allowed_change(old function, function) and follows_the_rules(function, id, @settled)
 
   for block in function.blocks { prefetch_code(block) }
   write_conventions(edit function, timeline)
   transfers = @pairer.cancel_pairs(edit @owners, edit function, timeline, @signatures)
 
   // A bug in the pass would corrupt memory in someone else's program, so its work is checked too.
-  @check(function, id) catch fault {
-    panic("the pass broke the counts: {fault.in_function(Module { functions: [function] }, 0)}")
-  }
+  @check(function, id)
 
   var borrowed = List<Size>()
   for position, input in timeline.inputs_at(0) {
@@ -113,20 +131,13 @@ fn Finisher.finish(edit self, edit function: Function, id: u32, timeline: Timeli
 }
 
 // This starts again from the function's bytecode, and holds it to what its callers were told.
-fn Finisher.check(edit self, function: Function, id: u32) fails Fault {
-  @lowerer.lower(function, @settled)
-  check_counts(edit @owners, edit @lowerer.timeline, @settled)
-  if not fits_signature(@lowerer.timeline, @settled, id) {
-    panic("the pass broke the signature of {function.name}")
-  }
-}
-
-fn fits_signature(timeline: Timeline, signatures: Signatures, id: u32) -> Bool {
-  (inputs, expected) = (timeline.inputs_at(0), signatures.parameters(id))
-  if inputs.size != expected.size { return false }
-  for index, input in inputs {
-    if input.passing != expected[index] { return false }
+fn Finisher.check(edit self, function: Function, id: u32) {
+  @lowerer.lower(function, @settled) catch fault {
+    panic("the pass broke the form: {fault.in_function(Module { functions: [function] }, 0)}")
   }
 
-  signatures.may_store[id] == timeline.calls.any(call => call.may_store)
+  spread_stores(edit @lowerer.timeline, @settled)
+  @verifier.verify(function, id, @settled, Hints { lowerer: @lowerer }) catch _ {
+    panic("the pass broke the counts or the signature of {function.name}")
+  }
 }

@@ -100,8 +100,13 @@ fn check_signature(function: Function, id: FunctionId, signatures: Signatures) f
   }
 }
 
-fn check_block(edit ledger: Ledger, calls: Calls, function: Function, id: BlockId, hints: Hints)
-    fails Refused {
+simd fn check_block(
+  edit ledger: Ledger,
+  calls: Calls,
+  function: Function,
+  id: BlockId,
+  hints: Hints,
+) fails Refused {
   spec setting = calls.setting(old ledger.sorts)
   claim ledger.sorts == old ledger.sorts
   claim if succeeds {
