@@ -2,6 +2,7 @@
 // compares every answer. Unlike the other tests, this has several cores at work together.
 import refcount { Optimized }
 import /bench/program { Plan, whole_program }
+import /tests/gains { function_that_gains }
 import /tests/plain/optimizer as plain_optimizer
 import /tests/plain/parser as plain_parser
 import /tests/plain/printer as plain_printer
@@ -16,6 +17,11 @@ fn main() -> u8 {
   if optimized != Optimized { module: expected, tallies } { return differs("optimize") }
   if refcount.print(optimized.module) != plain_printer.print(optimized.module) {
     return differs("print")
+  }
+
+  if function_that_gains(module, optimized.module) is some(name) {
+    Log.line("a run of {name} gains updates")
+    return 1
   }
 
   0

@@ -1,13 +1,15 @@
 // Tries the rules of NOTES.md on random modules, by running them before and after the pass.
 import random
 import refcount { Function, Module, optimize }
+import ./gains { function_that_gains }
 import ./generator { random_module }
 import ./machine { Options, run }
 import ./mutation { mutated }
 import ./plain_checker { follows_the_rules, is_accepted }
 
 fn expect_rules(before: Module, after: Module) {
-  expect follows_the_rules(after)
+  expect follows_the_rules(after) and is_accepted(after)
+  expect function_that_gains(before, after) == none
   for id, function in before.functions { expect_same_interface(function, after.functions[id]) }
 
   for path in 0..8 {
