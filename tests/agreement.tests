@@ -8,6 +8,8 @@ import ./plain/checker as plain_checker
 import ./plain/optimizer as plain_optimizer
 import ./generator { random_module }
 import ./mutation { malformed, mutated }
+import ./reshaping { odd_module, reshaped }
+import ./verification { is_verified }
 
 fn refusal(attempt: fn() fails Invalid) -> Invalid? {
   attempt() catch error { return error }
@@ -19,6 +21,7 @@ fn expect_agreement(module: Module) -> Bool {
   expected = refusal(() => _ = plain_checker.check(module))
   expect refusal(() => check(module)) == expected
   expect refusal(() => _ = analyze(module, batch_size: 1)) == expected
+  expect is_verified(module) == (expected is none)
   if expected is not none { return false }
 
   (plain_module, plain_tallies) = plain_optimizer.optimize(module)
@@ -42,6 +45,14 @@ test "they agree on any flow of control, with updates in odd places" (seed: u32)
   set_time_limit(120s)
   var rng = random.new(seed)
   expect_agreement_after_changes(random_module(edit rng), edit rng, 15)
+}
+
+test "they agree on modules of odd shapes" (seed: u32) {
+  set_time_limit(120s)
+  var rng = random.new(seed)
+  module = odd_module(edit rng)
+  expect expect_agreement(module)
+  for _ in 0..5 { _ = expect_agreement(reshaped(module, edit rng)) }
 }
 
 test "they agree on small versions of the benchmark's program" (seed: u32) {

@@ -47,8 +47,9 @@ type Builder {
   floor: Size = 0,
 }
 
-const zero: Value = 0
-const nothing: Value = 1
+// Each function starts by defining these.
+pub const zero: Value = 0
+pub const nothing: Value = 1
 
 fn Builder.function(edit self) -> Function {
   flow = @random_flow()

@@ -17,7 +17,7 @@ pub fn mutated(take module: Module, edit rng: Rng) -> Module {
   module
 }
 
-fn objects(function: Function) -> List<Value> {
+pub fn objects(function: Function) -> List<Value> {
   var values = List<Value>()
   for block in function.blocks {
     for parameter in block.parameters {

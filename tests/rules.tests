@@ -1,16 +1,20 @@
 // Tries the rules of NOTES.md on random modules, by running them before and after the pass.
 import random
 import refcount { Function, Module, optimize }
-import ./gains { function_that_gains }
+import ./gains { function_that_gains, reachable_blocks }
 import ./generator { random_module }
 import ./machine { Options, run }
 import ./mutation { mutated }
 import ./plain_checker { follows_the_rules, is_accepted }
+import ./reshaping { odd_module }
 
 fn expect_rules(before: Module, after: Module) {
   expect follows_the_rules(after) and is_accepted(after)
   expect function_that_gains(before, after) == none
-  for id, function in before.functions { expect_same_interface(function, after.functions[id]) }
+  for id, function in before.functions {
+    expect_same_interface(function, after.functions[id])
+    expect_same_dead_blocks(function, after.functions[id])
+  }
 
   for path in 0..8 {
     options = Options { size: 4, branch_seed: path, fuel: 300 }
@@ -24,6 +28,13 @@ fn expect_same_interface(before: Function, after: Function) {
   expect (after.name, after.is_exported, after.result)
     == (before.name, before.is_exported, before.result)
   if before.is_exported { expect after.parameters() == before.parameters() }
+}
+
+fn expect_same_dead_blocks(before: Function, after: Function) {
+  reached = reachable_blocks(before)
+  for id, block in before.blocks {
+    if not reached.has(u32(id)) { expect after.blocks[id] == block }
+  }
 }
 
 test "the rules hold for a simple compiler's code, and for a second pass over it" (seed: u32) {
@@ -46,6 +57,13 @@ test "the rules hold when updates are in odd places" (seed: u32) {
     if is_accepted(changed) { module = changed }
   }
 
+  expect_rules(module, optimize(module).module)
+}
+
+test "the rules hold for modules of odd shapes" (seed: u32) {
+  set_time_limit(120s)
+  var rng = random.new(seed)
+  module = odd_module(edit rng)
   expect_rules(module, optimize(module).module)
 }
 
