@@ -13,7 +13,7 @@ pub data Options {
   size: Size = 10,
   // With a seed, branches go either way at random, which tries paths that the numbers wouldn't.
   branch_seed: Int? = none,
-  // How many instructions may run, apart from updates.
+  // How many instructions and branches may run, apart from updates.
   fuel: Size = 100_000,
 }
 
@@ -39,6 +39,8 @@ type Machine {
   heap: List<Object> = [],
   results: List<Word> = [],
   updates: Size = 0,
+  // The jumps since the last use of fuel, or the last return.
+  idle_jumps: Size = 0,
 }
 
 // Calls the module's first function as a host would, and then drops all that the host owns.
@@ -132,10 +134,14 @@ fn Machine.call(edit self, module: Module, function: Function, take arguments: L
 
     match block.exit {
       :jump(target, passed) => {
+        // The pass adds jumps, so they cost no fuel. After this many, the loop has no way out.
+        @idle_jumps += 1
+        if @idle_jumps > function.blocks.size { fail OutOfFuel {} }
         incoming = passed.map(value => values[value])
         at = target
       }
       :branch(condition, if_nonzero, if_zero) => {
+        @burn_fuel()
         is_taken = if edit @coin is some(coin) {
           coin.chance(0.5)
         } else {
@@ -144,18 +150,22 @@ fn Machine.call(edit self, module: Module, function: Function, take arguments: L
 
         at = if is_taken { if_nonzero } else { if_zero }
       }
-      :return(value) => return @touch(values[value])
+      :return(value) => {
+        @idle_jumps = 0
+        return @touch(values[value])
+      }
     }
   }
 }
 
+fn Machine.burn_fuel(edit self) {
+  if @fuel == 0 { fail OutOfFuel {} }
+  @fuel -= 1
+  @idle_jumps = 0
+}
+
 fn Machine.execute(edit self, module: Module, edit values: [Word], instruction: Instruction) {
-  if instruction is :retain(_) | :release(_) {
-    @updates += 1
-  } else {
-    if @fuel == 0 { fail OutOfFuel {} }
-    @fuel -= 1
-  }
+  if instruction is :retain(_) | :release(_) { @updates += 1 } else { @burn_fuel() }
 
   match instruction {
     :constant(to, number) => values[to] = :number(number)

@@ -1,6 +1,6 @@
 // Tries the rules of NOTES.md on random modules, by running them before and after the pass.
 import random
-import refcount { Function, Module, optimize }
+import refcount { Function, Module, optimize, parse }
 import ./gains { function_that_gains, reachable_blocks }
 import ./generator { random_module }
 import ./machine { Options, run }
@@ -64,6 +64,14 @@ test "the rules hold for modules of odd shapes" (seed: u32) {
   set_time_limit(120s)
   var rng = random.new(seed)
   module = odd_module(edit rng)
+  expect_rules(module, optimize(module).module)
+}
+
+test "the rules hold for a loop that does nothing and never ends" {
+  exit = each("jump again", "branch n, again, again")
+  module = parse(
+    "export fn f(x: owned, n: number) -> number \{ jump again  again: retain x  release x  {exit} }"
+  )
   expect_rules(module, optimize(module).module)
 }
 
