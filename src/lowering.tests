@@ -88,3 +88,10 @@ test "a timeline leaves out dead blocks, numbers and the updates of nil" {
     :finish,
   ]
 }
+
+test "the parameters of a block that can't be reached count as numbers, so none is ever borrowed" {
+  module =
+    module_with("jump live(x)  dead(y: owned, z: borrowed): jump live(y)  live(w: owned): return w")
+  expect lowered(module).inputs.map(input => input.passing)
+    == [:owned, :number, :number, :number, :owned]
+}

@@ -185,3 +185,11 @@ test "a caller is tried again when its callee turns out to take the lender" {
 
   expect_rewrite(text, text)
 }
+
+test "a block that can't be reached is left as it is, and changes no loan or tally" {
+  live = walk("", "", "release list")
+  dead = "dead(lost: owned): retain lost  set cell.1, list  jump head(lost) }"
+  both = live.replace("}", dead)
+  expect_rewrite(both, optimized(live).replace("}", dead))
+  expect optimize(parse(both)).tallies == optimize(parse(live)).tallies
+}
