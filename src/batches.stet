@@ -37,6 +37,7 @@ pub fn split_up<T>(take items: List<T>, bounds: [Int]) -> List<List<T>> {
     identical(result.flat_map(part => part), old items)
   }
 
+  // Each batch starts at its bound.
   claim result.size == max(bounds.size - 1, 0)
   claim every batch in 1..result.size {
     result[batch - 1].size == bounds[batch] - bounds[batch - 1]
@@ -46,7 +47,6 @@ pub fn split_up<T>(take items: List<T>, bounds: [Int]) -> List<List<T>> {
   for batch in reverse 0..bounds.size - 1 {
     invariant identical(items + parts.reversed().flat_map(part => part), old items)
     invariant batch >= bounds.size - 1 or items.size == bounds[batch]
-    invariant parts.size == max(bounds.size - 1 - batch, 0)
     invariant every back in 1..parts.size {
       parts[back].size == bounds[bounds.size - 1 - back] - bounds[bounds.size - 2 - back]
     }

@@ -178,16 +178,8 @@ pub fn write_conventions(edit function: Function, timeline: Timeline) {
   claim if function.is_exported { is_called_alike(old function, function) }
 
   for span in timeline.spans {
-    invariant does_the_same_work(old function, function)
-    invariant function.blocks.size == old function.blocks.size
-    invariant if function.is_exported { is_called_alike(old function, function) }
-
     if span.block == 0 and function.is_exported { continue }
     for index, input in timeline.inputs[span.input_start..span.input_end] {
-      invariant does_the_same_work(old function, function)
-      invariant function.blocks.size == old function.blocks.size
-      invariant if function.is_exported { is_called_alike(old function, function) }
-
       if input.passing != :newly_borrowed { continue }
       edit convention = function.blocks[span.block].parameters[index].convention
       if convention != :owned { continue }

@@ -3,7 +3,7 @@
 import ./bytecode { BlockId, Value }
 import ./loans { Link, ListId, Loans, no_loans }
 import ./model/chains { chain_continues, is_kept_by, leads_back, longer_list_keeps }
-import ./model/rules { Loan, Sort, State, has_count, is_kept, reaches, sort_of }
+import ./model/rules { Loan, Sort, State, is_kept, reaches, sort_of }
 
 // The function wasn't shown to follow the rules.
 pub data Refused {}
@@ -14,6 +14,7 @@ type Entry = unreached | open(held: List<Value>, loans: ListId) | closed
 // One of these is reused for many functions.
 pub type Ledger {
   pub readonly sorts: List<Sort> = [],
+  // The rules' state here, and at the start of each block that has been reached.
   pub readonly state: ProofOnly<State> = proof_only(State { held: [], loans: [] }),
   pub readonly starts: ProofOnly<List<State?>> = proof_only([]),
   // It's sorted, so that the paths to a block have equal lists.
@@ -21,6 +22,7 @@ pub type Ledger {
   list: ListId = no_loans,
   loans: Loans = Loans.new(),
   entries: List<Entry> = [],
+  // Whether each value has been defined. No state can mention one that hasn't.
   is_seen: List<Bool> = [],
   // Old lists of references, so that an edge needn't allocate one.
   spares: List<List<Value>> = [],

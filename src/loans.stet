@@ -86,8 +86,6 @@ pub inline fn Loans.shortened(
 
   var at = list
   while at != no_loans and not is_short_enough(at) {
-    invariant at <= list and @lists[at].is_prefix_of(@lists[list])
-
     skip = @skips[at].list
     at = if skip == no_loans or is_short_enough(skip) { @links[at].previous } else { skip }
   }

@@ -12,7 +12,7 @@ import ./model/soundness { all_follow_the_rules, rules_are_sound }
 import ./owners { Owners }
 import ./pairing { Pairer }
 import ./prefetch { prefetch_blocks, prefetch_code, prefetch_timeline }
-import ./problems { Fault, Invalid }
+import ./problems { Invalid }
 import ./signatures { Signatures }
 import ./stores { spread_stores }
 import ./tally { Tally }
@@ -48,8 +48,6 @@ pub fn optimize(edit module: Module, batch_size: BatchSize = default_batch_size)
       all_follow_the_rules(parts[index].functions, batches[index], settled)
     }
 
-    invariant every index in batch..parts.size { parts[index].functions == originals[index] }
-
     part.finish(batches[batch], signatures, settled)
   })
 
@@ -60,10 +58,8 @@ pub fn optimize(edit module: Module, batch_size: BatchSize = default_batch_size)
   var tallies = List<Tally>()
   tallies.reserve_exact(signatures.functions.size)
   module.functions.reserve_exact(signatures.functions.size)
-  prove every index, part in parts { are_allowed_changes(originals[index], part.functions) }
   for batch, part in take parts {
     invariant are_allowed_changes(originals[..batch].flat_map(run => run), module.functions)
-    invariant all_follow_the_rules(module.functions, 0, settled)
     invariant batch >= originals.size or module.functions.size == batches[batch]
 
     module.functions.append(part.functions)
@@ -83,15 +79,6 @@ fn Part.finish(edit self, first_id: Int, signatures: Signatures, settled: Signat
 
   var finisher = Finisher { signatures, settled }
   for index, timeline in @timelines {
-    invariant @functions.size == old @functions.size
-    invariant every done in 0..index { is_allowed_change((old @functions)[done], @functions[done]) }
-    invariant every done in 0..index {
-      follows_the_rules(@functions[done], first_id + done, settled)
-    }
-
-    invariant finisher.settled == settled
-    invariant every later in index..@functions.size { @functions[later] == (old @functions)[later] }
-
     if @timelines.get(index + 1) is some(next) {
       prefetch_timeline(next)
       prefetch_blocks(@functions[index + 1])

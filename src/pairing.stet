@@ -138,7 +138,6 @@ fn replace_updates(edit code: List<Instruction>, updates: [Update]) {
 
   var written = 0, read = 0, added = 0
   for index, update in updates {
-    invariant 0 <= written <= read <= code.size
     invariant work_in(code[..written]) + work_in(code[read..]) == work_in(old code)
 
     end = (update.position + added).clamp(read, code.size)

@@ -119,7 +119,6 @@ simd fn check_block(
   receive(edit ledger, block.parameters, id)
   spec entered = ledger.state
   for position, instruction in block.instructions {
-    invariant ledger.sorts == old ledger.sorts and ledger.starts == old ledger.starts
     invariant ledger.state.after_rest(setting, function, block, position)
       == entered.after_rest(setting, function, block, 0)
 
@@ -245,10 +244,6 @@ inline fn check_call(edit ledger: Ledger, calls: Calls, callee: FunctionId, argu
 
   if calls.signatures.may_store[callee] { store(edit ledger, calls) }
   for index, value in arguments {
-    invariant every done in 0..index {
-      ledger.state.can_pass(ledger.sorts, arguments[done], passing[done])
-    }
-
     match passing[index] {
       :number => if ledger.sort(value) != :number { fail Refused {} }
       :owned => {}

@@ -1,5 +1,6 @@
 // Follows a timeline's blocks in order, keeps the owners up to date and tells an observer. This is
-// the one place that says what a call or a jump reads, takes and lends, and in what order.
+// the one place in the pass that says what a call or a jump reads, takes and lends, and in what
+// order.
 import ./bytecode { Value }
 import ./flow { Place }
 import ./holdings { Holding, Holdings }

@@ -25,36 +25,12 @@ pub spec fn is_unstored(before: Heap, after: Heap) -> Bool {
     and every at, object in before.objects { after.objects[at].fields == object.fields }
 }
 
-pub proof fn holder_is_kept(heap: Heap, holders: [Word], word: Word) {
-  claim if word is not :object(_) or holders.has(word) { keeps(heap, holders, word) }
-}
-
-pub proof fn field_is_kept(heap: Heap, holders: [Word], parent: Word, word: Word) {
-  require holders.has(parent), word == :nil or heap.fields(parent).has(word)
-  claim keeps(heap, holders, word)
-}
-
-pub proof fn keeping_passes_on(heap: Heap, near: [Word], far: [Word], word: Word) {
-  require keeps(heap, near, word),
-    every holder in near { far.has(holder) or keeps(heap, far, holder) }
-  claim keeps(heap, far, word)
-}
-
-pub proof fn keeping_lasts(before: Heap, after: Heap, holders: [Word], word: Word) {
-  require is_unstored(before, after)
-  claim if keeps(before, holders, word) { keeps(after, holders, word) }
-}
-
 pub proof fn kept_is_usable(heap: Heap, roots: [Word], word: Word) {
   require heap.is_balanced(roots), roots.has(word) or keeps(heap, roots, word)
   claim heap.is_usable(word)
 
-  prove every member: Word {
-    if heap.is_usable(member) {
-      every field in heap.fields(member) { heap.fields_holding(field) > 0 }
-    }
-  }
-
+  // In a balanced heap, the objects that haven't been freed are one of the sets that `keeps`
+  // covers.
   prove is_closed(heap, roots, heap)
 }
 
@@ -100,7 +76,6 @@ pub proof fn release_balances(heap: Heap, roots: [Word], words: [Word]) {
 
   word = words.first() else return
   if word is not :object(_) {
-    same_references_balance(heap, roots + words, roots + words[1..])
     release_balances(heap, roots, words[1..])
     return
   }

@@ -1,6 +1,6 @@
 // What the bytecode does to memory. It knows nothing of loans, and only the host that calls a
 // module reads a convention. `is_memory_safe` says what "no early free and no leak" means.
-import ../bytecode { Field, Function, Instruction, Module, Parameter, Value }
+import ../bytecode { Function, Instruction, Module, Parameter, Value }
 import ./heap { Heap, Object, Word }
 
 // A host calls a function, on any heap, and keeps some references of its own.

@@ -3,7 +3,7 @@
 import ../bytecode { BlockId, Function, Module, Value }
 import ../signatures { Signatures }
 import ./heap { Heap, Word }
-import ./heap_laws { is_unstored, kept_is_usable, same_references_balance }
+import ./heap_laws { is_unstored, same_references_balance }
 import ./machine {
   Frame, HostCall, Outcome, chosen, ends_well, first_frame, is_memory_safe, keeps_conventions,
   latest, owned_flags, run, run_call,
@@ -49,11 +49,7 @@ proof fn host_call_is_sound(module: Module, signatures: Signatures, id: Int, cal
   require keeps_conventions(call, module.functions[id].blocks.first()?.parameters else [])
   claim ends_well(run_call(module, module.functions[id], call), call.kept)
 
-  prove follows_the_rules(module.functions[id], id, signatures)
-
   promise = promise_of(signatures, id) else return
-  prove keeps_promise(module.functions[id], promise)
-  prove takes(promise) == owned_flags(module.functions[id].blocks[0].parameters)
   call_is_sound(module, signatures, id, promise, call)
 }
 
@@ -83,6 +79,8 @@ spec fn ends_as_promised(outcome: Outcome, promise: Promise, kept: [Word], befor
     and (promise.may_store or is_unstored(before, after))
 }
 
+// This lemma and those below call each other, as `run` calls itself, with less fuel each time
+// round.
 proof fn call_is_sound(
   module: Module,
   signatures: Signatures,
@@ -100,7 +98,6 @@ proof fn call_is_sound(
 
   decreases (max(call.fuel, 0), 3)
 
-  prove follows_the_rules(function, id, signatures)
   prove every evidence: Evidence {
     if is_shown_by(evidence, function, id, signatures) { ends_right }
   } by {
@@ -282,7 +279,6 @@ proof fn arguments_are_fair(
 
   gives_are_sound(context, point.state, frame, arguments, takes(promise), arguments.size)
   moving = chosen(call.arguments, takes(promise), arguments.size)
-  prove context.describes(during, frame, moving)
   prove every index, value in arguments {
     if promise.passing[index] != :owned {
       frame.heap.is_usable(frame.word(value)) and is_fair_argument(call, promise, index)
@@ -334,10 +330,8 @@ proof fn exit_is_sound(active: Activation, point: Point, choices: [Bool], fuel: 
         fuel - 1,
       )
     }
-    :return(value) => {
-      give_is_sound(context, point.state, frame, [], value)
-      kept_is_usable(frame.heap, active.outer + [frame.word(value)], frame.word(value))
-    }
+    // Nothing else is held, so the result's reference is all that's left of the call.
+    :return(value) => give_is_sound(context, point.state, frame, [], value)
   }
 }
 

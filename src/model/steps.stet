@@ -1,20 +1,14 @@
 // Says when a state of the rules describes a frame of the machine, and proves that each step inside
 // a function keeps it that way.
-import ../bytecode { Block, BlockId, Field, Function, Instruction, Module, Parameter, Value }
+import ../bytecode { Field, Instruction, Parameter, Value }
 import ./heap { Heap, Object, Word }
 import ./heap_laws {
-  field_is_kept, holder_is_kept, is_unstored, keeping_lasts, keeping_passes_on, keeps,
-  kept_is_usable, new_balances, release_balances, retain_balances, same_references_balance,
-  store_balances,
+  is_unstored, keeps, kept_is_usable, new_balances, release_balances, retain_balances,
+  same_references_balance, store_balances,
 }
-import ./machine {
-  Frame, HostCall, Outcome, chosen, ends_well, first_frame, is_memory_safe, keeps_conventions,
-  operands, owned_flags, run, run_call, stored,
-}
+import ./machine { Frame, chosen, operands, owned_flags, stored }
 import ./rules {
-  Evidence, Loan, Promise, Setting, Sort, State, all_flags, are_lenders_outside, can_send,
-  follows_the_rules, has_count, is_kept, is_shown_by, lender_of, promise_of, reaches,
-  reaches_targets, sort_of, keeps_promise,
+  Loan, Setting, Sort, State, all_flags, are_lenders_outside, is_kept, lender_of, sort_of,
 }
 
 // What stays the same during one call. `outer` has the references of its callers and the host.
@@ -76,12 +70,6 @@ pub proof fn chain_keeps(
   claim keeps(frame.heap, context.outer + holders, frame.word(value))
   decreases loans.size
 
-  (all, word) = (context.outer + holders, frame.word(value))
-  holder_is_kept(frame.heap, all, word)
-  if keeps(frame.heap, context.outer, word) {
-    keeping_passes_on(frame.heap, context.outer, all, word)
-  }
-
   if sort_of(context.sorts, value) != :counted or keepers.has(value) { return }
 
   (earlier, loan) = (loans[..loans.size - 1], loans[loans.size - 1])
@@ -89,7 +77,6 @@ pub proof fn chain_keeps(
     chain_keeps(context, earlier, frame, keepers, holders, value)
   } else {
     chain_keeps(context, earlier, frame, keepers, holders, loan.lender)
-    keeping_passes_on(frame.heap, context.outer + [frame.word(loan.lender)], all, word)
   }
 }
 
@@ -113,24 +100,6 @@ pub proof fn loans_last(context: Context, loans: [Loan], frame: Frame, heap: Hea
   require (context.has_loans(loans, frame) and is_unstored(frame.heap, heap))
     or (context.may_store and loans.is_empty())
   claim context.has_sorts(frame.on(heap)) and context.has_loans(loans, frame.on(heap))
-
-  if not is_unstored(frame.heap, heap) { return }
-  prove every word: Word {
-    if keeps(frame.heap, context.outer, word) { keeps(heap, context.outer, word) }
-  } by {
-    keeping_lasts(frame.heap, heap, context.outer, word)
-  }
-
-  prove every loan in loans {
-    context.lends(frame.on(heap), loan.lender, frame.word(loan.value))
-  } by {
-    keeping_lasts(
-      frame.heap,
-      heap,
-      context.outer + [frame.word(loan.lender)],
-      frame.word(loan.value),
-    )
-  }
 }
 
 pub proof fn give_is_sound(
@@ -174,12 +143,6 @@ pub proof fn gives_are_sound(
   middle = state.all_given(context.sorts, values, flags, count - 1) else return
   (moving, value) = (chosen(frame.words(values), flags, count - 1), values[count - 1])
   give_is_sound(context, middle, frame, moving, value)
-  next = middle.given(context.sorts, value) else return
-  kept_is_usable(
-    frame.heap,
-    context.roots(next, frame) + (moving + [frame.word(value)]),
-    frame.word(value),
-  )
 }
 
 pub proof fn definition_is_sound(
@@ -196,8 +159,6 @@ pub proof fn definition_is_sound(
   require sort == :number or not state.mentions(value)
 
   claim context.describes(state, frame.bound(value, word), moving)
-
-  prove frame.bound(value, word).words(state.held) == frame.words(state.held)
 }
 
 pub proof fn owning_is_sound(
@@ -283,12 +244,6 @@ pub proof fn receiving_is_sound(
   if middle.received_one(context.sorts, parameter, is_entry) is none { return }
 
   later = if flags[count - 1] { moving + [word] } else { moving }
-  roots = context.roots(state, frame)
-  same_references_balance(
-    frame.heap,
-    roots + (moving + chosen(words, flags, count)),
-    roots + (later + chosen(words, flags, count - 1)),
-  )
   receiving_is_sound(context, state, frame, later, parameters, words, is_entry, count - 1)
 
   before = frame.all_bound(parameters, words, count - 1)
@@ -355,16 +310,13 @@ pub proof fn instruction_is_sound(
       definition_is_sound(context, state, frame, [], to, :number)
     }
     :get(to, Field { object, index }) => {
-      use_is_safe(context, state, frame, [], object)
       parent = frame.word(object)
       word = heap.fields(parent).get(index) else :nil
-      field_is_kept(heap, outer + [parent], parent, word)
       lending_is_sound(context, state, frame, [], Loan { value: to, lender: object }, word)
     }
     :new(to, fields) => new_is_sound(setting, outer, state, frame, to, fields, next)
     :set(field, value) => set_is_sound(setting, outer, state, frame, field, value, next)
     :retain(object) => {
-      use_is_safe(context, state, frame, [], object)
       word = frame.word(object)
       after = heap.with_count(word, heap.count(word) + 1)
       retain_balances(heap, roots, word)
@@ -374,8 +326,6 @@ pub proof fn instruction_is_sound(
     :release(object) => {
       give_is_sound(context, state, frame, [], object)
       release_balances(heap, context.roots(next, frame), [frame.word(object)])
-      after = heap.released([frame.word(object)]) else return
-      loans_last(context, state.loans, frame, after)
     }
     :call(_, _, _) => {}
   }
@@ -426,13 +376,9 @@ proof fn set_is_sound(
 
   claim context.runs_to(frame, :set(field, value), next)
 
-  use_is_safe(context, state, frame, [], field.object)
   use_is_safe(context, state, frame, [], value)
   (heap, parent, word) = (frame.heap, frame.word(field.object), frame.word(value))
-  if sort_of(context.sorts, value) == :number {
-    prove word == :number and heap.released([word]) == heap
-    return
-  }
+  if sort_of(context.sorts, value) == :number { return }
 
   give_is_sound(context, state, frame, [], value)
   stored_balances(heap, context.roots(next, frame), parent, field.index, word)
@@ -447,6 +393,8 @@ proof fn stored_balances(heap: Heap, roots: [Word], parent: Word, index: Int, wo
   release_balances(heap, roots, [word])
   fields = heap.fields(parent)
   previous = fields.get(index) else return
+
+  // The word that was overwritten takes the new one's place among the roots, until it's released.
   store_balances(heap, roots, parent, index, word)
   contents = Object { count: heap.count(parent), fields: fields.with_item_at(index, word) }
   release_balances(heap.with_contents(parent, contents), roots, [previous])
