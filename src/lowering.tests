@@ -95,3 +95,8 @@ test "the parameters of a block that can't be reached count as numbers, so none 
   expect lowered(module).inputs.map(input => input.passing)
     == [:owned, :number, :number, :number, :owned]
 }
+
+test "neither side of a branch can be the first block" {
+  expect verdict("branch n, {each("entry, a", "a, entry")}  a: return x")
+    == "entry, position 0: the first block can't be a target"
+}

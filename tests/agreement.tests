@@ -22,7 +22,10 @@ fn expect_agreement(module: Module) -> Bool {
   expect refusal(() => check(module)) == expected
   expect refusal(() => _ = analyze(module, batch_size: 1)) == expected
   expect is_verified(module) == (expected is none)
-  if expected is not none { return false }
+  if expected is not none {
+    expect refusal(() => _ = optimize(module)) == expected
+    return false
+  }
 
   (plain_module, plain_tallies) = plain_optimizer.optimize(module)
   expect optimize(module) == Optimized { module: plain_module, tallies: plain_tallies }
