@@ -9,7 +9,8 @@ fn Auditor.failures_in(edit self, first_argument: Str) -> List<Text> {
       one(a: owned): branch n, keep, change
       keep: jump two(a)
       change: release a  retain p  jump two(p)
-      two(b: owned): m = load b.0  release b  return m
+      two(b: owned): jump three(b)
+      three(c: owned): m = load c.0  release c  return m
     }
     """)
 
@@ -23,9 +24,9 @@ fn Auditor.failures_in(edit self, first_argument: Str) -> List<Text> {
   failed.map(input => module.functions[0].value_names[timeline.inputs[input].value])
 }
 
-// With a walk for each link, the answers would be the same, but a long chain would be quadratic.
+// With a walk for each link, a long chain would take quadratic time.
 test "one walk finds a whole chain of failed loans, and the next function doesn't inherit them" {
   var auditor = Auditor.new()
-  expect auditor.failures_in("x = new()") == ["a", "b"]
+  expect auditor.failures_in("x = new()") == ["a", "b", "c"]
   expect auditor.failures_in("x = get p.1  retain x").is_empty()
 }

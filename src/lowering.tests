@@ -96,7 +96,8 @@ test "the parameters of a block that can't be reached count as numbers, so none 
     == [:owned, :number, :number, :number, :owned]
 }
 
-test "neither side of a branch can be the first block" {
-  expect verdict("branch n, {each("entry, a", "a, entry")}  a: return x")
-    == "entry, position 0: the first block can't be a target"
+test "neither side of a branch can be the first block, even if that has no parameters" {
+  sides = each("entry, a", "a, entry")
+  module = parse("fn f() -> number \{ n = constant 1  branch n, {sides}  a: return n }")
+  expect lowered(module) fails Invalid { problem: :jump_to_entry, .. }
 }
