@@ -11,16 +11,20 @@ const x_field = Field { object: x, index: 0 }
 
 // Runs the code in a function that owns x, whose one field holds another object.
 spec fn goes_well(instructions: [Instruction]) -> Bool {
-  entry = Block { label: "entry", parameters: parameters(), instructions, exit: :return(n) }
-  function = Function { name: "f", result: :number, value_names: [], blocks: [entry] }
+  function = function_of(instructions)
   ends_well(run_call(Module { functions: [function] }, function, sample_call()), [])
+}
+
+spec fn function_of(instructions: [Instruction]) -> Function {
+  entry = Block { label: "entry", parameters: parameters(), instructions, exit: :return(n) }
+  Function { name: "f", result: :number, value_names: [], blocks: [entry] }
 }
 
 spec fn parameters() -> [Parameter] { [Parameter { value: x, convention: :owned }] }
 
 spec fn sample_call() -> HostCall {
   objects = [Object { count: 1, fields: [:object(1)] }, Object { count: 1, fields: [] }]
-  HostCall { arguments: [:object(0)], kept: [], heap: Heap { objects }, choices: [], fuel: 9 }
+  HostCall { arguments: [:object(0)], kept: [], heap: Heap { objects }, choices: [false], fuel: 9 }
 }
 
 pub proof fn a_host_can_keep_the_conventions() {
@@ -37,4 +41,22 @@ pub proof fn a_field_goes_with_its_object() {
 
 pub proof fn a_store_frees_what_was_lent() {
   claim not goes_well([:get(y, x_field), :nil(z), :set(x_field, z), :is_nil(n, y), :release(x)])
+}
+
+pub proof fn a_run_goes_through_branches_jumps_and_calls() {
+  spec blocks = [
+    Block { label: "entry", parameters: parameters(), exit: :branch(n, 1, 2) },
+    Block { label: "good", instructions: [:release(x)], exit: :return(n) },
+    Block { label: "bad", exit: :jump(3, [x]) },
+    Block {
+      label: "pass",
+      parameters: [Parameter { value: y, convention: :owned }],
+      instructions: [:call(z, 1, [y]), :release(x)],
+      exit: :return(n),
+    },
+  ]
+
+  spec caller = Function { name: "caller", result: :number, value_names: [], blocks }
+  spec module = Module { functions: [caller, function_of([:release(x)])] }
+  claim run_call(module, caller, sample_call()) == :stopped(:used_after_free)
 }
