@@ -75,7 +75,9 @@ A parameter is `number`, `owned` or `borrowed`, which means that the function's 
 | walk, holdings, owners, stores, checker | Follow a timeline, track what keeps each value alive, and refuse wrong counts. |
 | candidates, lenders, borrowing | Assume that every parameter can be borrowed, and take that back for those that are given away or outlive their loans. |
 | cutter, stretches, pairing | Find where a reference is really needed, and write back only the updates for that. |
+| verifier, ledger, loans, hints | Check each finished function again, straight from its bytecode. |
 | analysis, optimizer, batches, prefetch | Run those stages over a whole module. |
+| changes, model/ | Say what the claims mean, and prove that the ownership rules are safe. Start with model/machine. |
 
 tests/plain has a slower and simpler version of the whole package, which is easier to read first.
 
@@ -87,23 +89,34 @@ All four calls share a large module's functions among the cores, and give the sa
 
 | | `parse` | `optimize` | `print` | Peak memory |
 |-|-|-|-|-|
-| Four cores | 0.10 s | 0.25 s | 0.05 s | 560 MB |
-| One core | 0.3 s | 0.8 s | 0.14 s | 550 MB |
+| Four cores | 0.10 s | 0.26 s | 0.05 s | 560 MB |
+| One core | 0.3 s | 0.9 s | 0.14 s | 550 MB |
 | The plain version | 0.9 s | 5.1 s | 0.43 s | 1,050 MB |
 
 About 390 MB of that is the `Module` itself, and freeing it takes another 0.12 s.
 
-A join costs little for the objects that its branches leave alone, so holding 4,000 objects across 4,000 joins takes 6 ms. But each loop's head costs something for every held object that's retained anywhere in its outermost loop. So 4,000 loops inside one another, each with its own cursor, take about 1.3 s and 600 MB.
+A join costs little for the objects that its branches leave alone, so holding 4,000 objects across 4,000 joins takes 6 ms. But each loop's head costs something for every held object that's retained anywhere in its outermost loop. So 4,000 loops inside one another, each with its own cursor, take about 1.3 s and 600 MB. And the verifier keeps what's held in a sorted list, so a function that holds 100,000 objects at once can take 0.2 s.
 
 ## What's proved, checked and tested
-**Proved:** only one small step. Given whether a reference is held before a point, given away there and held after it, the update chosen for that point balances the count. The pass as a whole isn't proved.
+The three claims on `optimize`, in refcount.stet, are about every call that returns a module.
 
-**Checked on every call:** no object can be used after it's freed, and the counts balance on every path, so none is leaked. `optimize` runs the checker on each function of its own result, and panics if that's refused.
+**Proved:**
+- An exported function keeps its position, its name, its kind of result, its parameters and their conventions.
+- Nothing changes but ownership. No function or block is lost or moved, and each block keeps all its other instructions, in order. A parameter can only go from owned to borrowed. An exit stays as it was, except that a side of a branch may go through a new block, which has only releases and jumps to the old target.
+
+**Checked on every call, by a verifier that's proved right:** no run of the result uses a freed object, and none that returns leaks one. `optimize` panics if the verifier refuses any function. The proof is that whatever it accepts is safe on a model machine with real counts, for every heap, path and depth of calls. After a call, each object's count is exactly the host's references, the result, and the fields of live objects. The verifier trusts nothing that the pass or `check` works out, so a bug in those can cause a panic, but not an unsafe result.
+
+That proof stops here:
+- It's about the machine in src/model, whose counts never overflow. Your runtime has to behave as that does, and your host has to keep to the conventions.
+- Fields have no declared types. The proof says nothing past a `set` of a number over an object. Nothing checks that a field exists, that it holds the kind that's read or written, or that its object isn't nil. That's up to your compiler.
+- A cycle's objects own each other, so they don't count as leaked.
+
+That the result is well formed is also checked on every call, by code that's only tested.
 
 **Only tested:**
-- That checker. It's compared with a plain one that follows every path, on randomly damaged modules.
-- Exported functions keep their conventions, programs compute the same results, and no call of an export that returns runs more updates than before. Random modules are run before and after the pass, on an interpreter with real counts.
-- Which updates are removed, the tallies and the text form.
-- Every module, tally, text and refusal is the same as the plain version's. The two are compared on random and damaged input, and on the whole benchmark.
-
-Fields have no declared types, so nothing checks that a field exists, that it holds the kind that's read or written, or that its object isn't nil. That's up to your compiler.
+- `optimize` ends without a panic on each module that `check` accepts, and refuses the others as `check` does.
+- `check` refuses just the modules that are malformed or have wrong counts, and says where. It's compared with the verifier, and with a plain checker that follows every path, on randomly damaged modules.
+- No call that returns runs more updates than before. For each random module, and for the whole benchmark, the test covers all paths at once.
+- Programs compute the same results. That should follow from the claims, but the model has no arithmetic. So random modules are run before and after the pass, on an interpreter.
+- Which updates are removed, or that any are; that blocks which can't be reached are left alone; the tallies; and the text form.
+- Every module, tally, text and refusal is the same as the plain version's. The two are compared on random, reshaped and damaged input, and on the whole benchmark.

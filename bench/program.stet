@@ -2,7 +2,7 @@
 // a release at the end of each scope. Field 0 holds a number, 1 an item and 2 the next cell.
 import random { Rng }
 
-// The defaults are the load of TICKET.md.
+// The defaults are the benchmark of README.md.
 pub data Plan {
   seed: Int = 1,
   // These have 10 to 300 instructions each.
