@@ -380,6 +380,7 @@ proof fn set_is_sound(
   (heap, parent, word) = (frame.heap, frame.word(field.object), frame.word(value))
   if sort_of(context.sorts, value) == :number { return }
 
+  // The value's reference moves into the field, and no loan is left to keep true.
   give_is_sound(context, state, frame, [], value)
   stored_balances(heap, context.roots(next, frame), parent, field.index, word)
   if stored(heap, parent, field.index, word) returns after { loans_last(context, [], frame, after) }
