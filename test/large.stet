@@ -1,6 +1,7 @@
-// Optimizes large modules of several shapes, checks what's left of their updates, and prints how
-// long each took. An argument sets how many times each module's pattern is repeated.
+// Optimizes large modules of several shapes with a limit on memory, checks what's left of their
+// updates, and prints how long each took. An argument sets how many times each pattern is repeated.
 import refcount
+import tasks
 
 fn main() -> u8 {
   n = Env.args().first()?.to_int() else 10_000
@@ -11,15 +12,27 @@ fn main() -> u8 {
     measure("nested loops", nested_loops(n / 10), updates_left: 0),
     measure("a chain of fields", field_chain(n), updates_left: 0),
     measure("a chain of choices", choice_chain(n), updates_left: 2 * n + 1),
-    measure("many live objects", many_live(n / 10), updates_left: n / 10),
+    measure("many live objects", many_live(n / 10), updates_left: n / 10, held: n / 10),
+    measure("loops after one with two entries", after_two_entries(), many, held: many),
   ]
 
   if passed.has(false) { 1 } else { 0 }
 }
 
-fn measure(title: Str, text: Str, updates_left: Int) -> Bool {
+const bytes_per_instruction = 1000
+
+// If the module holds many objects at once, it's also allowed half a byte for each in each block.
+fn measure(title: Str, text: Str, updates_left: Int, held: Int = 0) -> Bool {
   module = refcount.parse(text)
   size = module.functions.sum(function => function.blocks.sum(block => block.instructions.size + 1))
+  blocks = module.functions.sum(function => function.blocks.size)
+  limits = tasks.Limits { memory: size * bytes_per_instruction + held * blocks / 2 }
+  tasks.isolated(limits: limits, () => _ = refcount.optimize(module)) catch tasks.StopReport(stop) {
+    Console.print("{title}: {stop}")
+    return false
+  }
+
+  // That call had only one core, so this is the one that's timed.
   start = Clock.monotonic()
   optimized = refcount.optimize(module)
   elapsed = Clock.monotonic() - start
@@ -100,4 +113,18 @@ fn many_live(n: Int) -> Text {
   joins =
     repeated(n, i => "branch n, a{i}, b{i}  a{i}: retain x{i}  release x{i}  jump b{i}  b{i}:")
   "fn f(n: number) -> number \{ {objects} {joins} {repeated(n, i => "release x{i}")} return n }"
+}
+
+const many = 4000
+
+// The body runs while x0, x1 and so on are held, and they're all used after it.
+fn holding_many(body: Str) -> Text {
+  objects = repeated(many, i => "x{i} = new()")
+  uses = repeated(many, i => "u{i} = is_nil x{i}  release x{i}")
+  "fn f(n: number) -> number \{ {objects} {body} jump out  out: {uses} return n }"
+}
+
+fn after_two_entries() -> Text {
+  loops = repeated(many, i => "jump a{i}  a{i}: branch n, a{i}, b{i}  b{i}:")
+  holding_many("branch n, p, q  p: jump q  q: branch n, p, r  r: {loops}")
 }
