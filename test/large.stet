@@ -14,6 +14,7 @@ fn main() -> u8 {
     measure("a chain of choices", choice_chain(n), updates_left: 2 * n + 1),
     measure("many live objects", many_live(n / 10), updates_left: n / 10, held: n / 10),
     measure("loops after one with two entries", after_two_entries(), many, held: many),
+    measure_every_flow(),
   ]
 
   if passed.has(false) { 1 } else { 0 }
@@ -127,4 +128,48 @@ fn holding_many(body: Str) -> Text {
 fn after_two_entries() -> Text {
   loops = repeated(many, i => "jump a{i}  a{i}: branch n, a{i}, b{i}  b{i}:")
   holding_many("branch n, p, q  p: jump q  q: branch n, p, r  r: {loops}")
+}
+
+// Ways to reach a step's work. Each step ends in its block b, and # stands for its number.
+table Flow        | text: Str                                         | side: Str {
+  branches        | "branch n, SIDES  a#: WORK  jump b#"              | "a#"
+  loops           | "jump h#  h#: branch n, SIDES  a#: WORK  jump h#" | "a#"
+  two_entry_loops | "branch n, h#, a#  h#: branch n, SIDES  a#: WORK  jump h#" | "a#"
+  switch_cases    | "branch n, SIDES  a#: WORK  jump end"             | "a#"
+  early_exits     | "WORK  branch n, SIDES"                           | "end"
+  event_handlers  | "branch n, SIDES  a#: WORK  jump top"             | "a#"
+  retries         | "WORK  branch n, SIDES"                           | "top"
+}
+
+table Work | text: Str                               | updates_left: Int {
+  read     | "retain x#  m# = is_nil x#  release x#" | 0
+  share    | "retain x#  y# = new(x#)  release y#"   | 2
+}
+
+table Setting         | before: Str            | after: Str {
+  alone               | ""                     | ""
+  in_a_loop           | ""                     | "branch n, top, r  r:"
+  in_a_two_entry_loop | "branch n, p, end  p:" | "branch n, top, r  r:"
+}
+
+// Each step touches one object, so it shouldn't cost much for all the others that are held.
+fn measure_every_flow() -> Bool {
+  var passed = List<Bool>()
+  for flow in Flow.all {
+    for work in Work.all {
+      // Which side comes first decides the order in which blocks are visited.
+      for sides in ["{flow.side}, b#", "b#, {flow.side}"] {
+        step = flow.text.replace("WORK", work.text).replace("SIDES", sides) + "  b#:"
+        steps = repeated(many, i => step.replace("#", "{i}"))
+        for setting in Setting.all {
+          title = "{flow.name} ({sides}) that {work.name}, {setting.name}"
+          body = "{setting.before} jump top  top: {steps} jump end  end: {setting.after}"
+          left = many * (1 + work.updates_left)
+          passed.push(measure(title, holding_many(body), left, held: many))
+        }
+      }
+    }
+  }
+
+  not passed.has(false)
 }
