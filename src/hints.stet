@@ -7,12 +7,6 @@ import ./model/rules { Sort }
 // The lowerer has to have just lowered the function, and had its stores spread.
 pub data Hints { lowerer: read Lowerer }
 
-pub inline fn Hints.order(self) -> [BlockId] { @lowerer.flow.order }
-
-pub inline fn Hints.is_loop_head(self, block: BlockId) -> Bool {
-  @lowerer.flow.nodes[block].is_loop_head
-}
-
 pub fn Hints.list_sorts(self, function: Function, edit sorts: List<Sort>) {
   sorts.clear()
   sorts.grow_to(function.value_names.size, :number)

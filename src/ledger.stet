@@ -8,7 +8,7 @@ import ./model/rules { Loan, Sort, State, is_kept, reaches, sort_of }
 // The function wasn't shown to follow the rules.
 pub data Refused {}
 
-// What a block starts with. Its references are only kept while another edge may come to it.
+// What a block starts with. It's only kept until the block and the edges to it have been checked.
 type Entry = unreached | open(held: List<Value>, loans: ListId) | closed
 
 // One of these is reused for many functions.
@@ -215,16 +215,22 @@ pub inline fn Ledger.is_reached(self, block: Size) -> Bool {
   @entries[block] is not :unreached
 }
 
-// Moves to the start of a block. Only a loop's head can have another edge come to it after this.
-pub fn Ledger.enter(edit self, block: BlockId, is_loop_head: Bool) fails Refused {
+// Moves to the start of a block. If more edges will come to it, call `close` after the last.
+pub fn Ledger.enter(edit self, block: BlockId, awaits_edges: Bool) fails Refused {
   claim if succeeds { block < @starts.size and @starts[block] == @state }
 
   if not @is_reached(block) { fail Refused {} }
   :open(held, list) = replace(edit @entries[block], :closed) else fail Refused {}
   @spares.push(replace(edit @held, held))
   @list = list
-  if is_loop_head { @entries[block] = :open(copy_of(@held, edit @spares), list) }
+  if awaits_edges { @entries[block] = :open(copy_of(@held, edit @spares), list) }
   @state = proof_only(@starts[block] else @state)
+}
+
+// Forgets what a block starts with, so any further edge to it is refused.
+pub fn Ledger.close(edit self, block: BlockId) {
+  if not @is_reached(block) { return }
+  if replace(edit @entries[block], :closed) is :open(held, _) { @spares.push(held) }
 }
 
 // Follows an edge. The first one to a block decides what it starts with: all the references, and

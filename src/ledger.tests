@@ -29,3 +29,12 @@ test "a second edge has to bring the first one's references and loans" {
   ledger.end_loans()
   expect ledger.leave_for(1, _ => true) fails Refused {}
 }
+
+test "a block that has been entered takes edges until it's closed" {
+  var ledger = ledger_with_chain()
+  ledger.leave_for(1, _ => true)
+  ledger.enter(1, awaits_edges: true)
+  expect ledger.leave_for(1, _ => true) succeeds
+  ledger.close(1)
+  expect ledger.leave_for(1, _ => true) fails Refused {}
+}

@@ -9,11 +9,13 @@ import ./model/rules {
   follows_the_rules, is_shown_by, keeps_promise, lender_of, promise_of, reaches_targets,
   taken_flags,
 }
+import ./route { Route }
 import ./signatures { Signatures, passing_of }
 
 // One of these is reused for many functions.
 pub type Verifier {
   ledger: Ledger = Ledger.new(),
+  route: Route = Route.new(),
   sorts: List<Sort> = [],
   is_done: List<Bool> = [],
 }
@@ -32,22 +34,24 @@ pub fn Verifier.verify(
   check_signature(function, id, signatures)
   hints.list_sorts(function, edit @sorts)
   @ledger.begin(edit @sorts, function.blocks.size)
+  @route.begin(hints)
   @is_done.clear()
   @is_done.grow_to(function.blocks.size, false)
 
   calls = Calls { signatures, may_store: signatures.may_store[id] }
   spec setting = calls.setting(@ledger.sorts)
   spec first_starts = @ledger.starts
-  for block in hints.order() {
+  while @route.next() is some(block) {
     invariant is_filled_in(first_starts, @ledger.starts) and setting == calls.setting(@ledger.sorts)
     invariant every other, is_done in @is_done {
       not is_done or block_passes(setting, function, other, @ledger.starts)
     }
 
     spec before = @ledger.starts
-    check_block(edit @ledger, calls, function, block, hints)
+    check_block(edit @ledger, calls, function, block, @route.awaits_edges(block), hints)
     @is_done[block] = true
     proof blocks_still_pass(setting, function, before, @ledger.starts)
+    @route.leave(block, hints, target => if @is_done[target] { @ledger.close(target) })
   }
 
   for block, is_done in @is_done {
@@ -105,6 +109,7 @@ simd fn check_block(
   calls: Calls,
   function: Function,
   id: BlockId,
+  awaits_edges: Bool,
   hints: Hints,
 ) fails Refused {
   spec setting = calls.setting(old ledger.sorts)
@@ -115,7 +120,7 @@ simd fn check_block(
   }
 
   block = function.blocks[id]
-  ledger.enter(id, hints.is_loop_head(id))
+  ledger.enter(id, awaits_edges)
   receive(edit ledger, block.parameters, id)
   spec entered = ledger.state
   for position, instruction in block.instructions {
