@@ -152,7 +152,7 @@ fn Collector.count_unpaid(edit self, timeline: Timeline, place: u32) {
     @unpaid[gift.input] = @unpaid[gift.input].map(count => count + 1)
   }
 
-  for step in timeline.steps[timeline.step_start(place)..timeline.spans[place].step_end] {
+  for step in timeline.steps_at(place) {
     (:retain(value, _) | :release(value, _)) = step else continue
     input = @inputs[value]
     if input == no_candidate { continue }

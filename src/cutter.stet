@@ -5,6 +5,7 @@
 import ./bytecode { Value }
 import ./flow { Place }
 import ./holdings { Holding, Holdings, Slot }
+import ./loops { LoopSearch }
 import ./owners { Owners }
 import ./problems { Fault }
 import ./signatures { Signatures }
@@ -33,9 +34,6 @@ data Join {
 // On this edge to a join, the value's stretch isn't the one that it had on the first edge.
 data Difference { value: Value, edge: u32, stretch: Stretch, previous: u32 }
 
-// The values that a cycle retains, by their remainders. A false match only adds a harmless merge.
-type Filter = [u64; 8]
-
 // One of these is reused for many functions. Its public fields describe the last of them.
 pub type Cutter {
   pub readonly stretches: Stretches = Stretches.new(),
@@ -47,7 +45,7 @@ pub type Cutter {
   joins: List<Join> = [],
   arrivals: List<Arrival> = [],
   differences: List<Difference> = [],
-  retained_in_cycle: List<Filter> = [],
+  loops: LoopSearch = LoopSearch.new(),
 }
 
 pub fn Cutter.new() -> Cutter { Cutter {} }
@@ -69,7 +67,7 @@ pub fn Cutter.cut(edit self, edit owners: Owners, timeline: Timeline, signatures
   }
 
   @arrivals.grow_to(edge_count, Arrival { source: 0, side: 0 })
-  @find_retains_in_cycles(timeline)
+  @loops.begin(timeline)
   walk(edit owners, edit self, timeline, signatures) catch _ { panic("the counts were checked") }
   @boundary_starts.push(@boundaries.size)
   @stretches.decide()
@@ -81,25 +79,6 @@ pub inline fn Cutter.boundaries_at(self, place: Place) -> [Boundary] {
 
 pub inline fn Cutter.arrival(self, place: Place, edge: Size) -> Arrival {
   @arrivals[@joins[place].first_arrival + edge]
-}
-
-// Counts balance, so a value can only come round a loop in a new stretch if the loop retains it.
-// But a loop with several entries can bring any value to its head from somewhere else.
-fn Cutter.find_retains_in_cycles(edit self, timeline: Timeline) {
-  @retained_in_cycle.clear()
-  bits = if timeline.is_reducible { u64(0) } else { u64.max_value() }
-  @retained_in_cycle.grow_to(timeline.cycle_count, [bits; 8])
-  for place, span in timeline.spans {
-    if span.cycle == 0 { continue }
-    edit filter = @retained_in_cycle[span.cycle - 1]
-    for step in timeline.steps[timeline.step_start(u32(place))..span.step_end] {
-      if step is :retain(value, _) { filter[value / 64 % 8] |= u64(1) << (value % 64) }
-    }
-  }
-}
-
-inline fn may_have(filter: Filter, value: Value) -> Bool {
-  (filter[value / 64 % 8] >> (value % 64)) & 1 != 0
 }
 
 Cutter is Observer {
@@ -180,14 +159,32 @@ fn Cutter.enter_join(edit self, edit holdings: Holdings, timeline: Timeline) {
     next = previous
   }
 
-  if span.is_loop_head {
-    for slot in 0..holdings.size {
-      if not may_have(@retained_in_cycle[span.cycle - 1], holdings.at(slot).value) { continue }
-      _ = @merge_at(edit holdings, slot, first_merge, span.edges_in)
-    }
-  }
-
+  if span.loop_top is some(top) { @enter_loop(edit holdings, timeline, top, first_merge) }
   (@joins[@place].first_merge, @joins[@place].merge_end) = (first_merge, u32(@merges.size))
+}
+
+// A merge takes about as long as searching this much of a loop. Without the limit, loops that are
+// deep inside one another would be searched again and again, even if little is held.
+const search_per_merge = 64
+
+// The edges back to the head haven't been followed yet, so this merges whatever they may change. A
+// merge that they turn out not to need changes no answer.
+fn Cutter.enter_loop(
+  edit self,
+  edit holdings: Holdings,
+  timeline: Timeline,
+  top: Place,
+  first_merge: u32,
+) {
+  edge_count = timeline.spans[@place].edges_in
+  if @loops.search(timeline, @place, top, search_per_merge * Int(holdings.size)) {
+    for index in 0..@loops.touched.size {
+      slot = holdings.slot_of(@loops.touched[index]) else continue
+      _ = @merge_at(edit holdings, slot, first_merge, edge_count)
+    }
+  } else {
+    for slot in 0..holdings.size { _ = @merge_at(edit holdings, slot, first_merge, edge_count) }
+  }
 }
 
 // Gives a holding a merge at this join, unless it has one.

@@ -21,8 +21,9 @@ pub data Node {
   // Blocks that can reach each other share a number, from 1. It's 0 for a block on no cycle.
   cycle: u32 = 0,
   edges_in: u32 = 0,
-  // Whether an edge comes here from a later place, or from this one.
-  is_loop_head: Bool = false,
+  // A block is a loop's head if an edge comes to it from a later place, or from its own. The loop's
+  // top is the last place that dominates all of it: the head, unless there's another way in.
+  loop_top: Place? = none,
   region: Region = Region { start: 0, size: 1 },
   // For Tarjan's search: when it came here, and the earliest open block that this one can reach.
   visited_at: u32 = 0,
@@ -36,9 +37,7 @@ pub type Flow {
   // There's one for each block, whether or not it can be reached.
   pub readonly nodes: List<Node> = [],
   pub readonly order: List<BlockId> = [],
-  pub readonly cycle_count: u32 = 0,
-  // Whether each loop can only be entered at its head.
-  pub readonly is_reducible: Bool = true,
+  cycle_count: u32 = 0,
   path: List<BlockId> = [],
   open: List<BlockId> = [],
   edges: List<Edge> = [],
@@ -149,11 +148,14 @@ fn Flow.find_regions(edit self) {
     @nodes[block].region.start += @nodes[parent].region.start
   }
 
-  @is_reducible = true
   if @cycle_count == 0 { return }
   for Edge { source, target } in @edges {
     if @nodes[target].place > @nodes[source].place { continue }
-    @nodes[target].is_loop_head = true
-    if not @nodes[target].region.has(@nodes[source].region.start) { @is_reducible = false }
+    head = @nodes[target]
+    @nodes[target].loop_top = if head.region.has(@nodes[source].region.start) {
+      head.loop_top else head.place
+    } else {
+      @nodes[@dominators.immediate(target) else panic("an edge comes to it")].place
+    }
   }
 }

@@ -41,5 +41,5 @@ fn traced(exits: [Exit]) -> Flow? {
 }
 
 expect traced([:jump(each(0, 1), [])]) is none
-expect traced([:jump(1, []), :jump(2, []), :jump(1, [])])?.is_reducible == true
-expect traced([:branch(0, 1, 2), :jump(2, []), :jump(1, [])])?.is_reducible == false
+expect traced([:jump(1, []), :jump(2, []), :jump(1, [])])?.nodes[1].loop_top == 1
+expect traced([:branch(0, 1, 2), :jump(2, []), :jump(1, [])])?.nodes[1].loop_top == 0

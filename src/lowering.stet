@@ -79,7 +79,6 @@ fn Lowerer.begin(edit self, function: Function) {
   timeline.inputs.clear()
   caller = u32(function.value_names.size)
   (timeline.caller, timeline.has_store, timeline.updates) = (caller, false, Updates {})
-  (timeline.cycle_count, timeline.is_reducible) = (@flow.cycle_count, @flow.is_reducible)
 
   for block in function.blocks {
     @input_starts.push(u32(timeline.inputs.size))
@@ -197,8 +196,7 @@ fn Lowerer.add_block(edit self, function: Function, signatures: Signatures, id: 
     input_start: @input_starts[id],
     input_end: @input_starts[id] + u32(block.parameters.size),
     edges_in: node.edges_in,
-    cycle: node.cycle,
-    is_loop_head: node.is_loop_head,
+    loop_top: node.loop_top,
   })
 }
 

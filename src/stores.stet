@@ -24,7 +24,7 @@ pub fn spread_stores(edit timeline: Timeline, signatures: Signatures) {
 
     var place = source
     loop {
-      for target in targets(timeline, place) {
+      for target in timeline.targets(place) {
         if target == 0 or timeline.spans[target].last_store_before > 0 { continue }
         start = timeline.step_start(target)
         timeline.spans[target].last_store_before = min(time, start)
@@ -33,13 +33,5 @@ pub fn spread_stores(edit timeline: Timeline, signatures: Signatures) {
 
       place = pending.pop() else break
     }
-  }
-}
-
-inline fn targets(timeline: Timeline, place: Place) -> [Place; 2] {
-  match timeline.steps[timeline.spans[place].step_end - 1] {
-    :jump(target, _) => [target, 0]
-    :branch(first, second) => [first, second]
-    else => [0, 0]
   }
 }

@@ -60,8 +60,8 @@ pub data Span {
   // the block's start.
   last_store_before: Time = 0,
   edges_in: u32,
-  cycle: u32,
-  is_loop_head: Bool,
+  // It's none unless the block is a loop's head.
+  loop_top: Place?,
 }
 
 pub data Timeline {
@@ -75,8 +75,6 @@ pub data Timeline {
   inputs: List<Input> = [],
   // A made-up value, numbered after the real ones, that stands for the caller as a lender.
   caller: Value = 0,
-  cycle_count: u32 = 0,
-  is_reducible: Bool = true,
   has_store: Bool = false,
   updates: Updates = Updates {},
 }
@@ -84,6 +82,23 @@ pub data Timeline {
 // This is also the time at which the block's parameters are defined.
 pub inline fn Timeline.step_start(self, place: Place) -> u32 {
   if place == 0 { 0 } else { @spans[place - 1].step_end }
+}
+
+pub inline fn Timeline.steps_at(self, place: Place) -> [Step] {
+  @steps[@step_start(place)..@spans[place].step_end]
+}
+
+pub inline fn Timeline.arguments_at(self, place: Place) -> [Argument] {
+  start = if place == 0 { 0 } else { @spans[place - 1].argument_end }
+  @arguments[start..@spans[place].argument_end]
+}
+
+pub inline fn Timeline.targets(self, place: Place) -> [Place; 2] {
+  match @steps[@spans[place].step_end - 1] {
+    :jump(target, _) => [target, 0]
+    :branch(first, second) => [first, second]
+    else => [0, 0]
+  }
 }
 
 pub inline fn Timeline.jump_arguments(self, span: Span) -> [Argument] {

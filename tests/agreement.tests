@@ -131,3 +131,13 @@ test "they agree where a callee changes just before its caller's turn" {
     j(c: owned): m = call choose(x, c)  release c  return m
     """)
 }
+
+test "they agree on a loop that's too long to search" {
+  // Only the next turn needs x, which a missing merge would hide.
+  reads = List.filled_by(100, i => "r{i} = load x.0").join("  ")
+  expect_agreement_on("""
+    jump again
+    again: {reads}  retain x  m = call eat(x)  branch n, again, done
+    done: release x  return n
+    """)
+}
