@@ -32,7 +32,7 @@ Checker is Observer {
     }
   }
 
-  inline fn leave_for(edit self, owners: Owners, timeline: Timeline, target: Place, _side: u32)
+  inline fn leave_for(edit self, edit owners: Owners, timeline: Timeline, target: Place, _side: u32)
       fails Fault {
     snapshot = owners.entries[target] else return
     value = unbalanced_value(owners.holdings, snapshot) else return

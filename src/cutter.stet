@@ -4,7 +4,7 @@
 // it. So the work follows the values that a branch or a loop changes, and not all that are held.
 import ./bytecode { Value }
 import ./flow { Place }
-import ./holdings { Holding, Holdings, Slot }
+import ./holdings { Holding, Holdings, Slot, Snapshot }
 import ./loops { LoopSearch }
 import ./owners { Owners }
 import ./problems { Fault }
@@ -26,13 +26,17 @@ data Join {
   // Its edges are numbered in the order that they're followed, and are in `arrivals` from here on.
   first_arrival: u32,
   arrived: u32 = 0,
+  // The holdings on the latest edge after the first.
+  latest: Snapshot? = none,
+  // Its differences are a linked list, in the order of their edges.
+  first_difference: u32 = 0,
   last_difference: u32 = 0,
   first_merge: u32 = 0,
   merge_end: u32 = 0,
 }
 
-// On this edge to a join, the value's stretch isn't the one that it had on the first edge.
-data Difference { value: Value, edge: u32, stretch: Stretch, previous: u32 }
+// On this edge to a join, the value's stretch isn't the one that it had on the edge before.
+data Difference { value: Value, edge: u32, stretch: Stretch, next: u32 = 0 }
 
 // One of these is reused for many functions. Its public fields describe the last of them.
 pub type Cutter {
@@ -58,7 +62,7 @@ pub fn Cutter.cut(edit self, edit owners: Owners, timeline: Timeline, signatures
   @boundary_starts.clear()
   @joins.clear()
   @differences.clear()
-  @differences.push(Difference { value: 0, edge: 0, stretch: unheld, previous: 0 })
+  @differences.push(Difference { value: 0, edge: 0, stretch: unheld })
 
   var edge_count: u32 = 0
   for span in timeline.spans {
@@ -113,9 +117,9 @@ Cutter is Observer {
     after
   }
 
-  inline fn leave_for(edit self, owners: Owners, timeline: Timeline, target: Place, side: u32)
+  inline fn leave_for(edit self, edit owners: Owners, timeline: Timeline, target: Place, side: u32)
       fails Fault {
-    if timeline.spans[target].edges_in > 1 { @arrive(owners, target, side) }
+    if timeline.spans[target].edges_in > 1 { @arrive(edit owners, timeline, target, side) }
   }
 }
 
@@ -123,7 +127,13 @@ inline fn stretch_of(holdings: Holdings, value: Value) -> Stretch {
   if holdings.slot_of(value) is some(slot) { holdings.at(slot).tag } else { unheld }
 }
 
-simd fn Cutter.arrive(edit self, owners: Owners, target: Place, side: u32) {
+simd fn Cutter.arrive(
+  edit self,
+  edit owners: Owners,
+  timeline: Timeline,
+  target: Place,
+  side: u32,
+) {
   edit join = @joins[target]
   edge = join.arrived
   join.arrived += 1
@@ -138,25 +148,29 @@ simd fn Cutter.arrive(edit self, owners: Owners, target: Place, side: u32) {
     return
   }
 
-  owners.holdings.each_changed(first, :tag, Holding { value, tag, .. } => {
+  owners.holdings.each_changed(join.latest else first, :tag, Holding { value, tag, .. } => {
     stretch = stretch_of(owners.holdings, value)
     if stretch == tag { return }
-    @differences.push(Difference { value, edge, stretch, previous: join.last_difference })
-    join.last_difference = u32(@differences.size - 1)
+    @differences.push(Difference { value, edge, stretch })
+    added = u32(@differences.size - 1)
+    last = replace(edit join.last_difference, added)
+    if last == 0 { join.first_difference = added } else { @differences[last].next = added }
   })
+
+  if join.arrived < timeline.spans[target].edges_in { join.latest = owners.holdings.save() }
 }
 
 // The holdings are those of the first edge.
 fn Cutter.enter_join(edit self, edit holdings: Holdings, timeline: Timeline) {
   span = timeline.spans[@place]
   first_merge = u32(@merges.size)
-  var next = @joins[@place].last_difference
-  while next != 0 {
-    Difference { value, edge, stretch, previous } = @differences[next]
+  var at = @joins[@place].first_difference
+  while at != 0 {
+    Difference { value, edge, stretch, next } = @differences[at]
     slot = holdings.slot_of(value) else panic("it's held on every edge")
-    merge = @merge_at(edit holdings, slot, first_merge, span.edges_in)
+    merge = @merge_at(edit holdings, slot, first_merge)
     @stretches.connect(merge, edge, stretch)
-    next = previous
+    at = next
   }
 
   if span.loop_top is some(top) { @enter_loop(edit holdings, timeline, top, first_merge) }
@@ -176,14 +190,13 @@ fn Cutter.enter_loop(
   top: Place,
   first_merge: u32,
 ) {
-  edge_count = timeline.spans[@place].edges_in
   if @loops.search(timeline, @place, top, search_per_merge * Int(holdings.size)) {
     for index in 0..@loops.touched.size {
       slot = holdings.slot_of(@loops.touched[index]) else continue
-      _ = @merge_at(edit holdings, slot, first_merge, edge_count)
+      _ = @merge_at(edit holdings, slot, first_merge)
     }
   } else {
-    for slot in 0..holdings.size { _ = @merge_at(edit holdings, slot, first_merge, edge_count) }
+    for slot in 0..holdings.size { _ = @merge_at(edit holdings, slot, first_merge) }
   }
 }
 
@@ -193,12 +206,11 @@ inline fn Cutter.merge_at(
   edit holdings: Holdings,
   slot: Slot,
   first_merge: u32,
-  edge_count: u32,
 ) -> Stretch {
   Holding { value, tag, .. } = holdings.at(slot)
   if @merges.get(first_merge) is some(first) and tag >= first.stretch { return tag }
 
-  stretch = @stretches.merge(tag, edge_count)
+  stretch = @stretches.merge(tag)
   @merges.push(Merge { stretch, value, place: @place, slot })
   holdings.set_tag(slot, stretch)
   stretch

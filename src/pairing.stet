@@ -37,7 +37,7 @@ pub fn Pairer.cancel_pairs(
   claim does_the_same_work(old function, function) and is_called_alike(old function, function)
 
   @cutter.cut(edit owners, timeline, signatures)
-  @find_edge_releases()
+  @find_edge_releases(timeline)
 
   var transfers = 0, done = 0, added = List<Block>(), labels = Set<Text>()
   edit blocks = function.blocks
@@ -96,14 +96,13 @@ inline fn Pairer.find_updates(edit self, place: Place) -> Size {
 }
 
 // Lists them by edge, and on each edge in the order of the join's holdings.
-fn Pairer.find_edge_releases(edit self) {
+fn Pairer.find_edge_releases(edit self, timeline: Timeline) {
   @edge_releases.clear()
   stretches = @cutter.stretches
   for merge in @cutter.merges {
     // What follows a dropped stretch is dropped, so an edge never needs a retain.
     if stretches.is_held(merge.stretch) { continue }
-    for number, source in stretches.sources_of(merge.stretch) {
-      if change_at(stretches.is_held(source), false, false) == 0 { continue }
+    stretches.each_held_edge(merge.stretch, timeline.spans[merge.place].edges_in, number => {
       edge = @cutter.arrival(merge.place, number)
       @edge_releases.push(EdgeRelease {
         edge,
@@ -111,7 +110,7 @@ fn Pairer.find_edge_releases(edit self) {
         slot: merge.slot,
         value: merge.value,
       })
-    }
+    })
   }
 
   if @edge_releases.size > 1 {

@@ -14,9 +14,8 @@ pub type Stretch = u32
 pub const unheld: Stretch = 0
 
 data Node {
-  // The stretches that lead to this one are a range of `sources`.
-  start: u32,
-  end: u32,
+  // The stretches that lead to this one are a linked list in `sources`, which 0 ends.
+  last_source: u32 = 0,
   // A step toward the stretch that stands for all those which are connected to this one.
   group: Stretch,
   is_dropped: Bool,
@@ -27,6 +26,9 @@ data Node {
   last_link: u32 = 0,
 }
 
+// At a join, it comes on this edge and on each later one, until the next source's.
+data Source { stretch: Stretch, first_edge: u32, previous: u32 }
+
 // A use of a value that has a stretch of its own, and another keeper.
 data SharedUse { own: Stretch, keeper: Stretch }
 
@@ -35,7 +37,7 @@ data Link { merge: Stretch, previous: u32 }
 // One of these is reused for many functions.
 pub type Stretches {
   nodes: List<Node> = [],
-  sources: List<Stretch> = [],
+  sources: List<Source> = [],
   merges: List<Stretch> = [],
   shared_uses: List<SharedUse> = [],
   links: List<Link> = [],
@@ -47,50 +49,39 @@ pub fn Stretches.new() -> Stretches { Stretches {} }
 pub fn Stretches.reset(edit self) {
   @nodes.clear()
   @sources.clear()
+  _ = @add_source(unheld)
   @merges.clear()
   @shared_uses.clear()
-  @nodes.push(Node {
-    start: 0,
-    end: 0,
-    group: unheld,
-    is_dropped: true,
-    is_needed: true,
-    is_keeper: true,
-  })
+  @nodes.push(Node { group: unheld, is_dropped: true, is_needed: true, is_keeper: true })
 }
 
 // Starts a stretch at a definition, or at a retain, which dropping it would save.
 pub inline fn Stretches.start(edit self, saves_retain: Bool) -> Stretch {
   stretch = u32(@nodes.size)
-  @nodes.push(Node { start: 0, end: 0, group: stretch, is_dropped: saves_retain })
+  @nodes.push(Node { group: stretch, is_dropped: saves_retain })
   stretch
 }
 
 pub inline fn Stretches.after_give(edit self, before: Stretch) -> Stretch {
-  start = u32(@sources.size)
-  @sources.push(before)
-  @nodes.push(Node { start, end: start + 1, group: @nodes[before].group, is_dropped: true })
+  last_source = @add_source(before)
+  @nodes.push(Node { last_source, group: @nodes[before].group, is_dropped: true })
   u32(@nodes.size - 1)
 }
 
-// Starts a stretch at a join. Each edge brings the first one's stretch until `connect` says
-// otherwise.
-pub fn Stretches.merge(edit self, first: Stretch, edge_count: u32) -> Stretch {
-  (stretch, start) = (u32(@nodes.size), u32(@sources.size))
-  @sources.grow_by(edge_count, first)
-  @nodes.push(Node {
-    start,
-    end: start + edge_count,
-    group: @nodes[first].group,
-    is_dropped: false,
-  })
-
+// Starts a stretch at a join. Each edge brings the same stretch as the one before it, unless
+// `connect` says otherwise.
+pub fn Stretches.merge(edit self, first: Stretch) -> Stretch {
+  (stretch, last_source) = (u32(@nodes.size), @add_source(first))
+  @nodes.push(Node { last_source, group: @nodes[first].group, is_dropped: false })
   @merges.push(stretch)
   stretch
 }
 
+// A merge's edges have to be connected in order.
 pub fn Stretches.connect(edit self, merge: Stretch, edge: u32, source: Stretch) {
-  @sources[@nodes[merge].start + edge] = source
+  previous = @nodes[merge].last_source
+  if @sources[previous].stretch == source { return }
+  @nodes[merge].last_source = @add_source(source, edge, previous)
   if @nodes[merge].is_needed { @need(source) }
 
   (one, other) = (@group_of(merge), @group_of(source))
@@ -99,8 +90,34 @@ pub fn Stretches.connect(edit self, merge: Stretch, edge: u32, source: Stretch) 
   @nodes[older].is_keeper = @nodes[older].is_keeper | @nodes[newer].is_keeper
 }
 
-pub inline fn Stretches.sources_of(self, stretch: Stretch) -> [Stretch] {
-  @sources[@nodes[stretch].start..@nodes[stretch].end]
+inline fn Stretches.add_source(
+  edit self,
+  stretch: Stretch,
+  first_edge: u32 = 0,
+  previous: u32 = 0,
+) -> u32 {
+  @sources.push(Source { stretch, first_edge, previous })
+  u32(@sources.size - 1)
+}
+
+inline fn each_source(sources: [Source], last: u32, visit: fn(Source)) {
+  var next = last
+  while next != 0 {
+    visit(sources[next])
+    next = sources[next].previous
+  }
+}
+
+// Visits the edges to a merge on which the value is still held.
+pub inline fn Stretches.each_held_edge(self, merge: Stretch, edge_count: u32, visit: fn(u32)) {
+  var end = edge_count
+  each_source(@sources, @nodes[merge].last_source, source => {
+    if @is_held(source.stretch) {
+      for edge in source.first_edge..end { visit(edge) }
+    }
+
+    end = source.first_edge
+  })
 }
 
 // Each use is served by its keeper, which frees the value's own stretch. But a group of connected
@@ -154,9 +171,9 @@ inline fn Stretches.need(edit self, stretch: Stretch) {
   loop {
     edit node = @nodes[next]
     (node.is_needed, node.is_dropped) = (true, false)
-    for source in @sources[node.start..node.end] {
-      if not @nodes[source].is_needed { @pending.push(source) }
-    }
+    each_source(@sources, node.last_source, source => {
+      if not @nodes[source.stretch].is_needed { @pending.push(source.stretch) }
+    })
 
     loop {
       next = @pending.pop() else return
@@ -171,15 +188,14 @@ fn Stretches.drop_merges(edit self) {
   @links.push(Link { merge: unheld, previous: 0 })
   for merge in @merges {
     if @nodes[merge].is_needed { continue }
-    for source in @sources[@nodes[merge].start..@nodes[merge].end] {
-      if @nodes[source].is_dropped {
+    each_source(@sources, @nodes[merge].last_source, Source { stretch, .. } => {
+      if @nodes[stretch].is_dropped {
         @pending.push(merge)
-        break
+      } else {
+        @links.push(Link { merge, previous: @nodes[stretch].last_link })
+        @nodes[stretch].last_link = u32(@links.size - 1)
       }
-
-      @links.push(Link { merge, previous: @nodes[source].last_link })
-      @nodes[source].last_link = u32(@links.size - 1)
-    }
+    })
   }
 
   while @pending.pop() is some(merge) {

@@ -32,8 +32,8 @@ pub trait Observer {
   // Whether a block's borrowed parameter, at this position in the inputs, gets its loan.
   is_lent(self, _input: Size) -> Bool { true }
 
-  // `side` is 1 for a branch's second target, and otherwise 0.
-  leave_for(edit self, _owners: Owners, _timeline: Timeline, _target: Place, _side: u32)
+  // `side` is 1 for a branch's second target, and otherwise 0. It may save a snapshot.
+  leave_for(edit self, edit _owners: Owners, _timeline: Timeline, _target: Place, _side: u32)
     fails Fault {}
 
   finish(edit self, _owners: Owners) fails Fault {}
@@ -187,7 +187,7 @@ inline fn leave_for<O: Observer>(
   target: Place,
   side: u32,
 ) fails Fault {
-  observer.leave_for(owners, timeline, target, side)
+  observer.leave_for(edit owners, timeline, target, side)
 
   // If the next block can only be entered from here, it just carries on with these holdings.
   if target == source + 1 and timeline.spans[target].edges_in == 1 { return }

@@ -141,3 +141,19 @@ test "they agree on a loop that's too long to search" {
     done: release x  return n
     """)
 }
+
+test "they agree on a join with many edges, of which only some need a release" {
+  sides = List.filled_by(3, i => each("j, b{i}", "b{i}, j"))
+  gift = each(0..3)
+  steps = List.filled_by(3, i => {
+    "branch n, {sides[i]}  b{i}: {if i == gift { "retain x  m = call eat(x)" } else { "" }}"
+  })
+
+  expect_agreement_on("""
+    branch n, {each("l, r", "r, l")}
+    l: {steps.join("  ")}  jump j
+    r: branch n, j, s
+    s: jump j
+    j: release x  return n
+    """)
+}
