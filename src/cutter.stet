@@ -162,7 +162,6 @@ simd fn Cutter.arrive(
 
 // The holdings are those of the first edge.
 fn Cutter.enter_join(edit self, edit holdings: Holdings, timeline: Timeline) {
-  span = timeline.spans[@place]
   first_merge = u32(@merges.size)
   var at = @joins[@place].first_difference
   while at != 0 {
@@ -173,31 +172,17 @@ fn Cutter.enter_join(edit self, edit holdings: Holdings, timeline: Timeline) {
     at = next
   }
 
-  if span.loop_top is some(top) { @enter_loop(edit holdings, timeline, top, first_merge) }
-  (@joins[@place].first_merge, @joins[@place].merge_end) = (first_merge, u32(@merges.size))
-}
-
-// A merge takes about as long as searching this much of a loop. Without the limit, loops that are
-// deep inside one another would be searched again and again, even if little is held.
-const search_per_merge = 64
-
-// The edges back to the head haven't been followed yet, so this merges whatever they may change. A
-// merge that they turn out not to need changes no answer.
-fn Cutter.enter_loop(
-  edit self,
-  edit holdings: Holdings,
-  timeline: Timeline,
-  top: Place,
-  first_merge: u32,
-) {
-  if @loops.search(timeline, @place, top, search_per_merge * Int(holdings.size)) {
+  // The edges back to a loop's head haven't been followed yet, so whatever they may change is
+  // merged. A merge that they turn out not to need changes no answer.
+  if timeline.spans[@place].loop_top is some(top) {
+    @loops.find(timeline, @place, top, holdings)
     for index in 0..@loops.touched.size {
       slot = holdings.slot_of(@loops.touched[index]) else continue
       _ = @merge_at(edit holdings, slot, first_merge)
     }
-  } else {
-    for slot in 0..holdings.size { _ = @merge_at(edit holdings, slot, first_merge) }
   }
+
+  (@joins[@place].first_merge, @joins[@place].merge_end) = (first_merge, u32(@merges.size))
 }
 
 // Gives a holding a merge at this join, unless it has one.

@@ -4,6 +4,7 @@
 // blocks that can run between the loop's top and an edge back to its head.
 import ./bytecode { Value }
 import ./flow { Place }
+import ./holdings { Holdings }
 import ./timeline { Timeline }
 
 // The edges to each place are a linked list, which 0 ends.
@@ -11,18 +12,21 @@ data Edge { source: Place, previous: u32 }
 
 // One of these is reused for many functions.
 pub type LoopSearch {
-  // What the last search found, with repeats.
+  // What the last call of `find` found, with repeats.
   pub readonly touched: List<Value> = [],
   edges: List<Edge> = [],
   last_edges: List<u32> = [],
   // For each place, the last head whose search came to it.
   seen_for: List<Place> = [],
   pending: List<Place> = [],
+  // For each value, the last place that touches it. It's empty until it's needed.
+  last_touches: List<Place> = [],
 }
 
 pub fn LoopSearch.new() -> LoopSearch { LoopSearch {} }
 
 pub fn LoopSearch.begin(edit self, timeline: Timeline) {
+  @last_touches.clear()
   @edges.clear()
   @edges.push(Edge { source: 0, previous: 0 })
   @last_edges.clear()
@@ -38,15 +42,39 @@ pub fn LoopSearch.begin(edit self, timeline: Timeline) {
   }
 }
 
-// Lists the values that those blocks retain or pass on. It stops and returns false if they have
-// more steps, arguments and edges than the budget. Call it at most once for each head.
-pub fn LoopSearch.search(
-  edit self,
-  timeline: Timeline,
-  head: Place,
-  top: Place,
-  budget: Int,
-) -> Bool {
+// A merge takes about as long as searching this much of a loop. Without the limit, loops that are
+// deep inside one another would be searched again and again, even if little is held.
+const search_per_holding = 64
+
+// Lists at least the held values that the loop touches. Call it at most once for each head.
+pub fn LoopSearch.find(edit self, timeline: Timeline, head: Place, top: Place, holdings: Holdings) {
+  if @search(timeline, head, top, search_per_holding * Int(holdings.size)) { return }
+
+  // Take every block from the loop's first on as part of it.
+  if @last_touches.is_empty() { @find_last_touches(timeline) }
+  @touched.clear()
+  for slot in 0..holdings.size {
+    value = holdings.at(slot).value
+    if @last_touches[value] >= min(top + 1, head) { @touched.push(value) }
+  }
+}
+
+fn LoopSearch.find_last_touches(edit self, timeline: Timeline) {
+  @last_touches.grow_to(timeline.caller, 0)
+  for place in 0..u32(timeline.spans.size) {
+    each_touched(timeline, place, value => @last_touches[value] = place)
+  }
+}
+
+inline fn each_touched(timeline: Timeline, place: Place, visit: fn(Value)) {
+  for argument in timeline.arguments_at(place) { visit(argument.value) }
+  for step in timeline.steps_at(place) {
+    if step is :retain(value, _) { visit(value) }
+  }
+}
+
+// Returns false if the loop has more steps, arguments and edges than the budget.
+fn LoopSearch.search(edit self, timeline: Timeline, head: Place, top: Place, budget: Int) -> Bool {
   @seen_for[head] = head
   @touched.clear()
   @pending.clear()
@@ -56,11 +84,7 @@ pub fn LoopSearch.search(
     cost += steps.size + arguments.size + timeline.spans[place].edges_in
     if cost > budget { return false }
 
-    for argument in arguments { @touched.push(argument.value) }
-    for step in steps {
-      if step is :retain(value, _) { @touched.push(value) }
-    }
-
+    each_touched(timeline, place, value => @touched.push(value))
     var next = @last_edges[place]
     while next != 0 {
       Edge { source, previous } = @edges[next]

@@ -2,16 +2,18 @@ import ./analysis { analyze }
 import ./parser { parse }
 
 // Names the values that are found for the loop whose head is labeled `head`.
-fn touched(body: Str, budget: Int = 100) -> Text {
+fn touched(body: Str) -> Text {
   module = parse("fn f(a: borrowed, b: borrowed, c: borrowed, n: number) -> number \{ {body} }")
   (function, timeline) = (module.functions[0], copy analyze(module).timelines[0])
   head = timeline.spans.find_where(span => function.blocks[span.block].label == "head")
     else panic("the body has that label")
 
   top = timeline.spans[head].loop_top else return "no loop"
-  var loops = LoopSearch.new()
+  var loops = LoopSearch.new(), holdings = Holdings.new()
+  holdings.reset(timeline.caller)
+  for value in 0..u32(3) { holdings.add(value, 0) }
   loops.begin(timeline)
-  if not loops.search(timeline, u32(head), top, budget) { return "gave up" }
+  loops.find(timeline, u32(head), top, holdings)
   Set.of(loops.touched).keys().sorted().map(value => function.value_names[value]).join(" ")
 }
 
@@ -25,7 +27,11 @@ const nested = """
   """
 
 expect touched(nested) == "b"
-expect touched(nested, budget: 4) == "gave up"
+
+test "a loop that's too long to search counts the blocks after it, but not those before" {
+  long = nested.replace("body:", "body:" + " retain b  release b".repeat(100))
+  expect touched(long) == "b c"
+}
 
 test "a loop with two entries also counts what's given away on the way to either" {
   body = """
