@@ -1,18 +1,18 @@
-// Optimizes large modules of several shapes with a limit on memory, checks what's left of their
-// updates, and prints how long each took. An argument sets how many times each pattern is repeated.
+// Optimizes large modules of several shapes with limits on memory and time, checks what's left of
+// their updates, and prints how long each took. An argument sets the size of the first seven.
 import refcount
 import tasks
 
 fn main() -> u8 {
-  n = Env.args().first()?.to_int() else 10_000
+  n = Env.args().first()?.to_int() else 100_000
   passed = [
     measure("many functions", many_functions(n), updates_left: 0),
     measure("a chain of calls", call_chain(n), updates_left: 0),
     measure("loops in a row", loops_in_a_row(n), updates_left: 0),
-    measure("nested loops", nested_loops(n / 10), updates_left: 0),
+    measure("nested loops", nested_loops(n / 25), updates_left: 0),
     measure("a chain of fields", field_chain(n), updates_left: 0),
     measure("a chain of choices", choice_chain(n), updates_left: 2 * n + 1),
-    measure("many live objects", many_live(n / 10), updates_left: n / 10, held: n / 10),
+    measure("many live objects", many_live(n / 25), updates_left: n / 25, held: n / 25),
     measure("loops after one with two entries", after_two_entries(), many, held: many),
     measure_every_flow(),
   ]
@@ -22,12 +22,19 @@ fn main() -> u8 {
 
 const bytes_per_instruction = 1000
 
+// None should take more than 0.3 s, so only a shape that has become quadratic reaches this.
+const time_limit = 8s
+
 // If the module holds many objects at once, it's also allowed half a byte for each in each block.
 fn measure(title: Str, text: Str, updates_left: Int, held: Int = 0) -> Bool {
   module = refcount.parse(text)
   size = module.functions.sum(function => function.blocks.sum(block => block.instructions.size + 1))
   blocks = module.functions.sum(function => function.blocks.size)
-  limits = tasks.Limits { memory: size * bytes_per_instruction + held * blocks / 2 }
+  limits = tasks.Limits {
+    cpu: :total(time_limit),
+    memory: size * bytes_per_instruction + held * blocks / 2,
+  }
+
   tasks.isolated(limits: limits, () => _ = refcount.optimize(module)) catch tasks.StopReport(stop) {
     Console.print("{title}: {stop}")
     return false
