@@ -67,6 +67,10 @@ A function is a list of blocks in SSA form, and blocks take parameters. A value 
 
 A parameter is `number`, `owned` or `borrowed`, which means that the function's caller keeps it alive. A block's can also be `borrowed from x`, if each argument is x or was reached through x's fields. A function's borrowed parameter lasts for the whole call. Any other loan lasts while its lender is alive, and ends at the next store, or call that might store.
 
+The pass relies on two things that `check` can't see. Without them, it may remove a pair that was needed.
+- A host holds a reference of its own to each borrowed argument until the call returns. One in a field isn't enough, since the call may overwrite that field.
+- A number is never `set` over an object.
+
 ## How it works
 | In src/ | Its job |
 |-|-|
@@ -74,8 +78,8 @@ A parameter is `number`, `owned` or `borrowed`, which means that the function's 
 | signatures, flow, dominators, lowering | Check a function's form, and cut it down to a *timeline* of what matters to ownership. |
 | walk, holdings, owners, stores, checker | Follow a timeline, track what keeps each value alive, and refuse wrong counts. |
 | candidates, lenders, borrowing | Assume that every parameter can be borrowed, and take that back for those that are given away or outlive their loans. |
-| cutter, stretches, pairing | Find where a reference is really needed, and write back only the updates for that. |
-| verifier, ledger, loans, hints | Check each finished function again, straight from its bytecode. |
+| cutter, loops, stretches, pairing | Find where a reference is really needed, and write back only the updates for that. |
+| verifier, ledger, loans, hints, route | Check each finished function again, straight from its bytecode. |
 | analysis, optimizer, batches, prefetch | Run those stages over a whole module. |
 | changes, model/ | Say what the claims mean, and prove that the ownership rules are safe. Start with model/machine. |
 
@@ -95,7 +99,17 @@ All four calls share a large module's functions among the cores, and give the sa
 
 About 390 MB of that is the `Module` itself, and freeing it takes another 0.12 s.
 
-A join costs little for the objects that its branches leave alone, so holding 4,000 objects across 4,000 joins takes 6 ms. But each loop's head costs something for every held object that's retained anywhere in its outermost loop. So 4,000 loops inside one another, each with its own cursor, take about 1.3 s and 600 MB. And the verifier keeps what's held in a sorted list, so a function that holds 100,000 objects at once can take 0.2 s.
+Some shapes of a single function still cost the square of their size:
+
+| Shape | n = 4,000 | n = 10,000 |
+|-|-|-|
+| n objects held across n joins or loops | 10 ms | 70 ms and 40 MB. At 100,000, it's 9 s and 2.5 GB. |
+| n loops inside one another, with n objects held | 0.2 s | 1.6 s |
+| A chain of n `get`s, if its first object is released early or each link is passed to one block | 70 ms | 0.4 s |
+| A loop that shifts n variables along by one on each turn | 0.3 s | 1.7 s |
+| n transfers, each followed by an exit to one block. Here the result itself is that large (see NOTES.md). | 1 s and 550 MB | 10 s and 3.4 GB |
+
+And the verifier keeps what's held in a sorted list, so a function that holds 100,000 objects at once can take 0.5 s.
 
 ## What's proved, checked and tested
 The three claims on `optimize`, in refcount.stet, are about every call that returns a module.
@@ -107,7 +121,8 @@ The three claims on `optimize`, in refcount.stet, are about every call that retu
 **Checked on every call, by a verifier that's proved right:** no run of the result uses a freed object, and none that returns leaks one. `optimize` panics if the verifier refuses any function. The proof is that whatever it accepts is safe on a model machine with real counts, for every heap, path and depth of calls. After a call, each object's count is exactly the host's references, the result, and the fields of live objects. The verifier trusts nothing that the pass or `check` works out, so a bug in those can cause a panic, but not an unsafe result.
 
 That proof stops here:
-- It's about the machine in src/model, whose counts never overflow. Your runtime has to behave as that does, and your host has to keep to the conventions.
+- It's about the machine in src/model, whose counts never overflow. Your runtime has to behave as that does, and your host has to keep to the conventions, with its own reference to each borrowed argument.
+- Leaks are counted when a call returns, so the claim doesn't cover one that never does. That `check` refuses a loop which leaks on each turn is only tested.
 - Fields have no declared types. The proof says nothing past a `set` of a number over an object. Nothing checks that a field exists, that it holds the kind that's read or written, or that its object isn't nil. That's up to your compiler.
 - A cycle's objects own each other, so they don't count as leaked.
 
@@ -117,6 +132,7 @@ That the result is well formed is also checked on every call, by code that's onl
 - `optimize` ends without a panic on each module that `check` accepts, and refuses the others as `check` does.
 - `check` refuses just the modules that are malformed or have wrong counts, and says where. It's compared with the verifier, and with a plain checker that follows every path, on randomly damaged modules.
 - No call that returns runs more updates than before. For each random module, and for the whole benchmark, the test covers all paths at once.
+- Time and memory stay within limits, for the large shapes in test/large.stet.
 - Programs compute the same results. That should follow from the claims, but the model has no arithmetic. So random modules are run before and after the pass, on an interpreter.
 - Which updates are removed, or that any are; that blocks which can't be reached are left alone; the tallies; and the text form.
 - Every module, tally, text and refusal is the same as the plain version's. The two are compared on random, reshaped and damaged input, and on the whole benchmark.
