@@ -2,6 +2,7 @@
 // their updates, and prints how long each took. An argument sets the size of the first seven.
 import refcount
 import tasks
+import /tests/exits { exits }
 
 fn main() -> u8 {
   n = Env.args().first()?.to_int() else 100_000
@@ -14,6 +15,7 @@ fn main() -> u8 {
     measure("a chain of choices", choice_chain(n), updates_left: 2 * n + 1),
     measure("many live objects", many_live(n / 25), updates_left: n / 25, held: n / 25),
     measure("loops after one with two entries", after_two_entries(), many, held: many),
+    measure("exits to one cleanup block", exits(10_000), updates_left: 19_998, held: 10_000),
     measure_every_flow(),
   ]
 

@@ -1,0 +1,36 @@
+// The limit on the updates that a function gains.
+import refcount { Tally, Updates, optimize, parse }
+import ./exits { exits }
+import ./gains { function_that_gains }
+
+// Returns the first function's tally.
+fn tally_of(text: Str) -> Tally {
+  module = parse(text)
+  optimized = optimize(module)
+  expect function_that_gains(module, optimized.module) == none
+  optimized.tallies[0]
+}
+
+fn updates_left(tally: Tally) -> Size { tally.after.retains + tally.after.releases }
+
+test "a function that's within the limit keeps all its transfers" {
+  tally = tally_of(exits(17))
+  expect (tally.after, tally.transfers) == (Updates { releases: 136 }, 17)
+}
+
+test "a shared cleanup block doesn't take a function past the limit" {
+  expect updates_left(tally_of(exits(18))) <= 146
+  expect updates_left(tally_of(exits(100))) <= 802
+}
+
+const list_loop = """
+  retain list  jump head(list)
+  head(cell: owned): is_end = is_nil cell  branch is_end, done, step
+  step: rest = get cell.2  retain rest  release cell  jump head(rest)
+  done: release cell
+  """
+
+test "a loop keeps its savings in a function that gives up its transfers" {
+  tally = tally_of(exits(100, "k: number, list: borrowed", list_loop))
+  expect updates_left(tally) <= 818 and tally.after.in_loops == 0
+}
