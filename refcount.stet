@@ -6,6 +6,7 @@ import scan
 import ./src/analysis { analyze }
 import ./src/bytecode
 import ./src/changes { does_the_same_work, is_called_alike }
+import ./src/limit { most_updates, written_updates }
 import ./src/model/machine { is_memory_safe }
 import ./src/optimizer
 import ./src/parser
@@ -59,6 +60,13 @@ pub fn optimize(take module: Module) -> Optimized fails Invalid {
   claim if succeeds {
     every id, function in (old module).functions {
       if function.is_exported { is_called_alike(function, result.module.functions[id]) }
+    }
+  }
+
+  // No function gains more written updates than its size.
+  claim if succeeds {
+    every id, function in (old module).functions {
+      written_updates(result.module.functions[id]) <= most_updates(function)
     }
   }
 

@@ -1,6 +1,6 @@
 // The limit on the updates that a function gains.
 import refcount { Tally, Updates, optimize, parse }
-import ./exits { exits }
+import ./exits { exits, numbered }
 import ./gains { function_that_gains }
 
 // Returns the first function's tally.
@@ -33,4 +33,21 @@ const list_loop = """
 test "a loop keeps its savings in a function that gives up its transfers" {
   tally = tally_of(exits(100, "k: number, list: borrowed", list_loop))
   expect updates_left(tally) <= 818 and tally.after.in_loops == 0
+}
+
+// It retains x 30 times, and then each of 30 sides puts all those references in a new object.
+fn wide_objects(prologue: Str, before_new: Str = "", after_new: Str = "") -> Text {
+  side = "{before_new}  y# = new(k{", x".repeat(30)})  {after_new}  return y#"
+  """
+    export fn f(k: number, list: borrowed) -> object \{
+      {prologue}  {numbered(30, "retain x")}
+      {numbered(29, "branch k, side#, next#  side#: {side}  next#:")}
+      {side.replace("#", "")}
+    }
+    """
+}
+
+test "retains aren't copied to many sides, if that would pass the limit" {
+  tally = tally_of(wide_objects("{list_loop}  x = get list.1"))
+  expect tally.after == Updates { retains: 30 }
 }

@@ -1,6 +1,8 @@
 // Tries the rules of NOTES.md on random modules, by running them before and after the pass.
 import random
 import refcount { Function, Module, optimize, parse }
+import /src/limit { most_updates, written_updates }
+import ./crowding { crowded_module }
 import ./gains { function_that_gains, reachable_blocks }
 import ./generator { random_module }
 import ./machine { Options, run }
@@ -14,6 +16,7 @@ fn expect_rules(before: Module, after: Module) {
   for id, function in before.functions {
     expect_same_interface(function, after.functions[id])
     expect_same_dead_blocks(function, after.functions[id])
+    expect written_updates(after.functions[id]) <= most_updates(function)
   }
 
   for path in 0..8 {
@@ -65,6 +68,15 @@ test "the rules hold for modules of odd shapes" (seed: u32) {
   var rng = random.new(seed)
   module = odd_module(edit rng)
   expect_rules(module, optimize(module).module)
+}
+
+test "the rules hold when many references cross many branches" (seed: u32) {
+  set_time_limit(120s)
+  var rng = random.new(seed)
+  for _ in 0..3 {
+    module = crowded_module(edit rng)
+    expect_rules(module, optimize(module).module)
+  }
 }
 
 test "the rules hold for a loop that does nothing and never ends" {
