@@ -42,9 +42,10 @@ data Difference { value: Value, edge: u32, stretch: Stretch, next: u32 = 0 }
 pub type Cutter {
   pub readonly stretches: Stretches = Stretches.new(),
   pub readonly merges: List<Merge> = [],
-  boundaries: List<Boundary> = [],
+  pub readonly boundaries: List<Boundary> = [],
   // Where each place's boundaries start, and then where the last one's end.
   boundary_starts: List<Size> = [],
+  ties: Bool = false,
   place: Place = 0,
   joins: List<Join> = [],
   arrivals: List<Arrival> = [],
@@ -54,8 +55,15 @@ pub type Cutter {
 
 pub fn Cutter.new() -> Cutter { Cutter {} }
 
-// The function's counts have to be right.
-pub fn Cutter.cut(edit self, edit owners: Owners, timeline: Timeline, signatures: Signatures) {
+// The function's counts have to be right. With `ties`, stretches that meet are tied and not merged.
+pub fn Cutter.cut(
+  edit self,
+  edit owners: Owners,
+  timeline: Timeline,
+  signatures: Signatures,
+  ties: Bool = false,
+) {
+  @ties = ties
   @stretches.reset()
   @merges.clear()
   @boundaries.clear()
@@ -85,11 +93,21 @@ pub inline fn Cutter.arrival(self, place: Place, edge: Size) -> Arrival {
   @arrivals[@joins[place].first_arrival + edge]
 }
 
+// Visits each merge's runs of edges that need a release.
+pub inline fn Cutter.each_edge_release(self, timeline: Timeline, visit: fn(Merge, u32, u32)) {
+  for merge in @merges {
+    // What follows a dropped stretch is dropped, so an edge never needs a retain.
+    if @stretches.is_held(merge.stretch) { continue }
+    edge_count = timeline.spans[merge.place].edges_in
+    @stretches.each_held_run(merge.stretch, edge_count, (start, end) => visit(merge, start, end))
+  }
+}
+
 Cutter is Observer {
   inline fn enter(edit self, edit holdings: Holdings, timeline: Timeline, place: Place) {
     @place = place
     @boundary_starts.push(@boundaries.size)
-    if timeline.spans[place].edges_in > 1 { @enter_join(edit holdings, timeline) }
+    if timeline.spans[place].edges_in > 1 and not @ties { @enter_join(edit holdings, timeline) }
   }
 
   inline fn own(edit self) -> u32 { @stretches.start(saves_retain: false) }
@@ -140,7 +158,7 @@ simd fn Cutter.arrive(
   @arrivals[join.first_arrival + edge] = Arrival { source: @place, side }
   first = owners.entries[target] else return
 
-  if target <= @place {
+  if target <= @place and not @ties {
     for merge in @merges[join.first_merge..join.merge_end] {
       @stretches.connect(merge.stretch, edge, stretch_of(owners.holdings, merge.value))
     }
@@ -151,6 +169,7 @@ simd fn Cutter.arrive(
   owners.holdings.each_changed(join.latest else first, :tag, Holding { value, tag, .. } => {
     stretch = stretch_of(owners.holdings, value)
     if stretch == tag { return }
+    if @ties { return @stretches.tie(tag, stretch) }
     @differences.push(Difference { value, edge, stretch })
     added = u32(@differences.size - 1)
     last = replace(edit join.last_difference, added)

@@ -4,9 +4,11 @@
 // those that the boundaries between stretches call for. So the counts balance on every path.
 import ./bytecode { Block, BlockId, Function, Instruction, Value }
 import ./changes { are_rewritten, does_the_same_work, is_called_alike, work_in }
-import ./cutter { Arrival, Boundary, Cutter }
+import ./cutter { Arrival, Boundary, Cutter, Merge }
+import ./fitting { cut_to_fit }
 import ./flow { Place }
 import ./holdings { Slot }
+import ./limit { code_size }
 import ./owners { Owners }
 import ./signatures { Signatures }
 import ./stretches { unheld }
@@ -36,7 +38,7 @@ pub fn Pairer.cancel_pairs(
 ) -> Size {
   claim does_the_same_work(old function, function) and is_called_alike(old function, function)
 
-  @cutter.cut(edit owners, timeline, signatures)
+  cut_to_fit(edit @cutter, edit owners, timeline, signatures, code_size(function))
   @find_edge_releases(timeline)
 
   var transfers = 0, done = 0, added = List<Block>(), labels = Set<Text>()
@@ -98,20 +100,12 @@ inline fn Pairer.find_updates(edit self, place: Place) -> Size {
 // Lists them by edge, and on each edge in the order of the join's holdings.
 fn Pairer.find_edge_releases(edit self, timeline: Timeline) {
   @edge_releases.clear()
-  stretches = @cutter.stretches
-  for merge in @cutter.merges {
-    // What follows a dropped stretch is dropped, so an edge never needs a retain.
-    if stretches.is_held(merge.stretch) { continue }
-    stretches.each_held_edge(merge.stretch, timeline.spans[merge.place].edges_in, number => {
-      edge = @cutter.arrival(merge.place, number)
-      @edge_releases.push(EdgeRelease {
-        edge,
-        target: merge.place,
-        slot: merge.slot,
-        value: merge.value,
-      })
-    })
-  }
+  @cutter.each_edge_release(timeline, (Merge { value, place, slot, .. }, start, end) => {
+    for number in start..end {
+      edge = @cutter.arrival(place, number)
+      @edge_releases.push(EdgeRelease { edge, target: place, slot, value })
+    }
+  })
 
   if @edge_releases.size > 1 {
     @edge_releases.sort_by(release => (release.edge.source, release.edge.side, release.slot))

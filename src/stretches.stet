@@ -7,6 +7,7 @@
 // A stretch that no use needs is dropped if that saves a retain: the one that starts it, or the one
 // that pays for the give that starts it. What follows goes with it. Other unneeded stretches stay,
 // since releasing them sooner would only copy the release into more branches.
+import graph { UnionFind }
 
 pub type Stretch = u32
 
@@ -14,7 +15,7 @@ pub type Stretch = u32
 pub const unheld: Stretch = 0
 
 data Node {
-  // The stretches that lead to this one are a linked list in `sources`, which 0 ends.
+  // The stretches that lead or are tied to this one are a linked list in `sources`, which 0 ends.
   last_source: u32 = 0,
   // A step toward the stretch that stands for all those which are connected to this one.
   group: Stretch,
@@ -39,6 +40,7 @@ pub type Stretches {
   nodes: List<Node> = [],
   sources: List<Source> = [],
   merges: List<Stretch> = [],
+  ties: UnionFind = UnionFind.new(),
   shared_uses: List<SharedUse> = [],
   links: List<Link> = [],
   pending: List<Stretch> = [],
@@ -51,6 +53,7 @@ pub fn Stretches.reset(edit self) {
   @sources.clear()
   _ = @add_source(unheld)
   @merges.clear()
+  @ties.truncate(0)
   @shared_uses.clear()
   @nodes.push(Node { group: unheld, is_dropped: true, is_needed: true, is_keeper: true })
 }
@@ -83,8 +86,23 @@ pub fn Stretches.connect(edit self, merge: Stretch, edge: u32, source: Stretch) 
   if @sources[previous].stretch == source { return }
   @nodes[merge].last_source = @add_source(source, edge, previous)
   if @nodes[merge].is_needed { @need(source) }
+  @join_groups(merge, source)
+}
 
-  (one, other) = (@group_of(merge), @group_of(source))
+// Makes two stretches that meet at a join both held or both dropped, so that they need no merge and
+// neither edge needs a release.
+pub fn Stretches.tie(edit self, one: Stretch, other: Stretch) {
+  if not @ties.union(one, other) { return }
+  for (from, to) in [(one, other), (other, one)] {
+    @nodes[to].last_source = @add_source(from, previous: @nodes[to].last_source)
+    if @nodes[to].is_needed { @need(from) }
+  }
+
+  @join_groups(one, other)
+}
+
+inline fn Stretches.join_groups(edit self, first: Stretch, second: Stretch) {
+  (one, other) = (@group_of(first), @group_of(second))
   (older, newer) = (min(one, other), max(one, other))
   @nodes[newer].group = older
   @nodes[older].is_keeper = @nodes[older].is_keeper | @nodes[newer].is_keeper
@@ -108,14 +126,11 @@ inline fn each_source(sources: [Source], last: u32, visit: fn(Source)) {
   }
 }
 
-// Visits the edges to a merge on which the value is still held.
-pub inline fn Stretches.each_held_edge(self, merge: Stretch, edge_count: u32, visit: fn(u32)) {
+// Visits the start and end of each run of edges to a merge on which the value is still held.
+pub inline fn Stretches.each_held_run(self, merge: Stretch, edge_count: u32, visit: fn(u32, u32)) {
   var end = edge_count
   each_source(@sources, @nodes[merge].last_source, source => {
-    if @is_held(source.stretch) {
-      for edge in source.first_edge..end { visit(edge) }
-    }
-
+    if @is_held(source.stretch) { visit(source.first_edge, end) }
     end = source.first_edge
   })
 }

@@ -6,6 +6,7 @@ import /src/analysis { analyze }
 import /src/optimizer
 import ./plain/checker as plain_checker
 import ./plain/optimizer as plain_optimizer
+import ./crowding { crowded_module }
 import ./generator { random_module }
 import ./mutation { malformed, mutated }
 import ./reshaping { odd_module, reshaped }
@@ -56,6 +57,12 @@ test "they agree on modules of odd shapes" (seed: u32) {
   module = odd_module(edit rng)
   expect expect_agreement(module)
   for _ in 0..5 { _ = expect_agreement(reshaped(module, edit rng)) }
+}
+
+test "they agree when many references cross many branches" (seed: u32) {
+  set_time_limit(120s)
+  var rng = random.new(seed)
+  for _ in 0..3 { expect expect_agreement(crowded_module(edit rng)) }
 }
 
 test "they agree on small versions of the benchmark's program" (seed: u32) {

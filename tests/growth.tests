@@ -35,6 +35,25 @@ test "a loop keeps its savings in a function that gives up its transfers" {
   expect updates_left(tally) <= 818 and tally.after.in_loops == 0
 }
 
+test "so does a transfer that puts no release on a side" {
+  both_sides = """
+    y = new(k)  branch k, left, right
+    left: retain y  a = call take(y)  jump join
+    right: retain y  b = call take(y)  jump join
+    join: release y
+    """
+
+  // The third is x0's, which comes before any exit.
+  tally = tally_of(exits(100, prologue: both_sides))
+  expect (tally.after, tally.transfers) == (Updates { retains: 99, releases: 99 }, 3)
+}
+
+test "a function may just reach the limit, and code that can't be reached counts in its size" {
+  (constants, left) = each((5, 153), (4, 34))
+  padding = "jump on  dead: {numbered(constants, "c# = constant 0")}  return k  on:"
+  expect updates_left(tally_of(exits(18, prologue: padding))) == left
+}
+
 // It retains x 30 times, and then each of 30 sides puts all those references in a new object.
 fn wide_objects(prologue: Str, before_new: Str = "", after_new: Str = "") -> Text {
   side = "{before_new}  y# = new(k{", x".repeat(30)})  {after_new}  return y#"

@@ -1,5 +1,6 @@
 // The plain version of the whole pass, which takes one stage at a time over the whole module.
 import /src/bytecode { Function, Module, Parameter }
+import /src/limit { most_updates }
 import /src/problems { Invalid }
 import /src/tally { Tally, Updates }
 import ./borrowing { infer_borrows }
@@ -13,12 +14,15 @@ pub fn optimize(take module: Module) -> (Module, List<Tally>) fails Invalid {
   count = module.functions.size
   before = List.filled_by(count, id => count_updates(module.functions[id], analysis.shapes[id]))
   signatures = module.functions.map(function => copy function.parameters())
+  limits = module.functions.map(most_updates)
 
   infer_borrows(edit module, analysis)
   var transfers = List<Size>()
   for id in 0..count {
     timeline = timeline_of(module, analysis, u32(id), module.functions[id])
-    transfers.push(cancel_pairs(edit module.functions[id], timeline, analysis.shapes[id]))
+    transfers.push(
+      cancel_pairs(edit module.functions[id], timeline, analysis.shapes[id], limits[id])
+    )
   }
 
   // A bug in the pass would corrupt memory in someone else's program, so its work is checked too.

@@ -3,13 +3,22 @@
 // It decides which stretches still hold a reference, deletes every update, and writes back just
 // those that the boundaries between stretches call for. So the counts balance on every path.
 import /src/bytecode { Block, BlockId, Function, Instruction }
+import /src/limit { written_updates }
 import ./shape { Shape }
 import ./stretches { Boundary, Stretch, Stretches, stretches_of }
 import ./timeline { Timeline }
 
 // Returns the number of last uses that became transfers.
-pub fn cancel_pairs(edit function: Function, timeline: Timeline, shape: Shape) -> Size {
-  stretches = stretches_of(timeline, shape)
+pub fn cancel_pairs(edit function: Function, timeline: Timeline, shape: Shape, limit: Int) -> Size {
+  given = copy function
+  transfers = rewrite(edit function, shape, stretches_of(timeline, shape))
+  if written_updates(function) <= limit { return transfers }
+
+  function = given
+  rewrite(edit function, shape, stretches_of(timeline, shape, ties: true))
+}
+
+fn rewrite(edit function: Function, shape: Shape, stretches: Stretches) -> Size {
   is_dropped = dropped_stretches(stretches)
 
   var updates = List<Update>(), transfers = 0

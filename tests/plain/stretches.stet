@@ -35,7 +35,8 @@ pub data Stretches {
   uses: List<Use>,
 }
 
-pub fn stretches_of(timeline: Timeline, shape: Shape) -> Stretches {
+// With `ties`, the stretches at the two ends of an edge follow each other, so it needs no release.
+pub fn stretches_of(timeline: Timeline, shape: Shape, ties: Bool = false) -> Stretches {
   var cutter = Cutter.new(timeline, shape), owners = Owners.new(timeline)
   for step in timeline.steps {
     cutter.position = step.position
@@ -47,6 +48,7 @@ pub fn stretches_of(timeline: Timeline, shape: Shape) -> Stretches {
   for boundary in cutter.boundaries {
     if boundary.before is some(before) and boundary.after is some(after) {
       edges.push((before, after))
+      if ties and boundary.cause is :edge_to(_) { edges.push((after, before)) }
     }
   }
 
