@@ -6,7 +6,7 @@ import scan
 import ./src/analysis { analyze }
 import ./src/bytecode
 import ./src/changes { does_the_same_work, is_called_alike }
-import ./src/limit { most_updates, written_updates }
+import ./src/limit { extent_of }
 import ./src/model/machine { is_memory_safe }
 import ./src/optimizer
 import ./src/parser
@@ -63,10 +63,10 @@ pub fn optimize(take module: Module) -> Optimized fails Invalid {
     }
   }
 
-  // No function gains more written updates than its size.
+  // No function gains more written updates than its size. That's checked on every call too.
   claim if succeeds {
     every id, function in (old module).functions {
-      written_updates(result.module.functions[id]) <= most_updates(function)
+      extent_of(function).allows(result.module.functions[id])
     }
   }
 

@@ -1,5 +1,6 @@
 // Says what the pass may change in a function. Only claims use this.
 import ./bytecode { Block, BlockId, Exit, Function, Instruction, Parameter }
+import ./limit { extent_of }
 
 // No function is lost, added or moved, and each is changed only as it may be.
 pub spec fn are_allowed_changes(before: [Function], after: [Function]) -> Bool {
@@ -10,7 +11,9 @@ pub spec fn are_allowed_changes(before: [Function], after: [Function]) -> Bool {
 pub spec fn is_allowed_change(before: Function, after: Function) -> Bool {
   opaque
 
-  does_the_same_work(before, after) and (not before.is_exported or is_called_alike(before, after))
+  does_the_same_work(before, after)
+    and (not before.is_exported or is_called_alike(before, after))
+    and extent_of(before).allows(after)
 }
 
 // The two differ at most in their updates, in owned parameters that are now borrowed, and in new

@@ -13,7 +13,18 @@ import ./stretches { Stretch, Stretches, unheld }
 import ./timeline { Position, Timeline }
 import ./walk { Observer, walk }
 
-// A first retain, a last release or a give.
+// The savings to give up, in a function that would gain too many updates.
+pub data Restraints {
+  // Whether the stretches that meet at a join are tied, and not merged.
+  ties: Bool = false,
+  pins: Map<Value, Pin> = Map(),
+}
+
+// A pinned value keeps its references, and so its updates stay where they were written. A newly
+// borrowed one still goes without its first, since that saving pays for its sender's release.
+pub type Pin = every_reference | all_but_first
+
+// A first retain, a last release, a give, or an update that's pinned.
 pub data Boundary { value: Value, position: Position, before: Stretch, after: Stretch, gives: Bool }
 
 // The slot is where the value is in the holdings at the join.
@@ -45,7 +56,9 @@ pub type Cutter {
   pub readonly boundaries: List<Boundary> = [],
   // Where each place's boundaries start, and then where the last one's end.
   boundary_starts: List<Size> = [],
-  ties: Bool = false,
+  restraints: Restraints = Restraints {},
+  // For each pinned value, the boundary of its latest release that left it a reference.
+  pinned_releases: Map<Value, Size> = Map(),
   place: Place = 0,
   joins: List<Join> = [],
   arrivals: List<Arrival> = [],
@@ -55,15 +68,16 @@ pub type Cutter {
 
 pub fn Cutter.new() -> Cutter { Cutter {} }
 
-// The function's counts have to be right. With `ties`, stretches that meet are tied and not merged.
+// The function's counts have to be right.
 pub fn Cutter.cut(
   edit self,
   edit owners: Owners,
   timeline: Timeline,
   signatures: Signatures,
-  ties: Bool = false,
+  restraints: Restraints,
 ) {
-  @ties = ties
+  @restraints = restraints
+  @pinned_releases.clear()
   @stretches.reset()
   @merges.clear()
   @boundaries.clear()
@@ -107,7 +121,9 @@ Cutter is Observer {
   inline fn enter(edit self, edit holdings: Holdings, timeline: Timeline, place: Place) {
     @place = place
     @boundary_starts.push(@boundaries.size)
-    if timeline.spans[place].edges_in > 1 and not @ties { @enter_join(edit holdings, timeline) }
+    if timeline.spans[place].edges_in > 1 and not @restraints.ties {
+      @enter_join(edit holdings, timeline)
+    }
   }
 
   inline fn own(edit self) -> u32 { @stretches.start(saves_retain: false) }
@@ -118,9 +134,23 @@ Cutter is Observer {
   }
 
   inline fn first_retain(edit self, value: Value, position: Position) -> u32 {
-    after = @stretches.start(saves_retain: true)
+    after = @stretches.start(saves_retain: @pin(value) != :every_reference)
     @boundaries.push(Boundary { value, position, before: unheld, after, gives: false })
     after
+  }
+
+  inline fn later_retain(edit self, owners: Owners, value: Value, position: Position) fails Fault {
+    pin = @pin(value) else return
+    if pin == :all_but_first { @use(owners, value, position) }
+    after = @stretches.start(saves_retain: false)
+    @boundaries.push(Boundary { value, position, before: unheld, after, gives: false })
+  }
+
+  inline fn earlier_release(edit self, value: Value, position: Position) {
+    if @pin(value) is none { return }
+    @pinned_releases[value] = @boundaries.size
+    before = @stretches.start(saves_retain: false)
+    @boundaries.push(Boundary { value, position, before, after: unheld, gives: false })
   }
 
   inline fn last_release(edit self, holding: Holding, position: Position) {
@@ -130,6 +160,11 @@ Cutter is Observer {
 
   inline fn give(edit self, holding: Holding, position: Position) -> u32 {
     Holding { value, count, tag } = holding
+    if @pin(value) is some(pin)
+        and (count > 1 or (pin == :all_but_first and @cancel_release(value))) {
+      return tag
+    }
+
     after = if count > 1 { @stretches.after_give(tag) } else { unheld }
     @boundaries.push(Boundary { value, position, before: tag, after, gives: true })
     after
@@ -139,6 +174,18 @@ Cutter is Observer {
       fails Fault {
     if timeline.spans[target].edges_in > 1 { @arrive(edit owners, timeline, target, side) }
   }
+}
+
+inline fn Cutter.pin(self, value: Value) -> Pin? {
+  if @restraints.pins.is_empty() { none } else { @restraints.pins.get(value) }
+}
+
+// If this block has a pinned release of the value, it keeps that reference for a give instead.
+fn Cutter.cancel_release(edit self, value: Value) -> Bool {
+  at = @pinned_releases.swap_remove(value) else return false
+  if at < @boundary_starts[@place] { return false }
+  @boundaries[at].before = unheld
+  true
 }
 
 inline fn stretch_of(holdings: Holdings, value: Value) -> Stretch {
@@ -158,7 +205,7 @@ simd fn Cutter.arrive(
   @arrivals[join.first_arrival + edge] = Arrival { source: @place, side }
   first = owners.entries[target] else return
 
-  if target <= @place and not @ties {
+  if target <= @place and not @restraints.ties {
     for merge in @merges[join.first_merge..join.merge_end] {
       @stretches.connect(merge.stretch, edge, stretch_of(owners.holdings, merge.value))
     }
@@ -169,7 +216,7 @@ simd fn Cutter.arrive(
   owners.holdings.each_changed(join.latest else first, :tag, Holding { value, tag, .. } => {
     stretch = stretch_of(owners.holdings, value)
     if stretch == tag { return }
-    if @ties { return @stretches.tie(tag, stretch) }
+    if @restraints.ties { return @stretches.tie(tag, stretch) }
     @differences.push(Difference { value, edge, stretch })
     added = u32(@differences.size - 1)
     last = replace(edit join.last_difference, added)

@@ -105,7 +105,7 @@ Auditor is Observer {
     @blame(owners.keeper(value) else value)
   }
 
-  inline fn later_retain(edit self, owners: Owners, value: Value) {
+  inline fn later_retain(edit self, owners: Owners, value: Value, _position: Position) fails Fault {
     @blame(owners.keeper(value) else value)
   }
 

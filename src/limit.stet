@@ -1,23 +1,25 @@
-// The limit on how much code the pass adds to a function.
+// The limit on how much code the pass adds: a function may gain as many updates as its size.
 import ./bytecode { Function }
 
-pub fn most_updates(given: Function) -> Int { written_updates(given) + code_size(given) }
+// The size is one for each instruction, each exit, and each argument of a call or a jump.
+pub data Extent { size: Int, updates: Int }
 
-pub fn written_updates(function: Function) -> Int {
-  function.blocks.sum(block => block.instructions.count(it => it is :retain(_) | :release(_)))
-}
-
-// One for each instruction, each exit, and each argument of a call or a jump.
-pub fn code_size(function: Function) -> Int {
-  var size = 0
+pub fn extent_of(function: Function) -> Extent {
+  var size = 0, updates = 0
   for block in function.blocks {
     size += block.instructions.size + 1
     for instruction in block.instructions {
-      if instruction is :call(_, _, arguments) { size += arguments.size }
+      updates += Int(instruction is :retain(_) | :release(_))
+      size += if instruction is :call(_, _, arguments) { arguments.size } else { 0 }
     }
 
     if block.exit is :jump(_, arguments) { size += arguments.size }
   }
 
-  size
+  Extent { size, updates }
+}
+
+// Whether a function that had this extent may become the given one.
+pub fn Extent.allows(self, changed: Function) -> Bool {
+  extent_of(changed).updates <= @updates + @size
 }

@@ -5,6 +5,7 @@ import ./borrowing { infer_borrows, write_conventions }
 import ./bytecode { Function, Module }
 import ./changes { are_allowed_changes, is_allowed_change }
 import ./hints { Hints }
+import ./limit { extent_of }
 import ./lowering { Lowerer }
 import ./model/machine { is_memory_safe }
 import ./model/rules { follows_the_rules }
@@ -102,11 +103,13 @@ fn Finisher.finish(edit self, edit function: Function, id: u32, timeline: Timeli
   claim is_allowed_change(old function, function) and follows_the_rules(function, id, @settled)
 
   for block in function.blocks { prefetch_code(block) }
+  given = extent_of(function)
   write_conventions(edit function, timeline)
-  transfers = @pairer.cancel_pairs(edit @owners, edit function, timeline, @signatures)
+  transfers = @pairer.cancel_pairs(edit @owners, edit function, timeline, @signatures, given.size)
 
   // A bug in the pass would corrupt memory in someone else's program, so its work is checked too.
   @check(function, id)
+  if not given.allows(function) { panic("the pass added too much to {function.name}") }
 
   var borrowed = List<Size>()
   for position, input in timeline.inputs_at(0) {

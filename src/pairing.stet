@@ -8,7 +8,6 @@ import ./cutter { Arrival, Boundary, Cutter, Merge }
 import ./fitting { cut_to_fit }
 import ./flow { Place }
 import ./holdings { Slot }
-import ./limit { code_size }
 import ./owners { Owners }
 import ./signatures { Signatures }
 import ./stretches { unheld }
@@ -35,10 +34,11 @@ pub fn Pairer.cancel_pairs(
   edit function: Function,
   timeline: Timeline,
   signatures: Signatures,
+  most_gained: Int,
 ) -> Size {
   claim does_the_same_work(old function, function) and is_called_alike(old function, function)
 
-  cut_to_fit(edit @cutter, edit owners, timeline, signatures, code_size(function))
+  cut_to_fit(edit @cutter, edit owners, timeline, signatures, most_gained)
   @find_edge_releases(timeline)
 
   var transfers = 0, done = 0, added = List<Block>(), labels = Set<Text>()

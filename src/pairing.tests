@@ -1,5 +1,6 @@
 import ./analysis { Analysis, analyze }
 import ./bytecode { Module }
+import ./limit { extent_of }
 import ./parser { parse }
 import ./printer { print }
 
@@ -16,7 +17,8 @@ fn expect_rewrite(before: Str, after: Str, transfers: Size = 0, new_blocks: Str 
   var module = module_with(before)
   Analysis { timelines, signatures, .. } = analyze(module)
   var pairer = Pairer.new(), owners = Owners.new()
-  expect pairer.cancel_pairs(edit owners, edit module.functions[0], timelines[0], signatures)
+  size = extent_of(module.functions[0]).size
+  expect pairer.cancel_pairs(edit owners, edit module.functions[0], timelines[0], signatures, size)
     == transfers
   expect print(module) == print(module_with(after, new_blocks))
 }

@@ -70,3 +70,41 @@ test "retains aren't copied to many sides, if that would pass the limit" {
   tally = tally_of(wide_objects("{list_loop}  x = get list.1"))
   expect tally.after == Updates { retains: 30 }
 }
+
+const cursor = "retain list  jump next(list)  next(x: owned):"
+
+test "a block's parameter is still borrowed when its retains stay where they were" {
+  expect tally_of(wide_objects(cursor, after_new: "release x")).after == Updates { retains: 30 }
+}
+
+test "such a parameter's last gift takes a reference that the block would have released" {
+  expect tally_of(wide_objects(cursor, before_new: "release x")).after == Updates { retains: 30 }
+}
+
+test "such a parameter's lender isn't transferred before its last retain" {
+  prologue = "box = new(k)  retain box  jump next(box)  next(x: owned):"
+  ending = "retain box  t# = new(box)  release t#  retain x  release x  release x  release box"
+  expect tally_of(wide_objects(prologue, after_new: ending)).transfers == 0
+}
+
+// One of the sides does the work, and then they all join.
+fn switch(name: Str, sides: Size, work: Str) -> Text {
+  side = "branch k, {name}#, not_{name}#  {name}#: {work}  jump {name}  not_{name}#:"
+  "{numbered(sides - 1, side)}  {work.replace("#", "")}  jump {name}  {name}:"
+}
+
+test "lenders that lose their transfers in that way keep within the limit too" {
+  (cursors, boxes) = (numbered(20, ", x#".repeat(6)), numbered(20, ", box#"))
+  tally = tally_of("""
+    export fn f(k: number) -> number \{
+      {numbered(20, "box# = new(k)  retain box#  retain box#  jump to#(box#)  to#(x#: owned):")}
+      {numbered(20, "retain x#  ".repeat(7))}
+      {switch("first", 20, "y# = new(k{cursors})  release y#  {numbered(20, "release x#")}")}
+      {switch("second", 100, "z# = new(k{boxes})  release z#")}
+      {numbered(20, "retain x#  release x#  release x#  release box#")}
+      return k
+    }
+    """)
+
+  expect (tally.before.retains, tally.after.retains) == (200, 200)
+}

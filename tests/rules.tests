@@ -1,7 +1,7 @@
 // Tries the rules of NOTES.md on random modules, by running them before and after the pass.
 import random
 import refcount { Function, Module, optimize, parse }
-import /src/limit { most_updates, written_updates }
+import /src/limit { extent_of }
 import ./crowding { crowded_module }
 import ./gains { function_that_gains, reachable_blocks }
 import ./generator { random_module }
@@ -16,7 +16,7 @@ fn expect_rules(before: Module, after: Module) {
   for id, function in before.functions {
     expect_same_interface(function, after.functions[id])
     expect_same_dead_blocks(function, after.functions[id])
-    expect written_updates(after.functions[id]) <= most_updates(function)
+    expect extent_of(function).allows(after.functions[id])
   }
 
   for path in 0..8 {

@@ -1,6 +1,5 @@
 // The plain version of the whole pass, which takes one stage at a time over the whole module.
 import /src/bytecode { Function, Module, Parameter }
-import /src/limit { most_updates }
 import /src/problems { Invalid }
 import /src/tally { Tally, Updates }
 import ./borrowing { infer_borrows }
@@ -13,15 +12,14 @@ pub fn optimize(take module: Module) -> (Module, List<Tally>) fails Invalid {
   analysis = checker.check(module)
   count = module.functions.size
   before = List.filled_by(count, id => count_updates(module.functions[id], analysis.shapes[id]))
-  signatures = module.functions.map(function => copy function.parameters())
-  limits = module.functions.map(most_updates)
+  given = copy module.functions
 
   infer_borrows(edit module, analysis)
   var transfers = List<Size>()
   for id in 0..count {
     timeline = timeline_of(module, analysis, u32(id), module.functions[id])
     transfers.push(
-      cancel_pairs(edit module.functions[id], timeline, analysis.shapes[id], limits[id])
+      cancel_pairs(edit module.functions[id], timeline, analysis.shapes[id], given[id])
     )
   }
 
@@ -30,7 +28,7 @@ pub fn optimize(take module: Module) -> (Module, List<Tally>) fails Invalid {
   tallies = List.filled_by(count, id => {
     function = module.functions[id]
     after = count_updates(function, checked.shapes[id])
-    borrowed = changed_parameters(signatures[id], function.parameters())
+    borrowed = changed_parameters(given[id].parameters(), function.parameters())
     Tally { name: function.name, before: before[id], after, borrowed, transfers: transfers[id] }
   })
 
