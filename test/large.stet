@@ -2,7 +2,7 @@
 // their updates, and prints how long each took. An argument sets the size of the first seven.
 import refcount
 import tasks
-import /tests/exits { exits }
+import /tests/exits { exits, numbered, take_function }
 
 fn main() -> u8 {
   n = Env.args().first()?.to_int() else 100_000
@@ -15,8 +15,9 @@ fn main() -> u8 {
     measure("a chain of choices", choice_chain(n), updates_left: 2 * n + 1),
     measure("many live objects", many_live(n / 25), updates_left: n / 25, held: n / 25),
     measure("loops after one with two entries", after_two_entries(), many, held: many),
-    measure("exits to one cleanup block", exits(10_000), updates_left: 19_998, held: 10_000),
+    measure("exits to one cleanup block", exits(10_000), updates_left: 19_999, held: 10_000),
     measure_every_flow(),
+    measure_lost_transfers(),
   ]
 
   if passed.has(false) { 1 } else { 0 }
@@ -181,4 +182,44 @@ fn measure_every_flow() -> Bool {
   }
 
   not passed.has(false)
+}
+
+// Transferring these objects would take a release of nearly every one on nearly every side. Each
+// step gives one away, and then either goes on to its block b or leaves for its block j.
+table Way         | step: Str                      | side: Str {
+  straight        | "branch k, SIDES"              | "j#"
+  through_a_block | "branch k, SIDES  a#: jump j#" | "a#"
+}
+
+fn measure_lost_transfers() -> Bool {
+  gift = "retain x#  r# = call take(x#)"
+  apart = "jump end  {numbered(many, "j#: jump end")}  end:"
+  nested = repeated(many, i => "jump j{many - 1 - i}  j{many - 1 - i}:")
+
+  var passed = List<Bool>()
+  for way in Way.all {
+    for sides in ["{way.side}, b#", "b#, {way.side}"] {
+      steps = numbered(many, "{gift}  {way.step.replace("SIDES", sides)}  b#:")
+      for (name, joins) in [("apart", apart), ("nested", nested)] {
+        text = releasing_many("{steps}  {joins}")
+        passed.push(measure("exits ({sides}), {name}", text, 2 * many - 1, held: many))
+      }
+    }
+  }
+
+  // Every j is a join of a path that has given all the objects away, and one that has given none.
+  two_paths = releasing_many("""
+    branch k, given, kept
+    given: {numbered(many, gift)}  {numbered(many, "branch k, j#, a#  a#:")}  jump end
+    kept: {numbered(many, "branch k, j#, b#  b#:")}  {apart}
+    """)
+
+  passed.push(measure("two paths that share their exits", two_paths, 2 * many + 1, held: many))
+  not passed.has(false)
+}
+
+// The body runs while x0, x1 and so on are held, and none is used after it.
+fn releasing_many(body: Str) -> Text {
+  (objects, releases) = (numbered(many, "x# = new(k)"), numbered(many, "release x#"))
+  "fn f(k: number) -> number \{ {objects} {body} {releases} return k } {take_function}"
 }
