@@ -4,7 +4,7 @@
 // it. So the work follows the values that a branch or a loop changes, and not all that are held.
 import ./bytecode { Value }
 import ./flow { Place }
-import ./holdings { Holding, Holdings, Slot, Snapshot }
+import ./holdings { Holding, Holdings, Settled, Slot, Snapshot }
 import ./loops { LoopSearch }
 import ./owners { Owners }
 import ./problems { Fault }
@@ -15,10 +15,21 @@ import ./walk { Observer, walk }
 
 // The savings to give up, in a function that would gain too many updates.
 pub data Restraints {
-  // Whether the stretches that meet at a join are tied, and not merged.
-  ties: Bool = false,
+  // The values whose stretches merge at joins. The others' are tied, which changes no answer for
+  // these.
+  merged: Sample = all_values,
+  // If it takes more merges and differences than this, the sample is emptied partway through.
+  patience: Int = Int.max_value(),
   pins: Map<Value, Pin> = Map(),
 }
+
+// This many of every 2^32 values, spread evenly among them.
+pub type Sample = Int
+
+pub const all_values: Sample = 1 << 32
+pub const no_values: Sample = 0
+
+inline fn is_in(sample: Sample, value: Value) -> Bool { value *% 0x9e37_79b9 < sample }
 
 // A pinned value keeps its references, and so its updates stay where they were written. A newly
 // borrowed one still goes without its first, since that saving pays for its sender's release.
@@ -56,7 +67,8 @@ pub type Cutter {
   pub readonly boundaries: List<Boundary> = [],
   // Where each place's boundaries start, and then where the last one's end.
   boundary_starts: List<Size> = [],
-  restraints: Restraints = Restraints {},
+  pub readonly restraints: Restraints = Restraints {},
+  tied: Settled = Settled.new(),
   // For each pinned value, the boundary of its latest release that left it a reference.
   pinned_releases: Map<Value, Size> = Map(),
   place: Place = 0,
@@ -76,7 +88,7 @@ pub fn Cutter.cut(
   signatures: Signatures,
   restraints: Restraints,
 ) {
-  @restraints = restraints
+  (@restraints, @tied) = (restraints, Settled.new())
   @pinned_releases.clear()
   @stretches.reset()
   @merges.clear()
@@ -121,9 +133,7 @@ Cutter is Observer {
   inline fn enter(edit self, edit holdings: Holdings, timeline: Timeline, place: Place) {
     @place = place
     @boundary_starts.push(@boundaries.size)
-    if timeline.spans[place].edges_in > 1 and not @restraints.ties {
-      @enter_join(edit holdings, timeline)
-    }
+    if timeline.spans[place].edges_in > 1 { @enter_join(edit holdings, timeline) }
   }
 
   inline fn own(edit self) -> u32 { @stretches.start(saves_retain: false) }
@@ -205,25 +215,46 @@ simd fn Cutter.arrive(
   @arrivals[join.first_arrival + edge] = Arrival { source: @place, side }
   first = owners.entries[target] else return
 
-  if target <= @place and not @restraints.ties {
+  if @merges.size + @differences.size > @restraints.patience { @restraints.merged = no_values }
+
+  (is_back, has_ties) = (target <= @place, @restraints.merged != all_values)
+  if is_back {
     for merge in @merges[join.first_merge..join.merge_end] {
       @stretches.connect(merge.stretch, edge, stretch_of(owners.holdings, merge.value))
     }
 
-    return
+    if not has_ties { return }
   }
 
-  owners.holdings.each_changed(join.latest else first, :tag, Holding { value, tag, .. } => {
-    stretch = stretch_of(owners.holdings, value)
-    if stretch == tag { return }
-    if @restraints.ties { return @stretches.tie(tag, stretch) }
-    @differences.push(Difference { value, edge, stretch })
-    added = u32(@differences.size - 1)
-    last = replace(edit join.last_difference, added)
-    if last == 0 { join.first_difference = added } else { @differences[last].next = added }
-  })
+  before = join.latest else first
+  if has_ties {
+    owners.holdings.each_unsettled(before, edit @tied, (Holding { value, tag, .. }, stretch) => {
+      is_tied = not is_in(@restraints.merged, value)
+      if is_tied {
+        @stretches.tie(tag, stretch)
+      } else if not is_back {
+        join.add(edit @differences, Difference { value, edge, stretch })
+      }
+
+      is_tied
+    })
+  } else {
+    owners.holdings.each_changed(before, :tag, Holding { value, tag, .. } => {
+      stretch = stretch_of(owners.holdings, value)
+      if stretch != tag {
+        join.add(edit @differences, Difference { value, edge, stretch })
+      }
+    })
+  }
 
   if join.arrived < timeline.spans[target].edges_in { join.latest = owners.holdings.save() }
+}
+
+inline fn Join.add(edit self, edit differences: List<Difference>, difference: Difference) {
+  differences.push(difference)
+  added = u32(differences.size - 1)
+  last = replace(edit @last_difference, added)
+  if last == 0 { @first_difference = added } else { differences[last].next = added }
 }
 
 // The holdings are those of the first edge.
@@ -243,7 +274,9 @@ fn Cutter.enter_join(edit self, edit holdings: Holdings, timeline: Timeline) {
   if timeline.spans[@place].loop_top is some(top) {
     @loops.find(timeline, @place, top, holdings)
     for index in 0..@loops.touched.size {
-      slot = holdings.slot_of(@loops.touched[index]) else continue
+      value = @loops.touched[index]
+      if not is_in(@restraints.merged, value) { continue }
+      slot = holdings.slot_of(value) else continue
       _ = @merge_at(edit holdings, slot, first_merge)
     }
   }

@@ -1,7 +1,7 @@
 // Cuts a function into stretches whose updates fit within its limit, and gives up savings if it has
 // to. The updates are only counted here, since there could be far too many to list.
 import ./bytecode { Value }
-import ./cutter { Boundary, Cutter, Pin, Restraints }
+import ./cutter { Boundary, Cutter, Pin, Restraints, all_values, no_values }
 import ./owners { Owners }
 import ./signatures { Signatures }
 import ./timeline { Timeline, no_callee, no_result }
@@ -14,11 +14,10 @@ pub fn cut_to_fit(
   most_gained: Int,
 ) {
   limit = timeline.updates.retains + timeline.updates.releases + most_gained
-  cutter.cut(edit owners, timeline, signatures, Restraints {})
-  if fits(cutter, timeline, limit) { return }
+  if cut_freely(edit cutter, edit owners, timeline, signatures, limit) { return }
 
   // A pinned retain can cost its lender a transfer, so one round of pins may not be enough.
-  var restraints = Restraints { ties: true }
+  var restraints = Restraints { merged: no_values }
   loop {
     cutter.cut(edit owners, timeline, signatures, restraints)
     if fits(cutter, timeline, limit) { return }
@@ -27,6 +26,34 @@ pub fn cut_to_fit(
     pin_costly_values(edit restraints.pins, cutter, timeline)
     if restraints.pins.size == pinned { panic("a pinned value keeps within its share") }
   }
+}
+
+// A sample says little about one that's much larger.
+const most_growth = 8
+
+// Cuts the function with all its savings, and returns whether that fits.
+fn cut_freely(
+  edit cutter: Cutter,
+  edit owners: Owners,
+  timeline: Timeline,
+  signatures: Signatures,
+  limit: Int,
+) -> Bool {
+  cutter.cut(edit owners, timeline, signatures, Restraints { patience: 2 * limit })
+
+  // If that gave up, there may be a merge for each release that will never be written. So this
+  // tries a sample of a few values, and then larger ones, until one has too many releases by
+  // itself.
+  var sample = most_growth * all_values / (Int(timeline.caller) + 1)
+  while cutter.restraints.merged != all_values {
+    if sample > all_values / 4 { sample = all_values }  // It would cost more than it could save.
+    cutter.cut(edit owners, timeline, signatures, Restraints { merged: sample })
+    releases = count_edge_releases(cutter, timeline)
+    if releases > limit { return false }
+    sample *= if releases == 0 { most_growth } else { min(limit / releases + 1, most_growth) }
+  }
+
+  fits(cutter, timeline, limit)
 }
 
 // A retain moves to each `new` that takes it, and a `new`'s fields don't add to the limit. This

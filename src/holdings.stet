@@ -113,16 +113,17 @@ inline fn Holdings.put(edit self, slot: Slot, holding: Holding) {
 
 pub inline fn Holdings.save(edit self) -> Snapshot {
   snapshot = Snapshot { start: u32(@saved_chunks.size), size: @size }
-  for edit live in @live[..chunk_count(@size)] {
-    if live.copy_at == unsaved {
-      live.copy_at = u32(@saved.size)
-      @saved.push(live.chunk)
-    }
+  for edit live in @live[..chunk_count(@size)] { @saved_chunks.push(live.save_in(edit @saved)) }
+  snapshot
+}
 
-    @saved_chunks.push(live.copy_at)
+inline fn LiveChunk.save_in(edit self, edit saved: List<Chunk>) -> u32 {
+  if @copy_at == unsaved {
+    @copy_at = u32(saved.size)
+    saved.push(@chunk)
   }
 
-  snapshot
+  @copy_at
 }
 
 // The list of live chunks never shrinks, so it has room for any snapshot.
@@ -164,18 +165,55 @@ pub inline fn Holdings.each_changed<E>(
   listed = @saved_chunks[snapshot.start..snapshot.start + chunk_count(snapshot.size)]
   for index, live in @live[..listed.size] {
     if listed[index] == live.copy_at { continue }
+    each_changed_lane(@saved[listed[index]], live.chunk, aspect, visit)
+  }
+}
 
-    saved = @saved[listed[index]]
-    var lanes = differences(live.chunk.values, saved.values) | match aspect {
-      :count => differences(live.chunk.counts, saved.counts)
-      :tag => differences(live.chunk.tags, saved.tags)
-    }
+// Pairs of saved chunks whose differences need no more visits.
+pub type Settled { pairs: Set<(u32, u32)> = Set() }
 
-    while lanes != 0 {
-      holding = saved.at(u32(lanes.trailing_zeros()))
-      lanes &= lanes - 1
-      if holding.count > 0 { visit(holding) }
+pub fn Settled.new() -> Settled { Settled {} }
+
+// Visits each of the snapshot's holdings whose tag has changed, with its tag now. They all have to
+// be held still. Once a visit has returned true, later calls may skip that same change.
+pub inline fn Holdings.each_unsettled(
+  edit self,
+  snapshot: Snapshot,
+  edit settled: Settled,
+  visit: fn(Holding, u32) -> Bool,
+) {
+  for index in 0..chunk_count(snapshot.size) {
+    (listed, copy_at) = (@saved_chunks[snapshot.start + index], @live[index].copy_at)
+    if listed == copy_at or settled.pairs.has((listed, copy_at)) { continue }
+
+    // If a value has moved, its tag isn't in this pair.
+    var is_settled = @live[index].chunk.values == @saved[listed].values
+    each_changed_lane(@saved[listed], @live[index].chunk, :tag, holding => {
+      tag = @at(@slots[holding.value]).tag
+      if tag != holding.tag and not visit(holding, tag) { is_settled = false }
+    })
+
+    if is_settled {
+      settled.pairs.add((listed, @live[index].save_in(edit @saved)))
     }
+  }
+}
+
+inline fn each_changed_lane<E>(
+  saved: Chunk,
+  live: Chunk,
+  aspect: Aspect,
+  visit: fn(Holding) fails E,
+) fails E {
+  var lanes = differences(live.values, saved.values) | match aspect {
+    :count => differences(live.counts, saved.counts)
+    :tag => differences(live.tags, saved.tags)
+  }
+
+  while lanes != 0 {
+    holding = saved.at(u32(lanes.trailing_zeros()))
+    lanes &= lanes - 1
+    if holding.count > 0 { visit(holding) }
   }
 }
 

@@ -59,3 +59,37 @@ test "holdings and their snapshots behave as plain lists and their copies do" (s
     }
   }
 }
+
+test "a change of tag is only skipped once it has been settled" (seed: u32) {
+  var rng = random.new(seed), holdings = Holdings.new(), settled = Settled.new()
+  holdings.reset(value_count)
+  for value in 0..u32(20) { holdings.add(value, tag: 0) }
+
+  var snapshots: List<Snapshot> = [holdings.save()], done = Set<(Value, u32, u32)>()
+  for _ in 0..300 {
+    slot = u32(rng.below(20))
+    match rng.below(5) {
+      0 => snapshots.push(holdings.save())
+      1 => holdings.restore(snapshots[rng.below(snapshots.size)])
+      2 if rng.chance(0.2) => {
+        Holding { value, tag, .. } = holdings.at(slot)
+        holdings.remove(slot)
+        holdings.add(value, tag)
+      }
+      else => holdings.set_tag(slot, u32(rng.below(100)))
+    }
+
+    // Value 0 is never settled.
+    snapshot = snapshots[rng.below(min(snapshots.size, 3))]
+    done.retain(change => change.0 != 0)
+    holdings.each_unsettled(snapshot, edit settled, (holding, tag) => {
+      done.add((holding.value, holding.tag, tag))
+      holding.value != 0
+    })
+
+    tags = Map.of(holdings.list(), holding => (holding.value, holding.tag))
+    for Holding { value, tag, .. } in holdings.listed_in(snapshot) {
+      expect tags[value] == tag or done.has((value, tag, tags[value]))
+    }
+  }
+}

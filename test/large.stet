@@ -214,7 +214,8 @@ fn measure_lost_transfers() -> Bool {
     kept: {numbered(many, "branch k, j#, b#  b#:")}  {apart}
     """)
 
-  passed.push(measure("two paths that share their exits", two_paths, 2 * many + 1, held: many))
+  // With or without transfers, the verifier lists what's held for each join that awaits an edge.
+  passed.push(measure("two paths that share their exits", two_paths, 2 * many + 1, held: 4 * many))
   not passed.has(false)
 }
 
