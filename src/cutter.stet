@@ -170,9 +170,14 @@ Cutter is Observer {
 
   inline fn give(edit self, holding: Holding, position: Position) -> u32 {
     Holding { value, count, tag } = holding
-    if @pin(value) is some(pin)
-        and (count > 1 or (pin == :all_but_first and @cancel_release(value))) {
-      return tag
+    if @pin(value) is some(pin) {
+      if count > 1 { return tag }
+
+      // It was only borrowed because this block also releases it, so the give takes that reference.
+      if pin == :all_but_first {
+        @boundaries[@pinned_releases[value]].before = unheld
+        return unheld
+      }
     }
 
     after = if count > 1 { @stretches.after_give(tag) } else { unheld }
@@ -188,14 +193,6 @@ Cutter is Observer {
 
 inline fn Cutter.pin(self, value: Value) -> Pin? {
   if @restraints.pins.is_empty() { none } else { @restraints.pins.get(value) }
-}
-
-// If this block has a pinned release of the value, it keeps that reference for a give instead.
-fn Cutter.cancel_release(edit self, value: Value) -> Bool {
-  at = @pinned_releases.swap_remove(value) else return false
-  if at < @boundary_starts[@place] { return false }
-  @boundaries[at].before = unheld
-  true
 }
 
 inline fn stretch_of(holdings: Holdings, value: Value) -> Stretch {

@@ -7,6 +7,7 @@ import /src/optimizer
 import ./plain/checker as plain_checker
 import ./plain/optimizer as plain_optimizer
 import ./crowding { crowded_module }
+import ./exits { numbered }
 import ./generator { random_module }
 import ./mutation { malformed, mutated }
 import ./reshaping { odd_module, reshaped }
@@ -103,8 +104,18 @@ const callees = """
   }
   """
 
+// This takes a function past its limit, so that its stretches are tied.
+const costly_transfers = """
+  {numbered(50, "item# = new()")}
+  {numbered(50, "retain item#  error# = call eat(item#)  branch n, cleanup, next#  next#:")}
+  jump cleanup  cleanup: {numbered(50, "release item#")}
+  """
+
 fn expect_agreement_on(body: Str) {
-  expect expect_agreement(parse("export fn f(x: owned, n: number) -> number \{ {body} } {callees}"))
+  for start in ["", costly_transfers] {
+    text = "export fn f(x: owned, n: number) -> number \{ {start} {body} } {callees}"
+    expect expect_agreement(parse(text))
+  }
 }
 
 test "they agree on the order of the releases on one edge" {

@@ -2,12 +2,14 @@
 import refcount { Tally, Updates, optimize, parse }
 import ./exits { exits, numbered }
 import ./gains { function_that_gains }
+import ./plain/optimizer as plain_optimizer
 
 // Returns the first function's tally.
 fn tally_of(text: Str) -> Tally {
   module = parse(text)
   optimized = optimize(module)
   expect function_that_gains(module, optimized.module) == none
+  expect (optimized.module, optimized.tallies) == plain_optimizer.optimize(module)
   optimized.tallies[0]
 }
 
@@ -35,7 +37,7 @@ test "a loop keeps its savings in a function that gives up its transfers" {
   expect updates_left(tally) <= 818 and tally.after.in_loops == 0
 }
 
-test "so does a transfer that puts no release on a side" {
+test "a transfer that puts no release on a side is always kept" {
   both_sides = """
     y = new(k)  branch k, left, right
     left: retain y  a = call take(y)  jump join
