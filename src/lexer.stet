@@ -159,12 +159,15 @@ inline fn short_word_at(text: [u8], start: Size) -> Word? {
   Word { start, size, head: row.load_le64(0) & head, tail: row.load_le64(8) & tail }
 }
 
-const word_characters = ascii_set_where(byte => not ends_word(byte))
+pub const word_characters = ascii_set_where(byte => not ends_word(byte))
 
-fn next_word(text: [u8], from: Size) -> Word {
-  start = next_token(text, from)
-  if short_word_at(text, start) is some(word) { return word }
+fn next_word(text: [u8], from: Size) -> Word { word_at(text, next_token(text, from)) }
 
+pub inline fn word_at(text: [u8], start: Size) -> Word {
+  short_word_at(text, start) else any_word_at(text, start)
+}
+
+fn any_word_at(text: [u8], start: Size) -> Word {
   bytes = text[start..text.skip(start, word_characters)]
   var tail = bytes[min(8, bytes.size)..].load_le64_padded()
   for at in packed_size..bytes.size by 8 {

@@ -60,7 +60,7 @@ type Parser {
 
 data Call { name: Word, block: Size, position: Size }
 
-const entry_label = "entry"
+pub const entry_label = "entry"
 
 // These only size the tables of names.
 const bytes_per_value = 48

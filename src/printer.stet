@@ -2,7 +2,9 @@
 // was refused can still be looked at.
 import ./batches { BatchSize, function_batches, weight_of }
 import ./bytecode { Exit, Field, Function, Instruction, Module, Parameter, Value }
+import ./parser { entry_label }
 import ./prefetch { prefetch_blocks, prefetch_code }
+import ./spellings { Spellings, write_name }
 
 const batches_per_wave = 16
 
@@ -12,7 +14,7 @@ const bytes_per_weight = 64
 // The cores write a wave of batches into small buffers, while the last wave is added to the text.
 pub fn print(module: Module, batch_size: BatchSize = 4096) -> Text {
   functions = module.functions
-  var callees = Spellings {}
+  var callees = Spellings.new()
   callees.set(functions.size, id => functions[id].name[..])
 
   bounds = function_batches(functions, batch_size)
@@ -46,25 +48,11 @@ pub fn print(module: Module, batch_size: BatchSize = 4096) -> Text {
   text
 }
 
-// A name this short is copied with whatever follows it, which takes one move of a fixed size.
-const short_size = 32
-
-// Names side by side, and then `short_size` bytes of padding.
-type Spellings { bytes: List<u8> = [], bounds: List<Size> = [] }
-
-inline fn Spellings.set(edit self, count: Size, name: fn(Size) -> Str) {
-  @bytes.clear()
-  @bounds.clear()
-  @bounds.push(0)
-  for index in 0..count {
-    @bytes.extend(name(index))
-    @bounds.push(@bytes.size)
-  }
-
-  @bytes.grow_by(short_size, 0)
+type Printer {
+  text: Text = "",
+  values: Spellings = Spellings.new(),
+  labels: Spellings = Spellings.new(),
 }
-
-type Printer { text: Text = "", values: Spellings = Spellings {}, labels: Spellings = Spellings {} }
 
 // Replaces the printer's text with that of a range of the functions.
 simd fn Printer.write(edit self, functions: [Function], callees: Spellings, from: Size, to: Size) {
@@ -75,7 +63,14 @@ simd fn Printer.write(edit self, functions: [Function], callees: Spellings, from
     if id + 1 < to { prefetch_blocks(functions[id + 1]) }
     for block in function.blocks { prefetch_code(block) }
     @values.set(function.value_names.size, value => function.value_names[value][..])
-    @labels.set(function.blocks.size, block => function.blocks[block].label[..])
+    @labels.set(function.blocks.size, block => if block == 0 {
+      entry_label
+    } else {
+      function.blocks[block].label[..]
+    })
+
+    @values.make_distinct()
+    @labels.make_distinct()
     if id > 0 { out.extend("\n\n") }
     write_function(edit out, Names { values: @values, labels: @labels, callees }, function)
   }
@@ -227,21 +222,4 @@ inline fn write_arguments(edit out: List<u8>, names: Names, values: [Value]) {
 inline fn write_value(edit out: List<u8>, names: Names, before: Str, value: Value) {
   out.extend(before)
   write_name(edit out, names.values, value)
-}
-
-inline fn write_name(edit out: List<u8>, spellings: Spellings, index: u32) {
-  if index >= spellings.bounds.size - 1 {
-    out.extend("?{index}")
-    return
-  }
-
-  start = spellings.bounds[index]
-  size = spellings.bounds[Int(index) + 1] - start
-  end = out.size + size
-  if size <= short_size {
-    out.extend(spellings.bytes[start..start + short_size])
-    out.truncate(end)
-  } else {
-    out.extend(spellings.bytes[start..start + size])
-  }
 }

@@ -6,11 +6,45 @@ pub fn print(module: Module) -> Text {
   var out = ""
   for function in module.functions {
     if not out.is_empty() { out.add("\n\n") }
-    write_function(edit out, module, function)
+    write_function(edit out, module, renamed(function))
   }
 
   out
 }
+
+fn renamed(take function: Function) -> Function {
+  function.value_names = distinct(function.value_names)
+  if not function.blocks.is_empty() { function.blocks[0].label = "entry" }
+  for id, spelling in distinct(function.blocks.map(block => block.label)) {
+    function.blocks[id].label = spelling
+  }
+
+  function
+}
+
+fn distinct(given: [Text]) -> List<Text> {
+  var keepers = Map<Text, Int>()
+  for position, spelling in reverse given {
+    if not spelling.is_empty() and spelling.char_list().all(is_allowed) {
+      keepers[spelling] = position
+    }
+  }
+
+  List.filled_by(given.size, position => {
+    if keepers.get(given[position]) == position { return copy given[position] }
+
+    var spelling = ""
+    for character in given[position].chars {
+      spelling.push_char(if is_allowed(character) { character } else { '_' })
+    }
+
+    spelling.add("_{position}")
+    while keepers.has(spelling) { spelling.add("_{position}") }
+    spelling
+  })
+}
+
+fn is_allowed(character: Char) -> Bool { character is 'a'..='z' | 'A'..='Z' | '0'..='9' | '_' }
 
 fn write_function(edit out: Text, module: Module, function: Function) {
   if function.is_exported { out.add("export ") }
