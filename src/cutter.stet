@@ -244,7 +244,12 @@ simd fn Cutter.arrive(
     })
   }
 
-  if join.arrived < timeline.spans[target].edges_in { join.latest = owners.holdings.save() }
+  if join.arrived == timeline.spans[target].edges_in { return }
+  if join.latest is some(latest) {
+    owners.holdings.save_over(latest)
+  } else {
+    join.latest = owners.holdings.save()
+  }
 }
 
 inline fn Join.add(edit self, edit differences: List<Difference>, difference: Difference) {

@@ -117,6 +117,14 @@ pub inline fn Holdings.save(edit self) -> Snapshot {
   snapshot
 }
 
+// Makes a snapshot of the same size stand for the holdings as they are now.
+pub inline fn Holdings.save_over(edit self, snapshot: Snapshot) {
+  require snapshot.size == @size
+
+  edit listed = @saved_chunks[snapshot.start..snapshot.start + chunk_count(@size)]
+  for index, edit live in @live[..listed.size] { listed[index] = live.save_in(edit @saved) }
+}
+
 inline fn LiveChunk.save_in(edit self, edit saved: List<Chunk>) -> u32 {
   if @copy_at == unsaved {
     @copy_at = u32(saved.size)

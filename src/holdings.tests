@@ -25,6 +25,10 @@ test "holdings and their snapshots behave as plain lists and their copies do" (s
       slot = model.find_where(holding => holding.value == value).map(at => u32(at))
       expect holdings.slot_of(value) == slot and holdings.has(value) == (slot is not none)
       match (rng.below(20), slot) {
+        (0, _) if snapshots.find_where(it => it.1.size == model.size) is some(at) => {
+          holdings.save_over(snapshots[at].0)
+          snapshots[at].1 = model
+        }
         (0 | 1, _) => snapshots.push((holdings.save(), model))
         (2, _) => if rng.choice(snapshots.last_items(3)) is some((snapshot, listed)) {
           for aspect in Aspect.all {

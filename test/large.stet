@@ -15,7 +15,8 @@ fn main() -> u8 {
     measure("a chain of choices", choice_chain(n), updates_left: 2 * n + 1),
     measure("many live objects", many_live(n / 25), updates_left: n / 25, held: n / 25),
     measure("loops after one with two entries", after_two_entries(), many, held: many),
-    measure("exits to one cleanup block", exits(10_000), updates_left: 19_999, held: 10_000),
+    measure("exits to one cleanup block", exits(10_000), updates_left: 19_999),
+    measure("three times as many", exits(30_000), updates_left: 59_999),
     measure_every_flow(),
     measure_lost_transfers(),
   ]
