@@ -1,21 +1,11 @@
 # Notes
 
 ## Open questions about the spec
-- **What else does the bytecode have?** The spec names only retain and release. This one is in SSA
-  form, with mutable fields and direct calls inside one module. It has no finalizers, weak
-  references, threads or way to read a count, so a program can't tell when an object is freed.
-- **Does "fewer updates" count instructions that are written, or ones that run?** Ones that run.
-  Cancelling a pair on one branch can take a release on each of the others, so a function's text can
-  gain updates while no run does, and nothing limits that. If 100 objects are given away in turn, with
-  an exit to one shared cleanup block after each, 300 updates become 5,050. With 10,000 objects, the
-  call takes 3.4 GB. The alternative is to give up transfers once they add too much code.
-- **May one field hold an object at one time and a number at another?** No, but `check` can't tell,
-  since fields have no declared types. In `y = get x.1  retain y  set x.1, n  m = load y.0  release y`,
-  the pass removes the pair. If the runtime's `set` releases what was there, y is then used after it's
-  freed, and if it doesn't, y was always leaked. The alternatives are to declare fields' types, or to
-  let a number's `set` end loans too, which keeps the updates in each loop that changes a counter.
-- **Is a cycle of objects a leak?** Not one of the pass's. Counting never frees a cycle, so a program
-  that drops one loses the same objects before and after.
+- **Should a `new`'s fields count in a function's size?** They don't, going by the ticket's cases. So
+  a function can pass the limit with no release on any side: if 30 retains come before 30 sides that
+  each put those references in a `new`, the pass would write 900. The ticket says that such objects
+  keep their savings, but rule 7 comes first, so they lose them (see below). If fields counted, no
+  object would have to.
 
 ## Rules that must always hold
 1. No object is released for the last time while it can still be used.
@@ -24,8 +14,21 @@
 4. My program still computes the same answers.
 5. No call of an exported function that returns runs more retains and releases than it did before.
 6. A module whose counts are already wrong is refused, and I'm told where.
+7. No function gains more written updates than its size.
+8. If `check` accepts a module whose functions have distinct plain names, its printed text reads back
+   as the same program, but for the names and numbering of values and the labels.
 
 ## Other rules
+- The bytecode has no finalizers, weak references, threads or way to read a count, so a program can't
+  tell when an object is freed.
+- "Fewer updates" counts those that run, within the limit of rule 7.
+- A cycle isn't the pass's leak. A program that drops one loses the same objects before and after.
+- A number may not be `set` over an object. That's the compiler's duty, and setting a number ends no
+  loan.
+- A function that would pass the limit gives up all the savings that put releases on the sides of its
+  branches, and not just enough of them.
+- If it would still pass the limit, each object that would gain more updates than it adds to the size
+  keeps its updates where they were written, even pairs in loops. The others keep their savings.
 - An object may be freed at a different time: sooner after a transfer, or later if it's passed to a
   parameter that's now borrowed, since the caller releases it after the call.
 - A function's parameter stays owned if a `new`, `set` or `return` takes it, or if it's passed to a
@@ -36,6 +39,5 @@
 - If one side of a branch needs a release and leads straight to a join, it gets a new block at the
   function's end, labeled like `entry_to_done`.
 - A block that can't be reached has to be well formed. Otherwise it's left as it is, and isn't tallied.
+  It does count in its function's size.
 - Nothing may jump to a function's first block, whose label in the text form is `entry`.
-- `print` writes names and labels as they are. So the text of a module that was built directly only
-  reads back if they're distinct, and made of ASCII letters, digits and underscores.

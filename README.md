@@ -48,6 +48,14 @@ The demo optimizes demo/lists.rc, or a file that you name. On a list of 100 item
 
     stet build demo/main.stet -o tmp/demo && tmp/demo
 
+## The limit on added code
+A transfer on one side of a branch can take a release on each of the others, so a function's text can gain updates while no run does. It never gains more than its *size*, which is one for each instruction, each exit, and each argument of a call or jump, as it was given. A function that would pass that limit isn't refused. It gives up the savings that add the code (NOTES.md says which), and its tally describes what's returned.
+
+## Names in the text form
+A *plain* name is one or more ASCII letters, digits and underscores. In each function, the value at the lowest position with a given plain name keeps it. `print` writes any other value with `_` for each character that isn't allowed. Then it adds `_` and the value's position, and does so again while that's a name which another value keeps. So `x`, `x` and `x.addr` print as `x`, `x_1` and `x_addr_2`. Labels follow the same rule, apart from values, and the first block counts as `entry`. Modules and refusals keep the names that you gave.
+
+Functions' names are printed as they are, since hosts link by them. So the text only reads back if those are plain and distinct.
+
 ## The bytecode
 A function is a list of blocks in SSA form, and blocks take parameters. A value is a number or an object. The function holds some number of references to each object value. That number has to be the same on every path into a block, and 0 once the function returns.
 
@@ -74,11 +82,12 @@ The pass relies on two things that `check` can't see. Without them, it may remov
 ## How it works
 | In src/ | Its job |
 |-|-|
-| outline, lexer, names, parser, printer | Find where each function's text starts, and read and write the functions. |
+| outline, lexer, names, parser, printer, spellings | Find where each function's text starts, and read and write the functions. |
 | signatures, flow, dominators, lowering | Check a function's form, and cut it down to a *timeline* of what matters to ownership. |
 | walk, holdings, owners, stores, checker | Follow a timeline, track what keeps each value alive, and refuse wrong counts. |
 | candidates, lenders, borrowing | Assume that every parameter can be borrowed, and take that back for those that are given away or outlive their loans. |
 | cutter, loops, stretches, pairing | Find where a reference is really needed, and write back only the updates for that. |
+| limit, fitting | Count those updates first, and give up savings until they're within the limit. |
 | verifier, ledger, loans, hints, route | Check each finished function again, straight from its bytecode. |
 | analysis, optimizer, batches, prefetch | Run those stages over a whole module. |
 | changes, model/ | Say what the claims mean, and prove that the ownership rules are safe. Start with model/machine. |
@@ -93,9 +102,9 @@ All four calls share a large module's functions among the cores, and give the sa
 
 | | `parse` | `optimize` | `print` | Peak memory |
 |-|-|-|-|-|
-| Four cores | 0.10 s | 0.26 s | 0.05 s | 560 MB |
-| One core | 0.3 s | 0.9 s | 0.14 s | 550 MB |
-| The plain version | 0.9 s | 5.1 s | 0.43 s | 1,050 MB |
+| Four cores | 0.10 s | 0.26 s | 0.06 s | 560 MB |
+| One core | 0.3 s | 0.9 s | 0.15 s | 550 MB |
+| The plain version | 0.9 s | 5.1 s | 0.6 s | 1,050 MB |
 
 About 390 MB of that is the `Module` itself, and freeing it takes another 0.12 s.
 
@@ -107,12 +116,15 @@ Some shapes of a single function still cost the square of their size:
 | n loops inside one another, with n objects held | 0.2 s | 1.6 s |
 | A chain of n `get`s, if its first object is released early or each link is passed to one block | 70 ms | 0.4 s |
 | A loop that shifts n variables along by one on each turn | 0.3 s | 1.7 s |
-| n transfers, each followed by an exit to one block. Here the result itself is that large (see NOTES.md). | 1 s and 550 MB | 10 s and 3.4 GB |
+| n transfers, each followed by an exit to one block | 15 ms | 50 ms and 20 MB. At 100,000, it's 5 s and 150 MB. |
+| The same, with the exits' joins inside one another | 60 ms | 0.4 s and 110 MB |
+| Those nested joins, if the objects are used after them, so that there are no transfers | 0.7 s and 600 MB | 6 to 8 s and 3.7 GB |
+| n objects held on two paths that share n joins | 80 ms and 100 MB | 0.4 s and 500 MB |
 
 And the verifier keeps what's held in a sorted list, so a function that holds 100,000 objects at once can take 0.5 s.
 
 ## What's proved, checked and tested
-The three claims on `optimize`, in refcount.stet, are about every call that returns a module.
+The four claims on `optimize`, in refcount.stet, are about every call that returns a module.
 
 **Proved:**
 - An exported function keeps its position, its name, its kind of result, its parameters and their conventions.
@@ -126,13 +138,15 @@ That proof stops here:
 - Fields have no declared types. The proof says nothing past a `set` of a number over an object. Nothing checks that a field exists, that it holds the kind that's read or written, or that its object isn't nil. That's up to your compiler.
 - A cycle's objects own each other, so they don't count as leaked.
 
-That the result is well formed is also checked on every call, by code that's only tested.
+That the result is well formed, and that no function has gained more updates than its size, are also checked on every call. The code that checks the form and counts the size is only tested.
 
 **Only tested:**
 - `optimize` ends without a panic on each module that `check` accepts, and refuses the others as `check` does.
 - `check` refuses just the modules that are malformed or have wrong counts, and says where. It's compared with the verifier, and with a plain checker that follows every path, on randomly damaged modules.
 - No call that returns runs more updates than before. For each random module, and for the whole benchmark, the test covers all paths at once.
+- A function gives up savings only if it would pass the limit, and then only those that NOTES.md names.
+- Printed text reads back as the same program, whatever its values and blocks are called.
 - Time and memory stay within limits, for the large shapes in test/large.stet.
 - Programs compute the same results. That should follow from the claims, but the model has no arithmetic. So random modules are run before and after the pass, on an interpreter.
 - Which updates are removed, or that any are; that blocks which can't be reached are left alone; the tallies; and the text form.
-- Every module, tally, text and refusal is the same as the plain version's. The two are compared on random, reshaped and damaged input, and on the whole benchmark.
+- Every module, tally, text and refusal is the same as the plain version's. The two are compared on random, reshaped, crowded and damaged input, and on the whole benchmark.
