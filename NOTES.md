@@ -1,11 +1,9 @@
 # Notes
 
 ## Open questions about the spec
-- **Should a `new`'s fields count in a function's size?** They don't, going by the ticket's cases. So
-  a function can pass the limit with no release on any side: if 30 retains come before 30 sides that
-  each put those references in a `new`, the pass would write 900. The ticket says that such objects
-  keep their savings, but rule 7 comes first, so they lose them (see below). If fields counted, no
-  object would have to.
+- **Which of two clashing functions decides whether an export might store?** `link` refuses such a list
+  either way, but an earlier `no_store` extern may be the one to blame. Calls count as going to the first
+  export of that name, even if its parameters differ, or else to the first extern, with that one's mark.
 
 ## Rules that must always hold
 1. No object is released for the last time while it can still be used.
@@ -17,6 +15,10 @@
 7. No function gains more written updates than its size.
 8. If `check` accepts a module whose functions have distinct plain names, its printed text reads back
    as the same program, but for the names and numbering of values and the labels.
+9. Whatever `link` returns passes `check`.
+10. Modules that link still link once any of them are optimized apart. The joined program then computes
+    the same answers, with no early free, no leak and no more updates run.
+11. The pass never changes an extern's declaration, or a module's interface.
 
 ## Other rules
 - The bytecode has no finalizers, weak references, threads or way to read a count, so a program can't
@@ -27,8 +29,6 @@
   loan.
 - A function that would pass the limit gives up all the savings that put releases on the sides of its
   branches, and not just enough of them.
-- If it would still pass the limit, each object that would gain more updates than it adds to the size
-  keeps its updates where they were written, even pairs in loops. The others keep their savings.
 - An object may be freed at a different time: sooner after a transfer, or later if it's passed to a
   parameter that's now borrowed, since the caller releases it after the call.
 - A function's parameter stays owned if a `new`, `set` or `return` takes it, or if it's passed to a
@@ -41,3 +41,8 @@
 - A block that can't be reached has to be well formed. Otherwise it's left as it is, and isn't tallied.
   It does count in its function's size.
 - Nothing may jump to a function's first block, whose label in the text form is `entry`.
+- `check` refuses an extern that's exported or has blocks. As in any function, its parameters have to be
+  distinct values, and none can be `borrowed from` another.
+- A text can't use one name twice, even for externs. A built module can, and `link` treats those
+  functions as it would if they were in different modules.
+- An interface's extern has only its parameters as values, numbered from 0.
