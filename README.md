@@ -49,7 +49,7 @@ The demo optimizes demo/lists.rc, or a file that you name. On a list of 100 item
     stet build demo/main.stet -o tmp/demo && tmp/demo
 
 ## The limit on added code
-A transfer on one side of a branch can take a release on each of the others, so a function's text can gain updates while no run does. It never gains more than its *size*, which is one for each instruction, each exit, and each argument of a call or jump, as it was given. A function that would pass that limit isn't refused. It gives up the savings that add the code (NOTES.md says which), and its tally describes what's returned.
+A transfer on one side of a branch can take a release on each of the others, so a function's text can gain updates while no run does. It never gains more than its *size*, which is one for each instruction, each exit, each field of a `new`, and each argument of a call or jump, as it was given. A function that would pass that limit isn't refused. It gives up the savings that add the code (NOTES.md says which), and its tally describes what's returned.
 
 ## Names in the text form
 A *plain* name is one or more ASCII letters, digits and underscores. In each function, the value at the lowest position with a given plain name keeps it. `print` writes any other value with `_` for each character that isn't allowed. Then it adds `_` and the value's position, and does so again while that's a name which another value keeps. So `x`, `x` and `x.addr` print as `x`, `x_1` and `x_addr_2`. Labels follow the same rule, apart from values, and the first block counts as `entry`. Modules and refusals keep the names that you gave.

@@ -20,7 +20,6 @@ pub data Restraints {
   merged: Sample = all_values,
   // If it takes more merges and differences than this, the sample is emptied partway through.
   patience: Int = Int.max_value(),
-  pins: Map<Value, Pin> = Map(),
 }
 
 // This many of every 2^32 values, spread evenly among them.
@@ -31,11 +30,7 @@ pub const no_values: Sample = 0
 
 inline fn is_in(sample: Sample, value: Value) -> Bool { value *% 0x9e37_79b9 < sample }
 
-// A pinned value keeps its references, and so its updates stay where they were written. A newly
-// borrowed one still goes without its first, since that saving pays for its sender's release.
-pub type Pin = every_reference | all_but_first
-
-// A first retain, a last release, a give, or an update that's pinned.
+// A first retain, a last release or a give.
 pub data Boundary { value: Value, position: Position, before: Stretch, after: Stretch, gives: Bool }
 
 // The slot is where the value is in the holdings at the join.
@@ -69,8 +64,6 @@ pub type Cutter {
   boundary_starts: List<Size> = [],
   pub readonly restraints: Restraints = Restraints {},
   tied: Settled = Settled.new(),
-  // For each pinned value, the boundary of its latest release that left it a reference.
-  pinned_releases: Map<Value, Size> = Map(),
   place: Place = 0,
   joins: List<Join> = [],
   arrivals: List<Arrival> = [],
@@ -89,7 +82,6 @@ pub fn Cutter.cut(
   restraints: Restraints,
 ) {
   (@restraints, @tied) = (restraints, Settled.new())
-  @pinned_releases.clear()
   @stretches.reset()
   @merges.clear()
   @boundaries.clear()
@@ -144,23 +136,9 @@ Cutter is Observer {
   }
 
   inline fn first_retain(edit self, value: Value, position: Position) -> u32 {
-    after = @stretches.start(saves_retain: @pin(value) != :every_reference)
+    after = @stretches.start(saves_retain: true)
     @boundaries.push(Boundary { value, position, before: unheld, after, gives: false })
     after
-  }
-
-  inline fn later_retain(edit self, owners: Owners, value: Value, position: Position) fails Fault {
-    pin = @pin(value) else return
-    if pin == :all_but_first { @use(owners, value, position) }
-    after = @stretches.start(saves_retain: false)
-    @boundaries.push(Boundary { value, position, before: unheld, after, gives: false })
-  }
-
-  inline fn earlier_release(edit self, value: Value, position: Position) {
-    if @pin(value) is none { return }
-    @pinned_releases[value] = @boundaries.size
-    before = @stretches.start(saves_retain: false)
-    @boundaries.push(Boundary { value, position, before, after: unheld, gives: false })
   }
 
   inline fn last_release(edit self, holding: Holding, position: Position) {
@@ -170,16 +148,6 @@ Cutter is Observer {
 
   inline fn give(edit self, holding: Holding, position: Position) -> u32 {
     Holding { value, count, tag } = holding
-    if @pin(value) is some(pin) {
-      if count > 1 { return tag }
-
-      // It was only borrowed because this block also releases it, so the give takes that reference.
-      if pin == :all_but_first {
-        @boundaries[@pinned_releases[value]].before = unheld
-        return unheld
-      }
-    }
-
     after = if count > 1 { @stretches.after_give(tag) } else { unheld }
     @boundaries.push(Boundary { value, position, before: tag, after, gives: true })
     after
@@ -189,10 +157,6 @@ Cutter is Observer {
       fails Fault {
     if timeline.spans[target].edges_in > 1 { @arrive(edit owners, timeline, target, side) }
   }
-}
-
-inline fn Cutter.pin(self, value: Value) -> Pin? {
-  if @restraints.pins.is_empty() { none } else { @restraints.pins.get(value) }
 }
 
 inline fn stretch_of(holdings: Holdings, value: Value) -> Stretch {

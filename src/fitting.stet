@@ -1,10 +1,9 @@
 // Cuts a function into stretches whose updates fit within its limit, and gives up savings if it has
 // to. The updates are only counted here, since there could be far too many to list.
-import ./bytecode { Value }
-import ./cutter { Boundary, Cutter, Pin, Restraints, all_values, no_values }
+import ./cutter { Boundary, Cutter, Restraints, all_values, no_values }
 import ./owners { Owners }
 import ./signatures { Signatures }
-import ./timeline { Timeline, no_callee, no_result }
+import ./timeline { Timeline }
 
 pub fn cut_to_fit(
   edit cutter: Cutter,
@@ -16,16 +15,9 @@ pub fn cut_to_fit(
   limit = timeline.updates.retains + timeline.updates.releases + most_gained
   if cut_freely(edit cutter, edit owners, timeline, signatures, limit) { return }
 
-  // A pinned retain can cost its lender a transfer, so one round of pins may not be enough.
-  var restraints = Restraints { merged: no_values }
-  loop {
-    cutter.cut(edit owners, timeline, signatures, restraints)
-    if fits(cutter, timeline, limit) { return }
-
-    pinned = restraints.pins.size
-    pin_costly_values(edit restraints.pins, cutter, timeline)
-    if restraints.pins.size == pinned { panic("a pinned value keeps within its share") }
-  }
+  // With no release on a side, each update stands for one that was written, or for a value that an
+  // instruction or an exit passes on. The size counts each of those, so this fits.
+  cutter.cut(edit owners, timeline, signatures, Restraints { merged: no_values })
 }
 
 // A sample says little about one that's much larger.
@@ -54,34 +46,6 @@ fn cut_freely(
   }
 
   fits(cutter, timeline, limit)
-}
-
-// A retain moves to each `new` that takes it, and a `new`'s fields don't add to the limit. This
-// pins the values that have more updates than their share of it, which is two for each update that
-// they were written with, and one for each other time that they're passed.
-fn pin_costly_values(edit pins: Map<Value, Pin>, cutter: Cutter, timeline: Timeline) {
-  var room = List.filled(timeline.caller, 0)
-  for step in timeline.steps {
-    if step is :retain(value, _) | :release(value, _) { room[value] += 2 }
-  }
-
-  for argument in timeline.arguments { room[argument.value] += 1 }
-  for call in timeline.calls {
-    is_new = call.callee == no_callee and call.result != no_result
-    if not is_new { continue }
-    for field in timeline.arguments[call.start..call.end] { room[field.value] -= 1 }
-  }
-
-  for boundary in cutter.boundaries { room[boundary.value] -= Int(has_update(cutter, boundary)) }
-  for value, left in room {
-    if left < 0 { pins[u32(value)] = :every_reference }
-  }
-
-  for input in timeline.inputs {
-    if input.passing == :newly_borrowed and room[input.value] < 0 {
-      pins[input.value] = :all_but_first
-    }
-  }
 }
 
 fn fits(cutter: Cutter, timeline: Timeline, limit: Int) -> Bool {

@@ -1,7 +1,8 @@
 // The limit on how much code the pass adds: a function may gain as many updates as its size.
 import ./bytecode { Function }
 
-// The size is one for each instruction, each exit, and each argument of a call or a jump.
+// The size is one for each instruction, each exit, each field of a `new`, and each argument of a
+// call or a jump.
 pub data Extent { size: Int, updates: Int }
 
 pub fn extent_of(function: Function) -> Extent {
@@ -10,7 +11,7 @@ pub fn extent_of(function: Function) -> Extent {
     size += block.instructions.size + 1
     for instruction in block.instructions {
       updates += Int(instruction is :retain(_) | :release(_))
-      size += if instruction is :call(_, _, arguments) { arguments.size } else { 0 }
+      size += if instruction is :new(_, values) | :call(_, _, values) { values.size } else { 0 }
     }
 
     if block.exit is :jump(_, arguments) { size += arguments.size }

@@ -21,7 +21,6 @@ pub trait Observer {
   use(edit self, owners: Owners, value: Value, position: Position) fails Fault
   first_retain(edit self, _value: Value, _position: Position) -> u32 { 0 }
   later_retain(edit self, _owners: Owners, _value: Value, _position: Position) fails Fault {}
-  earlier_release(edit self, _value: Value, _position: Position) {}
   last_release(edit self, _holding: Holding, _position: Position) {}
 
   // An instruction takes one of the holding's references.
@@ -224,7 +223,6 @@ inline fn release<O: Observer>(
   slot = owners.holdings.slot_of(value) else fail owners.fault(position, :not_owned(value))
   holding = owners.holdings.at(slot)
   if holding.count > 1 {
-    observer.earlier_release(value, position)
     owners.holdings.set_count(slot, holding.count - 1)
   } else {
     observer.last_release(holding, position)

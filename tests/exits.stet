@@ -4,7 +4,7 @@ pub const take_function =
   "export fn take(x: owned) -> number \{ n = load x.0  release x  return n }"
 
 // Its f makes n objects, and hands each to a call in turn. After each call it may leave for one
-// cleanup block. Without a prologue, f has 2n updates, and its size is 6n + 2.
+// cleanup block. Without a prologue, f has 2n updates, and its size is 7n + 2.
 pub fn exits(n: Size, parameters: Str = "k: number", prologue: Str = "") -> Text {
   """
     export fn f({parameters}) -> number \{

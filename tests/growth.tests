@@ -16,12 +16,13 @@ fn tally_of(text: Str) -> Tally {
 fn updates_left(tally: Tally) -> Size { tally.after.retains + tally.after.releases }
 
 test "a function that's within the limit keeps all its transfers" {
-  tally = tally_of(exits(17))
-  expect (tally.after, tally.transfers) == (Updates { releases: 136 }, 17)
+  (n, releases) = each((17, 136), (18, 153), (19, 171))
+  tally = tally_of(exits(n))
+  expect (tally.after, tally.transfers) == (Updates { releases }, n)
 }
 
 test "a shared cleanup block doesn't take a function past the limit" {
-  expect updates_left(tally_of(exits(18))) <= 146
+  expect tally_of(exits(20)).after == Updates { retains: 19, releases: 19 }
   expect updates_left(tally_of(exits(100))) <= 802
 }
 
@@ -51,9 +52,9 @@ test "a transfer that puts no release on a side is always kept" {
 }
 
 test "a function may just reach the limit, and code that can't be reached counts in its size" {
-  (constants, left) = each((5, 153), (4, 34))
+  (constants, left) = each((6, 190), (5, 38))
   padding = "jump on  dead: {numbered(constants, "c# = constant 0")}  return k  on:"
-  expect updates_left(tally_of(exits(18, prologue: padding))) == left
+  expect updates_left(tally_of(exits(20, prologue: padding))) == left
 }
 
 // It retains x 30 times, and then each of 30 sides puts all those references in a new object.
@@ -68,25 +69,25 @@ fn wide_objects(prologue: Str, before_new: Str = "", after_new: Str = "") -> Tex
     """
 }
 
-test "retains aren't copied to many sides, if that would pass the limit" {
+test "retains are copied to many sides, since the fields that take them count in the size" {
   tally = tally_of(wide_objects("{list_loop}  x = get list.1"))
-  expect tally.after == Updates { retains: 30 }
+  expect tally.after == Updates { retains: 900 }
 }
 
 const cursor = "retain list  jump next(list)  next(x: owned):"
 
-test "a block's parameter is still borrowed when its retains stay where they were" {
-  expect tally_of(wide_objects(cursor, after_new: "release x")).after == Updates { retains: 30 }
+test "a block's parameter is still borrowed when its retains are copied" {
+  expect tally_of(wide_objects(cursor, after_new: "release x")).after == Updates { retains: 900 }
 }
 
-test "such a parameter's last gift takes a reference that the block would have released" {
-  expect tally_of(wide_objects(cursor, before_new: "release x")).after == Updates { retains: 30 }
+test "such a parameter is retained for its last gift too" {
+  expect tally_of(wide_objects(cursor, before_new: "release x")).after == Updates { retains: 900 }
 }
 
-test "such a parameter's lender isn't transferred before its last retain" {
+test "such a parameter's lender is transferred once only a needless pair is left" {
   prologue = "box = new(k)  retain box  jump next(box)  next(x: owned):"
   ending = "retain box  t# = new(box)  release t#  retain x  release x  release x  release box"
-  expect tally_of(wide_objects(prologue, after_new: ending)).transfers == 0
+  expect tally_of(wide_objects(prologue, after_new: ending)).transfers == 30
 }
 
 // One of the sides does the work, and then they all join.
@@ -95,7 +96,7 @@ fn switch(name: Str, sides: Size, work: Str) -> Text {
   "{numbered(sides - 1, side)}  {work.replace("#", "")}  jump {name}  {name}:"
 }
 
-test "lenders that lose their transfers in that way keep within the limit too" {
+test "many such parameters and their lenders keep within the limit too" {
   (cursors, boxes) = (numbered(20, ", x#".repeat(6)), numbered(20, ", box#"))
   tally = tally_of("""
     export fn f(k: number) -> number \{
@@ -108,5 +109,6 @@ test "lenders that lose their transfers in that way keep within the limit too" {
     }
     """)
 
-  expect (tally.before.retains, tally.after.retains) == (200, 200)
+  // Each of the first 20 sides has 120 fields to retain, and the boxes are all transferred.
+  expect (tally.before.retains, tally.after.retains) == (200, 2400)
 }

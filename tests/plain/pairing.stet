@@ -2,10 +2,10 @@
 //
 // It decides which stretches still hold a reference, deletes every update, and writes back just
 // those that the boundaries between stretches call for. So the counts balance on every path.
-import /src/bytecode { Block, BlockId, Function, Instruction, Value }
+import /src/bytecode { Block, BlockId, Function, Instruction }
 import /src/limit { extent_of }
 import ./shape { Shape }
-import ./stretches { Boundary, Restraints, Stretch, Stretches, stretches_of }
+import ./stretches { Boundary, Stretch, Stretches, stretches_of }
 import ./timeline { Timeline }
 
 // Returns the number of last uses that became transfers. `given` is the function before the pass.
@@ -15,56 +15,14 @@ pub fn cancel_pairs(
   shape: Shape,
   given: Function,
 ) -> Size {
-  var restraints = Restraints { newly_borrowed: changed_parameters(given, function) }
-  loop {
-    var draft = function
-    transfers = rewrite(edit draft, shape, stretches_of(timeline, shape, restraints))
-    if extent_of(given).allows(draft) {
-      function = draft
-      return transfers
-    }
-
-    if restraints.ties { restraints.pinned.extend(costly_values(given, draft, shape)) }
-    restraints.ties = true
-  }
-}
-
-fn changed_parameters(given: Function, function: Function) -> Set<Value> {
-  var values = Set<Value>()
-  for id, block in given.blocks {
-    for index, parameter in block.parameters {
-      if function.blocks[id].parameters[index] != parameter { values.add(parameter.value) }
-    }
+  var draft = function
+  transfers = rewrite(edit draft, shape, stretches_of(timeline, shape))
+  if not extent_of(given).allows(draft) {
+    return rewrite(edit function, shape, stretches_of(timeline, shape, has_ties: true))
   }
 
-  values
-}
-
-// The values that gain more updates than they add to the function's size.
-fn costly_values(given: Function, draft: Function, shape: Shape) -> List<Value> {
-  var room = Map<Value, Int>()
-  for id in shape.order {
-    for instruction in given.blocks[id].instructions {
-      match instruction {
-        :retain(value) | :release(value) => room.get_or_insert(value, 0) += 2
-        :set(_, value) => room.increment(value)
-        :call(_, _, arguments) => for value in arguments { room.increment(value) }
-        else => {}
-      }
-    }
-
-    match given.blocks[id].exit {
-      :jump(_, arguments) => for value in arguments { room.increment(value) }
-      :return(value) => room.increment(value)
-      :branch(_, _, _) => {}
-    }
-
-    for instruction in draft.blocks[id].instructions {
-      if instruction is :retain(value) | :release(value) { room.get_or_insert(value, 0) -= 1 }
-    }
-  }
-
-  room.filter((_, left) => left < 0).keys()
+  function = draft
+  transfers
 }
 
 fn rewrite(edit function: Function, shape: Shape, stretches: Stretches) -> Size {

@@ -21,15 +21,7 @@ pub data Boundary {
   after: Stretch?,
 }
 
-pub type Cause = first_retain | last_release | give | edge_to(BlockId) | pinned
-
-pub data Restraints {
-  // The stretches at the two ends of an edge follow each other, so it needs no release.
-  ties: Bool = false,
-  // These values keep their updates where they are, but for a newly borrowed one's first reference.
-  pinned: Set<Value> = Set(),
-  newly_borrowed: Set<Value> = Set(),
-}
+pub type Cause = first_retain | last_release | give | edge_to(BlockId)
 
 // A use of a value, which either its keeper's stretch or its own could serve. None as the keeper
 // means that the caller does.
@@ -43,21 +35,12 @@ pub data Stretches {
   uses: List<Use>,
 }
 
-pub fn stretches_of(
-  timeline: Timeline,
-  shape: Shape,
-  restraints: Restraints = Restraints {},
-) -> Stretches {
+// With ties, the stretches at the two ends of an edge follow each other, so it needs no release.
+pub fn stretches_of(timeline: Timeline, shape: Shape, has_ties: Bool = false) -> Stretches {
   var cutter = Cutter.new(timeline, shape), owners = Owners.new(timeline)
   for step in timeline.steps {
     cutter.position = step.position
-    if step.event is :retain(value) | :release(value) | :give(value)
-        and restraints.pinned.has(value) {
-      cutter.observe_pinned(step.event, value, owners, restraints.newly_borrowed.has(value))
-    } else {
-      cutter.observe(step.event, owners)
-    }
-
+    cutter.observe(step.event, owners)
     owners.advance(step.event)
   }
 
@@ -65,7 +48,7 @@ pub fn stretches_of(
   for boundary in cutter.boundaries {
     if boundary.before is some(before) and boundary.after is some(after) {
       edges.push((before, after))
-      if restraints.ties and boundary.cause is :edge_to(_) { edges.push((after, before)) }
+      if has_ties and boundary.cause is :edge_to(_) { edges.push((after, before)) }
     }
   }
 
@@ -124,36 +107,6 @@ fn Cutter.observe(edit self, event: Event, owners: Owners) {
     :leave_for(target) => @leave_for(target, owners)
     :lend(_, _) | :lend_throughout(_) | :store | :pass(_, _, _) | :finish => {}
   }
-}
-
-fn Cutter.observe_pinned(
-  edit self,
-  event: Event,
-  value: Value,
-  owners: Owners,
-  is_newly_borrowed: Bool,
-) {
-  match (event, owners.count(value)) {
-    (:retain(_), 0) if not is_newly_borrowed => {
-      @observe(event, owners)
-      @boundaries[@boundaries.size - 1].cause = :pinned
-    }
-    (:retain(_), count) if count > 0 => {
-      if is_newly_borrowed { @use(value, owners) }
-      @cut(value, :pinned, none, @new_stretch())
-    }
-    (:release(_), count) if count > 1 => @cut(value, :pinned, @new_stretch(), none)
-    (:give(_), count) if count > 1 => {}
-    (:give(_), _) if is_newly_borrowed and @last_pinned_release(value) is some(at) =>
-      _ = @boundaries.remove(at)
-    else => @observe(event, owners)
-  }
-}
-
-fn Cutter.last_pinned_release(self, value: Value) -> Size? {
-  @boundaries.find_last_where(it => {
-    it.value == value and it.block == @block and it.cause == :pinned and it.after is none
-  })
 }
 
 fn Cutter.enter(edit self, block: BlockId, owners: Owners) {
