@@ -18,6 +18,7 @@ import ./src/tally
 pub type Module = bytecode.Module
 pub type Function = bytecode.Function
 pub type FunctionId = bytecode.FunctionId
+pub type Extern = bytecode.Extern
 pub type Block = bytecode.Block
 pub type BlockId = bytecode.BlockId
 pub type Parameter = bytecode.Parameter
@@ -60,6 +61,13 @@ pub fn optimize(take module: Module) -> Optimized fails Invalid {
   claim if succeeds {
     every id, function in (old module).functions {
       if function.is_exported { is_called_alike(function, result.module.functions[id]) }
+    }
+  }
+
+  // An extern doesn't change at all.
+  claim if succeeds {
+    every id, function in (old module).functions {
+      if function.is_extern() { result.module.functions[id] == function }
     }
   }
 

@@ -21,7 +21,16 @@ pub data Function {
   is_exported: Bool = false,
   result: Kind,
   value_names: List<Text>,
-  blocks: List<Block>,
+  blocks: List<Block> = [],
+  // An extern has this in place of blocks, and isn't exported.
+  extern: Extern? = none,
+}
+
+// The declaration of a function whose body is outside the module.
+pub data Extern {
+  parameters: List<Parameter>,
+  // It promises that no store happens during a call, even in a callback.
+  no_store: Bool = false,
 }
 
 pub type Kind = number | object
@@ -74,7 +83,14 @@ pub type Exit =
   // Takes the value, if it's an object.
   | return(value: Value)
 
-pub fn Function.parameters(self) -> [Parameter] { @blocks[0].parameters }
+pub fn Function.is_extern(self) -> Bool { @extern is not none }
+
+// Nothing outside the module relies on a private function's name or conventions.
+pub fn Function.is_private(self) -> Bool { not @is_exported and not @is_extern() }
+
+pub fn Function.parameters(self) -> [Parameter] {
+  if @extern is some(extern) { extern.parameters } else { @blocks[0].parameters }
+}
 
 pub fn Convention.kind(self) -> Kind {
   if self is :number { :number } else { :object }

@@ -28,7 +28,7 @@ pub fn Candidates.of(analysis: Analysis) -> Candidates {
     first = u32(candidates.functions.size)
     candidates.firsts.push(first)
     candidates.functions.grow_by(analysis.timelines[id].inputs.size, u32(id))
-    if signature.is_exported { continue }
+    if not signature.is_private { continue }
     for index in 0..signature.count {
       candidates.receivers[signature.first + index] = first + index
     }
@@ -44,7 +44,7 @@ pub inline fn Candidates.find(self, parameter: ParameterId) -> Candidate? {
 
 // Where the inputs that may be candidates start. We can't change an exported function's callers.
 pub inline fn first_changeable(signatures: Signatures, id: Size) -> Size {
-  if signatures.functions[id].is_exported { signatures.functions[id].count } else { 0 }
+  if signatures.functions[id].is_private { 0 } else { signatures.functions[id].count }
 }
 
 // A parameter that's given away is better owned, since its callers can then transfer it.

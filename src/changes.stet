@@ -13,6 +13,7 @@ pub spec fn is_allowed_change(before: Function, after: Function) -> Bool {
 
   does_the_same_work(before, after)
     and (not before.is_exported or is_called_alike(before, after))
+    and (not before.is_extern() or after == before)
     and extent_of(before).allows(after)
 }
 
@@ -21,6 +22,7 @@ pub spec fn is_allowed_change(before: Function, after: Function) -> Bool {
 pub spec fn does_the_same_work(before: Function, after: Function) -> Bool {
   after.name == before.name
     and after.is_exported == before.is_exported
+    and after.extern == before.extern
     and after.result == before.result
     and after.value_names == before.value_names
     and after.blocks.size >= before.blocks.size

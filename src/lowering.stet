@@ -1,7 +1,9 @@
 // Turns a function into a timeline. On the way it checks all that doesn't depend on counts:
 // positions are in range, kinds match, and each value is defined once and before its uses. The
 // other stages index freely because of it.
-import ./bytecode { Block, BlockId, Exit, Field, Function, Instruction, Kind, Parameter, Value }
+import ./bytecode {
+  Block, BlockId, Exit, Extern, Field, Function, Instruction, Kind, Parameter, Value,
+}
 import ./dominators { Edge }
 import ./flow { Flow, Region, unreached }
 import ./prefetch { prefetch_code }
@@ -43,6 +45,11 @@ pub inline fn Lowerer.sort_of(self, value: Value) -> Sort { @definitions[value].
 // Visiting the blocks in reverse postorder takes only one pass, but it leaves out those that can't
 // be reached, and may not meet the first fault first.
 pub fn Lowerer.lower(edit self, function: Function, signatures: Signatures) fails Fault {
+  if function.extern is some(extern) {
+    @lower_extern(function, extern)
+    return
+  }
+
   is_all_reached = @flow.trace(function.blocks) and @flow.order.size == function.blocks.size
   if not is_all_reached { @check_in_written_order(function, signatures) }
 
@@ -62,6 +69,29 @@ pub fn Lowerer.lower(edit self, function: Function, signatures: Signatures) fail
       input.passing = :number
     }
   }
+}
+
+// An extern gets the timeline of a function that has no inputs and returns at once, so that the
+// stages which follow timelines find nothing to do. It has no flow.
+fn Lowerer.lower_extern(edit self, function: Function, extern: Extern) fails Fault {
+  @begin(function)
+  (@block, @here) = (0, Region { start: 0, size: 1 })
+  for parameter in extern.parameters {
+    @define(parameter.value, sort_of(parameter.convention.kind()), 0)
+    if parameter.convention is :borrowed_from(_) { fail @fault(0, :bad_lender(parameter.value)) }
+  }
+
+  @timeline.has_store = not extern.no_store
+  @timeline.steps.push(:finish)
+  @timeline.spans.push(Span {
+    block: 0,
+    step_end: 1,
+    argument_end: 0,
+    input_start: 0,
+    input_end: 0,
+    edges_in: 0,
+    loop_top: none,
+  })
 }
 
 fn Lowerer.begin(edit self, function: Function) {

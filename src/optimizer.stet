@@ -16,7 +16,7 @@ import ./prefetch { prefetch_blocks, prefetch_code, prefetch_timeline }
 import ./problems { Invalid }
 import ./signatures { Signatures }
 import ./stores { spread_stores }
-import ./tally { Tally }
+import ./tally { Tally, Updates }
 import ./timeline { Timeline }
 import ./verifier { Verifier }
 
@@ -101,6 +101,17 @@ type Finisher {
 
 fn Finisher.finish(edit self, edit function: Function, id: u32, timeline: Timeline) -> Tally {
   claim is_allowed_change(old function, function) and follows_the_rules(function, id, @settled)
+
+  if function.is_extern() {
+    @check(function, id)
+    return Tally {
+      name: function.name,
+      before: Updates {},
+      after: Updates {},
+      borrowed: [],
+      transfers: 0,
+    }
+  }
 
   for block in function.blocks { prefetch_code(block) }
   given = extent_of(function)

@@ -1,11 +1,13 @@
 // Why a module is refused.
 import ./bytecode { BlockId, Function, FunctionId, Module, Value }
 
-// A block's exit comes just after its instructions. Its parameters count as position 0.
+// A block's exit comes just after its instructions. Its parameters count as position 0, and an
+// extern's count as block 0.
 pub data Site { function: FunctionId, block: BlockId, position: Size }
 
 pub type Problem =
   | no_blocks
+  | bad_extern
   | no_such_value(Value)
   | no_such_block(BlockId)
   | no_such_function(FunctionId)
@@ -31,7 +33,9 @@ Invalid is Shown {
 pub data Fault { block: BlockId, position: u32, problem: Problem }
 
 pub fn Fault.in_function(self, module: Module, id: FunctionId) -> Invalid {
-  position = min(@position, module.functions[id].blocks[@block].instructions.size)
+  function = module.functions[id]
+  last = if function.is_extern() { 0 } else { function.blocks[@block].instructions.size }
+  position = min(@position, last)
   invalid(module, Site { function: id, block: @block, position }, @problem)
 }
 
@@ -50,6 +54,7 @@ fn describe(function: Function, problem: Problem) -> Text {
   names = function.value_names
   match problem {
     :no_blocks => "it has no blocks"
+    :bad_extern => "an extern can't be exported or have blocks"
     :no_such_value(value) => "there's no value {value}"
     :no_such_block(block) => "there's no block {block}"
     :no_such_function(callee) => "there's no function {callee}"

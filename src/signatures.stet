@@ -1,6 +1,6 @@
 // What a caller has to know about each function, in flat lists that stay in the cache.
-import ./bytecode { Convention, FunctionId, Kind, Module }
-import ./problems { Invalid, Site, invalid }
+import ./bytecode { Convention, Function, FunctionId, Kind, Module }
+import ./problems { Invalid, Problem, Site, invalid }
 
 pub type Passing =
   | number
@@ -24,7 +24,7 @@ pub type ParameterId = u32
 // A made-up owned parameter, to which `new`, `set` and `return` pass what they take.
 pub const sink: ParameterId = 0
 
-pub data Signature { first: ParameterId, count: u32, result: Kind, is_exported: Bool }
+pub data Signature { first: ParameterId, count: u32, result: Kind, is_private: Bool }
 
 pub data Signatures {
   functions: List<Signature>,
@@ -41,15 +41,15 @@ pub fn Signatures.of(module: Module) -> Signatures fails Invalid {
     if module.functions.get(id + 16) is some(later) { later.blocks.prefetch(0) }
     if module.functions.get(id + 8)?.blocks.first() is some(entry) { entry.parameters.prefetch(0) }
 
-    if function.blocks.is_empty() {
-      fail invalid(module, Site { function: u32(id), block: 0, position: 0 }, :no_blocks)
+    if problem_with_body(function) is some(problem) {
+      fail invalid(module, Site { function: u32(id), block: 0, position: 0 }, problem)
     }
 
     signatures.functions.push(Signature {
       first: u32(signatures.passing.size),
       count: u32(function.parameters().size),
       result: function.result,
-      is_exported: function.is_exported,
+      is_private: function.is_private(),
     })
 
     for parameter in function.parameters() {
@@ -58,6 +58,14 @@ pub fn Signatures.of(module: Module) -> Signatures fails Invalid {
   }
 
   signatures
+}
+
+fn problem_with_body(function: Function) -> Problem? {
+  if function.is_extern() {
+    if function.is_exported or not function.blocks.is_empty() { :bad_extern } else { none }
+  } else {
+    if function.blocks.is_empty() { :no_blocks } else { none }
+  }
 }
 
 // The signatures once the updates that make up for each new loan have been written down.

@@ -32,6 +32,11 @@ pub fn Verifier.verify(
   claim if succeeds { follows_the_rules(function, id, signatures) }
 
   check_signature(function, id, signatures)
+  if function.extern is some(extern) {
+    if signatures.may_store[id] == extern.no_store { fail Refused {} }
+    return
+  }
+
   hints.list_sorts(function, edit @sorts)
   @ledger.begin(edit @sorts, function.blocks.size)
   @route.begin(hints)

@@ -28,6 +28,7 @@ pub fn analyze(module: Module) -> Analysis fails Invalid {
 }
 
 fn has_store(function: Function, shape: Shape) -> Bool {
+  if function.extern is some(extern) { return not extern.no_store }
   for block in shape.order {
     for instruction in function.blocks[block].instructions {
       if instruction is :set(_, value) and shape.kinds[value] == :object { return true }

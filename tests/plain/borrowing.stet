@@ -88,6 +88,7 @@ fn failed_loans(
   candidates: Candidates,
   id: FunctionId,
 ) -> List<Int> {
+  if module.functions[id].is_extern() { return [] }
   has_loans = module.functions[id].blocks[1..].any(block => {
     block.parameters.any(parameter => is_newly_borrowed(candidates, id, parameter))
   })

@@ -8,6 +8,7 @@ import ./timeline { Event, timeline_of }
 pub fn check(module: Module) -> Analysis fails Invalid {
   analysis = analyze(module)
   for id, function in module.functions {
+    if function.is_extern() { continue }
     timeline = timeline_of(module, analysis, u32(id), function)
     var owners = Owners.new(timeline), block: BlockId = 0
     for step in timeline.steps {

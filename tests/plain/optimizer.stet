@@ -15,12 +15,12 @@ pub fn optimize(take module: Module) -> (Module, List<Tally>) fails Invalid {
   given = copy module.functions
 
   infer_borrows(edit module, analysis)
-  var transfers = List<Size>()
+  var transfers = List<Size>.filled(count, 0)
   for id in 0..count {
+    if given[id].is_extern() { continue }
     timeline = timeline_of(module, analysis, u32(id), module.functions[id])
-    transfers.push(
+    transfers[id] =
       cancel_pairs(edit module.functions[id], timeline, analysis.shapes[id], given[id])
-    )
   }
 
   // A bug in the pass would corrupt memory in someone else's program, so its work is checked too.

@@ -21,8 +21,13 @@ pub data Shape {
 
 pub fn shapes_of(module: Module) -> List<Shape> fails Invalid {
   // This comes first, since checking a call reads the callee's first block.
-  if module.functions.find_where(function => function.blocks.is_empty()) is some(id) {
-    fail invalid(module, Site { function: u32(id), block: 0, position: 0 }, :no_blocks)
+  for id, function in module.functions {
+    site = Site { function: u32(id), block: 0, position: 0 }
+    if not function.is_extern() {
+      if function.blocks.is_empty() { fail invalid(module, site, :no_blocks) }
+    } else if function.is_exported or not function.blocks.is_empty() {
+      fail invalid(module, site, :bad_extern)
+    }
   }
 
   var shapes = List<Shape>()
@@ -47,6 +52,11 @@ fn shape_of(module: Module, id: FunctionId) -> Shape {
     function,
     site: Site { function: id, block: 0, position: 0 },
     definitions: List.filled(function.value_names.size, none),
+  }
+
+  if function.is_extern() {
+    survey.check_extern()
+    return Shape { is_counted: [], kinds: [], homes: [], flow: Graph.new(), order: [] }
   }
 
   survey.collect_definitions()
@@ -78,6 +88,14 @@ type Survey {
 }
 
 fn Survey.refusal(self, problem: Problem) -> Invalid { invalid(@module, @site, problem) }
+
+fn Survey.check_extern(edit self) {
+  function = @function
+  for Parameter { value, convention } in function.parameters() {
+    @define(value, Definition { kind: convention.kind(), is_nil: false, block: 0, ready_at: 0 })
+    if convention is :borrowed_from(_) { fail @refusal(:bad_lender(value)) }
+  }
+}
 
 // This also checks the targets of jumps, so that the graph of blocks can be built next.
 fn Survey.collect_definitions(edit self) {
