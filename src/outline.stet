@@ -47,7 +47,8 @@ pub inline fn Outline.find(self, text: Str, name: Word) -> u32? {
 
 pub inline fn Outline.prefetch(self, name: Word) { @names.prefetch(name) }
 
-// The functions that start in some whole lines of the text. The words are in `spellings`.
+// The functions that follow the closing braces in some whole lines of the text. The words are in
+// `spellings`.
 data Piece { starts: List<Size> = [], spellings: Text = "", words: List<Word> = [] }
 
 const brace_or_slash = ascii_set("}/")
@@ -55,12 +56,12 @@ const brace_or_slash = ascii_set("}/")
 // Outside a comment, a closing brace can only end a function.
 fn survey(text: Str, start: Size, end: Size) -> Piece {
   var piece = Piece {}, at = start
-  if start == 0 and not piece.add_function(text, 0) { return piece }
+  if start == 0 and not piece.add_functions(text, 0) { return piece }
   while text.bytes[at..end].find_in(brace_or_slash) is some(distance) {
     at += distance + 1
     if text.bytes[at - 1] == '/' {
       at += text.bytes[at..end].find_or_end('\n')
-    } else if not piece.add_function(text, at) {
+    } else if not piece.add_functions(text, at) {
       break
     }
   }
@@ -68,24 +69,45 @@ fn survey(text: Str, start: Size, end: Size) -> Piece {
   piece
 }
 
+// Adds any externs that start here, since no brace ends them, and then one function with a body.
 // Returns false at the end of the text, or at a mistake, which the parser will report.
-fn Piece.add_function(edit self, text: Str, start: Size) -> Bool {
-  var lexer = Lexer { text, at: start }
-  if lexer.is_at_end() { return false }
+fn Piece.add_functions(edit self, text: Str, from: Size) -> Bool {
+  var lexer = Lexer { text, at: from }
+  loop {
+    start = lexer.at
+    if lexer.is_at_end() { return false }
 
-  @starts.push(start)
-  heading = read_heading(edit lexer) catch _ { return false }
-  @words.push(Word { ..heading.name, start: @spellings.size })
-  @spellings.add(heading.name.spelling(text))
-  true
+    @starts.push(start)
+    heading = read_heading(edit lexer) catch _ { return false }
+    @words.push(Word { ..heading.name, start: @spellings.size })
+    @spellings.add(heading.name.spelling(text))
+    if not heading.is_extern { return true }
+    skip_declaration(edit lexer) catch _ { return false }
+  }
 }
 
-pub data Heading { is_exported: Bool, name: Word }
+// Skips what follows an extern's name. It accepts all that the parser does, and more.
+fn skip_declaration(edit lexer: Lexer) fails Mistake {
+  lexer.expect_mark('(')
+  while lexer.word().size > 0 or lexer.eat(':') or lexer.eat(',') {}
+  lexer.expect_mark(')')
+  lexer.expect_arrow()
+  _ = lexer.word()
+  _ = eat_no_store(edit lexer)
+}
+
+pub data Heading { is_exported: Bool, is_extern: Bool, name: Word }
 
 pub inline fn read_heading(edit lexer: Lexer) -> Heading fails Mistake {
   lexer.skip_to_token()
   is_exported = lexer.eat_keyword("export")
+  is_extern = not is_exported and lexer.eat_keyword("extern")
   lexer.skip_to_token()
   if not lexer.eat_keyword("fn") { fail mistake(lexer.at, "expected fn") }
-  Heading { is_exported, name: lexer.name() }
+  Heading { is_exported, is_extern, name: lexer.name() }
+}
+
+pub inline fn eat_no_store(edit lexer: Lexer) -> Bool {
+  lexer.skip_to_token()
+  lexer.eat_keyword("no_store")
 }

@@ -3,11 +3,12 @@ import parallel
 import scan { ParseError }
 import ./batches { BatchSize, batch_bounds }
 import ./bytecode {
-  Block, Convention, Exit, Field, Function, Instruction, Kind, Module, Operator, Parameter, Value,
+  Block, Convention, Exit, Extern, Field, Function, Instruction, Kind, Module, Operator, Parameter,
+  Value,
 }
 import ./lexer { Lexer, Mistake, Word, mistake }
 import ./names { Names }
-import ./outline { Outline, read_heading }
+import ./outline { Heading, Outline, eat_no_store, read_heading }
 
 // Each core takes about `batch_size` bytes at a time.
 pub fn parse(text: Str, batch_size: BatchSize = 256 * 1024) -> Module fails ParseError {
@@ -86,6 +87,10 @@ simd fn Parser.function(edit self, id: Size) -> Function fails Mistake {
   kind =
     Kind.from_name(word.spelling(text)) else fail mistake(word.start, "expected number or object")
 
+  if heading.is_extern {
+    return @finished(heading, kind, Extern { parameters, no_store: eat_no_store(edit lexer) })
+  }
+
   lexer.expect_mark('{')
   loop {
     exit = @block_body(edit lexer)
@@ -104,12 +109,18 @@ simd fn Parser.function(edit self, id: Size) -> Function fails Mistake {
 
   @resolve_labels()
   @resolve_calls()
+  @finished(heading, kind, none)
+}
+
+fn Parser.finished(edit self, heading: Heading, kind: Kind, take extern: Extern?) -> Function {
+  text = @text
   Function {
     name: heading.name.spelling(text),
     is_exported: heading.is_exported,
     result: kind,
     value_names: @values.words.map(name => copy name.spelling(text)),
     blocks: @blocks.split_off(0),
+    extern,
   }
 }
 

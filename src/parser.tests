@@ -26,6 +26,10 @@ const every_form = """
     one = constant 1
     return one
   }
+
+  extern fn keep(x: owned, slot: number) -> object
+
+  extern fn weigh(x: borrowed) -> number no_store
   """
 
 test "every form prints as it was written" { expect print(parse(every_form)) == every_form }
@@ -61,4 +65,20 @@ test complaint {
   "return"                           => "2:7 expected a name"
   "y = constant 9223372036854775808" => "2:14 expected a number that fits in 64 bits"
   "y = get x.4294967296"             => "2:11 expected a field's position, which fits in 32 bits"
+}
+
+// Externs.
+test complaint {
+  "return x }\nextern fn f() -> number"           => "3:11 f is defined twice"
+  "return x }\nexport extern fn g() -> number"    => "3:8 expected fn"
+  "return x }\nextern fn g() -> number \{"        => "3:25 expected fn"
+  "return x }\nextern fn g() -> number no_stores" => "3:25 expected fn"
+  "return x }\nextern fn g(x) -> number"          => "3:14 expected `:`"
+  "return x }\nfn g() -> number no_store"         => "3:18 expected `\{`"
+}
+
+test "neither extern nor no_store is reserved" {
+  before = each("", "extern fn extern(no_store: owned) -> number\n\n")
+  text = "{before}fn no_store(extern: number) -> number \{\n  return extern\n}"
+  expect print(parse(text)) == text
 }

@@ -82,12 +82,21 @@ data Names { values: read Spellings, labels: read Spellings, callees: read Spell
 
 inline fn write_function(edit out: List<u8>, names: Names, function: Function) {
   if function.is_exported { out.extend("export ") }
+  if function.is_extern() { out.extend("extern ") }
   out.extend("fn ")
   out.extend(function.name)
   out.push('(')
-  if not function.blocks.is_empty() { write_parameters(edit out, names, function.parameters()) }
+  if function.is_extern() or not function.blocks.is_empty() {
+    write_parameters(edit out, names, function.parameters())
+  }
+
   out.extend(") -> ")
   out.extend(function.result.name)
+  if function.extern is some(extern) {
+    if extern.no_store { out.extend(" no_store") }
+    if function.blocks.is_empty() { return }
+  }
+
   out.extend(" \{")
 
   for id, block in function.blocks {

@@ -1,15 +1,10 @@
 // Functions that are declared with no body.
-import refcount { Extern, Function, Invalid, Module, Parameter, check, optimize, parse }
+import refcount {
+  Extern, Function, Invalid, Module, Parameter, Updates, check, optimize, parse, print,
+}
 
-// The extern takes the place of a function with a faked body.
 fn built_module(no_store: Bool = false) -> Module {
-  var module = parse("""
-    fn weigh(x: borrowed) -> number \{ n = constant 0  return n }
-    export fn peek(p: borrowed) -> number \{
-      y = get p.1  retain y  n = call weigh(y)  release y  return n
-    }
-    """)
-
+  var module = parse("{weigh} {peek}")
   extern = Extern { parameters: [Parameter { value: 0, convention: :borrowed }], no_store }
   module.functions[0] = Function { name: "weigh", result: :number, value_names: ["x"], extern }
   module
@@ -54,8 +49,43 @@ test "an extern's parameters have to be well formed" {
   )
 
   var module = built_module()
-  edit weigh = module.functions[0]
-  weigh.value_names.push("y")
-  weigh.extern = Extern { parameters: [weigh.parameters()[0], added] }
+  edit function = module.functions[0]
+  function.value_names.push("y")
+  function.extern = Extern { parameters: [function.parameters()[0], added] }
   expect check(module) fails Invalid { message, .. } and message == "fn weigh: {complaint}"
+}
+
+pub const keep = "extern fn keep(x: owned, slot: number) -> number"
+pub const weigh = "extern fn weigh(x: borrowed) -> number no_store"
+pub const peek = """
+  export fn peek(p: borrowed) -> number \{
+    y = get p.1  retain y  n = call weigh(y)  release y  return n
+  }
+  """
+
+test "a field needs a pair around a call only if the extern might store" {
+  expect optimize(parse("{peek} {weigh}")).tallies[0].after == Updates {}
+
+  unmarked = "{peek} {weigh}".replace("no_store", "")
+  expect optimize(parse(unmarked)).module == parse(unmarked)
+  expect check(parse(unmarked.replace("retain y", "").replace("release y", ""))) fails Invalid {
+    message: "fn peek, block entry, position 1: y may have been freed",
+    ..,
+  }
+}
+
+test "what an extern takes is transferred, and what it borrows is borrowed" {
+  optimized = optimize(parse("""
+    {keep}
+    fn give(x: owned, k: number) -> number \{ retain x  n = call keep(x, k)  release x  return n }
+    fn look(x: owned) -> number \{ n = call weigh(x)  release x  return n }
+    {weigh}
+    """))
+
+  (give, look) = (optimized.tallies[1], optimized.tallies[2])
+  expect give.after == Updates {} and give.transfers == 1 and give.borrowed.is_empty()
+  expect look.after == Updates {} and look.borrowed == [0]
+
+  text = print(optimized.module)
+  expect text.starts_with("{keep}\n") and text.ends_with("\n{weigh}")
 }

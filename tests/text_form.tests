@@ -28,7 +28,10 @@ const spacing = "| |\n|\t\r|\u{c}|\u{b}|\u{0}|é|/|//|// } fn é\n"
 const marks = "}|\{|(|)|,|:|.|=|-|->|0|4294967295|99999999999999999999"
 const words = "fn|export|f0|entry|retain|release|return|jump|constant|constants|borrowed|from"
 const long_words = "sixteen_letters_|a_name_that_runs_past_thirty_two_bytes"
-const scraps = "{spacing}|{marks}|{words}|{long_words}".split('|').map(scrap => copy scrap)
+const extern_words = "extern|no_store| no_store|extern fn g() -> number "
+
+const scraps =
+  "{spacing}|{marks}|{words}|{long_words}|{extern_words}".split('|').map(scrap => copy scrap)
 
 // Replaces a few bytes, or all that follow them, with a scrap.
 fn damaged(text: Str, edit rng: Rng) -> Text {

@@ -1,7 +1,8 @@
 // Reads a module from text. It resolves names, and leaves every other rule to the checker.
 import scan { ParseError, Scanner }
 import /src/bytecode {
-  Block, Convention, Exit, Field, Function, Instruction, Kind, Module, Operator, Parameter, Value,
+  Block, Convention, Exit, Extern, Field, Function, Instruction, Kind, Module, Operator, Parameter,
+  Value,
 }
 
 const digits = ascii_set("0123456789")
@@ -71,6 +72,7 @@ fn Parser.function(edit self, position: Size) -> Function {
   @labels = Names {}
   @values = Map()
   is_exported = @scanner.eat_keyword("export", name_characters)
+  is_extern = not is_exported and @scanner.eat_keyword("extern", name_characters)
   if not @scanner.eat_keyword("fn", name_characters) { fail @scanner.error("expected fn") }
 
   name = read_name(edit @scanner)
@@ -80,6 +82,11 @@ fn Parser.function(edit self, position: Size) -> Function {
   @scanner.expect_token("->")
   word = @scanner.eat_word(name_characters)
   kind = Kind.from_name(word) else fail word_error(@scanner, word, "expected number or object")
+  if is_extern {
+    extern = Extern { parameters, no_store: @scanner.eat_keyword("no_store", name_characters) }
+    return Function { name, result: kind, value_names: @values.keys(), extern }
+  }
+
   @scanner.expect_token("\{")
   blocks = @blocks(parameters)
   Function { name, is_exported, result: kind, value_names: @values.keys(), blocks }

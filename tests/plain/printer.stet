@@ -48,9 +48,16 @@ fn is_allowed(character: Char) -> Bool { character is 'a'..='z' | 'A'..='Z' | '0
 
 fn write_function(edit out: Text, module: Module, function: Function) {
   if function.is_exported { out.add("export ") }
+  if function.is_extern() { out.add("extern ") }
   out.add("fn {function.name}(")
-  if not function.blocks.is_empty() { out.add(parameters_text(function, function.parameters())) }
-  out.add(") -> {function.result.name} \{\n")
+  if function.is_extern() or not function.blocks.is_empty() {
+    out.add(parameters_text(function, function.parameters()))
+  }
+
+  out.add(") -> {function.result.name}")
+  if function.extern?.no_store == true { out.add(" no_store") }
+  if function.is_extern() and function.blocks.is_empty() { return }
+  out.add(" \{\n")
 
   for id, block in function.blocks {
     if id > 0 {
