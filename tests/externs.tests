@@ -1,7 +1,9 @@
 // Functions that are declared with no body.
+import random
 import refcount {
   Extern, Function, Invalid, Module, Parameter, Updates, check, optimize, parse, print,
 }
+import ./reshaping { odd_module }
 
 fn built_module(no_store: Bool = false) -> Module {
   var module = parse("{weigh} {peek}")
@@ -88,4 +90,24 @@ test "what an extern takes is transferred, and what it borrows is borrowed" {
 
   text = print(optimized.module)
   expect text.starts_with("{keep}\n") and text.ends_with("\n{weigh}")
+}
+
+// Gives each extern a body that never returns, and so needs no updates, and exports it.
+fn with_faked_bodies(module: Module) -> Text {
+  lines = print(module).lines().map(line => {
+    heading = line.strip_prefix("extern") else return copy line
+    store = if line.ends_with("no_store") { "" } else { "z = nil  set z.1, z" }
+    "export {heading.trim_suffix("no_store")} \{ {store}  jump again  again: jump again }"
+  })
+
+  print(parse(lines.join("\n")))
+}
+
+test "an extern's callers are optimized just as an export's are" (seed: u32) {
+  set_time_limit(120s)
+  var rng = random.new(seed)
+  module = parse(print(odd_module(edit rng)))
+  (real, faked) = (optimize(module), optimize(parse(with_faked_bodies(module))))
+  expect with_faked_bodies(real.module) == print(faked.module)
+  expect real.tallies == faked.tallies
 }

@@ -32,7 +32,10 @@ pub fn function_that_gains(before: Module, after: Module) -> Text? {
 fn gain_in_calls_and_targets(gains: [List<Int?>], id: Size, block: Block) -> Int? {
   var total = 0
   for instruction in block.instructions {
-    if instruction is :call(_, callee, _) { total += try gains[callee][0] }
+    // An extern has no blocks, and gains nothing.
+    if instruction is :call(_, callee, _) and not gains[callee].is_empty() {
+      total += try gains[callee][0]
+    }
   }
 
   if block.exit is :return(_) { return total }
@@ -44,6 +47,7 @@ fn updates_in(block: Block) -> Int {
 }
 
 pub fn reachable_blocks(function: Function) -> List<BlockId> {
+  if function.is_extern() { return [] }
   var found = Set<BlockId>(), pending: List<BlockId> = [0]
   while pending.pop() is some(id) {
     if found.add(id) { pending.extend(targets(function.blocks[id])) }

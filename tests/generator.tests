@@ -4,7 +4,8 @@
 import graph { Graph }
 import random { Rng }
 import /src/bytecode {
-  Block, BlockId, Convention, Exit, Field, Function, Instruction, Kind, Module, Parameter, Value,
+  Block, BlockId, Convention, Exit, Extern, Field, Function, Instruction, Kind, Module, Parameter,
+  Value,
 }
 import refcount { check }
 import ./machine { Options, run }
@@ -12,26 +13,32 @@ import ./machine { Options, run }
 pub fn random_module(edit rng: Rng) -> Module {
   style = Style { store_chance: F64(rng.below(3)) / 2.0, move_chance: F64(rng.below(3)) / 2.0 }
   var signatures = List<Signature>()
-  for _ in 0..=rng.below(4) {
-    var conventions = List<Convention>()
-    for _ in 0..=rng.below(3) {
-      conventions.push([Convention.owned, :owned, :owned, :borrowed, :number][rng.below(5)])
-    }
-
-    signatures.push(Signature { conventions, result: Kind.all[rng.below(2)] })
+  for _ in 0..=rng.below(4) { signatures.push(random_signature(edit rng)) }
+  for _ in 0..max(rng.below(4) - 1, 0) {
+    extern = Signature { ..random_signature(edit rng), is_extern: true }
+    signatures.insert(1 + rng.below(signatures.size), extern)
   }
 
   var functions = List<Function>()
   for id in 0..signatures.size {
     var builder = Builder { rng: random.new(rng.next()), style, signatures, id }
-    functions.push(builder.function())
+    functions.push(if signatures[id].is_extern { builder.extern() } else { builder.function() })
   }
 
   Module { functions }
 }
 
+fn random_signature(edit rng: Rng) -> Signature {
+  var conventions = List<Convention>()
+  for _ in 0..=rng.below(3) {
+    conventions.push([Convention.owned, :owned, :owned, :borrowed, :number][rng.below(5)])
+  }
+
+  Signature { conventions, result: Kind.all[rng.below(2)] }
+}
+
 data Style { store_chance: F64, move_chance: F64 }
-data Signature { conventions: List<Convention>, result: Kind }
+data Signature { conventions: List<Convention>, result: Kind, is_extern: Bool = false }
 data Variable { value: Value, is_owned: Bool }
 
 type Builder {
@@ -83,6 +90,16 @@ fn Builder.function(edit self) -> Function {
   }
 }
 
+fn Builder.extern(edit self) -> Function {
+  parameters = @fresh_parameters(@signatures[@id].conventions)
+  extern = Extern { parameters, no_store: @rng.chance(0.6) }
+  Function { name: "f{@id}", result: @signatures[@id].result, value_names: @names, extern }
+}
+
+fn Builder.fresh_parameters(edit self, conventions: [Convention]) -> List<Parameter> {
+  conventions.map(convention => Parameter { value: @fresh(), convention })
+}
+
 fn Builder.random_flow(edit self) -> Graph {
   size = 1 + @rng.below(8)
   Graph.filled_by(size, (edit flow, block) => {
@@ -95,8 +112,7 @@ fn Builder.random_flow(edit self) -> Graph {
 // Until it's filled in, a block jumps to itself. One that can't be reached stays that way.
 fn Builder.add_block(edit self, conventions: [Convention]) -> BlockId {
   id = u32(@blocks.size)
-  var parameters = List<Parameter>()
-  for convention in conventions { parameters.push(Parameter { value: @fresh(), convention }) }
+  parameters = @fresh_parameters(conventions)
   exit = Exit.jump(id, parameters.map(parameter => parameter.value))
   @blocks.push(Block { label: if id == 0 { "entry" } else { "b{id}" }, parameters, exit })
   id

@@ -3,7 +3,7 @@
 //
 // To keep random programs running, nil's fields read as nil or 0, and writing one drops the value.
 import random
-import /src/bytecode { Function, Instruction, Module, Operator }
+import /src/bytecode { Extern, Function, Instruction, Module, Operator }
 import /src/parser { parse }
 
 pub type Fault = used_after_free | leaked
@@ -41,6 +41,8 @@ type Machine {
   updates: Size = 0,
   // The jumps since the last use of fuel, or the last return.
   idle_jumps: Size = 0,
+  kept_by_externs: List<Word> = [],
+  is_in_callback: Bool = false,
 }
 
 // Calls the module's first function as a host would, and then drops all that the host owns.
@@ -50,31 +52,47 @@ pub fn run(module: Module, options: Options = Options {}) -> Run {
     coin: options.branch_seed.map(seed => random.new(seed)),
   }
 
-  function = module.functions[0]
-  parameters = function.blocks[0].parameters
-  var arguments = List<Word>()
-  for parameter in parameters {
-    arguments.push(
-      if parameter.convention is :number {
-        :number(options.size)
-      } else {
-        machine.list(options.size)
-      }
-    )
-  }
-
-  returned = machine.call(module, function, arguments) catch OutOfFuel(_) {
+  returned = machine.call_as_host(module, options.size) catch OutOfFuel(_) {
     behavior = Behavior { results: machine.results, returned: none, survivors: [] }
     return Run { behavior, updates: machine.updates }
   }
 
-  for index, parameter in parameters {
-    if parameter.convention is :borrowed { machine.release(arguments[index]) }
-  }
-
   machine.release(returned)
+  for word in machine.kept_by_externs.take() { machine.release(word) }
   behavior = Behavior { results: machine.results, returned, survivors: machine.survivors() }
   Run { behavior, updates: machine.updates }
+}
+
+fn Machine.call_as_host(edit self, module: Module, size: Size) -> Word {
+  function = module.functions[0]
+  arguments = function.parameters().map(parameter => {
+    if parameter.convention is :number { Word.number(size) } else { @list(size) }
+  })
+
+  returned = @call(module, function, arguments)
+  for index, parameter in function.parameters() {
+    if parameter.convention is :borrowed { @release(arguments[index]) }
+  }
+
+  returned
+}
+
+// Each extern does all that its declaration allows. It drops what the last one kept, and keeps its
+// own owned arguments. If it may store, it also clears a field of each argument, and calls back.
+fn Machine.call_extern(edit self, module: Module, extern: Extern, arguments: [Word]) {
+  for word in @kept_by_externs.take() { @release(word) }
+  if not extern.no_store {
+    for word in arguments { @write(word, 1, :nil) }
+    if not replace(edit @is_in_callback, true) {
+      @release(@call_as_host(module, 1))
+      @is_in_callback = false
+    }
+  }
+
+  for index, word in arguments {
+    _ = @touch(word)
+    if extern.parameters[index].convention is :owned { @kept_by_externs.push(word) }
+  }
 }
 
 // A cell holds a number, an item and the next cell. An item is a list of one cell, with no item.
@@ -126,6 +144,11 @@ fn Machine.release(edit self, word: Word) {
 }
 
 fn Machine.call(edit self, module: Module, function: Function, take arguments: List<Word>) -> Word {
+  if function.extern is some(extern) {
+    @call_extern(module, extern, arguments)
+    return if function.result == :object { @list(2) } else { :number(1) }
+  }
+
   var values = List.filled(function.value_names.size, Word.nil), at = 0, incoming = arguments
   loop {
     block = function.blocks[at]
@@ -228,4 +251,20 @@ test "the machine counts updates, and catches each kind of fault" {
 
 test "a cycle survives, with all that it holds" {
   expect run_body("n = load x.0  set x.2, x").behavior.survivors == [18, 19]
+}
+
+test "an extern keeps what it takes until the next one is called, and may store" {
+  body = each(
+    "n = call keep(x)  z = nil  m = call keep(z)  k = load x.0",
+    "y = get x.1  n = call clear(x)  k = load y.0  release x",
+  )
+
+  text = """
+    fn f(x: owned) -> number \{ {body}  return n }
+    extern fn keep(x: owned) -> number no_store
+    extern fn clear(x: borrowed) -> number
+    """
+
+  expect run(parse(text)) fails Fault.used_after_free
+  expect run(parse(text.replace("load x.0", "nil").replace("load y.0", "nil"))) succeeds
 }

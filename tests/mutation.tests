@@ -4,7 +4,8 @@ import random { Rng }
 import /src/bytecode { Convention, Exit, Field, Function, Instruction, Module, Value }
 
 pub fn mutated(take module: Module, edit rng: Rng) -> Module {
-  edit function = module.functions[rng.below(module.functions.size)]
+  ids = ids_with_bodies(module)
+  edit function = module.functions[ids[rng.below(ids.size)]]
   value = rng.choice(objects(function)) else return module
   match rng.below(6) {
     0 => remove_updates(edit function, value, edit rng, 1.0)
@@ -15,6 +16,10 @@ pub fn mutated(take module: Module, edit rng: Rng) -> Module {
   }
 
   module
+}
+
+pub fn ids_with_bodies(module: Module) -> List<Int> {
+  List.filled_by(module.functions.size, id => id).filter(id => not module.functions[id].is_extern())
 }
 
 pub fn objects(function: Function) -> List<Value> {
@@ -80,7 +85,8 @@ fn borrow_in_block(edit function: Function, lender: Value, edit rng: Rng) {
 // Changes one instruction, exit or parameter, usually so that the module's form is wrong.
 pub fn malformed(take module: Module, edit rng: Rng) -> Module {
   callee = u32(rng.below(module.functions.size + 1))
-  edit function = module.functions[rng.below(module.functions.size)]
+  ids = ids_with_bodies(module)
+  edit function = module.functions[ids[rng.below(ids.size)]]
   value = u32(rng.below(function.value_names.size + 1))
   other = u32(rng.below(function.value_names.size + 1))
   target = u32(rng.below(function.blocks.size + 1))

@@ -14,6 +14,7 @@ data Broken {}
 
 pub fn follows_the_rules(module: Module) -> Bool {
   for function in module.functions {
+    if function.is_extern() { continue }
     explore(module, function) catch Broken(_) { return false }
   }
 
@@ -68,7 +69,7 @@ fn State.execute(edit self, module: Module, instruction: Instruction) {
     }
     :call(to, callee, arguments) => {
       function = module.functions[callee]
-      conventions = function.blocks[0].parameters.map(parameter => parameter.convention)
+      conventions = function.parameters().map(parameter => parameter.convention)
       for at, argument in arguments {
         if conventions[at] == :owned { @give(argument) }
       }
@@ -147,6 +148,7 @@ fn reaches_store(
   id: BlockId,
   edit visited: Set<(u32, BlockId)>,
 ) -> Bool {
+  if module.functions[function].extern is some(extern) { return not extern.no_store }
   if not visited.add((function, id)) { return false }
   block = module.functions[function].blocks[id]
   for instruction in block.instructions {

@@ -5,7 +5,7 @@ import random { Rng }
 import /src/bytecode { BlockId, Field, Function, Instruction, Module, Parameter, Value }
 import ./gains { targets }
 import ./generator { nothing, random_module, zero }
-import ./mutation { mutated, objects }
+import ./mutation { ids_with_bodies, mutated, objects }
 import ./plain_checker { is_accepted }
 
 // Keeps each change that leaves the module right.
@@ -24,7 +24,8 @@ pub fn reshaped(take module: Module, edit rng: Rng) -> Module {
   if rng.chance(0.2) { return mutated(module, edit rng) }
 
   // Changes to the same few values are the ones that meet.
-  edit function = module.functions[favor_first(module.functions.size, edit rng)]
+  ids = ids_with_bodies(module)
+  edit function = module.functions[ids[favor_first(ids.size, edit rng)]]
   values = objects(function)
   if values.is_empty() { return module }
   value = values[favor_first(values.size, edit rng)]

@@ -30,6 +30,7 @@ fn expect_rules(before: Module, after: Module) {
 fn expect_same_interface(before: Function, after: Function) {
   expect (after.name, after.is_exported, after.result)
     == (before.name, before.is_exported, before.result)
+  if before.is_extern() { expect after == before }
   if before.is_exported { expect after.parameters() == before.parameters() }
 }
 

@@ -47,7 +47,10 @@ fn respelled(text: Str, edit rng: Rng) -> Text {
   gap = ["  ", "\t", " \r\n", " // } é\n"][rng.below(4)]
   var changed = text.replace("v1", "v{padding}1").replace("f1", "f{padding}1")
   if rng.chance(0.3) { changed = changed.replace(" = ", "=").replace(", ", ",") }
-  if rng.chance(0.3) { changed = changed.replace("\n  ", " ").replace("\n\n", "") }
+  if rng.chance(0.3) {
+    changed = changed.replace("\n  ", " ").replace("}\n\n", "}").replace("\n\n", " ")
+  }
+
   for mark in ["}", ",", "(", ")", ":", "."] {
     if rng.chance(0.3) { changed = changed.replace(mark, "{gap}{mark}{gap}") }
   }
