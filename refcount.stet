@@ -67,7 +67,7 @@ pub fn optimize(take module: Module) -> Optimized fails Invalid {
   // An extern doesn't change at all.
   claim if succeeds {
     every id, function in (old module).functions {
-      if function.is_extern() { result.module.functions[id] == function }
+      if function.extern is not none { result.module.functions[id] == function }
     }
   }
 

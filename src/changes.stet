@@ -13,7 +13,7 @@ pub spec fn is_allowed_change(before: Function, after: Function) -> Bool {
 
   does_the_same_work(before, after)
     and (not before.is_exported or is_called_alike(before, after))
-    and (not before.is_extern() or after == before)
+    and (before.extern is none or after == before)
     and extent_of(before).allows(after)
 }
 

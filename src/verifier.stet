@@ -33,7 +33,10 @@ pub fn Verifier.verify(
 
   check_signature(function, id, signatures)
   if function.extern is some(extern) {
-    if signatures.may_store[id] == extern.no_store { fail Refused {} }
+    if signatures.may_store[id] == extern.no_store or not function.blocks.is_empty() {
+      fail Refused {}
+    }
+
     return
   }
 

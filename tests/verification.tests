@@ -58,7 +58,13 @@ test "they agree on functions that hold many objects" (seed: u32) {
 }
 
 test "a function is held to what its callers are told" {
-  module = parse("fn f(x: borrowed, n: number) -> number \{ z = nil  set x.1, z  return n }")
+  module = parse(
+    each(
+      "fn f(x: borrowed, n: number) -> number \{ z = nil  set x.1, z  return n }",
+      "extern fn f(x: borrowed) -> number",
+    )
+  )
+
   var signatures = signatures_of(module)
   expect verify(module, signatures) succeeds
   match each(0..3) {

@@ -1,7 +1,9 @@
 // Shows that the machine sees each kind of harm, so that `is_memory_safe` isn't true of everything.
-import ../bytecode { Block, Field, Function, Instruction, Module, Parameter, Value }
+import ../bytecode {
+  Block, Convention, Extern, Field, Function, Instruction, Module, Parameter, Value,
+}
 import ./heap { Heap, Object }
-import ./machine { HostCall, ends_well, keeps_conventions, run_call }
+import ./machine { HostCall, Outcome, ends_well, keeps_conventions, run_call }
 
 const x: Value = 0
 const y: Value = 1
@@ -24,7 +26,8 @@ spec fn parameters() -> [Parameter] { [Parameter { value: x, convention: :owned 
 
 spec fn sample_call() -> HostCall {
   objects = [Object { count: 1, fields: [:object(1)] }, Object { count: 1, fields: [] }]
-  HostCall { arguments: [:object(0)], kept: [], heap: Heap { objects }, choices: [false], fuel: 9 }
+  heap = Heap { objects, kept_by_externs: [] }
+  HostCall { arguments: [:object(0)], kept: [], heap, choices: [:side(false)], fuel: 9 }
 }
 
 pub proof fn a_host_can_keep_the_conventions() {
@@ -59,4 +62,34 @@ pub proof fn a_run_goes_through_branches_jumps_and_calls() {
   spec caller = Function { name: "caller", result: :number, value_names: [], blocks }
   spec module = Module { functions: [caller, function_of([:release(x)])] }
   claim run_call(module, caller, sample_call()) == :stopped(:used_after_free)
+}
+
+// The same, with an extern as function 1, which leaves this heap.
+spec fn run_with_extern(
+  instructions: [Instruction],
+  convention: Convention,
+  left: Heap,
+) -> Outcome {
+  extern = Extern { parameters: [Parameter { value: x, convention }] }
+  callee = Function { name: "outside", result: :number, value_names: [], extern }
+  function = function_of(instructions)
+  call = HostCall { ..sample_call(), choices: [:reply(:number, left)] }
+  run_call(Module { functions: [function, callee] }, function, call)
+}
+
+pub proof fn an_extern_may_keep_what_it_takes() {
+  spec left = Heap { ..sample_call().heap, kept_by_externs: [:object(0)] }
+  claim run_with_extern([:call(n, 1, [x])], :owned, left) == :returned(:number, left, [])
+  claim left.is_balanced([])
+}
+
+pub proof fn a_leak_is_seen_after_an_extern() {
+  claim not ends_well(run_with_extern([:call(n, 1, [x])], :borrowed, sample_call().heap), [])
+}
+
+pub proof fn a_store_in_an_extern_frees_what_it_was_lent() {
+  spec objects = [Object { count: 1, fields: [:nil] }, Object { count: 0, fields: [] }]
+  spec left = Heap { objects, kept_by_externs: [] }
+  claim run_with_extern([:get(y, x_field), :call(n, 1, [y]), :release(x)], :borrowed, left)
+    == :stopped(:used_after_free)
 }

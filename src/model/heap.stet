@@ -4,7 +4,7 @@
 pub spec type Word = number | nil | object(address: Int)
 
 pub spec data Object { count: Int, fields: List<Word> }
-pub spec data Heap { objects: List<Object> }
+pub spec data Heap { objects: List<Object>, kept_by_externs: List<Word> }
 
 pub spec fn Heap.count(self, word: Word) -> Int {
   if word is :object(at) and 0 <= at < @objects.size { @objects[at].count } else { 0 }
@@ -16,14 +16,19 @@ pub spec fn Heap.fields(self, word: Word) -> [Word] {
 
 pub spec fn Heap.is_usable(self, word: Word) -> Bool { word is not :object(_) or @count(word) > 0 }
 
-// Each object's count is exactly its number of owners: the roots, and the fields of objects that
-// haven't been freed. So a count that's too high, which is a leak, is ruled out too.
+// Each object's count is exactly its number of owners: the roots, the externs, and the fields of
+// objects that haven't been freed. So a count that's too high, which is a leak, is ruled out too.
 pub spec fn Heap.is_balanced(self, roots: [Word]) -> Bool {
   opaque
 
   every word: Word {
-    if word is :object(_) { @count(word) == roots.count_of(word) + @fields_holding(word) }
+    if word is :object(_) { @roots_holding(word) == roots.count_of(word) }
   }
+}
+
+// The part of an object's count that belongs to no field and no extern.
+pub spec fn Heap.roots_holding(self, word: Word) -> Int {
+  @count(word) - @fields_holding(word) - @kept_by_externs.count_of(word)
 }
 
 pub spec fn Heap.fields_holding(self, word: Word) -> Int {
@@ -32,8 +37,14 @@ pub spec fn Heap.fields_holding(self, word: Word) -> Int {
   @objects.sum(object => if object.count > 0 { object.fields.count_of(word) } else { 0 })
 }
 
+// No field has been overwritten.
+pub spec fn is_unstored(before: Heap, after: Heap) -> Bool {
+  after.objects.size >= before.objects.size
+    and every at, object in before.objects { after.objects[at].fields == object.fields }
+}
+
 pub spec fn Heap.with_object(self, fields: [Word]) -> Heap {
-  Heap { objects: @objects + [Object { count: 1, fields }] }
+  Heap { ..self, objects: @objects + [Object { count: 1, fields }] }
 }
 
 pub spec fn Heap.with_count(self, word: Word, count: Int) -> Heap {
@@ -42,7 +53,7 @@ pub spec fn Heap.with_count(self, word: Word, count: Int) -> Heap {
 
 pub spec fn Heap.with_contents(self, word: Word, contents: Object) -> Heap {
   if word is :object(at) and 0 <= at < @objects.size {
-    Heap { objects: @objects.with_item_at(at, contents) }
+    Heap { ..self, objects: @objects.with_item_at(at, contents) }
   } else {
     self
   }

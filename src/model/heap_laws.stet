@@ -1,5 +1,5 @@
 // What each change does to a heap's balance, and to which objects keep which alive.
-import ./heap { Heap, Object, Word }
+import ./heap { Heap, Object, Word, is_unstored }
 
 // The word can be reached from the holders. In other words, it's in every set that has them, and
 // has its own members' fields. The usable words of some other heap stand for that set.
@@ -17,12 +17,6 @@ spec fn is_closed(heap: Heap, holders: [Word], set: Heap) -> Bool {
       every field in heap.fields(member) { set.is_usable(field) }
     }
   }
-}
-
-// No field has been overwritten.
-pub spec fn is_unstored(before: Heap, after: Heap) -> Bool {
-  after.objects.size >= before.objects.size
-    and every at, object in before.objects { after.objects[at].fields == object.fields }
 }
 
 pub proof fn kept_is_usable(heap: Heap, roots: [Word], word: Word) {

@@ -1,18 +1,21 @@
-// What the bytecode does to memory. It knows nothing of loans, and only the host that calls a
-// module reads a convention. `is_memory_safe` says what "no early free and no leak" means.
-import ../bytecode { Function, Instruction, Module, Parameter, Value }
-import ./heap { Heap, Object, Word }
+// What the bytecode does to memory. It knows nothing of loans, and only the host and the externs
+// read a convention. `is_memory_safe` says what "no early free and no leak" means.
+import ../bytecode { Extern, Function, Instruction, Kind, Module, Parameter, Value }
+import ./heap { Heap, Object, Word, is_unstored }
 
 // A host calls a function, on any heap, and keeps some references of its own.
 pub spec data HostCall {
   arguments: List<Word>,
   kept: List<Word>,
   heap: Heap,
-  // Which way each branch goes, so that every path is covered, whatever the numbers are.
-  choices: List<Bool>,
+  choices: List<Choice>,
   // How long the run may be, so that each moment of an endless one is covered too.
   fuel: Int,
 }
+
+// Which way a branch goes, or what an extern returns and the heap that it leaves. So every path is
+// covered, whatever the numbers are and whatever the externs do.
+pub spec type Choice = side(is_nonzero: Bool) | reply(word: Word, heap: Heap)
 
 pub spec fn is_memory_safe(module: Module) -> Bool {
   opaque
@@ -52,7 +55,7 @@ pub spec fn chosen(words: [Word], flags: [Bool], count: Int) -> [Word] {
 }
 
 // No freed object is touched. If the call returns, the only references left are the host's own,
-// one to the result, and those in fields.
+// the externs', one to the result, and those in fields.
 pub spec fn ends_well(outcome: Outcome, kept: [Word]) -> Bool {
   match outcome {
     :returned(word, heap, _) => heap.is_balanced(kept + [word])
@@ -60,15 +63,17 @@ pub spec fn ends_well(outcome: Outcome, kept: [Word]) -> Bool {
   }
 }
 
-pub spec type Outcome = returned(word: Word, heap: Heap, choices: List<Bool>) | stopped(Stop)
+pub spec type Outcome = returned(word: Word, heap: Heap, choices: List<Choice>) | stopped(Stop)
 
 pub type Stop =
   | used_after_free
+  // The fuel or the choices ran out.
   | out_of_fuel
   // A function or a block doesn't exist.
   | malformed
   // Fields have no declared types, so it's up to the compiler not to do this.
   | number_set_over_object
+  | extern_broke_declaration
 
 pub spec fn run_call(module: Module, function: Function, call: HostCall) -> Outcome {
   frame = first_frame(function, call.arguments, call.heap)
@@ -82,7 +87,7 @@ pub spec fn run(
   at: Int,
   position: Int,
   frame: Frame,
-  choices: [Bool],
+  choices: [Choice],
   fuel: Int,
 ) -> Outcome {
   decreases fuel
@@ -98,7 +103,12 @@ pub spec fn run(
 
     callee = module.functions.get(id) else return :stopped(:malformed)
     inner = first_frame(callee, frame.words(arguments), frame.heap)
-    outcome = run(module, callee, 0, 0, inner, choices, fuel - 1)
+    outcome = if callee.extern is some(extern) {
+      run_extern(extern, callee.result, frame.words(arguments), frame.heap, choices)
+    } else {
+      run(module, callee, 0, 0, inner, choices, fuel - 1)
+    }
+
     :returned(word, heap, rest) = outcome else return outcome
     return run(module, function, at, position + 1, frame.on(heap).bound(to, word), rest, fuel - 1)
   }
@@ -110,13 +120,46 @@ pub spec fn run(
       run(module, function, target, 0, entered, choices, fuel - 1)
     }
     :branch(_, if_nonzero, if_zero) => {
-      is_nonzero = choices.first() else return :stopped(:out_of_fuel)
+      some(:side(is_nonzero)) = choices.first() else return :stopped(:out_of_fuel)
       target = if is_nonzero { if_nonzero } else { if_zero }
       run(module, function, target, 0, frame, choices[1..], fuel - 1)
     }
     :return(value) => {
       if not frame.can_use([value]) { return :stopped(:used_after_free) }
       :returned(frame.word(value), frame.heap, choices)
+    }
+  }
+}
+
+// An extern may read what it borrows until it returns, whatever it has dropped or stored by then.
+pub spec fn run_extern(
+  extern: Extern,
+  kind: Kind,
+  arguments: [Word],
+  heap: Heap,
+  choices: [Choice],
+) -> Outcome {
+  some(:reply(word, after)) = choices.first() else return :stopped(:out_of_fuel)
+  takes = owned_flags(extern.parameters)
+  keeps_declaration = is_exchange(heap, chosen(arguments, takes, arguments.size), after, word)
+    and (kind == :object or word == :number)
+    and (not extern.no_store or is_unstored(heap, after))
+
+  if not keeps_declaration { return :stopped(:extern_broke_declaration) }
+  do_loans_last = every index, argument in arguments {
+    takes.get(index) == true or after.is_usable(argument)
+  }
+
+  if do_loans_last { :returned(word, after, choices[1..]) } else { :stopped(:used_after_free) }
+}
+
+// The callers have lost the references that were taken, and gained the one that's given. Any other
+// change to a count goes with a change to a field, or to what the externs keep.
+pub spec fn is_exchange(before: Heap, taken: [Word], after: Heap, given: Word) -> Bool {
+  every word: Word {
+    if word is :object(_) {
+      after.roots_holding(word)
+        == before.roots_holding(word) - taken.count_of(word) + Int(word == given)
     }
   }
 }

@@ -26,6 +26,13 @@ pub spec data Evidence { sorts: List<Sort>, starts: List<State?> }
 pub spec fn follows_the_rules(function: Function, id: Int, signatures: Signatures) -> Bool {
   opaque
 
+  if function.extern is some(extern) {
+    return promise_of(signatures, id) is some(promise)
+      and keeps_promise(function, promise)
+      and promise.may_store != extern.no_store
+      and function.blocks.is_empty()
+  }
+
   any evidence: Evidence { is_shown_by(evidence, function, id, signatures) }
 }
 
@@ -57,10 +64,11 @@ pub spec fn promise_of(signatures: Signatures, id: Int) -> Promise? {
 }
 
 pub spec fn keeps_promise(function: Function, promise: Promise) -> Bool {
-  entry = function.blocks.first() else return false
+  declared = function.extern?.parameters else function.blocks.first()?.parameters
+  parameters = declared else return false
   promise.returns_object == (function.result == :object)
-    and promise.passing.size == entry.parameters.size
-    and every index, parameter in entry.parameters {
+    and promise.passing.size == parameters.size
+    and every index, parameter in parameters {
       promise.passing[index] == passing_of(parameter.convention)
     }
 }

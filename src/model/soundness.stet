@@ -1,12 +1,12 @@
 // Proves that a module which follows the rules is memory safe, by following each run through its
 // calls and jumps.
-import ../bytecode { BlockId, Function, Module, Value }
+import ../bytecode { BlockId, Extern, Function, Module, Value }
 import ../signatures { Signatures }
-import ./heap { Heap, Word }
-import ./heap_laws { is_unstored, same_references_balance }
+import ./heap { Heap, Word, is_unstored }
+import ./heap_laws { kept_is_usable, same_references_balance }
 import ./machine {
-  Frame, HostCall, Outcome, chosen, ends_well, first_frame, is_memory_safe, keeps_conventions,
-  latest, owned_flags, run, run_call,
+  Choice, Frame, HostCall, Outcome, chosen, ends_well, first_frame, is_exchange, is_memory_safe,
+  keeps_conventions, latest, owned_flags, run, run_call, run_extern,
 }
 import ./rules {
   Evidence, Promise, Setting, State, all_blocks_pass, follows_the_rules, is_shown_by, keeps_promise,
@@ -49,6 +49,7 @@ proof fn host_call_is_sound(module: Module, signatures: Signatures, id: Int, cal
   require keeps_conventions(call, module.functions[id].blocks.first()?.parameters else [])
   claim ends_well(run_call(module, module.functions[id], call), call.kept)
 
+  if module.functions[id].extern is not none { return }
   promise = promise_of(signatures, id) else return
   call_is_sound(module, signatures, id, promise, call)
 }
@@ -79,6 +80,28 @@ spec fn ends_as_promised(outcome: Outcome, promise: Promise, kept: [Word], befor
     and (promise.may_store or is_unstored(before, after))
 }
 
+proof fn extern_is_sound(function: Function, extern: Extern, promise: Promise, call: HostCall) {
+  require function.extern == extern, keeps_promise(function, promise)
+  require promise.may_store != extern.no_store, is_fair(call, promise)
+
+  spec outcome = run_extern(extern, function.result, call.arguments, call.heap, call.choices)
+  claim ends_as_promised(outcome, promise, call.kept, call.heap)
+
+  some(:reply(word, after)) = call.choices.first() else return
+  prove takes(promise) == owned_flags(extern.parameters)
+  taken = chosen(call.arguments, takes(promise), call.arguments.size)
+  if not is_exchange(call.heap, taken, after, word) { return }
+  if extern.no_store and not is_unstored(call.heap, after) { return }
+
+  prove after.is_balanced(call.kept + [word])
+  prove every index, argument in call.arguments {
+    if promise.passing[index] != :owned { after.is_usable(argument) }
+  } by {
+    prove is_fair_argument(call, promise, index)
+    if argument is :object(_) { kept_is_usable(after, call.kept + [word], argument) }
+  }
+}
+
 // This lemma and those below call each other, as `run` calls itself, with less fuel each time
 // round.
 proof fn call_is_sound(
@@ -90,6 +113,7 @@ proof fn call_is_sound(
 ) {
   require all_follow_the_rules(module.functions, 0, signatures), 0 <= id < module.functions.size
   require promise_of(signatures, id) == promise, is_fair(call, promise)
+  require module.functions[id].extern is none
 
   spec function = module.functions[id]
   spec ends_right =
@@ -121,6 +145,7 @@ spec data Activation {
 
 spec fn Activation.is_checked(self) -> Bool {
   all_follow_the_rules(@module.functions, 0, @setting.signatures)
+    and @function.extern is none
     and keeps_promise(@function, @promise)
     and @setting.may_store == @promise.may_store
     and all_blocks_pass(@setting, @function, @starts)
@@ -147,7 +172,7 @@ spec fn Activation.ends_right(
   at: Int,
   position: Int,
   frame: Frame,
-  choices: [Bool],
+  choices: [Choice],
   fuel: Int,
 ) -> Bool {
   outcome = run(@module, @function, at, position, frame, choices, fuel)
@@ -178,7 +203,7 @@ proof fn start_is_sound(active: Activation, call: HostCall) {
   run_is_sound(active, Point { at: 0, position: 0, state, frame }, call.choices, call.fuel)
 }
 
-proof fn run_is_sound(active: Activation, point: Point, choices: [Bool], fuel: Int) {
+proof fn run_is_sound(active: Activation, point: Point, choices: [Choice], fuel: Int) {
   require active.is_checked(), active.is_on_track(point)
   claim active.ends_right(point.at, point.position, point.frame, choices, fuel)
   decreases (max(fuel, 0), 1)
@@ -213,7 +238,7 @@ proof fn inner_call_is_sound(
   callee: u32,
   arguments: [Value],
   next: State,
-  choices: [Bool],
+  choices: [Choice],
   fuel: Int,
 ) {
   require active.is_checked(), active.is_on_track(point), fuel > 0
@@ -236,9 +261,15 @@ proof fn inner_call_is_sound(
 
   arguments_are_fair(active.setting, active.outer, point, promise, arguments, during, call)
   function = active.module.functions.get(callee) else return
-  call_is_sound(active.module, signatures, callee, promise, call)
+  outcome = if function.extern is some(extern) {
+    extern_is_sound(function, extern, promise, call)
+    run_extern(extern, function.result, call.arguments, call.heap, choices)
+  } else {
+    call_is_sound(active.module, signatures, callee, promise, call)
+    run_call(active.module, function, call)
+  }
 
-  :returned(word, heap, rest) = run_call(active.module, function, call) else return
+  :returned(word, heap, rest) = outcome else return
   loans_last(context, during.loans, frame, heap)
   if promise.returns_object {
     owning_is_sound(context, during, frame.on(heap), [], to, word)
@@ -289,7 +320,7 @@ proof fn arguments_are_fair(
   }
 }
 
-proof fn exit_is_sound(active: Activation, point: Point, choices: [Bool], fuel: Int) {
+proof fn exit_is_sound(active: Activation, point: Point, choices: [Choice], fuel: Int) {
   require active.is_checked(), active.is_on_track(point), fuel > 0
   require active.function.blocks[point.at].instructions.get(point.position) is none
   claim active.ends_right(point.at, point.position, point.frame, choices, fuel)
@@ -319,7 +350,7 @@ proof fn exit_is_sound(active: Activation, point: Point, choices: [Bool], fuel: 
       edge_is_sound(active, last, frame, target, frame.words(arguments), choices, fuel - 1)
     }
     :branch(_, if_nonzero, if_zero) => {
-      is_nonzero = choices.first() else return
+      some(:side(is_nonzero)) = choices.first() else return
       edge_is_sound(
         active,
         last,
@@ -341,7 +372,7 @@ proof fn edge_is_sound(
   frame: Frame,
   target: BlockId,
   words: [Word],
-  choices: [Bool],
+  choices: [Choice],
   fuel: Int,
 ) {
   require active.is_checked(),

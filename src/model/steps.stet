@@ -1,10 +1,10 @@
 // Says when a state of the rules describes a frame of the machine, and proves that each step inside
 // a function keeps it that way.
 import ../bytecode { Field, Instruction, Parameter, Value }
-import ./heap { Heap, Object, Word }
+import ./heap { Heap, Object, Word, is_unstored }
 import ./heap_laws {
-  is_unstored, keeps, kept_is_usable, new_balances, release_balances, retain_balances,
-  same_references_balance, store_balances,
+  keeps, kept_is_usable, new_balances, release_balances, retain_balances, same_references_balance,
+  store_balances,
 }
 import ./machine { Frame, chosen, operands, owned_flags, stored }
 import ./rules {
