@@ -6,6 +6,7 @@ import scan
 import ./src/analysis { analyze }
 import ./src/bytecode
 import ./src/changes { does_the_same_work, is_called_alike }
+import ./src/interface { declare_exports, interface_of }
 import ./src/limit { extent_of }
 import ./src/model/machine { is_memory_safe }
 import ./src/optimizer
@@ -84,6 +85,15 @@ pub fn optimize(take module: Module) -> Optimized fails Invalid {
 
 // Fails with the first place where the module is malformed, could use a freed object or could leak.
 pub fn check(module: Module) fails Invalid { _ = analyze(module) }
+
+// Returns the externs by which other modules can call this one. Each is marked `no_store` unless
+// its export might store. It fails just when `check` does.
+pub fn interface(module: Module) -> Module fails Invalid {
+  // There's one extern for each export, in order, with its name, its conventions and its result.
+  claim if succeeds { declare_exports(result.functions, module.functions) }
+
+  interface_of(module)
+}
 
 // Reads a module from text, without checking it.
 pub fn parse(text: Str) -> Module fails ParseError { parser.parse(text) }
