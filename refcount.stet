@@ -8,6 +8,7 @@ import ./src/bytecode
 import ./src/changes { does_the_same_work, is_called_alike }
 import ./src/interface { declare_exports, interface_of }
 import ./src/limit { extent_of }
+import ./src/linker
 import ./src/model/machine { is_memory_safe }
 import ./src/optimizer
 import ./src/parser
@@ -34,6 +35,8 @@ pub type Value = bytecode.Value
 pub type Invalid = problems.Invalid
 pub type Problem = problems.Problem
 pub type Site = problems.Site
+pub type LinkError = problems.LinkError
+pub type LinkProblem = problems.LinkProblem
 pub type ParseError = scan.ParseError
 
 pub type Tally = tally.Tally
@@ -93,6 +96,18 @@ pub fn interface(module: Module) -> Module fails Invalid {
   claim if succeeds { declare_exports(result.functions, module.functions) }
 
   interface_of(module)
+}
+
+// Joins modules into one, in which calls to an extern go to the export of that name, if there is
+// one. It fails with the first module that `check` refuses, or else with the first function that
+// clashes.
+pub fn link(take modules: List<Module>) -> Module fails LinkError {
+  // The result passes `check`. That's checked on every call.
+  claim if succeeds { check(result) succeeds }
+
+  linked = linker.link(modules)
+  check(linked) catch refusal { panic("linking broke the module: {refusal}") }
+  linked
 }
 
 // Reads a module from text, without checking it.

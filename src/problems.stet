@@ -1,4 +1,4 @@
-// Why a module is refused.
+// Why a module is refused, or a list of them doesn't link.
 import ./bytecode { BlockId, Function, FunctionId, Module, Value }
 
 // A block's exit comes just after its instructions. Its parameters count as position 0, and an
@@ -71,5 +71,30 @@ fn describe(function: Function, problem: Problem) -> Text {
     :leaked(value) => "{names[value]} is never released"
     :unbalanced(value, target) =>
       "the paths to {function.blocks[target].label} have different counts for {names[value]}"
+  }
+}
+
+// The module is a position in the list, and the name is that of the function at fault.
+pub data LinkError { module: Size, name: Text, problem: LinkProblem }
+
+pub type LinkProblem =
+  | invalid(Invalid)
+  | second_export
+  | differs_from_export
+  | export_might_store
+  | differs_from_first_extern
+
+LinkError is Shown {
+  fn text(self) -> Text {
+    reason = match @problem {
+      :invalid(refusal) => return "module {@module}, {refusal}"
+      :second_export => "an earlier export has this name"
+      :differs_from_export => "its parameters or its result differ from the export's"
+      :export_might_store => "it's marked no_store, but the export might store"
+      :differs_from_first_extern =>
+        "its parameters, its result or its mark differ from the first extern's"
+    }
+
+    "module {@module}, fn {@name}: {reason}"
   }
 }
