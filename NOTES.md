@@ -2,8 +2,9 @@
 
 ## Open questions about the spec
 - **Which of two clashing functions decides whether an export might store?** `link` refuses such a list
-  either way, but an earlier `no_store` extern may be the one to blame. Calls count as going to the first
-  export of that name, even if its parameters differ, or else to the first extern, with that one's mark.
+  either way, but an earlier `no_store` extern may be the one to blame. An extern's calls count as going
+  to the first export of its name, even if their parameters differ, or else to the first extern of its
+  name, with that one's mark.
 
 ## Rules that must always hold
 1. No object is released for the last time while it can still be used.

@@ -64,7 +64,7 @@ fn Pool.resolve_names(edit self) {
   }
 
   for id, function in @functions {
-    @targets.push(if function.is_private() { id } else { @keepers[function.name] })
+    @targets.push(if function.is_extern() { @keepers[function.name] } else { id })
   }
 }
 
@@ -86,10 +86,10 @@ fn Pool.may_store(self, summaries: [Summary]) -> List<Bool> {
 }
 
 fn Pool.problem_with(self, id: Id, may_store: [Bool]) -> LinkProblem? {
-  if @targets[id] == id { return none }
-
   (function, target) = (@functions[id], @functions[@targets[id]])
-  extern = function.extern else return :second_export
+  if function.is_exported and @keepers[function.name] != id { return :second_export }
+
+  extern = try function.extern
   if target.extern is some(first) {
     is_alike = have_same_signature(function, target) and extern.no_store == first.no_store
     return if is_alike { none } else { :differs_from_first_extern }

@@ -108,6 +108,12 @@ test "where externs clash, the first one's mark says whether their callers might
     .starts_with("module 2, fn h:")
 }
 
+test "where exports clash, a direct call still goes to its own module's" {
+  caller = "export fn g() -> number \{ n = call h()  return n }"
+  expect verdict([marked_g, calling("h", "g"), "{caller} {calling("h", "outside")}"])
+    .starts_with("module 0, fn g:")
+}
+
 test "a module links with its own interface, which adds nothing" {
   module = parse(each(client, library))
   expect link([interface(module), module]) == module

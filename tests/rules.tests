@@ -10,7 +10,7 @@ import ./mutation { mutated }
 import ./plain_checker { follows_the_rules, is_accepted }
 import ./reshaping { odd_module }
 
-fn expect_rules(before: Module, after: Module) {
+pub fn expect_rules(before: Module, after: Module) {
   expect follows_the_rules(after) and is_accepted(after)
   expect function_that_gains(before, after) == none
   for id, function in before.functions {

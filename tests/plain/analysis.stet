@@ -27,7 +27,7 @@ pub fn analyze(module: Module) -> Analysis fails Invalid {
   Analysis { shapes, callees, may_store }
 }
 
-fn has_store(function: Function, shape: Shape) -> Bool {
+pub fn has_store(function: Function, shape: Shape) -> Bool {
   if function.extern is some(extern) { return not extern.no_store }
   for block in shape.order {
     for instruction in function.blocks[block].instructions {
