@@ -42,11 +42,71 @@ That prints the module with no updates left, and then:
 |-|-|
 | `optimize(module)` | Returns the new module and a `Tally` for each function. It fails just when `check` does. |
 | `check(module)` | Fails with an `Invalid` that says where the module is malformed, could use a freed object or could leak. |
+| `interface(module)` | Returns a module with an extern for each export. It fails just when `check` does. |
+| `link(modules)` | Joins modules, optimized or not, into one. It fails with a `LinkError` that names a module and a function. |
 | `parse(text)`, `print(module)` | Read and write the text form. A compiler can build a `Module` directly, from the types in src/bytecode.stet. |
 
 The demo optimizes demo/lists.rc, or a file that you name. On a list of 100 items, that sample runs 900 updates before the pass and 100 after.
 
     stet build demo/main.stet -o tmp/demo && tmp/demo
+
+## Externs and linking
+An *extern* is a function that's declared with no body. To build one, give a `Function` an `extern` and no `blocks`.
+
+    extern fn keep(x: owned, slot: number) -> number
+    extern fn weigh(x: borrowed) -> number no_store
+
+It's called as an export is. It may keep references of its own, drop them in later calls, and call exports back. It might store, unless it's marked `no_store`, which promises that no store happens during the call, even in a callback. An export *might store* if a block of it that can be reached has a store, or calls something that might store. `interface` marks all the others.
+
+This optimizes two modules apart, and then links them:
+
+```stet
+import local/refcount
+
+const library_source = """
+  export fn weigh(item: borrowed) -> number \{
+    grams = load item.0
+    return grams
+  }
+  """
+
+const client_source = """
+  export fn peek(parcel: borrowed) -> number \{
+    item = get parcel.1
+    retain item
+    grams = call weigh(item)
+    release item
+    return grams
+  }
+  """
+
+fn main() {
+  library = refcount.optimize(refcount.parse(library_source)).module
+
+  // extern fn weigh(item: borrowed) -> number no_store
+  header = refcount.print(refcount.interface(library))
+  client = refcount.optimize(refcount.parse("{header}\n{client_source}")).module
+
+  Console.print(refcount.print(refcount.link([client, library])))
+}
+```
+
+That prints `peek` with no updates, and then `weigh`. If `weigh` later gains a store, linking it with the same client fails:
+
+    module 0, fn weigh: it's marked no_store, but the export might store
+
+`link` keeps the functions in order, and adds and removes no updates.
+- An extern with an export's name goes, and its calls go to that export. Of the other externs, the first of each name stays.
+- A private function keeps its name unless an export, an extern or an earlier private function has it. Then it gets `_` and its new position, and does so again while that's a name which another function keeps.
+
+It refuses the earliest module that `check` refuses, as `invalid`. Then it refuses the earliest function that has one of these problems, with the first that fits. Parameters' names never matter.
+
+| Problem | The function is |
+|-|-|
+| `second_export` | an export with the name of an earlier export |
+| `differs_from_export` | an extern whose parameters or result differ from its export's |
+| `export_might_store` | an extern marked `no_store`, whose export might store once all the modules are joined |
+| `differs_from_first_extern` | an extern with no export, whose parameters, result or mark differ from the first of that name |
 
 ## The limit on added code
 A transfer on one side of a branch can take a release on each of the others, so a function's text can gain updates while no run does. It never gains more than its *size*, which is one for each instruction, each exit, each field of a `new`, and each argument of a call or jump, as it was given. A function that would pass that limit isn't refused. It gives up the savings that add the code (NOTES.md says which), and its tally describes what's returned.
@@ -75,9 +135,10 @@ A function is a list of blocks in SSA form, and blocks take parameters. A value 
 
 A parameter is `number`, `owned` or `borrowed`, which means that the function's caller keeps it alive. A block's can also be `borrowed from x`, if each argument is x or was reached through x's fields. A function's borrowed parameter lasts for the whole call. Any other loan lasts while its lender is alive, and ends at the next store, or call that might store.
 
-The pass relies on two things that `check` can't see. Without them, it may remove a pair that was needed.
+The pass relies on three things that `check` can't see. Without them, it may remove a pair that was needed.
 - A host holds a reference of its own to each borrowed argument until the call returns. One in a field isn't enough, since the call may overwrite that field.
 - A number is never `set` over an object.
+- An extern keeps its declaration. `link` checks that for those which it finds an export for.
 
 ## How it works
 | In src/ | Its job |
@@ -90,12 +151,13 @@ The pass relies on two things that `check` can't see. Without them, it may remov
 | limit, fitting | Count those updates first, and give up savings until they're within the limit. |
 | verifier, ledger, loans, hints, route | Check each finished function again, straight from its bytecode. |
 | analysis, optimizer, batches, prefetch | Run those stages over a whole module. |
+| interface, linker | Declare a module's exports as externs, and join modules. |
 | changes, model/ | Say what the claims mean, and prove that the ownership rules are safe. Start with model/machine. |
 
-tests/plain has a slower and simpler version of the whole package, which is easier to read first.
+tests/plain has a slower and simpler version of all but `interface`, which is easier to read first.
 
 ## Speed
-All four calls share a large module's functions among the cores, and give the same answers on any number of them. The benchmark is a program of 5.2 million instructions in 30,041 functions, which is 130 MB of text.
+All the calls share a large module's functions among the cores, and give the same answers on any number of them. The benchmark is a program of 5.2 million instructions in 30,041 functions, which is 130 MB of text.
 
     stet build bench/main.stet -o tmp/bench && tmp/bench > tmp/program.rc
     tmp/bench tmp/program.rc > /dev/null
@@ -107,6 +169,8 @@ All four calls share a large module's functions among the cores, and give the sa
 | The plain version | 0.9 s | 5.1 s | 0.6 s | 1,050 MB |
 
 About 390 MB of that is the `Module` itself, and freeing it takes another 0.12 s.
+
+On four cores, `check` and `interface` each take 0.09 s on that program. `link` takes 0.22 s, since it checks its result too. It joins 10,000 small modules in about 20 ms, and 300,000 in under a second.
 
 Some shapes of a single function still cost the square of their size:
 
@@ -124,29 +188,41 @@ Some shapes of a single function still cost the square of their size:
 And the verifier keeps what's held in a sorted list, so a function that holds 100,000 objects at once can take 0.5 s.
 
 ## What's proved, checked and tested
-The four claims on `optimize`, in refcount.stet, are about every call that returns a module.
+The claims on `optimize`, `interface` and `link`, in refcount.stet, are about every call that returns a module.
 
 **Proved:**
 - An exported function keeps its position, its name, its kind of result, its parameters and their conventions.
-- Nothing changes but ownership. No function or block is lost or moved, and each block keeps all its other instructions, in order. A parameter can only go from owned to borrowed. An exit stays as it was, except that a side of a branch may go through a new block, which has only releases and jumps to the old target.
+- The pass leaves an extern just as it was, in the same position.
+- The pass changes nothing but ownership. No function or block is lost or moved, and each block keeps all its other instructions, in order. A parameter can only go from owned to borrowed. An exit stays as it was, except that a side of a branch may go through a new block, which has only releases and jumps to the old target.
+- An interface has one extern for each export, in order, with its name, its conventions and its kind of result. The marks and the parameters' names are only tested.
 
-**Checked on every call, by a verifier that's proved right:** no run of the result uses a freed object, and none that returns leaks one. `optimize` panics if the verifier refuses any function. The proof is that whatever it accepts is safe on a model machine with real counts, for every heap, path and depth of calls. After a call, each object's count is exactly the host's references, the result, and the fields of live objects. The verifier trusts nothing that the pass or `check` works out, so a bug in those can cause a panic, but not an unsafe result.
+**Checked on every call, by a verifier that's proved right:** no run of `optimize`'s result uses a freed object, and none that returns leaks one. `optimize` panics if the verifier refuses any function. The proof is that whatever it accepts is safe on a model machine with real counts, for every heap, path and depth of calls. After a call, each object's count is exactly the host's references, those that externs keep, the result, and the fields of live objects. The verifier trusts nothing that the pass or `check` works out, so a bug in those can cause a panic, but not an unsafe result.
 
-That proof stops here:
+That proof goes on past each call to an extern that returns having kept its declaration. It may have done anything else to the heap, so long as:
+- It took one reference from its caller for each owned argument, and gave one to an object result. Each other change to a count goes with a field, or with a reference that the externs keep. So it never drops a reference of its callers', or one that the host holds for a borrowed argument.
+- It returned a number, if that's its result.
+- If it's marked `no_store`, no store happened to an object that existed before the call.
+
+In return, its borrowed arguments are proved to stay alive until it returns. A callback counts as a call from a host, so the proof covers it if the extern holds a reference of its own to each borrowed argument that it passes. What an extern keeps and never drops doesn't count as a leak.
+
+The proof stops here:
 - It's about the machine in src/model, whose counts never overflow. Your runtime has to behave as that does, and your host has to keep to the conventions, with its own reference to each borrowed argument.
 - Leaks are counted when a call returns, so the claim doesn't cover one that never does. That `check` refuses a loop which leaks on each turn is only tested.
 - Fields have no declared types. The proof says nothing past a `set` of a number over an object. Nothing checks that a field exists, that it holds the kind that's read or written, or that its object isn't nil. That's up to your compiler.
 - A cycle's objects own each other, so they don't count as leaked.
 
-That the result is well formed, and that no function has gained more updates than its size, are also checked on every call. The code that checks the form and counts the size is only tested.
+That the result is well formed, and that no function has gained more updates than its size, are also checked on every call. So is that whatever `link` returns passes `check`. But `check` itself, and the code that checks the form and counts the size, are only tested. `link` doesn't run the verifier, so the proof covers a joined module only once that's optimized.
 
 **Only tested:**
 - `optimize` ends without a panic on each module that `check` accepts, and refuses the others as `check` does.
 - `check` refuses just the modules that are malformed or have wrong counts, and says where. It's compared with the verifier, and with a plain checker that follows every path, on randomly damaged modules.
 - No call that returns runs more updates than before. For each random module, and for the whole benchmark, the test covers all paths at once.
 - A function gives up savings only if it would pass the limit, and then only those that NOTES.md names.
+- An extern's callers are optimized just as an export's are, and optimizing never changes an interface.
+- What `link` keeps, renames and refuses. It's compared with a plain version, on random programs that are cut into modules and damaged.
+- Modules that link still link once any of them are optimized apart, and then compute the same results, with no early free, no leak and no more updates.
 - Printed text reads back as the same program, whatever its values and blocks are called.
-- Time and memory stay within limits, for the large shapes in test/large.stet.
+- Time and memory stay within limits, for the large shapes in test/large.stet. So does the time to link test/many_modules.stet's 10,000 modules.
 - Programs compute the same results. That should follow from the claims, but the model has no arithmetic. So random modules are run before and after the pass, on an interpreter.
 - Which updates are removed, or that any are; that blocks which can't be reached are left alone; the tallies; and the text form.
 - Every module, tally, text and refusal is the same as the plain version's. The two are compared on random, reshaped, crowded and damaged input, and on the whole benchmark.
