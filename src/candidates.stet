@@ -42,7 +42,7 @@ pub inline fn Candidates.find(self, parameter: ParameterId) -> Candidate? {
   if @receivers[parameter] == no_candidate { none } else { @receivers[parameter] }
 }
 
-// Where the inputs that may be candidates start. We can't change an exported function's callers.
+// Where the inputs that may be candidates start. We can't change what other modules rely on.
 pub inline fn first_changeable(signatures: Signatures, id: Size) -> Size {
   if signatures.functions[id].is_private { 0 } else { signatures.functions[id].count }
 }

@@ -9,8 +9,6 @@ pub fn interface_of(module: Module) -> Module fails Invalid {
   analysis = analyze(module)
   var externs = List<Function>()
   for id, function in module.functions {
-    invariant declare_exports(externs, module.functions[..id])
-
     if function.is_exported {
       externs.push(declaration_of(function, no_store: not analysis.signatures.may_store[id]))
     }

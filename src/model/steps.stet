@@ -198,6 +198,8 @@ pub proof fn lending_is_sound(
   }
 
   if state.lent(context.sorts, loan.value, loan.lender) is none { return }
+
+  // The value is new, so binding it disturbs no reference and no earlier loan.
   definition_is_sound(context, state, frame, moving, loan.value, word)
 }
 

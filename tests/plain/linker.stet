@@ -87,6 +87,7 @@ fn might_store(entries: [Entry], id: Int, edit visited: Set<Int>) -> Bool {
   Entry { function, shape, .. } = entries[target_of(entries, id)]
   for block in shape.order {
     for instruction in function.blocks[block].instructions {
+      // allow(may-not-terminate): It visits each of a test's few functions once.
       if instruction is :call(_, callee, _) and might_store(entries, callee, edit visited) {
         return true
       }
