@@ -1,10 +1,10 @@
 # Notes
 
 ## Open questions about the spec
-- **Which of two clashing functions decides whether an export might store?** `link` refuses such a list
-  either way, but an earlier `no_store` extern may be the one to blame. An extern's calls count as going
-  to the first export of its name, even if their parameters differ, or else to the first extern of its
-  name, with that one's mark.
+- **May a looping call keep a release after it, if its parameter is declared `borrowed`?** The ticket
+  wants each `return` straight after its call. But if the function itself keeps that argument alive, an
+  earlier release would break rule 1, and making the parameter owned could break rules 3 and 5. So that
+  release stays after the call, and the others move. Declare the parameter `owned` to get the jump.
 
 ## Rules that must always hold
 1. No object is released for the last time while it can still be used.
@@ -20,6 +20,8 @@
 10. Modules that link still link once any of them are optimized apart. The joined program then computes
     the same answers, with no early free, no leak and no more updates run.
 11. The pass never changes an extern's declaration, or a module's interface.
+12. A looping call that had nothing between it and its `return` never gains an update there.
+13. Looping calls change nothing in how a module that has none is optimized.
 
 ## Other rules
 - The bytecode has no finalizers, weak references, threads or way to read a count, so a program can't
@@ -30,10 +32,12 @@
   loan.
 - A function that would pass the limit gives up all the savings that put releases on the sides of its
   branches, and not just enough of them.
-- An object may be freed at a different time: sooner after a transfer, or later if it's passed to a
-  parameter that's now borrowed, since the caller releases it after the call.
+- An object may be freed at a different time: sooner after a transfer or at a looping call, or later if
+  it's passed to a parameter that's now borrowed, since the caller releases it after the call.
 - A function's parameter stays owned if a `new`, `set` or `return` takes it, or if it's passed to a
   parameter that stays owned.
+- It also stays owned if borrowing it would leave a release after a looping call, even one that has to
+  keep a release for another parameter's sake.
 - A loop's cursor that's given away stays owned if borrowing it could add an update to some run.
 - A store to any field ends the loans from all fields.
 - A parameter that's declared borrowed never becomes owned.
@@ -46,4 +50,6 @@
   distinct values, and none can be `borrowed from` another.
 - A text can't use one name twice, even for externs. A built module can, and `link` treats those
   functions as it would if they were in different modules.
+- When `link` asks whether an export might store, an extern's calls go to the first export of its name,
+  even if their parameters differ, or else to the first extern of its name, with that one's mark.
 - An interface's extern has only its parameters as values, numbered from 0.
