@@ -17,6 +17,7 @@ pub data Analysis {
   // There's a timeline and a node for each function.
   timelines: List<Timeline>,
   callees: Graph,
+  tail_callees: Graph,
   // The bounds of the runs of functions that a core takes at a time.
   batches: List<Int>,
 }
@@ -40,9 +41,11 @@ pub fn analyze(
     batch => lower_batch(module, signatures, batches[batch], batches[batch + 1], proposes_lenders),
   )
 
-  var parts = List<List<Timeline>>(), callees = Graph.new(), has_store = List<Bool>()
+  var parts = List<List<Timeline>>(), has_store = List<Bool>()
+  var callees = Graph.new(), tail_callees = Graph.new()
   for batch in take lowered {
     callees.append(batch.callees)
+    tail_callees.append(batch.tail_callees)
     has_store.extend(batch.has_store)
     parts.push(batch.timelines)
   }
@@ -58,12 +61,13 @@ pub fn analyze(
     }
   })
 
-  Analysis { signatures, timelines: joined(parts), callees, batches }
+  Analysis { signatures, timelines: joined(parts), callees, tail_callees, batches }
 }
 
 data Batch {
   timelines: List<Timeline> = [],
   callees: Graph = Graph.new(),
+  tail_callees: Graph = Graph.new(),
   has_store: List<Bool> = [],
 }
 
@@ -86,9 +90,11 @@ fn lower_batch(
     batch.timelines.push(copy lowerer.timeline)
     for call in lowerer.timeline.calls {
       if call.callee != no_callee { batch.callees.add(call.callee) }
+      if call.is_tail { batch.tail_callees.add(call.callee) }
     }
 
     batch.callees.end_node()
+    batch.tail_callees.end_node()
   }
 
   batch

@@ -153,7 +153,8 @@ fn Collector.count_unpaid(edit self, timeline: Timeline, place: u32) {
   }
 
   for step in timeline.steps_at(place) {
-    (:retain(value, _) | :release(value, _)) = step else continue
+    // A moved retain counts as a release too, since one followed it.
+    (:retain(value, _) | :release(value, _) | :moved(value)) = step else continue
     input = @inputs[value]
     if input == no_candidate { continue }
     @unpaid[input] = if step is :retain(_, _) {

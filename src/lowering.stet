@@ -212,6 +212,7 @@ fn Lowerer.add_block(edit self, function: Function, signatures: Signatures, id: 
     @add_instruction(signatures, instruction, u32(position))
   }
 
+  if ends_in_tail_call(block) { @timeline.calls[@timeline.calls.size - 1].is_tail = true }
   @add_exit(function, block.exit)
 
   @origin_ends.push(@origins.size)
@@ -228,6 +229,12 @@ fn Lowerer.add_block(edit self, function: Function, signatures: Signatures, id: 
     edges_in: node.edges_in,
     loop_top: node.loop_top,
   })
+}
+
+inline fn ends_in_tail_call(block: Block) -> Bool {
+  :return(returned) = block.exit else return false
+  last = block.instructions.last_where(it => it is not (:retain(_) | :release(_)))
+  last is some(:call(result, _, _)) and result == returned
 }
 
 inline fn Lowerer.add_instruction(

@@ -6,6 +6,7 @@ import ./bytecode { Function, Module }
 import ./changes { are_allowed_changes, is_allowed_change }
 import ./hints { Hints }
 import ./limit { extent_of }
+import ./looping { mark_looping_calls }
 import ./lowering { Lowerer }
 import ./model/machine { is_memory_safe }
 import ./model/rules { follows_the_rules }
@@ -26,6 +27,7 @@ pub fn optimize(edit module: Module, batch_size: BatchSize = default_batch_size)
   claim if succeeds { is_memory_safe(module) }
 
   var analysis = analyze(module, batch_size, proposes_lenders: true)
+  mark_looping_calls(edit analysis)
   infer_borrows(edit analysis)
 
   Analysis { signatures, timelines, batches, .. } = take analysis

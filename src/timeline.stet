@@ -18,6 +18,8 @@ pub type Step =
   | read(object: Value, position: Position)
   | retain(object: Value, position: Position)
   | release(object: Value, position: Position)
+  // It was a retain or a release after a looping call, which now sees to the object itself.
+  | moved(object: Value)
   // The value is defined, and its lender keeps it alive until the next store.
   | lend(value: Value, lender: Value)
   | nil(value: Value)
@@ -41,6 +43,10 @@ pub data Call {
   time: Time,
   // For a real call, `spread_stores` fills this in.
   may_store: Bool,
+  // Its block returns its result, with only updates between.
+  is_tail: Bool = false,
+  // `mark_looping_calls` fills this in.
+  is_looping: Bool = false,
 }
 
 // A call's receiver is a `ParameterId`, and a jump's is a position in `inputs`.

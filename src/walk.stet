@@ -54,6 +54,7 @@ pub simd fn walk<O: Observer>(
       :read(value, position) => observer.use(owners, value, position)
       :retain(value, position) => retain(edit owners, edit observer, value, position)
       :release(value, position) => release(edit owners, edit observer, value, position)
+      :moved(_) => {}
       :lend(value, lender) => owners.define_lent(value, lender, u32(index + 1))
       :nil(value) => owners.define_lent(value, timeline.caller, after_every_store)
       :call(number, position) =>
@@ -140,6 +141,10 @@ inline fn call<O: Observer>(
   }
 
   owners.last_store = if details.may_store { details.time } else { owners.last_store }
+  if details.is_looping {
+    end_looping_call(edit owners, edit observer, timeline, signatures, details, position)
+    return
+  }
 
   // These come last, since a borrowed argument has to outlast whatever the callee frees.
   if owned < arguments.size {
@@ -155,6 +160,41 @@ inline fn call<O: Observer>(
       release(edit owners, edit observer, value, position + 1)
     }
   }
+}
+
+// Once a looping call has taken its owned arguments, all that's still held is due to be released.
+// That's done before the call, except for what keeps a borrowed argument alive.
+fn end_looping_call<O: Observer>(
+  edit owners: Owners,
+  edit observer: O,
+  timeline: Timeline,
+  signatures: Signatures,
+  details: Call,
+  position: Position,
+) fails Fault {
+  arguments = timeline.arguments[details.start..details.end]
+  var due = List<Value>(), keepers = Set<Value>()
+  for Argument { value, receiver } in arguments {
+    if signatures.passing[receiver] == :owned { continue }
+    if signatures.passing[receiver] == :newly_borrowed { due.push(value) }
+    if owners.keeper(value) is some(keeper) { _ = keepers.add(keeper) }
+  }
+
+  for step in timeline.steps[details.time..] {
+    :moved(value) = step else break
+    due.push(value)
+  }
+
+  for value in due {
+    if not keepers.has(value) { release_all(edit owners, edit observer, value, position) }
+  }
+
+  for Argument { value, receiver } in arguments {
+    if signatures.passing[receiver] != :owned { observer.use(owners, value, position) }
+  }
+
+  for value in due { release_all(edit owners, edit observer, value, position + 1) }
+  if details.result != no_result { own(edit owners, edit observer, details.result) }
 }
 
 fn jump<O: Observer>(edit owners: Owners, edit observer: O, inputs: [Input], arguments: [Argument])
@@ -228,6 +268,18 @@ inline fn release<O: Observer>(
     observer.last_release(holding, position)
     owners.holdings.remove(slot)
   }
+}
+
+// It does nothing if the value isn't held.
+inline fn release_all<O: Observer>(
+  edit owners: Owners,
+  edit observer: O,
+  value: Value,
+  position: Position,
+) {
+  slot = owners.holdings.slot_of(value) else return
+  observer.last_release(owners.holdings.at(slot), position)
+  owners.holdings.remove(slot)
 }
 
 inline fn give<O: Observer>(edit owners: Owners, edit observer: O, value: Value, position: Position)

@@ -2,6 +2,7 @@
 import graph { Graph }
 import /src/bytecode { Function, Module }
 import /src/problems { Invalid }
+import ./looping { Call, looping_calls }
 import ./shape { Shape, shapes_of }
 
 // Each field has an entry for each function.
@@ -10,6 +11,7 @@ pub data Analysis {
   callees: Graph,
   // Whether a call may overwrite a field that holds an object, and so free what was lent from it.
   may_store: List<Bool>,
+  looping_calls: List<List<Call>>,
 }
 
 pub fn analyze(module: Module) -> Analysis fails Invalid {
@@ -24,7 +26,7 @@ pub fn analyze(module: Module) -> Analysis fails Invalid {
 
   stores = List.filled_by(shapes.size, id => has_store(module.functions[id], shapes[id]))
   may_store = callees.ancestors(stores)
-  Analysis { shapes, callees, may_store }
+  Analysis { shapes, callees, may_store, looping_calls: looping_calls(module, shapes) }
 }
 
 pub fn has_store(function: Function, shape: Shape) -> Bool {

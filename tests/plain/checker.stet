@@ -43,7 +43,7 @@ fn problem_with(event: Event, owners: Owners) -> Problem? {
     }
     :leave_for(target) => :unbalanced(try unbalanced_value(owners, target), target)
     :finish => :leaked(try owners.holders.first())
-    :enter(_) | :own(_) | :lend(_, _) | :lend_throughout(_) | :store => none
+    :enter(_) | :own(_) | :lend(_, _) | :lend_throughout(_) | :store | :in_looping_call(_) => none
   }
 }
 

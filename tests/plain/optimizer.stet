@@ -4,6 +4,7 @@ import /src/problems { Invalid }
 import /src/tally { Tally, Updates }
 import ./borrowing { infer_borrows }
 import ./checker
+import ./looping { with_releases_moved }
 import ./pairing { cancel_pairs }
 import ./shape { Shape }
 import ./timeline { timeline_of }
@@ -18,7 +19,7 @@ pub fn optimize(take module: Module) -> (Module, List<Tally>) fails Invalid {
   var transfers = List<Size>.filled(count, 0)
   for id in 0..count {
     if given[id].is_extern() { continue }
-    timeline = timeline_of(module, analysis, u32(id), module.functions[id])
+    timeline = with_releases_moved(timeline_of(module, analysis, u32(id), module.functions[id]))
     transfers[id] =
       cancel_pairs(edit module.functions[id], timeline, analysis.shapes[id], given[id])
   }

@@ -103,7 +103,7 @@ pub fn Owners.advance(edit self, event: Event) {
     :release(value) | :give(value) => @remove_one(value)
     :store => @last_store = @now
     :leave_for(block) => if @entries[block] is none { @save_for(block) }
-    :read(_) | :pass(_, _, _) | :finish => {}
+    :read(_) | :in_looping_call(_) | :pass(_, _, _) | :finish => {}
   }
 
   @now += 1

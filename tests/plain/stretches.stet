@@ -105,7 +105,12 @@ fn Cutter.observe(edit self, event: Event, owners: Owners) {
       if after is some(stretch) { @current[value] = stretch }
     }
     :leave_for(target) => @leave_for(target, owners)
-    :lend(_, _) | :lend_throughout(_) | :store | :pass(_, _, _) | :finish => {}
+    :lend(_, _)
+      | :lend_throughout(_)
+      | :store
+      | :in_looping_call(_)
+      | :pass(_, _, _)
+      | :finish => {}
   }
 }
 

@@ -2,6 +2,7 @@
 // what each instruction reads, takes and lends, and in what order.
 import ./analysis { Analysis }
 import /src/bytecode { BlockId, Exit, Function, FunctionId, Instruction, Module, Parameter, Value }
+import ./looping { Call }
 import ./shape { Shape }
 
 // A position in a timeline's steps. No store happens at time 0, so that also stands for "no store".
@@ -22,6 +23,8 @@ pub type Event =
   // An instruction takes one of the function's references.
   | give(Value)
   | store
+  // The looping call at this position in the function's has taken its owned arguments.
+  | in_looping_call(Size)
   // A jump passes an argument to a borrowed parameter.
   | pass(argument: Value, parameter: Value, lender: Value)
   | leave_for(BlockId)
@@ -49,7 +52,7 @@ pub fn timeline_of(
 ) -> Timeline {
   shape = analysis.shapes[id]
   caller = u32(function.value_names.size)
-  var recorder = Recorder { shape, caller }
+  var recorder = Recorder { shape, caller, looping_calls: analysis.looping_calls[id] }
   var spans = List.filled(function.blocks.size, Span { start: 0, last_store: 0 })
   for block_id in shape.order {
     block = function.blocks[block_id]
@@ -95,6 +98,7 @@ fn spread_stores(shape: Shape, spans: [Span]) -> List<Time> {
 type Recorder {
   shape: read Shape,
   caller: Value,
+  looping_calls: [Call],
   steps: List<Step> = [],
   position: u32 = 0,
   last_store: Time = 0,
@@ -132,7 +136,7 @@ fn Recorder.instruction(edit self, module: Module, analysis: Analysis, instructi
       if @shape.kinds[value] == :object { @store() }
     }
     :call(value, callee, arguments) => {
-      @call(arguments, module.functions[callee].parameters(), analysis.may_store[callee])
+      @call(value, arguments, module.functions[callee].parameters(), analysis.may_store[callee])
       if @shape.is_counted[value] { @add(:own(value)) }
     }
     :retain(object) => if @shape.is_counted[object] { @add(:retain(object)) }
@@ -140,9 +144,18 @@ fn Recorder.instruction(edit self, module: Module, analysis: Analysis, instructi
   }
 }
 
-fn Recorder.call(edit self, arguments: [Value], parameters: [Parameter], may_store: Bool) {
+fn Recorder.call(
+  edit self,
+  result: Value,
+  arguments: [Value],
+  parameters: [Parameter],
+  may_store: Bool,
+) {
   @give_owned(arguments, parameters)
   if may_store { @store() }
+  if @looping_calls.find_where(call => call.result == result) is some(number) {
+    @add(:in_looping_call(number))
+  }
 
   // These come last, since a borrowed argument has to outlast whatever the callee frees.
   for index, argument in arguments {
