@@ -25,7 +25,7 @@ pub fn infer_borrows(edit analysis: Analysis) {
   }
 
   // allow(slow-guard): The search visits each start anyway.
-  stays_owned = demands.sources.reached(demands.given_away)
+  stays_owned = demands.sources.reached(demands.starts)
 
   assume_borrowed(edit analysis, candidates, stays_owned)
   withdraw_failed_loans(edit analysis, candidates, demands.sources, stays_owned, callers, order)
@@ -90,9 +90,7 @@ fn withdraw_failed_loans(
       failed = if has_changed { retry.failed_loans(analysis, id) } else { tries.take(index) }
       if failed.is_empty() { continue }
       starts = failed.map(input => Int(candidates.firsts[id] + input))
-
-      // allow(slow-guard): The search visits each start anyway.
-      for number in sources.mark_reached(edit stays_owned, starts, (_, _) => true) {
+      for number in keep_owned(candidates, sources, edit stays_owned, starts) {
         function = candidates.functions[number]
         input = number - candidates.firsts[function]
         analysis.timelines[function].inputs[input].passing = :owned
@@ -105,6 +103,23 @@ fn withdraw_failed_loans(
       }
     }
   }
+}
+
+// Marks the starts and all that then have to stay owned, and returns those that weren't marked yet.
+// Any that a looping call brings in come last, by number, so that it doesn't reorder the others.
+fn keep_owned(
+  candidates: Candidates,
+  sources: Graph,
+  edit stays_owned: [Bool],
+  starts: [Int],
+) -> List<u32> {
+  // allow(slow-guard): The search visits each start anyway.
+  passed = sources.mark_reached(edit stays_owned, starts, (_, to) => not candidates.is_shadow(to))
+  shadows = passed.map(number => candidates.shadow(number))
+
+  // allow(slow-guard): The search visits each start anyway.
+  looped = sources.mark_reached(edit stays_owned, shadows, (_, _) => true)
+  passed + looped.filter(node => not candidates.is_shadow(node)).sorted()
 }
 
 const window = 512

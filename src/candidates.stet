@@ -5,7 +5,7 @@ import ./analysis { Analysis }
 import ./bytecode { FunctionId }
 import ./prefetch { prefetch_timeline }
 import ./signatures { ParameterId, Signatures }
-import ./timeline { Argument, Span, Timeline }
+import ./timeline { Argument, Input, Span, Timeline }
 
 // Every input in the module has a number, whether or not it's a candidate.
 pub type Candidate = u32
@@ -42,16 +42,25 @@ pub inline fn Candidates.find(self, parameter: ParameterId) -> Candidate? {
   if @receivers[parameter] == no_candidate { none } else { @receivers[parameter] }
 }
 
+// Each candidate also has a *shadow* in the demands. It's reached once the candidate is known to
+// depend on a reference of its function's: its own, or a lender's.
+pub inline fn Candidates.shadow(self, number: Int) -> Int { @functions.size + number }
+
+pub inline fn Candidates.is_shadow(self, node: Int) -> Bool { node >= @functions.size }
+
 // Where the inputs that may be candidates start. We can't change what other modules rely on.
 pub inline fn first_changeable(signatures: Signatures, id: Size) -> Size {
   if signatures.functions[id].is_private { 0 } else { signatures.functions[id].count }
 }
 
-// A parameter that's given away is better owned, since its callers can then transfer it.
+// A parameter that's given away is better owned, since its callers can then transfer it. And one
+// that a looping call passes something to has to be, unless that needs no release after the call.
 pub data Demands {
-  // The candidates that are stored, returned, or passed to a parameter that has to stay owned.
-  given_away: List<Int>,
-  // An edge from each candidate to those that are passed to it, and stay owned if it does.
+  // The candidates that are stored, returned, or passed to a parameter that has to stay owned, and
+  // those that a looping call would have to keep alive, whatever else is borrowed.
+  starts: List<Int>,
+  // An edge from each candidate to those that are passed to it, and stay owned if it does. Paths
+  // through its shadow lead to those that a looping call would then have to keep alive.
   sources: Graph,
 }
 
@@ -64,34 +73,41 @@ pub fn Candidates.demands(self, analysis: Analysis) -> Demands {
       collector.add_function(id, analysis.timelines[id])
     }
 
-    (collector.given_away, collector.edges)
+    (collector.starts, collector.edges)
   })
 
-  var given_away = List<Int>(), edges = List<(Int, Int)>()
+  var starts = List<Int>(), edges = List<(Int, Int)>()
   edges.reserve_exact(found.sum(batch => batch.1.size))
   for batch in found {
-    given_away.extend(batch.0)
+    starts.extend(batch.0)
     edges.extend(batch.1)
   }
 
-  sources = Graph.from_edges(@functions.size, edges) else panic("a module has under 2^30 arguments")
+  sources =
+    Graph.from_edges(2 * @functions.size, edges) else panic("a module has under 2^29 arguments")
 
-  Demands { given_away, sources }
+  Demands { starts, sources }
 }
 
 // A candidate that an instruction takes, and the one that gets it, if one does.
 data Gift { input: u32, receiver: Candidate }
 
+// What keeps a value alive during a looping call: the function's caller, a reference of the
+// function's, or whatever does so for a candidate.
+type Support = caller | function | like(Candidate)
+
 type Collector {
   candidates: read Candidates,
   signatures: read Signatures,
-  given_away: List<Int> = [],
+  starts: List<Int> = [],
   edges: List<(Int, Int)> = [],
   // For each of the function's values that's a candidate, its position in the inputs.
   inputs: List<u32> = [],
   gifts: List<Gift> = [],
   // For each input that the block gives away, its gifts less its retains, or none if it's released.
   unpaid: List<Int?> = [],
+  // There's one for each value, and one for the caller.
+  supports: List<Support> = [],
 }
 
 fn Collector.add_function(edit self, id: Size, timeline: Timeline) {
@@ -116,11 +132,60 @@ fn Collector.add_function(edit self, id: Size, timeline: Timeline) {
       // ever releasing one.
       if input >= own_count and (@unpaid[input] else 0) <= 0 { continue }
       if receiver == no_candidate {
-        @given_away.push(first + input)
+        @starts.push(first + input)
       } else {
         @edges.push((receiver, first + input))
       }
     }
+  }
+
+  if timeline.has_looping_call { @add_looping_calls(id, timeline) }
+}
+
+// A looping call can only lend what the function's caller keeps alive.
+fn Collector.add_looping_calls(edit self, id: Size, timeline: Timeline) {
+  @find_supports(id, timeline)
+  for call in timeline.calls {
+    if not call.is_looping { continue }
+    for Argument { value, receiver } in timeline.arguments[call.start..call.end] {
+      if @signatures.passing[receiver] == :owned and @candidates.find(receiver) is some(number) {
+        @depend_on(@supports[value], number)
+      }
+    }
+  }
+}
+
+fn Collector.find_supports(edit self, id: Size, timeline: Timeline) {
+  @supports.clear()
+  @supports.grow_to(timeline.caller, :function)
+  @supports.push(:caller)
+  for place in 0..u32(timeline.spans.size) {
+    for Input { value, passing, lender } in timeline.inputs_at(place) {
+      if passing == :borrowed {
+        @supports[value] = @supports[lender]
+      } else if @inputs[value] != no_candidate {
+        number = @candidates.firsts[id] + @inputs[value]
+        @supports[value] = :like(number)
+        @edges.push((number, @candidates.shadow(number)))
+        @depend_on(@supports[lender], @candidates.shadow(number))
+      }
+    }
+
+    // A looping call might store just if its function might. That ends all loans but the caller's.
+    if @signatures.may_store[id] { return }
+    for step in timeline.steps_at(place) {
+      if step is :nil(value) { @supports[value] = :caller }
+      if step is :lend(value, lender) { @supports[value] = @supports[lender] }
+    }
+  }
+}
+
+// Has the node be reached unless the support turns out to be the caller.
+fn Collector.depend_on(edit self, support: Support, node: Int) {
+  match support {
+    :caller => {}
+    :function => @starts.push(node)
+    :like(number) => @edges.push((@candidates.shadow(number), node))
   }
 }
 

@@ -8,6 +8,7 @@ pub fn mark_looping_calls(edit analysis: Analysis) {
   rings = analysis.tail_callees.cycles()
   for id, edit timeline in analysis.timelines {
     ring = rings[id] else continue
+    timeline.has_looping_call = true
     for number in 0..timeline.calls.size {
       call = timeline.calls[number]
       if call.is_tail and rings[call.callee] == ring { mark(edit timeline, number) }

@@ -82,6 +82,7 @@ pub data Timeline {
   // A made-up value, numbered after the real ones, that stands for the caller as a lender.
   caller: Value = 0,
   has_store: Bool = false,
+  has_looping_call: Bool = false,
   updates: Updates = Updates {},
 }
 

@@ -1,5 +1,6 @@
 // Looping calls, which have to come back with their `return` straight after them.
 import refcount { Invalid, Tally, optimize, parse, print }
+import ./machine { Options, run }
 import ./plain/optimizer as plain_optimizer
 import ./rules { expect_rules }
 
@@ -109,4 +110,148 @@ test "wrong counts after a looping call are still refused" {
     problem: :not_owned(0),
     ..,
   }
+}
+
+fn expect_no_change(text: Str) { _ = expect_rewrite(text, text) }
+
+const evolve = """
+  fn evolve(s: owned) -> number \{
+    n = load s.0  release s  branch n, step, done
+    step: one = constant 1  m = subtract n, one  t = new(m)  r = call evolve(t)  return r
+    done: return n
+  }
+  """
+
+const drain = """
+  fn drain(cell: owned) -> number \{
+    e = is_nil cell  branch e, done, step
+    step: next = get cell.2  retain next  release cell  n = call drain(next)  return n
+    done: release cell  return e
+  }
+  """
+
+const borrowing_drain = """
+  fn drain(cell: borrowed) -> number \{
+    e = is_nil cell  branch e, done, step
+    step: next = get cell.2  n = call drain(next)  return n
+    done: return e
+  }
+  """
+
+test "a loop that makes a new state on each turn keeps it owned, and so does its caller" {
+  text = evolve + "fn begin(s: owned) -> number \{ r = call evolve(s)  return r }"
+  expect expect_rewrite(text, text).map(tally => "{tally}") == [
+    "evolve: retains 0 -> 0, releases 1 -> 1, in loops 0 -> 0, borrowed 0, transfers 0",
+    "begin: retains 0 -> 0, releases 0 -> 0, in loops 0 -> 0, borrowed 0, transfers 0",
+  ]
+}
+
+test "such a loop has one object alive at a time" {
+  main = "export fn main(n: number) -> number \{ s = new(n)  r = call evolve(s)  return r }"
+  outcome = run(optimize(parse(main + evolve)).module, Options { size: 100 })
+  expect (outcome.most_alive, outcome.updates) == (1, 101)
+}
+
+test "a simple compiler's version of that loop transfers its state" {
+  late = each("", "export ") + evolve.replace("release s", "").replace("done:", "done: release s")
+  tallies = expect_rewrite(
+    late.replace("r = call evolve(t)", "retain t  r = call evolve(t)  release t  release s"),
+    late.replace("r = call evolve(t)", "release s  r = call evolve(t)"),
+  )
+
+  expect "{tallies[0]}"
+    == "evolve: retains 1 -> 0, releases 3 -> 2, in loops 0 -> 0, borrowed 0, transfers 1"
+}
+
+test "a loop that only walks a list borrows it, and a call into the loop doesn't loop" {
+  start = "export fn start(list: owned) -> number \{ n = call drain(list)  return n }"
+  _ = expect_rewrite(
+    start + drain,
+    start.replace("return", "release list  return") + borrowing_drain,
+  )
+}
+
+test "a store in that loop keeps its cell owned" {
+  expect_no_change(drain.replace("retain next", "retain next  z = nil  set cell.1, z"))
+}
+
+test "each parameter is decided on its own" {
+  (before, after) = (with_accumulator(drain), with_accumulator(borrowing_drain))
+  expect expect_rewrite(before, after)[0].borrowed == [0]
+}
+
+fn with_accumulator(text: Str) -> Text {
+  text
+    .replace(") -> number \{", ", acc: owned) -> number \{ k = load acc.0  release acc")
+    .replace("n = call drain(next)", "t = new(k)  n = call drain(next, t)")
+}
+
+const relay = "fn relay(s: owned) -> number \{ r = call evolve(s)  return r }"
+
+test "a loop may go through several functions" {
+  expect_no_change(each("", "export ") + evolve.replace("call evolve", "call relay") + relay)
+}
+
+test "one call that isn't a tail call breaks the ring" {
+  text = evolve.replace("call evolve", "call relay")
+    + relay.replace("return r", "sum = add r, r  return sum")
+
+  _ = expect_rewrite(
+    text,
+    text.replace("owned", "borrowed").replace("release s", "").replace("(t)", "(t)  release t"),
+  )
+}
+
+// Returns what's borrowed in a loop that does this step, and then releases its parameters.
+fn borrowed_with(step: Str) -> List<Size> {
+  module = parse("""
+    fn f(a: owned, b: owned, c: owned) -> number \{
+      n = is_nil a  z = nil  branch n, done, step
+      step: {step}  release a  release b  release c  return r
+      done: release a  release b  release c  return n
+    }
+    """)
+
+  optimized = optimize(module)
+  expect (optimized.module, optimized.tallies) == plain_optimizer.optimize(module)
+  expect_rules(module, optimized.module)
+  for block in optimized.module.functions[0].blocks {
+    if block.instructions.any(it => it is :call(_, _, _)) {
+      expect block.instructions.last() is some(:call(_, _, _))
+    }
+  }
+
+  optimized.tallies[0].borrowed
+}
+
+// What's passed on, or read from a field.
+test borrowed_with {
+  "retain a  retain b  retain c  r = call f(b, c, a)"                => [0, 1, 2]
+  "t = new(n, z)  retain b  retain c  r = call f(t, c, b)"           => [1, 2]
+  "t = new(n, z)  retain a  retain b  r = call f(t, a, b)"           => []
+  "t = new(n, z)  y = get a.1  retain y  r = call f(t, y, z)"        => [2]
+  "t = new(n, z)  y = get b.1  retain y  r = call f(t, y, z)"        => [1, 2]
+  "retain a  set c.1, a  retain a  r = call f(z, a, z)"              => [2]
+  "y = get z.1  retain y  r = call f(y, z, z)"                       => [0, 1, 2]
+  "set a.1, z  y = get b.1  retain y  retain a  r = call f(a, y, z)" => [0, 2]
+}
+
+test "a block's parameter can be passed on for as long as its lender is borrowed" {
+  start = each(
+    "y = get a.1  retain y  jump j(y)  j(k: owned):",
+    "y = get a.1  jump j(y)  j(k: borrowed from a): retain k",
+  )
+
+  expect borrowed_with("{start}  r = call f(z, k, z)") == [0, 1, 2]
+  expect borrowed_with("{start}  t = new(n, z)  r = call f(t, k, z)") == [2]
+}
+
+test "a block's parameter whose loan fails can't lend to a looping call" {
+  expect borrowed_with("""
+    branch n, l, m
+    l: t = new(n, z)  jump j(t)
+    m: jump j(z)
+    j(k: owned): y = get k.1  retain y  w = get a.1  retain w  r = call f(y, w, z)  release k
+    """)
+    == [2]
 }

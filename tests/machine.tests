@@ -17,7 +17,7 @@ pub data Options {
   fuel: Size = 100_000,
 }
 
-pub data Run { behavior: Behavior, updates: Size }
+pub data Run { behavior: Behavior, updates: Size, most_alive: Size }
 
 // All that the pass has to leave alone.
 pub data Behavior {
@@ -39,6 +39,8 @@ type Machine {
   heap: List<Object> = [],
   results: List<Word> = [],
   updates: Size = 0,
+  alive: Size = 0,
+  most_alive: Size = 0,
   // The jumps since the last use of fuel, or the last return.
   idle_jumps: Size = 0,
   kept_by_externs: List<Word> = [],
@@ -54,13 +56,13 @@ pub fn run(module: Module, options: Options = Options {}) -> Run {
 
   returned = machine.call_as_host(module, options.size) catch OutOfFuel(_) {
     behavior = Behavior { results: machine.results, returned: none, survivors: [] }
-    return Run { behavior, updates: machine.updates }
+    return Run { behavior, updates: machine.updates, most_alive: machine.most_alive }
   }
 
   machine.release(returned)
   for word in machine.kept_by_externs.take() { machine.release(word) }
   behavior = Behavior { results: machine.results, returned, survivors: machine.survivors() }
-  Run { behavior, updates: machine.updates }
+  Run { behavior, updates: machine.updates, most_alive: machine.most_alive }
 }
 
 fn Machine.call_as_host(edit self, module: Module, size: Size) -> Word {
@@ -108,6 +110,8 @@ fn Machine.list(edit self, size: Size) -> Word {
 
 fn Machine.allocate(edit self, take fields: List<Word>) -> Word {
   @heap.push(Object { count: 1, fields })
+  @alive += 1
+  @most_alive = max(@most_alive, @alive)
   :object(@heap.size - 1)
 }
 
@@ -139,7 +143,9 @@ fn Machine.release(edit self, word: Word) {
   while pending.pop() is some(next) {
     :object(address) = @touch(next) else continue
     @heap[address].count -= 1
-    if @heap[address].count == 0 { pending.append(replace(edit @heap[address].fields, [])) }
+    if @heap[address].count > 0 { continue }
+    @alive -= 1
+    pending.append(replace(edit @heap[address].fields, []))
   }
 }
 

@@ -9,6 +9,7 @@ import /src/bytecode { Convention, Function, FunctionId, Instruction, Module, Pa
 import ./candidates { Candidate, Candidates }
 import ./lenders { proposed_loans, unprotected_values }
 import ./looping { with_releases_moved }
+import ./owners { Owners }
 import ./shape { Shape }
 import ./timeline { timeline_of }
 
@@ -67,19 +68,89 @@ fn withdraw_failed_loans(
   // allow(slow-guard): The search visits each start anyway.
   for id in analysis.callees.postorder(List.filled_by(count, id => id)) { due.add(id) }
 
+  everyone = List.filled_by(count, id => u32(id))
+  _ = keep_for_loops(edit module, analysis, candidates, sources, edit stays_owned, everyone)
+
   while due.next() is some(id) {
     failed = failed_loans(module, analysis, candidates, id)
-
-    // allow(slow-guard): The search visits each start anyway.
-    for number in sources.mark_reached(edit stays_owned, failed, (_, _) => true) {
-      Candidate { function, block, index } = candidates.list[number]
-      module.functions[function].blocks[block].parameters[index].convention = :owned
+    passed = keep_owned(edit module, candidates, sources, edit stays_owned, failed)
+    changed = passed.map(number => candidates.list[number].function)
+    looped = keep_for_loops(edit module, analysis, candidates, sources, edit stays_owned, changed)
+    for number in passed + looped.sorted() {
+      Candidate { function, block, .. } = candidates.list[number]
       due.add(function)
       if block == 0 {
         for caller in callers.successors(function) { due.add(caller) }
       }
     }
   }
+}
+
+// Makes the starts owned again, with all that are passed to them, and returns those that changed.
+fn keep_owned(
+  edit module: Module,
+  candidates: Candidates,
+  sources: Graph,
+  edit stays_owned: [Bool],
+  starts: [Int],
+) -> List<u32> {
+  // allow(slow-guard): The search visits each start anyway.
+  numbers = sources.mark_reached(edit stays_owned, starts, (_, _) => true)
+  for number in numbers {
+    Candidate { function, block, index } = candidates.list[number]
+    module.functions[function].blocks[block].parameters[index].convention = :owned
+  }
+
+  numbers
+}
+
+// Does the same for each parameter whose loan would leave a release after a looping call, in these
+// functions and then in those that change.
+fn keep_for_loops(
+  edit module: Module,
+  analysis: Analysis,
+  candidates: Candidates,
+  sources: Graph,
+  edit stays_owned: [Bool],
+  take pending: List<FunctionId>,
+) -> List<u32> {
+  var kept = List<u32>()
+  while pending.pop() is some(id) {
+    starts = loans_that_need_a_release(module, analysis, candidates, id)
+    for number in keep_owned(edit module, candidates, sources, edit stays_owned, starts) {
+      kept.push(number)
+      pending.push(candidates.list[number].function)
+    }
+  }
+
+  kept
+}
+
+// Returns the newly borrowed parameters whose arguments this function would have to keep alive
+// during one of its looping calls.
+fn loans_that_need_a_release(
+  module: Module,
+  analysis: Analysis,
+  candidates: Candidates,
+  id: FunctionId,
+) -> List<Int> {
+  if analysis.looping_calls[id].is_empty() { return [] }
+  timeline = timeline_of(module, analysis, id, rebalanced(module, analysis, candidates, id))
+  var owners = Owners.new(timeline), found = List<Int>()
+  for step in timeline.steps {
+    owners.advance(step.event)
+    :in_looping_call(position) = step.event else continue
+    call = analysis.looping_calls[id][position]
+    for index, parameter in module.functions[call.callee].parameters() {
+      number = candidates.find(call.callee, parameter.value) else continue
+      if parameter.convention is :borrowed
+          and owners.keeper(call.arguments[index]) != timeline.caller {
+        found.push(number)
+      }
+    }
+  }
+
+  found
 }
 
 // Returns the function's candidates that would need a reference of their own.
