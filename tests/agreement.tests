@@ -60,6 +60,16 @@ test "they agree on modules of odd shapes" (seed: u32) {
   for _ in 0..5 { _ = expect_agreement(reshaped(module, edit rng)) }
 }
 
+test "they agree on modules that loop by tail calls" (seed: u32) {
+  set_time_limit(120s)
+  var rng = random.new(seed)
+  for _ in 0..10 {
+    expect expect_agreement(random_module(edit rng, has_tail_calls: true))
+  }
+
+  expect_agreement_after_changes(odd_module(edit rng, has_tail_calls: true), edit rng, 5)
+}
+
 test "they agree when many references cross many branches" (seed: u32) {
   set_time_limit(120s)
   var rng = random.new(seed)

@@ -10,8 +10,13 @@ import /src/bytecode {
 import refcount { check }
 import ./machine { Options, run }
 
-pub fn random_module(edit rng: Rng) -> Module {
-  style = Style { store_chance: F64(rng.below(3)) / 2.0, move_chance: F64(rng.below(3)) / 2.0 }
+pub fn random_module(edit rng: Rng, has_tail_calls: Bool = false) -> Module {
+  style = Style {
+    store_chance: F64(rng.below(3)) / 2.0,
+    move_chance: F64(rng.below(3)) / 2.0,
+    has_tail_calls,
+  }
+
   var signatures = List<Signature>()
   for _ in 0..=rng.below(4) { signatures.push(random_signature(edit rng)) }
   for _ in 0..max(rng.below(4) - 1, 0) {
@@ -37,7 +42,7 @@ fn random_signature(edit rng: Rng) -> Signature {
   Signature { conventions, result: Kind.all[rng.below(2)] }
 }
 
-data Style { store_chance: F64, move_chance: F64 }
+data Style { store_chance: F64, move_chance: F64, has_tail_calls: Bool }
 data Signature { conventions: List<Convention>, result: Kind, is_extern: Bool = false }
 data Variable { value: Value, is_owned: Bool }
 
@@ -155,6 +160,11 @@ fn Builder.call(edit self) {
   callee = @rng.below(@signatures.size)
   if callee <= @id and @rng.chance(0.9) { return }  // With more recursion, few runs would end.
 
+  call = @call_to(callee)
+  if @signatures[callee].result == :object { @define(call) } else { @emit(call) }
+}
+
+fn Builder.call_to(edit self, callee: Size) -> Instruction {
   signature = @signatures[callee]
   var arguments = List.filled(signature.conventions.size, zero)
   for index, convention in signature.conventions {
@@ -165,8 +175,7 @@ fn Builder.call(edit self) {
     if convention is :borrowed { arguments[index] = @pick() }
   }
 
-  call = Instruction.call(@fresh(), u32(callee), arguments)
-  if signature.result == :object { @define(call) } else { @emit(call) }
+  :call(@fresh(), u32(callee), arguments)
 }
 
 fn Builder.exit(edit self, targets: [BlockId], inherited: [List<Variable>]) -> Exit {
@@ -174,12 +183,48 @@ fn Builder.exit(edit self, targets: [BlockId], inherited: [List<Variable>]) -> E
     [target] => @jump(target, inherited[target].size)
     [first, second] =>
       :branch(zero, @edge(first, inherited[first].size), @edge(second, inherited[second].size))
-    else => {
-      value = if @signatures[@id].result == :object { @pass_on() } else { zero }
-      @end_scope()
-      :return(value)
+    else => if @style.has_tail_calls {
+      :branch(zero, @ending(is_tail_call: true), @ending(is_tail_call: @rng.chance(0.2)))
+    } else {
+      @plain_return()
     }
   }
+}
+
+fn Builder.plain_return(edit self) -> Exit {
+  value = if @signatures[@id].result == :object { @pass_on() } else { zero }
+  @end_scope()
+  :return(value)
+}
+
+// One side of a branch, which returns.
+fn Builder.ending(edit self, is_tail_call: Bool) -> BlockId {
+  (code, scope) = (replace(edit @code, []), copy @scope)
+  block = @add_block([])
+  @end_block(block, if is_tail_call { @tail_call() } else { @plain_return() })
+  (@code, @scope) = (code, scope)
+  block
+}
+
+// The scope may end before the call, if the call borrows nothing from it.
+fn Builder.tail_call(edit self) -> Exit {
+  chosen = @rng.below(@signatures.size)
+  callee = if @signatures[chosen].result == @signatures[@id].result { chosen } else { @id }
+  for _ in 0..@rng.below(3) { @statement() }
+  call = @call_to(callee)
+  :call(result, _, arguments) = call else panic("it's a call")
+  var borrows = false
+  for index, convention in @signatures[callee].conventions {
+    owner = Variable { value: arguments[index], is_owned: true }
+    if convention is :borrowed and @scope.has(owner) { borrows = true }
+  }
+
+  if not borrows and @rng.chance(0.5) { @end_scope() }
+  @emit(call)
+  if not @scope.is_empty() and @rng.chance(0.3) { @emit(:release(@pass_on())) }
+
+  @end_scope()
+  :return(result)
 }
 
 // One side of a branch. It gets a block of its own only if it has work to do.
@@ -259,7 +304,7 @@ fn Builder.fresh(edit self) -> Value {
 
 test "the checker and the machine both accept what a simple compiler writes" (seed: u32) {
   var rng = random.new(seed)
-  module = random_module(edit rng)
+  module = random_module(edit rng, has_tail_calls: each(false, true))
   expect check(module) succeeds
   expect run(module, Options { branch_seed: Int(seed), fuel: 300 }) succeeds
 }

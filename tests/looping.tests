@@ -2,7 +2,7 @@
 import refcount { Invalid, Tally, optimize, parse, print }
 import ./machine { Options, run }
 import ./plain/optimizer as plain_optimizer
-import ./rules { expect_rules }
+import ./rules { expect_loops_kept, expect_rules }
 
 fn expect_rewrite(before: Str, after: Str) -> List<Tally> {
   module = parse(before)
@@ -10,6 +10,7 @@ fn expect_rewrite(before: Str, after: Str) -> List<Tally> {
   expect print(optimized.module) == print(parse(after))
   expect (optimized.module, optimized.tallies) == plain_optimizer.optimize(module)
   expect_rules(module, optimized.module)
+  expect_loops_kept(module, optimized.module)
   optimized.tallies
 }
 
@@ -215,12 +216,7 @@ fn borrowed_with(step: Str) -> List<Size> {
   optimized = optimize(module)
   expect (optimized.module, optimized.tallies) == plain_optimizer.optimize(module)
   expect_rules(module, optimized.module)
-  for block in optimized.module.functions[0].blocks {
-    if block.instructions.any(it => it is :call(_, _, _)) {
-      expect block.instructions.last() is some(:call(_, _, _))
-    }
-  }
-
+  expect_loops_kept(module, optimized.module)
   optimized.tallies[0].borrowed
 }
 

@@ -9,8 +9,8 @@ import ./mutation { ids_with_bodies, mutated, objects }
 import ./plain_checker { is_accepted }
 
 // Keeps each change that leaves the module right.
-pub fn odd_module(edit rng: Rng) -> Module {
-  var module = random_module(edit rng)
+pub fn odd_module(edit rng: Rng, has_tail_calls: Bool = false) -> Module {
+  var module = random_module(edit rng, has_tail_calls)
   for _ in 0..rng.below(120) {
     changed = reshaped(module, edit rng)
     if is_accepted(changed) { module = changed }

@@ -1,12 +1,14 @@
 // Tries the rules of NOTES.md on random modules, by running them before and after the pass.
 import random
-import refcount { Function, Module, optimize, parse }
+import refcount { Function, Module, Value, optimize, parse }
 import /src/limit { extent_of }
 import ./crowding { crowded_module }
 import ./gains { function_that_gains, reachable_blocks }
 import ./generator { random_module }
 import ./machine { Options, run }
 import ./mutation { mutated }
+import ./plain/analysis { analyze }
+import ./plain/looping { Call }
 import ./plain_checker { follows_the_rules, is_accepted }
 import ./reshaping { odd_module }
 
@@ -38,6 +40,81 @@ fn expect_same_dead_blocks(before: Function, after: Function) {
   reached = reachable_blocks(before)
   for id, block in before.blocks {
     if not reached.has(u32(id)) { expect after.blocks[id] == block }
+  }
+}
+
+// It's apart from the other rules, since a ring that only forms at a link isn't kept.
+pub fn expect_loops_kept(before: Module, after: Module) {
+  for id, calls in analyze(before).looping_calls {
+    for call in calls {
+      (block, was_at) = site_of(call.result, before.functions[id])
+      (_, at) = site_of(call.result, after.functions[id])
+      left = after.functions[id].blocks[block].instructions[at + 1..]
+      if was_at == before.functions[id].blocks[block].instructions.size - 1 {
+        expect left.is_empty()
+      }
+
+      // Each update that's left is a release for a parameter that was declared borrowed.
+      parameters = before.functions[call.callee].parameters()
+      expect left.size <= parameters.count(parameter => parameter.convention is :borrowed)
+      for offset, update in left {
+        var sooner = copy after
+        sooner.functions[id].blocks[block].instructions[at..=at + 1 + offset].rotate_right(1)
+        expect update is :release(_) and not is_accepted(sooner)
+      }
+    }
+  }
+}
+
+fn site_of(result: Value, function: Function) -> (Size, Size) {
+  for id, block in function.blocks {
+    if block.instructions.find_where(it => it.result() == result) is some(at) { return (id, at) }
+  }
+
+  panic("the call is still there")
+}
+
+test "the rules hold for modules that loop by tail calls" (seed: u32) {
+  set_time_limit(120s)
+  var rng = random.new(seed)
+  for turn in 0..4 {
+    module = if turn == 0 {
+      odd_module(edit rng, has_tail_calls: true)
+    } else {
+      random_module(edit rng, has_tail_calls: true)
+    }
+
+    optimized = optimize(module).module
+    expect_rules(module, optimized)
+    expect_loops_kept(module, optimized)
+  }
+}
+
+// Puts an instruction before each `return` that doesn't follow a looping call.
+fn without_other_tail_calls(take module: Module, looping_calls: [List<Call>]) -> Module {
+  for id, edit function in module.functions {
+    for edit block in function.blocks {
+      if block.exit is not :return(_) { continue }
+      if looping_calls[id].any(call => block.instructions.any(it => it.result() == call.result)) {
+        continue
+      }
+
+      block.instructions.push(:constant(u32(function.value_names.size), 0))
+      function.value_names.push("unused")
+    }
+  }
+
+  module
+}
+
+test "a tail call that doesn't loop is optimized as any other call is" (seed: u32) {
+  set_time_limit(120s)
+  var rng = random.new(seed)
+  for _ in 0..5 {
+    module = random_module(edit rng, has_tail_calls: true)
+    looping_calls = analyze(module).looping_calls
+    expect optimize(without_other_tail_calls(module, looping_calls)).tallies
+      == optimize(module).tallies
   }
 }
 

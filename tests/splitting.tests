@@ -64,7 +64,7 @@ fn likely_name(edit rng: Rng) -> Text { "f{rng.below(3)}" + "_{rng.below(4)}".re
 test "modules that are optimized apart still link, and keep every rule" (seed: u32) {
   set_time_limit(120s)
   var rng = random.new(seed)
-  (whole, modules) = split(odd_module(edit rng), edit rng)
+  (whole, modules) = split(odd_module(edit rng, has_tail_calls: each(false, true)), edit rng)
   joined = link(modules)
   options = Options { size: 4, branch_seed: Int(seed), fuel: 300 }
   expect run(joined, options) == run(whole, options)
