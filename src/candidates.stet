@@ -53,8 +53,8 @@ pub inline fn first_changeable(signatures: Signatures, id: Size) -> Size {
   if signatures.functions[id].is_private { 0 } else { signatures.functions[id].count }
 }
 
-// A parameter that's given away is better owned, since its callers can then transfer it. And one
-// that a looping call passes something to has to be, unless that needs no release after the call.
+// A parameter that's given away is better owned, since its callers can then transfer it. It has to
+// be owned if borrowing it would leave a release after a looping call.
 pub data Demands {
   // The candidates that are stored, returned, or passed to a parameter that has to stay owned, and
   // those that a looping call would have to keep alive, whatever else is borrowed.
@@ -180,7 +180,7 @@ fn Collector.find_supports(edit self, id: Size, timeline: Timeline) {
   }
 }
 
-// Has the node be reached unless the support turns out to be the caller.
+// The node will be reached unless the support turns out to be the caller.
 fn Collector.depend_on(edit self, support: Support, node: Int) {
   match support {
     :caller => {}

@@ -177,7 +177,7 @@ fn end_looping_call<O: Observer>(
   for Argument { value, receiver } in arguments {
     if signatures.passing[receiver] == :owned { continue }
     if signatures.passing[receiver] == :newly_borrowed { due.push(value) }
-    if owners.keeper(value) is some(keeper) { _ = keepers.add(keeper) }
+    if owners.keeper(value) is some(keeper) and keeper != owners.caller { _ = keepers.add(keeper) }
   }
 
   for step in timeline.steps[details.time..] {
