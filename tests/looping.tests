@@ -203,6 +203,12 @@ test "one call that isn't a tail call breaks the ring" {
   )
 }
 
+test "a tail call from one loop into another doesn't loop" {
+  leaving = evolve.replace("done: return n", "done: u = new(n)  k = call drain(u)  return k")
+  expect print(optimize(parse(leaving + drain)).module)
+    == print(parse(leaving.replace("return k", "release u  return k") + borrowing_drain))
+}
+
 // Returns what's borrowed in a loop that does this step, and then releases its parameters.
 fn borrowed_with(step: Str) -> List<Size> {
   module = parse("""

@@ -18,6 +18,7 @@ pub fn looping_calls(module: Module, shapes: [Shape]) -> List<List<Call>> {
   })
 
   List.filled_by(shapes.size, id => {
+    // allow(slow-guard): The search visits each start anyway.
     tail_calls[id].filter(call => leads_to.reached([call.callee])[id])
   })
 }

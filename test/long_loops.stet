@@ -1,0 +1,60 @@
+// Optimizes long rings of looping calls within a limit on time, and prints how long each took. In
+// all of them, one new object has to keep every parameter owned. An argument sets their size.
+import refcount
+import /tests/exits { numbered }
+
+fn main() -> u8 {
+  n = Env.args().first()?.to_int() else 100_000
+  var passed = List<Bool>()
+  passed.push(measure("a loop that shifts its parameters along", shifting(n / 2)))
+  for relay in Relay.all {
+    functions = ring(n, relay)
+    passed.push(measure("a ring that {relay.title}", functions.join("\n")))
+    passed.push(measure("the same in reverse", functions.reversed().join("\n")))
+  }
+
+  if passed.has(false) { 1 } else { 0 }
+}
+
+const time_limit = 2s
+
+// The module has to come back as it's written.
+fn measure(title: Str, text: Str) -> Bool {
+  module = refcount.parse(text)
+  start = Clock.monotonic()
+  optimized = refcount.optimize(module)
+  elapsed = Clock.monotonic() - start
+  is_same = optimized.module == module
+  Console.print("{title}: {if is_same { "unchanged" } else { "changed" }}, in {elapsed.ms()} ms")
+  is_same and elapsed < time_limit
+}
+
+table Relay | title: Str                  | body: Str {
+  direct    | "passes its state on"       | "r = call NEXT(s)"
+  field     | "passes a field on"         | "t = get s.1  retain t  release s  r = call NEXT(t)"
+  block     | "passes it through a block" | "jump j(s)  j(t: owned): r = call NEXT(t)"
+}
+
+fn ring(relays: Int, relay: Relay) -> List<Text> {
+  evolve = """
+    fn evolve(s: owned) -> number \{
+      n = load s.0  release s  branch n, step, done
+      step: one = constant 1  m = subtract n, one  t = new(m)  r = call relay0(t)  return r
+      done: return n
+    }
+    """
+
+  [evolve] + List.filled_by(relays, i => {
+    next = if i == relays - 1 { "evolve" } else { "relay{i + 1}" }
+    "fn relay{i}(s: owned) -> number \{ {relay.body.replace("NEXT", next)}  return r }"
+  })
+}
+
+// That each parameter has to be owned follows from the one before.
+fn shifting(count: Int) -> Text {
+  """
+    fn shift({numbered(count, "p#: owned,")} last: owned) -> number \{
+      release last  t = new()  r = call shift(t{numbered(count, ", p#")})  return r
+    }
+    """
+}
