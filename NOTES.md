@@ -21,7 +21,7 @@
     the same answers, with no early free, no leak and no more updates run.
 11. The pass never changes an extern's declaration, or a module's interface.
 12. A looping call that had nothing between it and its `return` never gains an update there.
-13. Looping calls change nothing in how a module that has none is optimized.
+13. A module with no looping call is optimized just as if no call got special treatment.
 
 ## Other rules
 - The bytecode has no finalizers, weak references, threads or way to read a count, so a program can't

@@ -50,6 +50,23 @@ The demo optimizes demo/lists.rc, or a file that you name. On a list of 100 item
 
     stet build demo/main.stet -o tmp/demo && tmp/demo
 
+## Looping calls
+A *tail call* is a call, in a block that can be reached, whose result that same block returns, with nothing between but retains and releases. It's a *looping call* if it calls its own function, or one that leads back to that function by tail calls alone. Both are judged on the module as you gave it, so a ring that goes through an extern doesn't count.
+
+A looping call comes back with its `return` straight after it, so that your back end can make it a jump. What you released in between is released before the call, or transferred to it:
+
+    retain t                        release s
+    r = call evolve(t)              r = call evolve(t)
+    release t              ->       return r
+    release s
+    return r
+
+A parameter stays owned if borrowing it would leave a release after a looping call. It's then like any other owned one, for its callers and in the tally. That's decided for each parameter, so a loop that only walks a list still borrows it, while the new state that it makes on each turn stays owned. If the loop might store, it can only lend nil and its own borrowed parameters, and not their fields.
+
+There's one exception. If you declared a parameter `borrowed`, and a reference of the calling function's keeps its argument alive, that reference is still released after the call. Any sooner, and the argument could be freed. Declare the parameter `owned` to get the jump.
+
+Other calls, including tail calls that don't loop, get no special treatment, and may gain a release after them.
+
 ## Externs and linking
 An *extern* is a function that's declared with no body. To build one, give a `Function` an `extern` and no `blocks`.
 
@@ -146,7 +163,8 @@ The pass relies on three things that `check` can't see. Without them, it may rem
 | outline, lexer, names, parser, printer, spellings | Find where each function's text starts, and read and write the functions. |
 | signatures, flow, dominators, lowering | Check a function's form, and cut it down to a *timeline* of what matters to ownership. |
 | walk, holdings, owners, stores, checker | Follow a timeline, track what keeps each value alive, and refuse wrong counts. |
-| candidates, lenders, borrowing | Assume that every parameter can be borrowed, and take that back for those that are given away or outlive their loans. |
+| looping | Mark the looping calls, so that a walk puts their releases before them. |
+| candidates, lenders, borrowing | Assume that every parameter can be borrowed, and take that back for those that are given away, outlive their loans or would leave a release after a looping call. |
 | cutter, loops, stretches, pairing | Find where a reference is really needed, and write back only the updates for that. |
 | limit, fitting | Count those updates first, and give up savings until they're within the limit. |
 | verifier, ledger, loans, hints, route | Check each finished function again, straight from its bytecode. |
@@ -171,6 +189,8 @@ All the calls share a large module's functions among the cores, and give the sam
 About 390 MB of that is the `Module` itself, and freeing it takes another 0.12 s.
 
 On four cores, `check` and `interface` each take 0.09 s on that program. `link` takes 0.22 s, since it checks its result too. It joins 10,000 small modules in about 20 ms, and 300,000 in under a second.
+
+A ring of 100,000 functions that loop by tail calls is optimized in about 0.1 s.
 
 Some shapes of a single function still cost the square of their size:
 
@@ -218,11 +238,12 @@ That the result is well formed, and that no function has gained more updates tha
 - `check` refuses just the modules that are malformed or have wrong counts, and says where. It's compared with the verifier, and with a plain checker that follows every path, on randomly damaged modules.
 - No call that returns runs more updates than before. For each random module, and for the whole benchmark, the test covers all paths at once.
 - A function gives up savings only if it would pass the limit, and then only those that NOTES.md names.
+- A looping call has its `return` straight after it, but for the releases that a parameter declared `borrowed` needs. One that had nothing there gains nothing. A parameter stays owned for a looping call's sake only if it has to, and a tail call that doesn't loop is treated as any other call.
 - An extern's callers are optimized just as an export's are, and optimizing never changes an interface.
 - What `link` keeps, renames and refuses. It's compared with a plain version, on random programs that are cut into modules and damaged.
 - Modules that link still link once any of them are optimized apart, and then compute the same results, with no early free, no leak and no more updates.
 - Printed text reads back as the same program, whatever its values and blocks are called.
-- Time and memory stay within limits, for the large shapes in test/large.stet. So does the time to link test/many_modules.stet's 10,000 modules.
+- Time and memory stay within limits, for the large shapes in test/large.stet. So does the time to link test/many_modules.stet's 10,000 modules, and to optimize test/long_loops.stet's rings.
 - Programs compute the same results. That should follow from the claims, but the model has no arithmetic. So random modules are run before and after the pass, on an interpreter.
 - Which updates are removed, or that any are; that blocks which can't be reached are left alone; the tallies; and the text form.
 - Every module, tally, text and refusal is the same as the plain version's. The two are compared on random, reshaped, crowded and damaged input, and on the whole benchmark.
