@@ -257,3 +257,20 @@ test "a block's parameter whose loan fails can't lend to a looping call" {
     """)
     == [2]
 }
+
+test "a lender whose own loan fails is kept for what it lends to a borrowed parameter" {
+  text = """
+    export fn f(b: borrowed, n: number) -> number \{
+      branch n, l, m
+      l: t = new(n)  jump outer(t)
+      m: retain b  jump outer(b)
+      outer(o: owned): retain o  jump inner(o)
+      inner(i: owned): r = call f(i, n)  release i  release o  return r
+    }
+    """
+
+  _ = expect_rewrite(
+    text,
+    text.replace("retain o", "").replace("release i", "").replace("i: owned", "i: borrowed from o"),
+  )
+}

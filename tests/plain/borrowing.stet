@@ -8,7 +8,6 @@ import ./analysis { Analysis }
 import /src/bytecode { Convention, Function, FunctionId, Instruction, Module, Parameter, Value }
 import ./candidates { Candidate, Candidates }
 import ./lenders { proposed_loans, unprotected_values }
-import ./looping { with_releases_moved }
 import ./owners { Owners }
 import ./shape { Shape }
 import ./timeline { timeline_of }
@@ -168,7 +167,7 @@ fn failed_loans(
   if not has_loans { return [] }
 
   draft = rebalanced(module, analysis, candidates, id)
-  values = unprotected_values(with_releases_moved(timeline_of(module, analysis, id, draft)))
+  values = unprotected_values(timeline_of(module, analysis, id, draft))
   values.filter_map(value => candidates.find(id, value).map(number => Int(number)))
 }
 

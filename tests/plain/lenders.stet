@@ -64,8 +64,12 @@ fn derivations(function: Function, shape: Shape) -> Graph {
 pub fn unprotected_values(timeline: Timeline) -> List<Value> {
   var owners = Owners.new(timeline), found = List<Value>()
   var is_found = List.filled(Int(timeline.caller) + 1, false)
+  var is_after_looping_call = false
   for step in timeline.steps {
+    if step.event is :enter(_) { is_after_looping_call = false }
+    if step.event is :in_looping_call(_) { is_after_looping_call = true }
     culprit: Value? = match step.event {
+      :retain(_) if is_after_looping_call => none  // It's going to be canceled.
       :read(value) | :retain(value) => owners.keeper(value) else value
       :pass(argument, parameter, lender) if not owners.is_lent_by(argument, lender) => parameter
       else => none
