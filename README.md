@@ -208,17 +208,17 @@ Some shapes of a single function still cost the square of their size:
 And the verifier keeps what's held in a sorted list, so a function that holds 100,000 objects at once can take 0.5 s.
 
 ## What's proved, checked and tested
-The claims on `optimize`, `interface` and `link`, in refcount.stet, are about every call that returns a module.
+The claims on `optimize`, `interface` and `link`, in refcount.stet, are about every call that returns a module. That a call does return one, and doesn't refuse or panic, is only tested.
 
 **Proved:**
 - An exported function keeps its position, its name, its kind of result, its parameters and their conventions.
 - The pass leaves an extern just as it was, in the same position.
 - The pass changes nothing but ownership. No function or block is lost or moved, and each block keeps all its other instructions, in order. A parameter can only go from owned to borrowed. An exit stays as it was, except that a side of a branch may go through a new block, which has only releases and jumps to the old target.
-- An interface has one extern for each export, in order, with its name, its conventions and its kind of result. The marks and the parameters' names are only tested.
+- An interface has one extern for each export, in order, with its name, its conventions and its kind of result. Whether it's marked `no_store`, and its parameters' names, are only tested.
 
-**Checked on every call, by a verifier that's proved right:** no run of `optimize`'s result uses a freed object, and none that returns leaks one. `optimize` panics if the verifier refuses any function. The proof is that whatever it accepts is safe on a model machine with real counts, for every heap, path and depth of calls. After a call, each object's count is exactly the host's references, those that externs keep, the result, and the fields of live objects. The verifier trusts nothing that the pass or `check` works out, so a bug in those can cause a panic, but not an unsafe result.
+**Checked on every call, by a verifier that's proved right:** no run of `optimize`'s result uses a freed object, and none that returns leaks one, so long as your compiler, your host and your externs keep the rules below. `optimize` panics if the verifier refuses any function. The proof is that whatever the verifier accepts is safe on a model machine with real counts, for every heap, path and depth of calls. After a call, each object's count is exactly the host's references, those that externs keep, the result, and the fields of live objects. The verifier trusts nothing that the pass or `check` works out, so a bug in those can cause a panic, but not an unsafe result.
 
-That proof goes on past each call to an extern that returns having kept its declaration. It may have done anything else to the heap, so long as:
+The proof assumes that each extern keeps its declaration. An extern may do anything to the heap, so long as these hold when it returns:
 - It took one reference from its caller for each owned argument, and gave one to an object result. Each other change to a count goes with a field, or with a reference that the externs keep. So it never drops a reference of its callers', or one that the host holds for a borrowed argument.
 - It returned a number, if that's its result.
 - If it's marked `no_store`, no store happened to an object that existed before the call.
@@ -230,8 +230,9 @@ The proof stops here:
 - Leaks are counted when a call returns, so the claim doesn't cover one that never does. That `check` refuses a loop which leaks on each turn is only tested.
 - Fields have no declared types. The proof says nothing past a `set` of a number over an object. Nothing checks that a field exists, that it holds the kind that's read or written, or that its object isn't nil. That's up to your compiler.
 - A cycle's objects own each other, so they don't count as leaked.
+- It covers one module at a time. A wrong `no_store` can make a caller use a freed object, and it's only tested that `link` refuses an extern which doesn't match its export. `link` doesn't run the verifier, so the proof covers a joined module only once that's optimized.
 
-That the result is well formed, and that no function has gained more updates than its size, are also checked on every call. So is that whatever `link` returns passes `check`. But `check` itself, and the code that checks the form and counts the size, are only tested. `link` doesn't run the verifier, so the proof covers a joined module only once that's optimized.
+That the result is well formed, and that no function has gained more updates than its size, are also checked on every call. So is that whatever `link` returns passes `check`. But `check` itself, and the code that checks the form and counts the size, are only tested.
 
 **Only tested:**
 - `optimize` ends without a panic on each module that `check` accepts, and refuses the others as `check` does.
