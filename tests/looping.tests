@@ -1,5 +1,5 @@
 // Looping calls, which have to come back with their `return` straight after them.
-import refcount { Invalid, Tally, optimize, parse, print }
+import refcount { Invalid, Tally, link, optimize, parse, print }
 import ./machine { Options, run }
 import ./plain/optimizer as plain_optimizer
 import ./rules { expect_loops_kept, expect_rules }
@@ -272,5 +272,56 @@ test "a lender whose own loan fails is kept for what it lends to a borrowed para
   _ = expect_rewrite(
     text,
     text.replace("retain o", "").replace("release i", "").replace("i: owned", "i: borrowed from o"),
+  )
+}
+
+const pong = "extern fn pong(s: owned) -> number"
+const ping = """
+  export fn ping(s: owned) -> number \{ r = call step(s)  return r }
+  fn step(s: owned) -> number \{ n = load s.0  release s  t = new(n)  r = call pong(t)  return r }
+  {pong}
+  """
+
+test "a loop through two modules keeps its jumps when they're optimized apart" {
+  other = """
+    extern fn ping(s: owned) -> number
+    export fn pong(s: owned) -> number \{ r = call ping(s)  return r }
+    """
+
+  text = ping.replace(pong, "{pong} {each("", "no_store")}")
+  expect_no_change(text)
+  modules = [parse(text), parse(other)]
+  expect link(modules.map(module => optimize(module).module)) == link(modules)
+}
+
+test "an extern closes no ring unless it's tail-called, and an export leads to that call" {
+  borrowing_step = ping.replace("step(s: owned)", "step(s: borrowed)").replace("release s", "")
+
+  (ending, doubled) = ("pong(t)  return r", "pong(t)  sum = add r, r  return sum")
+  _ = expect_rewrite(
+    ping.replace(ending, doubled),
+    borrowing_step.replace(ending, doubled).replace("call step(s)", "call step(s)  release s"),
+  )
+
+  _ = expect_rewrite(
+    ping.replace("export", ""),
+    borrowing_step.replace("export fn ping(s: owned)", "fn ping(s: borrowed)"),
+  )
+}
+
+fn hand(extern: Str, body: Str) -> Text {
+  "export fn hand(x: owned, y: owned) -> number \{ {body}  return r }  {extern}"
+}
+
+test "releases move before an export's tail call to an extern, unless the extern borrows them" {
+  _ = expect_rewrite(
+    hand(pong, "r = call pong(x)  release y"),
+    hand(pong, "release y  r = call pong(x)"),
+  )
+
+  borrows = pong.replace("owned", "borrowed")
+  _ = expect_rewrite(
+    hand(borrows, "r = call pong(x)  release y  release x"),
+    hand(borrows, "release y  r = call pong(x)  release x"),
   )
 }

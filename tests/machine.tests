@@ -84,7 +84,10 @@ fn Machine.call_as_host(edit self, module: Module, size: Size) -> Word {
 fn Machine.call_extern(edit self, module: Module, extern: Extern, arguments: [Word]) {
   for word in @kept_by_externs.take() { @release(word) }
   if not extern.no_store {
-    for word in arguments { @write(word, 1, :nil) }
+    for word in arguments {
+      if word is :object(address) and @heap[address].fields.size > 1 { @write(word, 1, :nil) }
+    }
+
     if not replace(edit @is_in_callback, true) {
       @release(@call_as_host(module, 1))
       @is_in_callback = false
