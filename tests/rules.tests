@@ -15,6 +15,7 @@ import ./reshaping { odd_module }
 pub fn expect_rules(before: Module, after: Module) {
   expect follows_the_rules(after) and is_accepted(after)
   expect function_that_gains(before, after) == none
+  expect_jumps_kept(before, after)
   for id, function in before.functions {
     expect_same_interface(function, after.functions[id])
     expect_same_dead_blocks(function, after.functions[id])
@@ -43,16 +44,26 @@ fn expect_same_dead_blocks(before: Function, after: Function) {
   }
 }
 
-// It's apart from the other rules, since a ring that only forms at a link isn't kept.
+// A looping call that had nothing between it and its `return` still has nothing there.
+fn expect_jumps_kept(before: Module, after: Module) {
+  for id, calls in analyze(before).looping_calls {
+    for call in calls {
+      if ends_a_block(call, before.functions[id]) { expect ends_a_block(call, after.functions[id]) }
+    }
+  }
+}
+
+fn ends_a_block(call: Call, function: Function) -> Bool {
+  (block, at) = site_of(call.result, function)
+  at == function.blocks[block].instructions.size - 1
+}
+
+// It's apart from the other rules, since it needs every function to have been optimized.
 pub fn expect_loops_kept(before: Module, after: Module) {
   for id, calls in analyze(before).looping_calls {
     for call in calls {
-      (block, was_at) = site_of(call.result, before.functions[id])
-      (_, at) = site_of(call.result, after.functions[id])
+      (block, at) = site_of(call.result, after.functions[id])
       left = after.functions[id].blocks[block].instructions[at + 1..]
-      if was_at == before.functions[id].blocks[block].instructions.size - 1 {
-        expect left.is_empty()
-      }
 
       // Each update that's left is a release for a parameter that was declared borrowed.
       parameters = before.functions[call.callee].parameters()

@@ -4,6 +4,7 @@ import refcount { LinkError, Module, interface, link, optimize, parse, print }
 import ./machine { Options, run }
 import ./mutation { ids_with_bodies, mutated }
 import ./plain/linker as plain_linker
+import ./plain/optimizer as plain_optimizer
 import ./plain_checker { is_accepted }
 import ./reshaping { odd_module }
 import ./rules { expect_rules }
@@ -71,6 +72,39 @@ test "modules that are optimized apart still link, and keep every rule" (seed: u
 
   apart = modules.map(module => if rng.chance(0.7) { optimize(module).module } else { module })
   expect_rules(joined, link(apart))
+}
+
+// Ways for a function to use up s, and be left with t.
+const relays: List<Text> = [
+  "n = load s.0  release s  z = nil  t = new(n, z, z)",
+  "n = load s.0  z = nil  t = new(n, z, s)",
+  "t = get s.2  retain t  release s",
+  "z = nil  set s.1, z  t = get s.2  retain t  release s",
+  "t = get s.2  retain t  z = nil  set s.1, z  release s",
+  "jump on(s)  on(t: owned):",
+  "release s  t = nil",
+]
+
+// Each function tail-calls the next, and the last calls the first.
+fn random_ring(edit rng: Rng) -> Module {
+  size = 1 + rng.below(7)
+  functions = List.filled_by(size, id => {
+    body = "{relays[rng.below(relays.size)]}  r = call f{(id + 1) % size}(t)  return r"
+    "fn f{id}(s: owned) -> number \{ {body} }"
+  })
+
+  parse("export {functions.join("\n")}")
+}
+
+test "a ring of tail calls keeps its jumps, however it's cut into modules" (seed: u32) {
+  set_time_limit(120s)
+  var rng = random.new(seed)
+  for _ in 0..5 {
+    modules = split(random_ring(edit rng), edit rng).1
+    apart = modules.map(module => optimize(module).module)
+    expect_rules(link(modules), link(apart))
+    expect apart == modules.map(module => plain_optimizer.optimize(module).0)
+  }
 }
 
 fn damage(edit modules: List<Module>, edit rng: Rng) {
