@@ -1,10 +1,7 @@
 # Notes
 
 ## Open questions about the spec
-- **May a looping call keep a release after it, if its parameter is declared `borrowed`?** The ticket
-  wants each `return` straight after its call. But if the function itself keeps that argument alive, an
-  earlier release would break rule 1, and making the parameter owned could break rules 3 and 5. So that
-  release stays after the call, and the others move. Declare the parameter `owned` to get the jump.
+None.
 
 ## Rules that must always hold
 1. No object is released for the last time while it can still be used.
@@ -22,6 +19,8 @@
 11. The pass never changes an extern's declaration, or a module's interface.
 12. A looping call that had nothing between it and its `return` never gains an update there.
 13. A module with no looping call is optimized just as if no call got special treatment.
+14. A call that loops once my modules are joined, and had nothing between it and its `return`, gains no
+    update there when I optimize them apart.
 
 ## Other rules
 - The bytecode has no finalizers, weak references, threads or way to read a count, so a program can't

@@ -51,7 +51,7 @@ The demo optimizes demo/lists.rc, or a file that you name. On a list of 100 item
     stet build demo/main.stet -o tmp/demo && tmp/demo
 
 ## Looping calls
-A *tail call* is a call, in a block that can be reached, whose result that same block returns, with nothing between but retains and releases. It's a *looping call* if it calls its own function, or one that leads back to that function by tail calls alone. Both are judged on the module as you gave it, so a ring that goes through an extern doesn't count.
+A *tail call* is a call, in a block that can be reached, whose result that same block returns, with nothing between but retains and releases. It's a *looping call* if it calls its own function, or one that leads back to that function by tail calls alone. Both are judged on the module as you gave it. One module can't tell what an extern does, so each extern, whatever its mark, counts as tail-calling each export of the module. A loop through several modules then keeps its jumps when they're optimized apart.
 
 A looping call comes back with its `return` straight after it, so that your back end can make it a jump. What you released in between is released before the call, or transferred to it:
 
@@ -61,7 +61,7 @@ A looping call comes back with its `return` straight after it, so that your back
     release s
     return r
 
-A parameter stays owned if borrowing it would leave a release after a looping call. It's then like any other owned one, for its callers and in the tally. That's decided for each parameter, so a loop that only walks a list still borrows it, while the new state that it makes on each turn stays owned. If the loop might store, it can only lend nil and its own borrowed parameters, and not their fields.
+A parameter stays owned if borrowing it would leave a release after a looping call. It's then like any other owned one, for its callers and in the tally. That's decided for each parameter, so a loop that only walks a list still borrows it, while the new state that it makes on each turn stays owned. A looping call can lend nil and its function's borrowed parameters. It can lend their fields too, unless a store might run between the `get` and the call's end.
 
 There's one exception. If you declared a parameter `borrowed`, and a reference of the calling function's keeps its argument alive, that reference is still released after the call. Any sooner, and the argument could be freed. Declare the parameter `owned` to get the jump.
 
@@ -240,9 +240,9 @@ That the result is well formed, and that no function has gained more updates tha
 - No call that returns runs more updates than before. For each random module, and for the whole benchmark, the test covers all paths at once.
 - A function gives up savings only if it would pass the limit, and then only those that NOTES.md names.
 - A looping call has its `return` straight after it, but for the releases that a parameter declared `borrowed` needs. One that had nothing there gains nothing. A parameter stays owned for a looping call's sake only if it has to, and a tail call that doesn't loop is treated as any other call.
-- An extern's callers are optimized just as an export's are, and optimizing never changes an interface.
+- But for looping calls, an extern's callers are optimized just as an export's are, and optimizing never changes an interface.
 - What `link` keeps, renames and refuses. It's compared with a plain version, on random programs that are cut into modules and damaged.
-- Modules that link still link once any of them are optimized apart, and then compute the same results, with no early free, no leak and no more updates.
+- Modules that link still link once any of them are optimized apart, and then compute the same results, with no early free, no leak and no more updates. A call that loops once they're joined, and had nothing before its `return`, gains nothing there.
 - Printed text reads back as the same program, whatever its values and blocks are called.
 - Time and memory stay within limits, for the large shapes in test/large.stet. So does the time to link test/many_modules.stet's 10,000 modules, and to optimize test/long_loops.stet's rings.
 - Programs compute the same results. That should follow from the claims, but the model has no arithmetic. So random modules are run before and after the pass, on an interpreter.

@@ -17,6 +17,8 @@ pub data Analysis {
   // There's a timeline and a node for each function.
   timelines: List<Timeline>,
   callees: Graph,
+  // One more node stands for all that's outside the module. Each extern tail-calls it, and it
+  // tail-calls each export.
   tail_callees: Graph,
   // The bounds of the runs of functions that a core takes at a time.
   batches: List<Int>,
@@ -50,6 +52,11 @@ pub fn analyze(
     parts.push(batch.timelines)
   }
 
+  for id, function in module.functions {
+    if function.is_exported { tail_callees.add(id) }
+  }
+
+  tail_callees.end_node()
   signatures.may_store = callees.ancestors(has_store)
   parts.parallel_each((batch, edit part) => {
     var owners = Owners.new()
@@ -93,6 +100,7 @@ fn lower_batch(
       if call.is_tail { batch.tail_callees.add(call.callee) }
     }
 
+    if module.functions[id].is_extern() { batch.tail_callees.add(module.functions.size) }
     batch.callees.end_node()
     batch.tail_callees.end_node()
   }

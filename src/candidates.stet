@@ -3,9 +3,10 @@ import graph { Graph }
 import parallel
 import ./analysis { Analysis }
 import ./bytecode { FunctionId }
+import ./owners { after_every_store }
 import ./prefetch { prefetch_timeline }
 import ./signatures { ParameterId, Signatures }
-import ./timeline { Argument, Input, Span, Timeline }
+import ./timeline { Argument, Input, Span, Time, Timeline }
 
 // Every input in the module has a number, whether or not it's a candidate.
 pub type Candidate = u32
@@ -96,6 +97,11 @@ data Gift { input: u32, receiver: Candidate }
 // function's, or whatever does so for a candidate.
 type Support = caller | function | like(Candidate)
 
+// A store that's later than `since` ends the support.
+data Loan { support: Support, since: Time = after_every_store }
+
+fn Loan.passed_on(self, now: Time) -> Loan { Loan { ..self, since: min(@since, now) } }
+
 type Collector {
   candidates: read Candidates,
   signatures: read Signatures,
@@ -107,7 +113,7 @@ type Collector {
   // For each input that the block gives away, its gifts less its retains, or none if it's released.
   unpaid: List<Int?> = [],
   // There's one for each value, and one for the caller.
-  supports: List<Support> = [],
+  loans: List<Loan> = [],
 }
 
 fn Collector.add_function(edit self, id: Size, timeline: Timeline) {
@@ -144,38 +150,48 @@ fn Collector.add_function(edit self, id: Size, timeline: Timeline) {
 
 // A looping call can only lend what the function's caller keeps alive.
 fn Collector.add_looping_calls(edit self, id: Size, timeline: Timeline) {
-  @find_supports(id, timeline)
-  for call in timeline.calls {
-    if not call.is_looping { continue }
-    for Argument { value, receiver } in timeline.arguments[call.start..call.end] {
-      if @signatures.passing[receiver] == :owned and @candidates.find(receiver) is some(number) {
-        @depend_on(@supports[value], number)
+  @loans.clear()
+  @loans.grow_to(timeline.caller, Loan { support: :function })
+  @loans.push(Loan { support: :caller })
+  for place in 0..u32(timeline.spans.size) {
+    @lend_inputs(id, timeline, place)
+    var last_store = timeline.spans[place].last_store_before
+    for index in timeline.step_start(place)..timeline.spans[place].step_end {
+      match timeline.steps[index] {
+        :nil(value) => @loans[value] = Loan { support: :caller }
+        :lend(value, lender) => @loans[value] = @loans[lender].passed_on(index + 1)
+        :call(number, _) => {
+          call = timeline.calls[number]
+          if call.may_store { last_store = call.time }
+          if call.is_looping {
+            @add_looping_call(timeline.arguments[call.start..call.end], last_store)
+          }
+        }
+        else => {}
       }
     }
   }
 }
 
-fn Collector.find_supports(edit self, id: Size, timeline: Timeline) {
-  @supports.clear()
-  @supports.grow_to(timeline.caller, :function)
-  @supports.push(:caller)
-  for place in 0..u32(timeline.spans.size) {
-    for Input { value, passing, lender } in timeline.inputs_at(place) {
-      if passing == :borrowed {
-        @supports[value] = @supports[lender]
-      } else if @inputs[value] != no_candidate {
-        number = @candidates.firsts[id] + @inputs[value]
-        @supports[value] = :like(number)
-        @edges.push((number, @candidates.shadow(number)))
-        @depend_on(@supports[lender], @candidates.shadow(number))
-      }
+fn Collector.lend_inputs(edit self, id: Size, timeline: Timeline, place: u32) {
+  now = if place == 0 { after_every_store } else { timeline.step_start(place) }
+  for Input { value, passing, lender } in timeline.inputs_at(place) {
+    if passing == :borrowed {
+      @loans[value] = @loans[lender].passed_on(now)
+    } else if @inputs[value] != no_candidate {
+      number = @candidates.firsts[id] + @inputs[value]
+      @loans[value] = Loan { ..@loans[lender].passed_on(now), support: :like(number) }
+      @edges.push((number, @candidates.shadow(number)))
+      @depend_on(@loans[lender].support, @candidates.shadow(number))
     }
+  }
+}
 
-    // A looping call might store just if its function might. That ends all loans but the caller's.
-    if @signatures.may_store[id] { return }
-    for step in timeline.steps_at(place) {
-      if step is :nil(value) { @supports[value] = :caller }
-      if step is :lend(value, lender) { @supports[value] = @supports[lender] }
+fn Collector.add_looping_call(edit self, arguments: [Argument], last_store: Time) {
+  for Argument { value, receiver } in arguments {
+    if @signatures.passing[receiver] == :owned and @candidates.find(receiver) is some(number) {
+      Loan { support, since } = @loans[value]
+      @depend_on(if last_store <= since { support } else { :function }, number)
     }
   }
 }

@@ -1,5 +1,7 @@
 // Finds the *looping calls*: the tail calls whose callees lead back to their callers by tail calls
 // alone. A back end turns one into a jump, but only if nothing comes between it and its `return`.
+//
+// One module can't tell what an extern does, so each counts as tail-calling each export.
 import ./analysis { Analysis }
 import ./timeline { Timeline }
 

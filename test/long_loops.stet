@@ -7,6 +7,7 @@ fn main() -> u8 {
   n = Env.args().first()?.to_int() else 100_000
   var passed = List<Bool>()
   passed.push(measure("a loop that shifts its parameters along", shifting(n / 2)))
+  passed.push(measure("exports that each tail-call an extern", through_externs(n / 3)))
   for relay in Relay.all {
     functions = ring(n, relay)
     passed.push(measure("a ring that {relay.title}", functions.join("\n")))
@@ -57,4 +58,13 @@ fn shifting(count: Int) -> Text {
       release last  t = new()  r = call shift(t{numbered(count, ", p#")})  return r
     }
     """
+}
+
+// Each extern counts as tail-calling each export, which mustn't take an edge for each pair.
+fn through_externs(count: Int) -> Text {
+  numbered(count, """
+    extern fn pong#(s: owned) -> number
+    export fn ping#(s: owned) -> number \{ r = call step#(s)  return r }
+    fn step#(s: owned) -> number \{ release s  t = new()  r = call pong#(t)  return r }
+    """)
 }

@@ -3,7 +3,9 @@ import random
 import refcount {
   Extern, Function, Invalid, Module, Parameter, Updates, check, optimize, parse, print,
 }
+import ./plain/looping { Call }
 import ./reshaping { odd_module }
+import ./rules { without_other_tail_calls }
 
 fn built_module(no_store: Bool = false) -> Module {
   var module = parse("{weigh} {peek}")
@@ -103,10 +105,11 @@ fn with_faked_bodies(module: Module) -> Text {
   print(parse(lines.join("\n")))
 }
 
-test "an extern's callers are optimized just as an export's are" (seed: u32) {
+test "but for tail calls, an extern's callers are optimized just as an export's are" (seed: u32) {
   set_time_limit(120s)
   var rng = random.new(seed)
-  module = parse(print(odd_module(edit rng)))
+  odd = odd_module(edit rng)
+  module = parse(print(without_other_tail_calls(odd, odd.functions.map(_ => List<Call>()))))
   (real, faked) = (optimize(module), optimize(parse(with_faked_bodies(module))))
   expect with_faked_bodies(real.module) == print(faked.module)
   expect real.tallies == faked.tallies

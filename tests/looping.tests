@@ -1,18 +1,7 @@
 // Looping calls, which have to come back with their `return` straight after them.
-import refcount { Invalid, Tally, link, optimize, parse, print }
+import refcount { Invalid, link, optimize, parse, print }
 import ./machine { Options, run }
-import ./plain/optimizer as plain_optimizer
-import ./rules { expect_loops_kept, expect_rules }
-
-fn expect_rewrite(before: Str, after: Str) -> List<Tally> {
-  module = parse(before)
-  optimized = optimize(module)
-  expect print(optimized.module) == print(parse(after))
-  expect (optimized.module, optimized.tallies) == plain_optimizer.optimize(module)
-  expect_rules(module, optimized.module)
-  expect_loops_kept(module, optimized.module)
-  optimized.tallies
-}
+import ./rules { checked_optimize, expect_no_change, expect_rewrite }
 
 // An export that either does the step, or releases s and stops.
 fn turn(step: Str) -> Text {
@@ -83,14 +72,12 @@ test "a call that doesn't loop keeps its releases after it" {
     "r = call turn(t, b)  release s  return n",
     "r = call turn(t, b)  k = constant 0  release s  return r",
     "r = call turn(t, b)  release s  jump out  out: return r",
-    "r = call outside(t, b)  release s  return r",
     "r = call doubled(t, b)  release s  return r",
     "r = call never_back(t, b)  release s  return r",
     "r = call own_loop(t, b)  release s  return r",
   )
 
   text = turn("z = nil  t = new(n, z)  {ending}") + """
-    extern fn outside(s: owned, b: borrowed) -> number
     export fn doubled(s: owned, b: borrowed) -> number \{
       r = call turn(s, b)  sum = add r, r  return sum
     }
@@ -112,8 +99,6 @@ test "wrong counts after a looping call are still refused" {
     ..,
   }
 }
-
-fn expect_no_change(text: Str) { _ = expect_rewrite(text, text) }
 
 const evolve = """
   fn evolve(s: owned) -> number \{
@@ -219,11 +204,7 @@ fn borrowed_with(step: Str) -> List<Size> {
     }
     """)
 
-  optimized = optimize(module)
-  expect (optimized.module, optimized.tallies) == plain_optimizer.optimize(module)
-  expect_rules(module, optimized.module)
-  expect_loops_kept(module, optimized.module)
-  optimized.tallies[0].borrowed
+  checked_optimize(module).tallies[0].borrowed
 }
 
 // What's passed on, or read from a field.
@@ -324,4 +305,17 @@ test "releases move before an export's tail call to an extern, unless the extern
     hand(borrows, "r = call pong(x)  release y  release x"),
     hand(borrows, "release y  r = call pong(x)  release x"),
   )
+}
+
+// Only an extern's mark lets one function of a ring store while the next doesn't.
+test "a looping call that doesn't store can lend a field that's read after the last store" {
+  (store, field) = ("z = nil  set b.1, z  jump on  on:", "y = get b.2  retain y")
+  (body, borrowed) = each(("{store}  {field}", 1), ("{field}  {store}", 0))
+  module = parse("""
+    export fn ping(b: borrowed) -> number \{ {body}  r = call step(y)  return r }
+    fn step(s: owned) -> number \{ n = load s.0  release s  r = call pong(n)  return r }
+    extern fn pong(n: number) -> number no_store
+    """)
+
+  expect checked_optimize(module).tallies[1].borrowed.size == borrowed
 }

@@ -1,6 +1,6 @@
 // Tries the rules of NOTES.md on random modules, by running them before and after the pass.
 import random
-import refcount { Function, Module, Value, optimize, parse }
+import refcount { Function, Module, Optimized, Tally, Value, optimize, parse, print }
 import /src/limit { extent_of }
 import ./crowding { crowded_module }
 import ./gains { function_that_gains, reachable_blocks }
@@ -9,8 +9,26 @@ import ./machine { Options, run }
 import ./mutation { mutated }
 import ./plain/analysis { analyze }
 import ./plain/looping { Call }
+import ./plain/optimizer as plain_optimizer
 import ./plain_checker { follows_the_rules, is_accepted }
 import ./reshaping { odd_module }
+
+// Holds the result to every rule, and compares it with the plain version's.
+pub fn checked_optimize(module: Module) -> Optimized {
+  optimized = optimize(module)
+  expect (optimized.module, optimized.tallies) == plain_optimizer.optimize(module)
+  expect_rules(module, optimized.module)
+  expect_loops_kept(module, optimized.module)
+  optimized
+}
+
+pub fn expect_rewrite(before: Str, after: Str) -> List<Tally> {
+  optimized = checked_optimize(parse(before))
+  expect print(optimized.module) == print(parse(after))
+  optimized.tallies
+}
+
+pub fn expect_no_change(text: Str) { _ = expect_rewrite(text, text) }
 
 pub fn expect_rules(before: Module, after: Module) {
   expect follows_the_rules(after) and is_accepted(after)
@@ -59,7 +77,7 @@ fn ends_a_block(call: Call, function: Function) -> Bool {
 }
 
 // It's apart from the other rules, since it needs every function to have been optimized.
-pub fn expect_loops_kept(before: Module, after: Module) {
+fn expect_loops_kept(before: Module, after: Module) {
   for id, calls in analyze(before).looping_calls {
     for call in calls {
       (block, at) = site_of(call.result, after.functions[id])
@@ -102,7 +120,7 @@ test "the rules hold for modules that loop by tail calls" (seed: u32) {
 }
 
 // Puts an instruction before each `return` that doesn't follow a looping call.
-fn without_other_tail_calls(take module: Module, looping_calls: [List<Call>]) -> Module {
+pub fn without_other_tail_calls(take module: Module, looping_calls: [List<Call>]) -> Module {
   for id, edit function in module.functions {
     for edit block in function.blocks {
       if block.exit is not :return(_) { continue }

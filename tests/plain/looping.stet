@@ -13,8 +13,12 @@ pub fn looping_calls(module: Module, shapes: [Shape]) -> List<List<Call>> {
     shapes[id].order.filter_map(block => tail_call(module.functions[id].blocks[block]))
   })
 
-  leads_to = Graph.of(tail_calls, (edit edges, calls) => {
-    for call in calls { edges.add(call.callee) }
+  leads_to = Graph.filled_by(shapes.size, (edit edges, id) => {
+    for call in tail_calls[id] { edges.add(call.callee) }
+    if not module.functions[id].is_extern() { return }
+    for other, function in module.functions {
+      if function.is_exported { edges.add(other) }
+    }
   })
 
   List.filled_by(shapes.size, id => {
