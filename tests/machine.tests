@@ -17,7 +17,13 @@ pub data Options {
   fuel: Size = 100_000,
 }
 
-pub data Run { behavior: Behavior, updates: Size, most_alive: Size }
+pub data Run {
+  behavior: Behavior,
+  updates: Size,
+  most_alive: Size,
+  // If it came to an endless loop of jumps, the number of objects that were still alive.
+  never_freed: Size? = none,
+}
 
 // All that the pass has to leave alone.
 pub data Behavior {
@@ -31,7 +37,7 @@ pub data Behavior {
 
 pub type Word = number(Int) | nil | object(Size)
 data Object { count: Size, fields: List<Word> }
-data OutOfFuel {}
+data OutOfFuel { is_endless: Bool = false }
 
 type Machine {
   fuel: Size,
@@ -54,9 +60,10 @@ pub fn run(module: Module, options: Options = Options {}) -> Run {
     coin: options.branch_seed.map(seed => random.new(seed)),
   }
 
-  returned = machine.call_as_host(module, options.size) catch OutOfFuel(_) {
+  returned = machine.call_as_host(module, options.size) catch OutOfFuel(stop) {
     behavior = Behavior { results: machine.results, returned: none, survivors: [] }
-    return Run { behavior, updates: machine.updates, most_alive: machine.most_alive }
+    never_freed: Size? = if stop.is_endless { machine.alive } else { none }
+    return Run { behavior, updates: machine.updates, most_alive: machine.most_alive, never_freed }
   }
 
   machine.release(returned)
@@ -168,7 +175,7 @@ fn Machine.call(edit self, module: Module, function: Function, take arguments: L
       :jump(target, passed) => {
         // The pass adds jumps, so they cost no fuel. After this many, the loop has no way out.
         @idle_jumps += 1
-        if @idle_jumps > function.blocks.size { fail OutOfFuel {} }
+        if @idle_jumps > function.blocks.size { fail OutOfFuel { is_endless: true } }
         incoming = passed.map(value => values[value])
         at = target
       }
