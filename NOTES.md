@@ -37,6 +37,8 @@ None.
   parameter that stays owned.
 - It also stays owned if borrowing it would leave a release after a looping call, even one that has to
   keep a release for another parameter's sake.
+- A function that can't reach a `return` keeps its own parameters owned, but its blocks' can still be
+  borrowed.
 - A loop's cursor that's given away stays owned if borrowing it could add an update to some run.
 - A store to any field ends the loans from all fields.
 - A parameter that's declared borrowed never becomes owned.

@@ -67,6 +67,11 @@ There's one exception. If you declared a parameter `borrowed`, and a reference o
 
 Other calls, including tail calls that don't loop, get no special treatment, and may gain a release after them.
 
+## How long an argument is held
+When a parameter becomes borrowed, its caller releases the argument after the call. So if no block of a function that can be reached ends in `return`, its owned parameters stay owned, for its callers and in the tally. A server that releases its start-up data, and then loops forever, still frees it.
+
+An argument may still be held for the whole of any other call, however long that runs. That includes a function whose `return` is never taken, or only comes after a call that never ends.
+
 ## Externs and linking
 An *extern* is a function that's declared with no body. To build one, give a `Function` an `extern` and no `blocks`.
 
@@ -240,6 +245,7 @@ That the result is well formed, and that no function has gained more updates tha
 - No call that returns runs more updates than before. For each random module, and for the whole benchmark, the test covers all paths at once.
 - A function gives up savings only if it would pass the limit, and then only those that NOTES.md names.
 - A looping call has its `return` straight after it, but for the releases that a parameter declared `borrowed` needs. One that had nothing there gains nothing. A parameter stays owned for a looping call's sake only if it has to, and a tail call that doesn't loop is treated as any other call.
+- A function that can't reach a `return` keeps its parameters owned, and frees as much as it did before.
 - But for looping calls, an extern's callers are optimized just as an export's are, and optimizing never changes an interface.
 - What `link` keeps, renames and refuses. It's compared with a plain version, on random programs that are cut into modules and damaged.
 - Modules that link still link once any of them are optimized apart, and then compute the same results, with no early free, no leak and no more updates. A call that loops once they're joined, and had nothing before its `return`, gains nothing there.

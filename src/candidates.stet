@@ -55,10 +55,9 @@ pub inline fn first_changeable(signatures: Signatures, id: Size) -> Size {
 }
 
 // A parameter that's given away is better owned, since its callers can then transfer it. It has to
-// be owned if borrowing it would leave a release after a looping call.
+// be owned if borrowing it would leave a release after a looping call, or one that can't return.
 pub data Demands {
-  // The candidates that are stored, returned, or passed to a parameter that has to stay owned, and
-  // those that a looping call would have to keep alive, whatever else is borrowed.
+  // The candidates that stay owned whatever else is borrowed.
   starts: List<Int>,
   // An edge from each candidate to those that are passed to it, and stay owned if it does. Paths
   // through its shadow lead to those that a looping call would then have to keep alive.
@@ -126,6 +125,12 @@ fn Collector.add_function(edit self, id: Size, timeline: Timeline) {
   }
 
   (first, own_count) = (@candidates.firsts[id], @signatures.functions[id].count)
+
+  // A caller's release would never run.
+  if not timeline.can_return() {
+    for index in first_changeable(@signatures, id)..own_count { @starts.push(first + index) }
+  }
+
   var start = 0
   for place, span in timeline.spans {
     @collect_gifts(timeline, first, start, span)

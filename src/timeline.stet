@@ -116,3 +116,7 @@ pub inline fn Timeline.jump_arguments(self, span: Span) -> [Argument] {
 pub inline fn Timeline.inputs_at(self, place: Place) -> [Input] {
   @inputs[@spans[place].input_start..@spans[place].input_end]
 }
+
+pub fn Timeline.can_return(self) -> Bool {
+  @spans.find_last_where(span => @steps[span.step_end - 1] is :finish) is not none
+}

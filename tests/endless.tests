@@ -73,8 +73,16 @@ test "a server that never returns frees as much as it did before the pass" (seed
   var rng = random.new(seed)
   before = as_server(random_module(edit rng))
   after = checked_optimize(before).module
+  has_callback = before.functions.any(function => function.extern?.no_store == false)
   for path in 0..8 {
     options = Options { size: 4, branch_seed: path, fuel: 300 }
-    expect run(after, options).never_freed == run(before, options).never_freed
+    (was_left, left) = (run(before, options).never_freed, run(after, options).never_freed)
+
+    // A callback never returns either, and a transfer may free what its caller still held.
+    if has_callback and (was_left, left) is (some(most), some(count)) {
+      expect count <= most
+    } else {
+      expect left == was_left
+    }
   }
 }

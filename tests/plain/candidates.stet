@@ -15,8 +15,10 @@ pub fn Candidates.of(module: Module, analysis: Analysis) -> Candidates {
   var candidates = Candidates {}
   for id, function in module.functions {
     candidates.numbers.push(List.filled(function.value_names.size, none))
+    can_return = analysis.shapes[id].order.any(block => function.blocks[block].exit is :return(_))
     for block in analysis.shapes[id].order {
       if block == 0 and function.is_exported { continue }  // We can't change its callers.
+      if block == 0 and not can_return { continue }
       candidates.add_block(u32(id), block, function.blocks[block].parameters)
     }
   }
