@@ -21,6 +21,7 @@ None.
 13. A module with no looping call is optimized just as if no call got special treatment.
 14. A call that loops once my modules are joined, and had nothing between it and its `return`, gains no
     update there when I optimize them apart.
+15. A function that comes back as it was written has no transfers in its tally.
 
 ## Other rules
 - The bytecode has no finalizers, weak references, threads or way to read a count, so a program can't
@@ -40,6 +41,8 @@ None.
 - A function that can't reach a `return` keeps its own parameters owned, but its blocks' can still be
   borrowed.
 - A loop's cursor that's given away stays owned if borrowing it could add an update to some run.
+- An instruction or a jump counts as at most one transfer of each object, and as none if it already
+  took the function's last reference, however many times it names that object.
 - A store to any field ends the loans from all fields.
 - A parameter that's declared borrowed never becomes owned.
 - If one side of a branch needs a release and leads straight to a join, it gets a new block at the

@@ -10,7 +10,7 @@ import ./owners { Owners }
 import ./problems { Fault }
 import ./signatures { Signatures }
 import ./stretches { Stretch, Stretches, unheld }
-import ./timeline { Position, Timeline }
+import ./timeline { Argument, Position, Timeline }
 import ./walk { Observer, walk }
 
 // The savings to give up, in a function that would gain too many updates.
@@ -31,7 +31,15 @@ pub const no_values: Sample = 0
 inline fn is_in(sample: Sample, value: Value) -> Bool { value *% 0x9e37_79b9 < sample }
 
 // A first retain, a last release or a give.
-pub data Boundary { value: Value, position: Position, before: Stretch, after: Stretch, gives: Bool }
+pub data Boundary {
+  value: Value,
+  position: Position,
+  before: Stretch,
+  after: Stretch,
+  gives: Bool,
+  // As it was written, the function still held the value after the instruction that gives it.
+  was_kept: Bool = false,
+}
 
 // The slot is where the value is in the holdings at the join.
 pub data Merge { stretch: Stretch, value: Value, place: Place, slot: Slot }
@@ -65,6 +73,8 @@ pub type Cutter {
   pub readonly restraints: Restraints = Restraints {},
   tied: Settled = Settled.new(),
   place: Place = 0,
+  // For each argument of the current instruction, how many more references that will use up.
+  owed: List<u32> = [],
   joins: List<Join> = [],
   arrivals: List<Arrival> = [],
   differences: List<Difference> = [],
@@ -97,6 +107,7 @@ pub fn Cutter.cut(
   }
 
   @arrivals.grow_to(edge_count, Arrival { source: 0, side: 0 })
+  @owed.grow_to(timeline.caller, 0)
   @loops.begin(timeline)
   walk(edit owners, edit self, timeline, signatures) catch _ { panic("the counts were checked") }
   @boundary_starts.push(@boundaries.size)
@@ -146,10 +157,19 @@ Cutter is Observer {
     @boundaries.push(Boundary { value, position, before: tag, after: unheld, gives: false })
   }
 
+  inline fn begin_giving(edit self, arguments: [Argument], uses_reference: pure fn(u32) -> Bool) {
+    for argument in arguments { @owed[argument.value] = 0 }
+    for argument in arguments {
+      @owed[argument.value] += u32(uses_reference(argument.receiver))
+    }
+  }
+
   inline fn give(edit self, holding: Holding, position: Position) -> u32 {
     Holding { value, count, tag } = holding
     after = if count > 1 { @stretches.after_give(tag) } else { unheld }
-    @boundaries.push(Boundary { value, position, before: tag, after, gives: true })
+    was_kept = count > @owed[value]
+    @owed[value] -= 1
+    @boundaries.push(Boundary { value, position, before: tag, after, gives: true, was_kept })
     after
   }
 

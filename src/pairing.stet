@@ -10,7 +10,6 @@ import ./flow { Place }
 import ./holdings { Slot }
 import ./owners { Owners }
 import ./signatures { Signatures }
-import ./stretches { unheld }
 import ./timeline { Position, Timeline, at_exit }
 
 // It goes before the instruction that's at this position now.
@@ -83,10 +82,10 @@ spec fn are_partly_done(original: [Block], blocks: [Block], added: [Block]) -> B
 inline fn Pairer.find_updates(edit self, place: Place) -> Size {
   @updates.clear()
   var transfers = 0
-  for Boundary { value, position, before, after, gives } in @cutter.boundaries_at(place) {
+  for Boundary { value, position, before, after, gives, was_kept } in @cutter.boundaries_at(place) {
     (held_before, held_after) =
       (@cutter.stretches.is_held(before), @cutter.stretches.is_held(after))
-    transfers += Int(gives & held_before & (after != unheld) & (not held_after))
+    transfers += Int(was_kept & held_before & (not held_after))
     change = change_at(held_before, gives, held_after)
 
     // Taking it back off saves a branch that's hard to predict.

@@ -5,7 +5,7 @@ import /src/tally { Tally, Updates }
 import ./borrowing { infer_borrows }
 import ./checker
 import ./looping { with_releases_moved }
-import ./pairing { cancel_pairs }
+import ./pairing { cancel_pairs, last_uses }
 import ./shape { Shape }
 import ./timeline { timeline_of }
 
@@ -13,15 +13,17 @@ pub fn optimize(take module: Module) -> (Module, List<Tally>) fails Invalid {
   analysis = checker.check(module)
   count = module.functions.size
   before = List.filled_by(count, id => count_updates(module.functions[id], analysis.shapes[id]))
-  given = copy module.functions
+  original = copy module
+  given = original.functions
 
   infer_borrows(edit module, analysis)
   var transfers = List<Size>.filled(count, 0)
   for id in 0..count {
     if given[id].is_extern() { continue }
     timeline = with_releases_moved(timeline_of(module, analysis, u32(id), module.functions[id]))
-    transfers[id] =
-      cancel_pairs(edit module.functions[id], timeline, analysis.shapes[id], given[id])
+    made = cancel_pairs(edit module.functions[id], timeline, analysis.shapes[id], given[id])
+    written = last_uses(given[id], timeline_of(original, analysis, u32(id), given[id]))
+    transfers[id] = made.count(use => not written.has(use))
   }
 
   // A bug in the pass would corrupt memory in someone else's program, so its work is checked too.

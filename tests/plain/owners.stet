@@ -21,6 +21,7 @@ data Extent { start: Size, end: Size }
 
 pub type Owners {
   timeline: read Timeline,
+  pub readonly block: BlockId = 0,
   now: Time = 0,
   last_store: Time = 0,
   loans: List<Loan>,
@@ -113,6 +114,7 @@ pub fn Owners.advance(edit self, event: Event) {
 pub fn Owners.skip(edit self) { @now += 1 }
 
 fn Owners.enter(edit self, block: BlockId) {
+  @block = block
   for value in @holders { @counts[value] = 0 }
   @holders.clear()
 

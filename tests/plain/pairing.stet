@@ -2,19 +2,41 @@
 //
 // It decides which stretches still hold a reference, deletes every update, and writes back just
 // those that the boundaries between stretches call for. So the counts balance on every path.
-import /src/bytecode { Block, BlockId, Function, Instruction }
+import /src/bytecode { Block, BlockId, Function, Instruction, Value }
 import /src/limit { extent_of }
+import ./owners { Owners }
 import ./shape { Shape }
 import ./stretches { Boundary, Stretch, Stretches, stretches_of }
 import ./timeline { Timeline }
 
-// Returns the number of last uses that became transfers. `given` is the function before the pass.
+// An instruction or an exit that takes a value's last reference. Its position leaves out updates.
+pub data LastUse { block: BlockId, position: Size, value: Value }
+
+fn last_use(function: Function, block: BlockId, position: Size, value: Value) -> LastUse {
+  earlier = function.blocks[block].instructions[..position]
+  LastUse { block, position: earlier.count(it => it is not (:retain(_) | :release(_))), value }
+}
+
+pub fn last_uses(function: Function, timeline: Timeline) -> Set<LastUse> {
+  var owners = Owners.new(timeline), found = Set<LastUse>()
+  for step in timeline.steps {
+    if step.event is :give(value) and owners.count(value) == 1 {
+      _ = found.add(last_use(function, owners.block, step.position, value))
+    }
+
+    owners.advance(step.event)
+  }
+
+  found
+}
+
+// Returns the uses that now transfer a reference. `given` is the function before the pass.
 pub fn cancel_pairs(
   edit function: Function,
   timeline: Timeline,
   shape: Shape,
   given: Function,
-) -> Size {
+) -> List<LastUse> {
   var draft = function
   transfers = rewrite(edit draft, shape, stretches_of(timeline, shape))
   if not extent_of(given).allows(draft) {
@@ -25,15 +47,18 @@ pub fn cancel_pairs(
   transfers
 }
 
-fn rewrite(edit function: Function, shape: Shape, stretches: Stretches) -> Size {
+fn rewrite(edit function: Function, shape: Shape, stretches: Stretches) -> List<LastUse> {
   is_dropped = dropped_stretches(stretches)
 
-  var updates = List<Update>(), transfers = 0
+  var updates = List<Update>(), transfers = List<LastUse>()
   for boundary in stretches.boundaries {
     (held_before, held_after) =
       (is_held(boundary.before, is_dropped), is_held(boundary.after, is_dropped))
     gives = boundary.cause is :give
-    if gives and held_before and boundary.after is not none and not held_after { transfers += 1 }
+    if gives and held_before and not held_after {
+      transfers.push(last_use(function, boundary.block, boundary.position, boundary.value))
+    }
+
     match change_at(held_before, gives, held_after) {
       1 => updates.push(Update { boundary, instruction: :retain(boundary.value) })
       -1 => updates.push(Update { boundary, instruction: :release(boundary.value) })
