@@ -1,6 +1,9 @@
 // Loops that return their cursors.
+import random { Rng }
 import refcount { parse }
 import ./machine { Options, run }
+import ./mutation { mutated }
+import ./plain_checker { is_accepted }
 import ./rules { checked_optimize, expect_no_change, expect_rewrite }
 
 const list_step = "next = get c.2  retain next  release c  jump head(next)"
@@ -58,4 +61,84 @@ test "a search of a borrowed list or tree only retains what it found" {
 
 test "a search that takes its list's only reference is left alone" {
   expect_no_change(each("", "export ") + find("").replace("retain list", ""))
+}
+
+// The parts of a search. DROP stands for the list's release, and IT for what was found.
+table Owner | parameter: Str   | prologue: Str              | drop: Str {
+  function  | "list: owned"    | ""                         | "release list"
+  caller    | "list: borrowed" | ""                         | ""
+  maker     | "rest: owned"    | "list = new(key, z, rest)" | "release list"
+}
+
+const from_field = "s = get list.2  retain s"
+
+const starts: List<Text> = [
+  "retain list  jump head(list)",
+  "{from_field}  jump head(s)",
+  "{from_field}  branch key, go, stop  stop: release s  DROP  return z  go: jump head(s)",
+  "retain list  jump go(list)  go(s: owned): jump head(s)",
+  "branch key, one, two  one: retain list  jump head(list)  two: {from_field}  jump head(s)",
+]
+
+const advance = "n = get c.2  retain n  release c"
+const maybe_advance = "branch k, stay, move  stay: jump on(c)  move: {advance}  jump on(n)"
+const step_or_quit = "branch key, step, quit  quit: release c  jump head(z)  step: {list_step}"
+
+table Walk    | found: Str | text: Text {
+  list        | "c"        | "branch k, step, done  step: {list_step}"
+  tree        | "c"        | "branch k, step, done  step: {tree_step}"
+  calls       | "c"        | "retain c  w = call weigh(c)  branch w, step, done  step: {list_step}"
+  gives_up    | "c"        | "branch k, on, done  on: {step_or_quit}"
+  joins       | "m"        | "{maybe_advance}  on(m: owned): branch key, again, done  again: jump head(m)"
+  steps_first | "n"        | "{advance}  e = is_nil n  branch e, done, again  again: jump head(n)"
+}
+
+const or_miss = "branch key, hit, miss  miss: release IT"
+
+const endings: List<Text> = [
+  "DROP  return IT",
+  "retain IT  release IT  DROP  return IT",
+  "retain IT  DROP  release IT  return IT",
+  "DROP  last = load IT.0  return IT",
+  "DROP  jump out  out: return IT",
+  "DROP  {or_miss}  return z  hit: return IT",
+  "{or_miss}  DROP  return z  hit: DROP  return IT",
+  "{or_miss}  DROP  jump out(z)  hit: DROP  jump out(IT)  out(r: owned): return r",
+  "{or_miss}  jump out(z)  hit: jump out(IT)  out(r: owned): DROP  return r",
+]
+
+fn random_search(edit rng: Rng) -> Text {
+  (owner, walk) = (Owner.all[rng.below(Owner.all.size)], Walk.all[rng.below(Walk.all.size)])
+  (start, ending) = (starts[rng.below(starts.size)], endings[rng.below(endings.size)])
+  mark = if rng.chance(0.5) { "export" } else { "" }
+  text = """
+    {mark} fn find({owner.parameter}, key: number) -> object \{
+      z = nil  {owner.prologue}  {start}
+      head(c: owned): k = load c.0  {walk.text}
+      done: {ending}
+    }
+    fn weigh(x: owned) -> number \{ n = load x.0  release x  return n }
+    """
+
+  text.replace("DROP", owner.drop).replace("IT", walk.found)
+}
+
+test "any search that retains its start has no updates in its loop, and one retain" (seed: u32) {
+  set_time_limit(120s)
+  var rng = random.new(seed)
+  for _ in 0..10 {
+    after = checked_optimize(parse(random_search(edit rng))).tallies[0].after
+    expect (after.in_loops, after.retains) == (0, 1)
+  }
+}
+
+test "a search keeps every rule, wherever its updates are" (seed: u32) {
+  set_time_limit(120s)
+  var rng = random.new(seed), module = parse(random_search(edit rng))
+  for _ in 0..30 {
+    changed = mutated(module, edit rng)
+    if changed == module or not is_accepted(changed) { continue }
+    expect checked_optimize(changed) succeeds
+    module = changed
+  }
 }
