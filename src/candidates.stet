@@ -142,6 +142,9 @@ fn Collector.add_function(edit self, id: Size, timeline: Timeline) {
       // where it's given. That's only free if the block can't give away its last reference without
       // ever releasing one.
       if input >= own_count and (@unpaid[input] else 0) <= 0 { continue }
+
+      // A search's start may pay for that retain instead, which the audit decides.
+      if timeline.find_at(u32(place))?.value == timeline.inputs[input].value { continue }
       if receiver == no_candidate {
         @starts.push(first + input)
       } else {
@@ -180,7 +183,7 @@ fn Collector.add_looping_calls(edit self, id: Size, timeline: Timeline) {
 
 fn Collector.lend_inputs(edit self, id: Size, timeline: Timeline, place: u32) {
   now = if place == 0 { after_every_store } else { timeline.step_start(place) }
-  for Input { value, passing, lender } in timeline.inputs_at(place) {
+  for Input { value, passing, lender, .. } in timeline.inputs_at(place) {
     if passing == :borrowed {
       @loans[value] = @loans[lender].passed_on(now)
     } else if @inputs[value] != no_candidate {

@@ -30,7 +30,7 @@ pub const no_values: Sample = 0
 
 inline fn is_in(sample: Sample, value: Value) -> Bool { value *% 0x9e37_79b9 < sample }
 
-// A first retain, a last release or a give.
+// A first or late retain, a last release or a give.
 pub data Boundary {
   value: Value,
   position: Position,
@@ -155,6 +155,14 @@ Cutter is Observer {
   inline fn last_release(edit self, holding: Holding, position: Position) {
     Holding { value, tag, .. } = holding
     @boundaries.push(Boundary { value, position, before: tag, after: unheld, gives: false })
+  }
+
+  fn retain_late(edit self, holding: Holding, position: Position) -> u32 {
+    Holding { value, tag, .. } = holding
+    after = @stretches.start(saves_retain: true)
+    @stretches.use(after, after)
+    @boundaries.push(Boundary { value, position, before: tag, after, gives: false })
+    after
   }
 
   inline fn begin_giving(edit self, arguments: [Argument], uses_reference: pure fn(u32) -> Bool) {

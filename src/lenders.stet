@@ -2,6 +2,10 @@
 // loans that turn out not to last.
 import ./bytecode { Value }
 import ./dominators { Dominators, Edge }
+import ./flow { Place }
+import ./holdings { Holding, Holdings }
+import ./payments { unpaid_values }
+import ./searches { mark_searches }
 import ./lowering { Lowerer }
 import ./owners { Owners }
 import ./problems { Fault }
@@ -21,6 +25,7 @@ pub fn Proposer.propose_lenders(edit self, edit lowerer: Lowerer) {
   if not lowerer.timeline.inputs[first..].any(input => input.passing == :owned) { return }
 
   @find_derivations(lowerer)
+  mark_searches(edit lowerer, @edges)
   @dominators.find(Int(caller) + 1, caller, @edges)
   for index in first..lowerer.timeline.inputs.size {
     input = lowerer.timeline.inputs[index]
@@ -66,6 +71,9 @@ fn Proposer.find_derivations(edit self, lowerer: Lowerer) {
 
 const no_input = u32.max_value()
 
+// The tag of a holding that needs its loan no longer.
+const retained_late: u32 = 1
+
 // One of these is reused for many functions.
 pub type Auditor {
   // For each value that's newly borrowed and hasn't failed yet, its position in the inputs.
@@ -73,11 +81,16 @@ pub type Auditor {
   // For each input, whether it has been passed something that its lender doesn't keep alive.
   was_passed_badly: List<Bool> = [],
   failed: List<u32> = [],
+  // The cursors that leave their loops with a reference which none of their releases pays for.
+  debtors: List<Value> = [],
+  // The block's find, unless the block releases it.
+  unreleased: Value? = none,
 }
 
 pub fn Auditor.new() -> Auditor { Auditor {} }
 
-// Returns the newly borrowed inputs that would need a reference of their own, as they're found.
+// Returns the newly borrowed inputs that would need a reference of their own, as they're found. If
+// there are none, it returns those whose loans could add an update to a run.
 pub fn Auditor.failed_loans(
   edit self,
   edit owners: Owners,
@@ -96,17 +109,51 @@ pub fn Auditor.failed_loans(
     if input.passing == :newly_borrowed { @suspects[input.value] = u32(index) }
   }
 
+  @debtors.clear()
   walk(edit owners, edit self, timeline, signatures) catch _ { panic("the counts were checked") }
+  if @failed.is_empty() and not @debtors.is_empty() {
+    for value in unpaid_values(edit owners, timeline, signatures, @debtors) { @blame(value) }
+  }
+
   @failed.take()
 }
 
 Auditor is Observer {
+  inline fn enter(edit self, edit _holdings: Holdings, timeline: Timeline, place: Place) {
+    @unreleased = none
+    find = timeline.find_at(place) else return
+    if not timeline.steps_at(place)
+        .any(step => step is :release(value, _) and value == find.value) {
+      @unreleased = find.value
+    }
+  }
+
   inline fn use(edit self, owners: Owners, value: Value, _position: Position) fails Fault {
-    @blame(owners.keeper(value) else value)
+    @blame_keeper(owners, value)
   }
 
   inline fn later_retain(edit self, owners: Owners, value: Value, _position: Position) fails Fault {
-    @blame(owners.keeper(value) else value)
+    @blame_keeper(owners, value)
+  }
+
+  fn retain_late(edit self, holding: Holding, _position: Position) -> u32 {
+    @charge(holding.value)
+    retained_late
+  }
+
+  inline fn give(edit self, holding: Holding, _position: Position) -> u32 {
+    if holding.count == 1 { @charge(holding.value) }
+    holding.tag
+  }
+
+  // A cursor can't have its own reference on just some of the edges to a join.
+  inline fn leave_for(edit self, edit owners: Owners, timeline: Timeline, target: Place, _side: u32)
+      fails Fault {
+    if timeline.finds.is_empty() { return }
+    snapshot = owners.entries[target] else return
+    owners.holdings.each_changed(snapshot, :tag, Holding { value, tag, .. } => {
+      if is_retained_late(owners.holdings, value) != (tag == retained_late) { @blame(value) }
+    })
   }
 
   inline fn pass(edit self, owners: Owners, argument: Argument, input: Input) fails Fault {
@@ -117,6 +164,21 @@ Auditor is Observer {
 
   // Leaving out a loan that has already failed lets one walk find a whole chain of them.
   inline fn is_lent(self, input: Size) -> Bool { not @was_passed_badly[input] }
+}
+
+inline fn is_retained_late(holdings: Holdings, value: Value) -> Bool {
+  holdings.slot_of(value) is some(slot) and holdings.at(slot).tag == retained_late
+}
+
+inline fn Auditor.charge(edit self, value: Value) {
+  if @unreleased == value and @suspects[value] != no_input { @debtors.push(value) }
+}
+
+inline fn Auditor.blame_keeper(edit self, owners: Owners, value: Value) {
+  keeper = owners.keeper(value) else value
+  if @suspects[keeper] != no_input and not is_retained_late(owners.holdings, keeper) {
+    @blame(keeper)
+  }
 }
 
 inline fn Auditor.blame(edit self, value: Value) {

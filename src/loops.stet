@@ -67,6 +67,7 @@ fn LoopSearch.find_last_touches(edit self, timeline: Timeline) {
 }
 
 inline fn each_touched(timeline: Timeline, place: Place, visit: fn(Value)) {
+  if timeline.find_at(place) is some(find) { visit(find.value) }  // It may be retained late.
   for argument in timeline.arguments_at(place) { visit(argument.value) }
   for step in timeline.steps_at(place) {
     if step is :retain(value, _) { visit(value) }

@@ -107,6 +107,7 @@ fn Lowerer.begin(edit self, function: Function) {
   timeline.calls.clear()
   timeline.arguments.clear()
   timeline.inputs.clear()
+  timeline.finds.clear()
   caller = u32(function.value_names.size)
   (timeline.caller, timeline.has_store, timeline.updates) = (caller, false, Updates {})
 

@@ -24,6 +24,8 @@ pub type Owners {
   pub entries: List<Snapshot?> = [],
   pub last_store: Time = 0,
   pub block: BlockId = 0,
+  // The block's find, if its search's cursor is borrowed.
+  pub found: Value? = none,
   pub readonly caller: Value = 0,
   // A value's loan is written when it's defined, and means nothing before that.
   loans: List<Loan> = [],
@@ -73,6 +75,12 @@ inline fn Owners.link_to_keeper(self, value: Value) -> Link? {
   }
 
   found
+}
+
+// Whether the value is still on loan from the keeper that it had when it was defined.
+pub fn Owners.is_first_keeper(self, keeper: Value, value: Value) -> Bool {
+  root = @loans[value].root
+  keeper != value and keeper == root.lender and @last_store <= root.since
 }
 
 // Whether the value will live as long as the lender does, if nothing is stored.

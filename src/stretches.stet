@@ -1,8 +1,9 @@
 // The time for which a function holds each value is cut into *stretches*. This finds which of them
 // a use depends on, and which can be dropped.
 //
-// A stretch starts where a count leaves 0, after a reference is given away, or where different
-// stretches merge. How many references are held in it doesn't matter, since one is as good as many.
+// A stretch starts where a count leaves 0, after a reference is given away, where different
+// stretches merge, or where what a search found loses its keeper. How many references are held in
+// it doesn't matter, since one is as good as many.
 //
 // A stretch that no use needs is dropped if that saves a retain: the one that starts it, or the one
 // that pays for the give that starts it. What follows goes with it. Other unneeded stretches stay,

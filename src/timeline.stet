@@ -53,7 +53,12 @@ pub data Call {
 pub data Argument { value: Value, receiver: u32 }
 
 // A parameter of a block. An owned one's lender is the one that it would have if it were borrowed.
-pub data Input { value: Value, passing: Passing, lender: Value }
+// A *cursor* is one that was owned, and that its loop moves from field to field.
+pub data Input { value: Value, passing: Passing, lender: Value, is_cursor: Bool = false }
+
+// What a search may go on to return: a cursor, or a field that it was moving to. `cursor` is a
+// position in `inputs`.
+pub data Find { value: Value, cursor: u32 }
 
 // A block that can be reached. Its steps and arguments start where the previous span's end.
 pub data Span {
@@ -79,6 +84,8 @@ pub data Timeline {
   // The function's own parameters come first. Those of a block that can't be reached count as
   // numbers.
   inputs: List<Input> = [],
+  // There's one for each `Place`, unless the function has no search.
+  finds: List<Find?> = [],
   // A made-up value, numbered after the real ones, that stands for the caller as a lender.
   caller: Value = 0,
   has_store: Bool = false,
@@ -119,4 +126,14 @@ pub inline fn Timeline.inputs_at(self, place: Place) -> [Input] {
 
 pub fn Timeline.can_return(self) -> Bool {
   @spans.find_last_where(span => @steps[span.step_end - 1] is :finish) is not none
+}
+
+// It's none unless the block returns an object other than nil.
+pub inline fn Timeline.returned_by(self, span: Span) -> Value? {
+  [.., :call(number, _), :finish] = @steps[..span.step_end] else return none
+  @arguments[@calls[number].start..@calls[number].end].first()?.value
+}
+
+pub inline fn Timeline.find_at(self, place: Place) -> Find? {
+  if @finds.is_empty() { none } else { @finds[place] }
 }

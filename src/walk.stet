@@ -23,6 +23,9 @@ pub trait Observer {
   later_retain(edit self, _owners: Owners, _value: Value, _position: Position) fails Fault {}
   last_release(edit self, _holding: Holding, _position: Position) {}
 
+  // What a search found is about to lose its keeper, and has a reference of its own from here on.
+  retain_late(edit self, _holding: Holding, _position: Position) -> u32 { 0 }
+
   // An instruction or a jump is about to take some of these arguments. The test says which
   // receivers still account for a reference, whether it's given or released.
   begin_giving(edit self, _arguments: [Argument], _uses_reference: pure fn(u32) -> Bool) {}
@@ -96,13 +99,18 @@ inline fn enter<O: Observer>(
   span = timeline.spans[place]
   if owners.entries[place] is some(snapshot) { owners.holdings.restore(snapshot) }
   (owners.block, owners.last_store) = (span.block, span.last_store_before)
+  owners.found = none
+  if timeline.find_at(place) is some(find) and timeline.inputs[find.cursor].passing != :owned {
+    owners.found = find.value
+  }
+
   observer.enter(edit owners.holdings, timeline, place)
 
   // The caller's loan lasts for the whole call.
   since = if place == 0 { after_every_store } else { timeline.step_start(place) }
   inputs = timeline.inputs_at(place)
   var owes_retains = false
-  for index, Input { value, passing, lender } in inputs {
+  for index, Input { value, passing, lender, .. } in inputs {
     if passing == :number { continue }
     owes_retains = owes_retains | (passing == :newly_borrowed)
     if passing == :owned {
@@ -271,6 +279,7 @@ inline fn release<O: Observer>(
   if holding.count > 1 {
     owners.holdings.set_count(slot, holding.count - 1)
   } else {
+    save_found(edit owners, edit observer, value, position)
     observer.last_release(holding, position)
     owners.holdings.remove(slot)
   }
@@ -292,6 +301,7 @@ inline fn give<O: Observer>(edit owners: Owners, edit observer: O, value: Value,
     fails Fault {
   slot = owners.holdings.slot_of(value) else fail owners.fault(position, :not_owned(value))
   holding = owners.holdings.at(slot)
+  if holding.count == 1 { save_found(edit owners, edit observer, value, position) }
   tag = observer.give(holding, position)
   if holding.count > 1 {
     owners.holdings.set_count(slot, holding.count - 1)
@@ -299,4 +309,18 @@ inline fn give<O: Observer>(edit owners: Owners, edit observer: O, value: Value,
   } else {
     owners.holdings.remove(slot)
   }
+}
+
+// Call this before a value's last reference goes.
+inline fn save_found<O: Observer>(
+  edit owners: Owners,
+  edit observer: O,
+  value: Value,
+  position: Position,
+) fails Fault {
+  found = owners.found else return
+  slot = owners.holdings.slot_of(found) else return
+  if not owners.is_first_keeper(value, found) { return }
+  observer.use(owners, found, position)
+  owners.holdings.set_tag(slot, observer.retain_late(owners.holdings.at(slot), position))
 }

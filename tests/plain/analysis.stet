@@ -3,6 +3,7 @@ import graph { Graph }
 import /src/bytecode { Function, Module }
 import /src/problems { Invalid }
 import ./looping { Call, looping_calls }
+import ./searches { Searches, searches_of }
 import ./shape { Shape, shapes_of }
 
 // Each field has an entry for each function.
@@ -12,6 +13,7 @@ pub data Analysis {
   // Whether a call may overwrite a field that holds an object, and so free what was lent from it.
   may_store: List<Bool>,
   looping_calls: List<List<Call>>,
+  searches: List<Searches>,
 }
 
 pub fn analyze(module: Module) -> Analysis fails Invalid {
@@ -26,7 +28,8 @@ pub fn analyze(module: Module) -> Analysis fails Invalid {
 
   stores = List.filled_by(shapes.size, id => has_store(module.functions[id], shapes[id]))
   may_store = callees.ancestors(stores)
-  Analysis { shapes, callees, may_store, looping_calls: looping_calls(module, shapes) }
+  searches = List.filled_by(shapes.size, id => searches_of(module.functions[id], shapes[id]))
+  Analysis { shapes, callees, may_store, looping_calls: looping_calls(module, shapes), searches }
 }
 
 pub fn has_store(function: Function, shape: Shape) -> Bool {

@@ -9,6 +9,7 @@ import /src/bytecode { Convention, Function, FunctionId, Instruction, Module, Pa
 import ./candidates { Candidate, Candidates }
 import ./lenders { proposed_loans, unprotected_values }
 import ./owners { Owners }
+import ./payments { unpaid_values }
 import ./shape { Shape }
 import ./timeline { timeline_of }
 
@@ -152,7 +153,8 @@ fn loans_that_need_a_release(
   found
 }
 
-// Returns the function's candidates that would need a reference of their own.
+// Returns the function's candidates that would need a reference of their own, or else those whose
+// loans could add an update to a run.
 fn failed_loans(
   module: Module,
   analysis: Analysis,
@@ -167,7 +169,24 @@ fn failed_loans(
   if not has_loans { return [] }
 
   draft = rebalanced(module, analysis, candidates, id)
-  values = unprotected_values(timeline_of(module, analysis, id, draft))
+  timeline = timeline_of(module, analysis, id, draft)
+  failed = numbers_of(candidates, id, unprotected_values(timeline))
+  if failed.any(number => is_borrowed(module, candidates.list[number])) { return failed }
+
+  (shape, searches) = (analysis.shapes[id], analysis.searches[id])
+  unpaid = unpaid_values(module.functions[id], shape, searches, timeline, value => {
+    candidates.find(id, value) is not none
+  })
+
+  numbers_of(candidates, id, unpaid)
+}
+
+fn is_borrowed(module: Module, candidate: Candidate) -> Bool {
+  Candidate { function, block, index } = candidate
+  module.functions[function].blocks[block].parameters[index].convention is not :owned
+}
+
+fn numbers_of(candidates: Candidates, id: FunctionId, values: [Value]) -> List<Int> {
   values.filter_map(value => candidates.find(id, value).map(number => Int(number)))
 }
 

@@ -62,6 +62,7 @@ pub fn Candidates.demands(self, module: Module, analysis: Analysis) -> Demands {
         // Owning a cursor costs two updates on each turn of its loop, so it's better to retain it
         // where it's given. That's only free if the cursor also has a release to cancel.
         if @list[source].block != 0 and not used_up.has(gift.value) { continue }
+        if analysis.searches[id].finds[block]?.value == gift.value { continue }
         if gift.receiver is some(receiver) {
           edges.push((receiver, source))
         } else {

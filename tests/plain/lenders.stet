@@ -34,7 +34,7 @@ pub fn proposed_loans(function: Function, shape: Shape) -> List<Convention> {
 
 // An edge leads from each object to the values that are read or passed on from it, and from the
 // caller to every other object. Nil has no edge to it, since any lender will do for nil.
-fn derivations(function: Function, shape: Shape) -> Graph {
+pub fn derivations(function: Function, shape: Shape) -> Graph {
   caller = function.value_names.size
   var edges = List<(Int, Int)>()
   for parameter in function.parameters() { edges.push((caller, parameter.value)) }
@@ -65,20 +65,33 @@ pub fn unprotected_values(timeline: Timeline) -> List<Value> {
   var owners = Owners.new(timeline), found = List<Value>()
   var is_found = List.filled(Int(timeline.caller) + 1, false)
   var is_after_looping_call = false
+
+  // The values that have been retained late, now and on the first edge to each block.
+  var late = List<Value>(), late_at = Map<BlockId, List<Value>>()
   for step in timeline.steps {
+    if step.event is :enter(block) { late = copy late_at.get_or_insert(block, []) }
     if step.event is :enter(_) { is_after_looping_call = false }
     if step.event is :in_looping_call(_) { is_after_looping_call = true }
-    culprit: Value? = match step.event {
-      :retain(_) if is_after_looping_call => none  // It's going to be canceled.
-      :read(value) | :retain(value) => owners.keeper(value) else value
-      :pass(argument, parameter, lender) if not owners.is_lent_by(argument, lender) => parameter
-      else => none
+    saved = owners.retained_late_at(step.event)
+    culprits: List<Value> = match step.event {
+      :retain(_) if is_after_looping_call => []  // It's going to be canceled.
+      :read(value) | :retain(value) =>
+        [owners.keeper(value) else value].filter(it => not late.has(it))
+      :release(value) | :give(value) if saved is not none and not late.has(value) => [value]
+      :pass(argument, parameter, lender) if not owners.is_lent_by(argument, lender) => [parameter]
+      :leave_for(target) => {
+        first = copy late_at.get_or_insert(target, late)
+        held = (owners.holdings_at(target) else []).map(holding => holding.value)
+        held.filter(value => first.has(value) != late.has(value))
+      }
+      else => []
     }
 
-    if culprit is some(value) and value != timeline.caller and not is_found[value] {
-      is_found[value] = true
-      found.push(value)
+    for value in culprits {
+      if value != timeline.caller and not replace(edit is_found[value], true) { found.push(value) }
     }
+
+    if saved is some(value) { late.push(value) }
 
     // Leaving out a loan that has already failed lets one walk find a whole chain of them.
     if step.event is :lend(value, _) and is_found[value] {

@@ -87,6 +87,18 @@ pub fn Owners.is_lent_by(self, value: Value, lender: Value) -> Bool {
   true
 }
 
+// What a search found, if this event takes the last reference to the keeper that it started with.
+pub fn Owners.retained_late_at(self, event: Event) -> Value? {
+  (:release(dying) | :give(dying)) = event else return none
+  found = try @timeline.found[@block]
+  is_last = @counts[dying] == 1 and @counts[found] > 0 and dying != found
+  if is_last and @loans[found].root.lender == dying and @keeper(found) == dying {
+    found
+  } else {
+    none
+  }
+}
+
 // What's held at the block's start, or none if no edge to it has been followed yet.
 pub fn Owners.holdings_at(self, block: BlockId) -> [Holding]? {
   extent = try @entries[block]

@@ -21,7 +21,7 @@ pub data Boundary {
   after: Stretch?,
 }
 
-pub type Cause = first_retain | last_release | give | edge_to(BlockId)
+pub type Cause = first_retain | late_retain | last_release | give | edge_to(BlockId)
 
 // A use of a value, which either its keeper's stretch or its own could serve. None as the keeper
 // means that the caller does.
@@ -46,6 +46,7 @@ pub fn stretches_of(timeline: Timeline, shape: Shape, has_ties: Bool = false) ->
 
   var edges = List<(Int, Int)>()
   for boundary in cutter.boundaries {
+    if boundary.cause is :late_retain { continue }  // What follows doesn't need what came before.
     if boundary.before is some(before) and boundary.after is some(after) {
       edges.push((before, after))
       if has_ties and boundary.cause is :edge_to(_) { edges.push((after, before)) }
@@ -87,6 +88,13 @@ fn Cutter.new(timeline: Timeline, shape: Shape) -> Cutter {
 
 // The owners are as they stand before the event.
 fn Cutter.observe(edit self, event: Event, owners: Owners) {
+  if owners.retained_late_at(event) is some(value) {
+    @use(value, owners)
+    after = @new_stretch()
+    @uses.push(Use { own: after, keeper: after })
+    @cut(value, :late_retain, replace(edit @current[value], after), after)
+  }
+
   match event {
     :enter(block) => @enter(block, owners)
     :own(value) => @current[value] = @new_stretch()

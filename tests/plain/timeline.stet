@@ -3,6 +3,7 @@
 import ./analysis { Analysis }
 import /src/bytecode { BlockId, Exit, Function, FunctionId, Instruction, Module, Parameter, Value }
 import ./looping { Call }
+import ./searches { Find }
 import ./shape { Shape }
 
 // A position in a timeline's steps. No store happens at time 0, so that also stands for "no store".
@@ -39,6 +40,8 @@ pub data Timeline {
   // For each block, a time that's later than a value's definition exactly when a store can run
   // between that definition and the block's start.
   last_store_before: List<Time>,
+  // For each block, what a search whose cursor is borrowed may go on to return.
+  found: List<Value?>,
   // A made-up value, numbered after the real ones, that stands for the caller as a lender.
   caller: Value,
 }
@@ -70,7 +73,13 @@ pub fn timeline_of(
     spans[block_id] = Span { start, last_store: recorder.last_store }
   }
 
-  Timeline { steps: recorder.steps, last_store_before: spread_stores(shape, spans), caller }
+  found = analysis.searches[id].finds.map(find => {
+    Find { value, cursor } = try find
+    owned = Parameter { value: cursor, convention: :owned }
+    if function.blocks[shape.homes[cursor]].parameters.has(owned) { none } else { some(value) }
+  })
+
+  Timeline { steps: recorder.steps, last_store_before: spread_stores(shape, spans), found, caller }
 }
 
 data Span { start: Time, last_store: Time }
