@@ -92,7 +92,10 @@ fn lower_batch(
       fail fault.in_function(module, u32(id))
     }
 
-    if proposes_lenders { proposer.propose_lenders(edit lowerer) }
+    if proposes_lenders {
+      proposer.propose_lenders(edit lowerer, module.functions[id].result)
+    }
+
     batch.has_store.push(lowerer.timeline.has_store)
     batch.timelines.push(copy lowerer.timeline)
     for call in lowerer.timeline.calls {

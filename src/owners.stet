@@ -78,7 +78,7 @@ inline fn Owners.link_to_keeper(self, value: Value) -> Link? {
 }
 
 // Whether the value is still on loan from the keeper that it had when it was defined.
-pub fn Owners.is_first_keeper(self, keeper: Value, value: Value) -> Bool {
+pub inline fn Owners.is_first_keeper(self, keeper: Value, value: Value) -> Bool {
   root = @loans[value].root
   keeper != value and keeper == root.lender and @last_store <= root.since
 }

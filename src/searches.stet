@@ -4,16 +4,14 @@ import ./bytecode { Value }
 import ./dominators { Edge }
 import ./flow { Place }
 import ./lowering { Lowerer }
-import ./timeline { Find }
+import ./timeline { Argument, Find }
 
 // Fills in the cursors and finds of the function that was just lowered. A derivation leads from an
 // object to a value that's read or passed on from it.
 pub fn mark_searches(edit lowerer: Lowerer, derivations: [Edge]) {
-  spans = lowerer.timeline.spans
-  if not spans.any(span => span.loop_top is not none) { return }
-  if not spans.any(span => lowerer.timeline.returned_by(span) is not none) { return }
+  if not may_return_cursor(lowerer, derivations) { return }
 
-  count = spans.size
+  count = lowerer.timeline.spans.size
   cursors = mark_cursors(edit lowerer, derivations)
   var returned = List<Value?>.filled(count, none)
   for place in reverse 0..u32(count) {
@@ -23,6 +21,22 @@ pub fn mark_searches(edit lowerer: Lowerer, derivations: [Edge]) {
     lowerer.timeline.finds.grow_to(count, none)
     lowerer.timeline.finds[place] = Find { value, cursor }
   }
+}
+
+// Most functions return nothing that came from a loop's parameter, which is quick to find out.
+fn may_return_cursor(lowerer: Lowerer, derivations: [Edge]) -> Bool {
+  timeline = lowerer.timeline
+  var is_from_loop = List.filled(Int(timeline.caller) + 1, false)
+  for span in timeline.spans {
+    end = if lowerer.flow.nodes[span.block].cycle == 0 { span.input_start } else { span.input_end }
+    for input in timeline.inputs[span.input_start..end] { is_from_loop[input.value] = true }
+  }
+
+  for Edge { source, target } in derivations {
+    is_from_loop[target] = is_from_loop[target] | is_from_loop[source]
+  }
+
+  timeline.spans.any(span => timeline.returned_by(span) is some(value) and is_from_loop[value])
 }
 
 // For each cursor, and each field on the way to its next turn, returns the cursor's input.

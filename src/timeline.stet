@@ -137,3 +137,7 @@ pub inline fn Timeline.returned_by(self, span: Span) -> Value? {
 pub inline fn Timeline.find_at(self, place: Place) -> Find? {
   if @finds.is_empty() { none } else { @finds[place] }
 }
+
+pub inline fn Timeline.is_borrowed(self, find: Find) -> Bool {
+  @inputs[find.cursor].passing != :owned
+}

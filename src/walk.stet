@@ -100,7 +100,7 @@ inline fn enter<O: Observer>(
   if owners.entries[place] is some(snapshot) { owners.holdings.restore(snapshot) }
   (owners.block, owners.last_store) = (span.block, span.last_store_before)
   owners.found = none
-  if timeline.find_at(place) is some(find) and timeline.inputs[find.cursor].passing != :owned {
+  if timeline.find_at(place) is some(find) and timeline.is_borrowed(find) {
     owners.found = find.value
   }
 
@@ -279,7 +279,7 @@ inline fn release<O: Observer>(
   if holding.count > 1 {
     owners.holdings.set_count(slot, holding.count - 1)
   } else {
-    save_found(edit owners, edit observer, value, position)
+    save_found(edit owners, edit observer, holding, position)
     observer.last_release(holding, position)
     owners.holdings.remove(slot)
   }
@@ -301,7 +301,7 @@ inline fn give<O: Observer>(edit owners: Owners, edit observer: O, value: Value,
     fails Fault {
   slot = owners.holdings.slot_of(value) else fail owners.fault(position, :not_owned(value))
   holding = owners.holdings.at(slot)
-  if holding.count == 1 { save_found(edit owners, edit observer, value, position) }
+  save_found(edit owners, edit observer, holding, position)
   tag = observer.give(holding, position)
   if holding.count > 1 {
     owners.holdings.set_count(slot, holding.count - 1)
@@ -311,16 +311,16 @@ inline fn give<O: Observer>(edit owners: Owners, edit observer: O, value: Value,
   }
 }
 
-// Call this before a value's last reference goes.
+// Call this before one of the holding's references goes.
 inline fn save_found<O: Observer>(
   edit owners: Owners,
   edit observer: O,
-  value: Value,
+  holding: Holding,
   position: Position,
 ) fails Fault {
   found = owners.found else return
   slot = owners.holdings.slot_of(found) else return
-  if not owners.is_first_keeper(value, found) { return }
+  if holding.count > 1 or not owners.is_first_keeper(holding.value, found) { return }
   observer.use(owners, found, position)
   owners.holdings.set_tag(slot, observer.retain_late(owners.holdings.at(slot), position))
 }
