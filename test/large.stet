@@ -1,5 +1,5 @@
 // Optimizes large modules of several shapes with limits on memory and time, checks what's left of
-// their updates, and prints how long each took. An argument sets the size of the first seven.
+// their updates, and prints how long each took. An argument sets the size of the first nine.
 import refcount
 import tasks
 import /tests/exits { exits, numbered, take_function }
@@ -13,6 +13,8 @@ fn main() -> u8 {
     measure("nested loops", nested_loops(n / 25), updates_left: 0),
     measure("a chain of fields", field_chain(n), updates_left: 0),
     measure("a chain of choices", choice_chain(n), updates_left: 2 * n + 1),
+    measure("searches in a row", searches_in_a_row(n), updates_left: 2 * n),
+    measure("a chain of searches", search_chain(n / 2), updates_left: 2 * (n / 2 + 1)),
     measure("many live objects", many_live(n / 25), updates_left: n / 25, held: n / 25),
     measure("loops after one with two entries", after_two_entries(), many, held: many),
     measure("exits to one cleanup block", exits(10_000), updates_left: 19_999),
@@ -26,7 +28,7 @@ fn main() -> u8 {
 
 const bytes_per_instruction = 1000
 
-// None should take more than 0.3 s, so only a shape that has become quadratic reaches this.
+// None should take more than about 0.5 s, so only a shape that has become quadratic reaches this.
 const time_limit = 8s
 
 // If the module holds many objects at once, it's also allowed half a byte for each in each block.
@@ -117,6 +119,38 @@ fn choice_chain(n: Int) -> Text {
     """)
 
   "fn f(p: borrowed, n: number) -> number \{ x0 = new() {choices} release x{n}  return n }"
+}
+
+// A loop that takes a reference to its start, and leaves with its cursor.
+fn search(i: Int, start: Str) -> Text {
+  """
+    jump head{i}({start})
+    head{i}(c{i}: owned): e{i} = is_nil c{i}  branch e{i}, done{i}, step{i}
+    step{i}: d{i} = get c{i}.2  retain d{i}  release c{i}  jump head{i}(d{i})
+    done{i}:
+    """
+}
+
+fn searches_in_a_row(n: Int) -> Text {
+  searches = repeated(n, i => """
+    retain x  {search(i, "x")}  branch n, hit{i}, miss{i}
+    hit{i}: release x  return c{i}
+    miss{i}: release c{i}
+    """)
+
+  "export fn f(x: owned, n: number) -> object \{ {searches} return x }"
+}
+
+// Each starts with what the one before found, and the first has no retain. So none is paid for.
+fn search_chain(n: Int) -> Text {
+  searches = repeated(n, i => """
+    {search(i, "x{i}")}  jump out{i}(c{i})
+    out{i}(x{i + 1}: owned): branch n, hit{i}, miss{i}
+    hit{i}: retain x{i + 1}  release x{i + 1}  return x{i + 1}
+    miss{i}:
+    """)
+
+  "fn f(x0: owned, n: number) -> object \{ {searches} {search(n, "x{n}")} return c{n} }"
 }
 
 // Each of n objects is held across each of n joins.

@@ -1,6 +1,6 @@
 // Loops that return their cursors.
 import random { Rng }
-import refcount { parse }
+import refcount { Updates, parse }
 import ./machine { Options, run }
 import ./mutation { mutated }
 import ./plain_checker { is_accepted }
@@ -61,6 +61,106 @@ test "a search of a borrowed list or tree only retains what it found" {
 
 test "a search that takes its list's only reference is left alone" {
   expect_no_change(each("", "export ") + find("").replace("retain list", ""))
+}
+
+test "so is one that may start at nil, since that run would gain a retain" {
+  start = "branch key, one, two  one: z = nil  jump head(z)  two: retain list"
+  expect_no_change(with_borrowed_list(find("")).replace("retain list", start))
+}
+
+test "so is one whose start has to be retained for another path's sake" {
+  start = """
+    s = get list.2  retain s  branch key, clear, go
+    clear: z = nil  set list.2, z  return s
+    go: jump head(s)
+    """
+
+  expect_no_change(with_borrowed_list(find("")).replace("retain list  jump head(list)", start))
+}
+
+test "so is one whose list's only reference comes in through a block, or by a side entry" {
+  start = each(
+    "jump go(list)  go(s: owned): jump head(s)",
+    "branch key, one, two  one: retain list  release list  jump head(list)  two: jump side(list)",
+  )
+
+  step = list_step.replace("jump head(next)", "jump side(next)  side(t: owned): jump head(t)")
+  text = find("", step).replace("retain list  jump head(list)", start)
+  expect left_in(text).in_loops == 2
+}
+
+fn left_in(text: Str) -> Updates { checked_optimize(parse(text)).tallies[0].after }
+
+test "a store in a search's loop, or before its list's release, keeps the cursor owned" {
+  store = "z = nil  set list.2, z"
+  text = each(find("release list", "{store}  {list_step}"), find("{store}  release list"))
+  expect left_in("export {text}").in_loops == 2
+}
+
+test "a loop's parameter that never moves is no cursor, and keeps its transfer" {
+  expect left_in("export {find("release list", "jump head(c)")}") == Updates {}
+}
+
+test "a search may return a second cursor, which trails the first" {
+  text = find("release c  release list")
+    .replace("jump head(list)", "retain list  jump head(list, list)")
+    .replace("head(c: owned)", "head(previous: owned, c: owned)")
+    .replace("release c  jump head(next)", "release previous  jump head(c, next)")
+    .replace("return c", "return previous")
+
+  expect left_in("export {text}") == Updates { retains: 1, releases: 1 }
+}
+
+test "a private search may pass its list round the loop too" {
+  text = find("release whole")
+    .replace("jump head(list)", "jump head(list, list)")
+    .replace("head(c: owned)", "head(whole: owned, c: owned)")
+    .replace("head(next)", "head(whole, next)")
+
+  expect left_in(text) == Updates { retains: 1 }
+}
+
+test "a search of a list of lists has no updates in either loop" {
+  releases = each("release row  release list", "release list  release row")
+  text = """
+    export fn find(list: owned, key: number) -> object \{
+      retain list  jump rows(list)
+      rows(row: owned): s = get row.1  retain s  jump head(s)
+      head(c: owned): e = is_nil c  branch e, next_row, look
+      look: k = load c.0  branch k, done, step
+      step: {list_step}
+      next_row: release c  rest = get row.2  retain rest  release row  jump rows(rest)
+      done: {releases}  return c
+    }
+    """
+
+  expect left_in(text) == Updates { retains: 1, releases: 1 }
+}
+
+test "what was found is retained before its list is given away" {
+  text = find("box = new(key, list, list)  release box").replace("done:", "done: retain list")
+  expect left_in("export {text}") == Updates { retains: 2, releases: 1 }
+}
+
+test "it may be retained on each way into a later loop with two entries" {
+  ways = """
+    branch key, one, two  one: release list  jump p  two: release list  jump q
+    p: jump q  q: branch e, p, out  out:
+    """
+
+  expect left_in("export {find(ways)}") == Updates { retains: 2, releases: 2 }
+}
+
+test "a cursor stays owned if it would have its own reference on only one way to a join" {
+  sides = """
+    branch key, {each("maybe, lost", "lost, maybe")}
+    maybe: release list  branch e, miss, hit
+    lost: release list  jump miss
+    miss: release c  z = nil  return z
+    hit:
+    """
+
+  expect left_in("export {find(sides)}") == Updates { retains: 1, releases: 2, in_loops: 2 }
 }
 
 // The parts of a search. DROP stands for the list's release, and IT for what was found.
