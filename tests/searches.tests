@@ -66,6 +66,15 @@ test "a search that takes its list's only reference is left alone" {
 test "so is one that may start at nil, since that run would gain a retain" {
   start = "branch key, one, two  one: z = nil  jump head(z)  two: retain list"
   expect_no_change(with_borrowed_list(find("")).replace("retain list", start))
+
+  // Here it's the run that misses which would gain.
+  done = """
+    release list  branch e, miss, hit
+    miss: release c  nothing = nil  return nothing
+    hit: retain c  release c
+    """
+
+  expect left_in("export {find(done).replace("retain list", start)}").in_loops == 2
 }
 
 test "so is one whose start has to be retained for another path's sake" {
@@ -149,6 +158,25 @@ test "it may be retained on each way into a later loop with two entries" {
     """
 
   expect left_in("export {find(ways)}") == Updates { retains: 2, releases: 2 }
+}
+
+test "a field that was found may be retained on just one way into such a loop" {
+  text = """
+    export fn find(list: owned, key: number) -> object \{
+      retain list  jump head(list)
+      head(c: owned): {advance}  branch key, again, done
+      again: jump head(n)
+      done: branch key, {each("one, two", "two, one")}
+      one: release list  branch key, hit, p
+      hit: return n
+      two: release list  jump q
+      p: jump q
+      q: branch key, p, miss
+      miss: release n  z = nil  return z
+    }
+    """
+
+  expect checked_optimize(parse(text)) succeeds
 }
 
 test "a cursor stays owned if it would have its own reference on only one way to a join" {
