@@ -40,7 +40,12 @@ None.
   keep a release for another parameter's sake.
 - A function that can't reach a `return` keeps its own parameters owned, but its blocks' can still be
   borrowed.
-- A loop's cursor that's given away stays owned if borrowing it could add an update to some run.
+- A loop's cursor that's given away stays owned if borrowing it could add an update to some run. Only
+  for one that's returned does the retain of its starting point count as a saving.
+- A search's cursor is borrowed even if a transfer of the list would be cheaper for a run that stops at
+  the first cell. A loop's parameter that never moves is no cursor, and gets the transfer.
+- A search that releases its list before it chooses whether to return its cursor retains the cursor
+  either way.
 - An instruction or a jump counts as at most one transfer of each object, and as none if it already
   took the function's last reference, however many times it names that object.
 - A store to any field ends the loans from all fields.

@@ -50,6 +50,29 @@ The demo optimizes demo/lists.rc, or a file that you name. On a list of 100 item
 
     stet build demo/main.stet -o tmp/demo && tmp/demo
 
+## Searches
+A *search* is a loop that moves a cursor from field to field, along a list or down a tree, and may return it. Its loop loses its updates, and it retains only what it returns, if all of these hold:
+- On each way into the loop, the starting point is retained for the cursor.
+- The list has another owner for the whole loop. That's the caller, or a value from before the loop that the function still holds.
+- Nothing stores.
+
+That goes for exported and private functions, for owned and borrowed lists, and whether the cursor is returned with its own reference or with a new one. If the function releases the list first, the cursor is retained just before that:
+
+      retain list                               jump head(list)
+      jump head(list)                         head(c: borrowed from list):
+    head(c: owned):                   ->        ...
+      ...                                     done:
+    done:                                       retain c
+      release list                              release list
+      return c                                  return c
+
+A search stays as it is if borrowing its cursor could add an update to some run. So one that's returned with its own reference stays owned if it takes the list's only reference, may start at a `nil`, or starts at a field whose retain another path needs.
+
+A few unusual endings also keep the cursor owned:
+- On a path that doesn't return it, it's given away with its own reference, or used after the list's release.
+- The list is released before the choice of what to return, and either that's between two cursors, or a side that drops the cursor first joins a path on which it couldn't be returned.
+- Inside an outer loop, it's passed with its own reference to a block's parameter that stays owned.
+
 ## Looping calls
 A *tail call* is a call, in a block that can be reached, whose result that same block returns, with nothing between but retains and releases. It's a *looping call* if it calls its own function, or one that leads back to that function by tail calls alone. Both are judged on the module as you gave it. One module can't tell what an extern does, so each extern, whatever its mark, counts as tail-calling each export of the module. A loop through several modules then keeps its jumps when they're optimized apart.
 
@@ -169,7 +192,8 @@ The pass relies on three things that `check` can't see. Without them, it may rem
 | signatures, flow, dominators, lowering | Check a function's form, and cut it down to a *timeline* of what matters to ownership. |
 | walk, holdings, owners, stores, checker | Follow a timeline, track what keeps each value alive, and refuse wrong counts. |
 | looping | Mark the looping calls, so that a walk puts their releases before them. |
-| candidates, lenders, borrowing | Assume that every parameter can be borrowed, and take that back for those that are given away, outlive their loans or would leave a release after a looping call. |
+| candidates, lenders, borrowing | Assume that every parameter can be borrowed, and take that back for those that are given away, outlive their loans, or would leave a release after a call that loops or can't return. |
+| searches, payments | Find the loops that return their cursors, and those of them that a loan could give more updates. |
 | cutter, loops, stretches, pairing | Find where a reference is really needed, and write back only the updates for that. |
 | limit, fitting | Count those updates first, and give up savings until they're within the limit. |
 | verifier, ledger, loans, hints, route | Check each finished function again, straight from its bytecode. |
@@ -246,6 +270,8 @@ That the result is well formed, and that no function has gained more updates tha
 - A function gives up savings only if it would pass the limit, and then only those that NOTES.md names.
 - A looping call has its `return` straight after it, but for the releases that a parameter declared `borrowed` needs. One that had nothing there gains nothing. A parameter stays owned for a looping call's sake only if it has to, and a tail call that doesn't loop is treated as any other call.
 - A function that can't reach a `return` keeps its parameters owned, and frees as much as it did before.
+- A search that retains its start has no updates in its loop. That's tried on random mixes of owners, starts, walks and endings.
+- Each transfer in a tally is a use that takes the function's last reference now, and didn't before. So a function that comes back as it was written has none.
 - But for looping calls, an extern's callers are optimized just as an export's are, and optimizing never changes an interface.
 - What `link` keeps, renames and refuses. It's compared with a plain version, on random programs that are cut into modules and damaged.
 - Modules that link still link once any of them are optimized apart, and then compute the same results, with no early free, no leak and no more updates. A call that loops once they're joined, and had nothing before its `return`, gains nothing there.
