@@ -229,6 +229,7 @@ Some shapes of a single function still cost the square of their size:
 | n loops inside one another, with n objects held | 0.2 s | 1.6 s |
 | A chain of n `get`s, if its first object is released early or each link is passed to one block | 70 ms | 0.4 s |
 | A loop that shifts n variables along by one on each turn | 0.3 s | 1.7 s |
+| n states that each pass an owned cursor to the next state or the one before. Every third moves it to a field, and the last stores and then reads it. | 0.4 s | 2 to 3 s. At 20,000, it's 11 to 14 s. |
 | n transfers, each followed by an exit to one block | 15 ms | 50 ms and 20 MB. At 100,000, it's 5 s and 150 MB. |
 | The same, with the exits' joins inside one another | 60 ms | 0.4 s and 110 MB |
 | Those nested joins, if the objects are used after them, so that there are no transfers | 0.7 s and 600 MB | 6 to 8 s and 3.7 GB |
