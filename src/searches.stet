@@ -4,7 +4,7 @@ import ./bytecode { Value }
 import ./dominators { Edge }
 import ./flow { Place }
 import ./lowering { Lowerer }
-import ./timeline { Argument, Find }
+import ./timeline { Find }
 
 // Fills in the cursors and finds of the function that was just lowered. A derivation leads from an
 // object to a value that's read or passed on from it.

@@ -40,49 +40,36 @@ fn endless(take function: Function) -> Function {
   Function { ..function, name: "serve", is_exported: false }
 }
 
-// Has the first function only pass its arguments to an endless version of itself. Calls to it go to
-// a copy that still returns.
-fn as_server(take module: Module) -> Module {
-  (first, moved_to) = (copy module.functions[0], u32(module.functions.size))
-  module.functions += [Function { ..first, name: "moved" }, endless(first)]
-  for edit function in module.functions {
-    for edit block in function.blocks {
-      for edit instruction in block.instructions {
-        if edit instruction is :call(_, callee, _) and callee == 0 { callee = moved_to }
-      }
-    }
+// Adds an endless version of the first function, and then an export that only calls it.
+fn with_server(take module: Module) -> Module {
+  first = copy module.functions[0]
+  (serve, result) = (u32(module.functions.size), u32(first.value_names.size))
+  entry = Block {
+    label: "entry",
+    parameters: first.parameters(),
+    instructions: [:call(result, serve, first.parameters().map(parameter => parameter.value))],
+    exit: :return(result),
   }
 
-  edit main = module.functions[0]
-  (result, parameters) = (u32(main.value_names.size), copy main.parameters())
+  var main = Function { ..first, name: "main", blocks: [entry] }
   main.value_names.push("result")
-  main.blocks = [
-    Block {
-      label: "entry",
-      instructions: [:call(result, moved_to + 1, parameters.map(parameter => parameter.value))],
-      parameters,
-      exit: :return(result),
-    },
-  ]
-
+  module.functions += [endless(first), main]
   module
+}
+
+fn expect_as_much_freed(seed: u32) {
+  var rng = random.new(seed)
+  before = with_server(random_module(edit rng))
+  after = checked_optimize(before).module
+  for path in 0..8 {
+    options = Options { start: before.functions.size - 1, size: 4, branch_seed: path, fuel: 300 }
+    expect run(after, options).never_freed == run(before, options).never_freed
+  }
 }
 
 test "a server that never returns frees as much as it did before the pass" (seed: u32) {
   set_time_limit(120s)
-  var rng = random.new(seed)
-  before = as_server(random_module(edit rng))
-  after = checked_optimize(before).module
-  has_callback = before.functions.any(function => function.extern?.no_store == false)
-  for path in 0..8 {
-    options = Options { size: 4, branch_seed: path, fuel: 300 }
-    (was_left, left) = (run(before, options).never_freed, run(after, options).never_freed)
-
-    // A callback never returns either, and a transfer may free what its caller still held.
-    if has_callback and (was_left, left) is (some(most), some(count)) {
-      expect count <= most
-    } else {
-      expect left == was_left
-    }
-  }
+  expect_as_much_freed(seed)
 }
+
+test "so does one whose externs call back" { expect_as_much_freed(each(48, 2_600_734_783)) }

@@ -9,6 +9,8 @@ import /src/parser { parse }
 pub type Fault = used_after_free | leaked
 
 pub data Options {
+  // The function that the host calls. An extern always calls the first one back.
+  start: Size = 0,
   // Each object argument is a list of this many cells, and each number argument is this number.
   size: Size = 10,
   // With a seed, branches go either way at random, which tries paths that the numbers wouldn't.
@@ -53,14 +55,14 @@ type Machine {
   is_in_callback: Bool = false,
 }
 
-// Calls the module's first function as a host would, and then drops all that the host owns.
+// Calls one of the module's functions as a host would, and then drops all that the host owns.
 pub fn run(module: Module, options: Options = Options {}) -> Run {
   var machine = Machine {
     fuel: options.fuel,
     coin: options.branch_seed.map(seed => random.new(seed)),
   }
 
-  returned = machine.call_as_host(module, options.size) catch OutOfFuel(stop) {
+  returned = machine.call_as_host(module, options.start, options.size) catch OutOfFuel(stop) {
     behavior = Behavior { results: machine.results, returned: none, survivors: [] }
     never_freed: Size? = if stop.is_endless { machine.alive } else { none }
     return Run { behavior, updates: machine.updates, most_alive: machine.most_alive, never_freed }
@@ -72,8 +74,8 @@ pub fn run(module: Module, options: Options = Options {}) -> Run {
   Run { behavior, updates: machine.updates, most_alive: machine.most_alive }
 }
 
-fn Machine.call_as_host(edit self, module: Module, size: Size) -> Word {
-  function = module.functions[0]
+fn Machine.call_as_host(edit self, module: Module, id: Size, size: Size) -> Word {
+  function = module.functions[id]
   arguments = function.parameters().map(parameter => {
     if parameter.convention is :number { Word.number(size) } else { @list(size) }
   })
@@ -96,7 +98,7 @@ fn Machine.call_extern(edit self, module: Module, extern: Extern, arguments: [Wo
     }
 
     if not replace(edit @is_in_callback, true) {
-      @release(@call_as_host(module, 1))
+      @release(@call_as_host(module, 0, 1))
       @is_in_callback = false
     }
   }
