@@ -53,7 +53,7 @@ The demo optimizes demo/lists.rc, or a file that you name. On a list of 100 item
 ## Searches
 A *search* is a loop that moves a cursor from field to field, along a list or down a tree, and may return it. Its loop loses its updates, and it retains only what it returns, if all of these hold:
 - On each way into the loop, the starting point is retained for the cursor.
-- The list has another owner for the whole loop. That's the caller, or a value from before the loop that the function still holds.
+- The list has another owner for the whole loop. That's the caller, or one value from before the loop that the function still holds.
 - Nothing stores.
 
 That goes for exported and private functions, for owned and borrowed lists, and whether the cursor is returned with its own reference or with a new one. If the function releases the list first, the cursor is retained just before that:
@@ -72,6 +72,7 @@ A few unusual endings also keep the cursor owned:
 - On a path that doesn't return it, it's given away with its own reference, or used after the list's release.
 - The list is released before the choice of what to return, and either that's between two cursors, or a side that drops the cursor first joins a path on which it couldn't be returned.
 - Inside an outer loop, it's passed with its own reference to a block's parameter that stays owned.
+- It's used after the list's release, but before that of an outer cursor which it came from.
 
 ## Looping calls
 A *tail call* is a call, in a block that can be reached, whose result that same block returns, with nothing between but retains and releases. It's a *looping call* if it calls its own function, or one that leads back to that function by tail calls alone. Both are judged on the module as you gave it. One module can't tell what an extern does, so each extern, whatever its mark, counts as tail-calling each export of the module. A loop through several modules then keeps its jumps when they're optimized apart.
