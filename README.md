@@ -179,7 +179,7 @@ A function is a list of blocks in SSA form, and blocks take parameters. A value 
 | `branch n, if_nonzero, if_zero` | None. Its targets have no parameters. |
 | `return x` | Takes a reference to an object. |
 
-A parameter is `number`, `owned` or `borrowed`, which means that the function's caller keeps it alive. A block's can also be `borrowed from x`, if each argument is x or was reached through x's fields. A function's borrowed parameter lasts for the whole call. Any other loan lasts while its lender is alive, and ends at the next store, or call that might store.
+A parameter is `number`, `owned` or `borrowed`, which means that the function's caller keeps it alive. A block's can also be `borrowed from x`, if each argument is x or was reached through x's fields. A function's borrowed parameter lasts for the whole call. Any other loan lasts while its lender is alive, and ends at the next store, or call that might store. A store to any field ends the loans from all fields, and setting a number ends none.
 
 The pass relies on three things that `check` can't see. Without them, it may remove a pair that was needed.
 - A host holds a reference of its own to each borrowed argument until the call returns. One in a field isn't enough, since the call may overwrite that field.
