@@ -27,6 +27,35 @@ test "one that can reach a return borrows it" {
   )
 }
 
+test "so does one whose return only comes after a call that never ends" {
+  text = """
+    fn start(c: owned) -> number \{ n = load c.0  release c  r = call spin(n)  return r }
+    fn spin(n: number) -> number \{ jump again  again: jump again }
+    """
+
+  _ = expect_rewrite(text, text.replace("owned", "borrowed").replace("release c", ""))
+}
+
+test "a function that can't reach a return still borrows its loop's cursor" {
+  tallies = expect_rewrite(
+    """
+      fn serve(list: owned) -> number \{
+        retain list  jump head(list)
+        head(c: owned): next = get c.2  retain next  release c  jump head(next)
+      }
+      """,
+    """
+      fn serve(list: owned) -> number \{
+        jump head(list)
+        head(c: borrowed from list): next = get c.2  jump head(next)
+      }
+      """,
+  )
+
+  expect "{tallies[0]}"
+    == "serve: retains 2 -> 0, releases 1 -> 0, in loops 2 -> 0, borrowed 0, transfers 0"
+}
+
 // A private function that does the same work, and then loops forever where it would have returned.
 fn endless(take function: Function) -> Function {
   spin = u32(function.blocks.size)

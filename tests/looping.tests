@@ -307,6 +307,19 @@ test "releases move before an export's tail call to an extern, unless the extern
   )
 }
 
+test "a private function's tail call to an extern only loops once an export leads to it" {
+  text = """
+    {pong}
+    fn hand(x: owned, k: number) -> number \{ y = new(k)  r = call pong(x)  release y  return r }
+    """
+
+  expect_no_change(text)
+
+  go = "export fn go(x: owned, k: number) -> number \{ r = call hand(x, k)  return r }"
+  moved = text.replace("r = call pong(x)  release y", "release y  r = call pong(x)")
+  _ = expect_rewrite(text + go, moved + go)
+}
+
 // Only an extern's mark lets one function of a ring store while the next doesn't.
 test "a looping call that doesn't store can lend a field that's read after the last store" {
   (store, field) = ("z = nil  set b.1, z  jump on  on:", "y = get b.2  retain y")

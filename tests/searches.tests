@@ -191,6 +191,60 @@ test "a cursor stays owned if it would have its own reference on only one way to
   expect left_in("export {find(sides)}") == Updates { retains: 1, releases: 2, in_loops: 2 }
 }
 
+// A search that asks an extern about each cell.
+fn weighing_find(done: Str, work: Str = "") -> Text {
+  """
+    export fn find(list: borrowed, key: number) -> object \{
+      retain list  jump head(list)
+      head(c: owned): k = call weigh(c)  branch k, done, step
+      step: {work}  {list_step}
+      done: {done}
+    }
+    extern fn weigh(x: borrowed) -> number no_store
+    """
+}
+
+// Borrows a search's cursor, and leaves its start and its loop with no updates.
+fn with_borrowed_cursor(text: Str) -> Text {
+  text
+    .replace("retain list", "")
+    .replace("c: owned", "c: borrowed from list")
+    .replace("retain next  release c", "")
+}
+
+test "a search may call an extern that doesn't store, and may set a number" {
+  work = each("", "set c.0, key")
+  tallies = expect_rewrite(
+    weighing_find("return c", work),
+    with_borrowed_cursor(weighing_find("retain c  return c", work)),
+  )
+
+  expect "{tallies[0]}"
+    == "find: retains 2 -> 1, releases 1 -> 0, in loops 2 -> 0, borrowed 0, transfers 0"
+}
+
+test "a search that calls an extern which might store is left alone" {
+  expect_no_change(weighing_find("return c").replace("no_store", ""))
+}
+
+test "so is one that may give its cursor away with its own reference" {
+  expect_no_change(
+    weighing_find("branch key, hit, wrap  hit: return c  wrap: p = new(c)  return p")
+  )
+}
+
+test "if that gift has a retain, the cursor is borrowed, and is retained on each side" {
+  before = "hit: return c  wrap: retain c  p = new(c)  release c  return p"
+  after = "hit: retain c  return c  wrap: retain c  p = new(c)  return p"
+  tallies = expect_rewrite(
+    weighing_find("branch key, hit, wrap  {before}"),
+    with_borrowed_cursor(weighing_find("branch key, hit, wrap  {after}")),
+  )
+
+  expect "{tallies[0]}"
+    == "find: retains 3 -> 2, releases 2 -> 0, in loops 2 -> 0, borrowed 0, transfers 0"
+}
+
 // The parts of a search. DROP stands for the list's release, and IT for what was found.
 table Owner | parameter: Str   | prologue: Str              | drop: Str {
   function  | "list: owned"    | ""                         | "release list"
