@@ -4,11 +4,14 @@ import parallel
 import ./batches { BatchSize, function_batches, joined }
 import ./bytecode { Module }
 import ./checker { check_counts }
+import ./derivations { find_derivations }
+import ./dominators { Edge }
 import ./lenders { Proposer }
 import ./lowering { Lowerer }
 import ./owners { Owners }
 import ./prefetch { prefetch_blocks, prefetch_timeline }
 import ./problems { Invalid }
+import ./searches { mark_searches }
 import ./signatures { Signatures }
 import ./timeline { Timeline, no_callee }
 
@@ -26,11 +29,12 @@ pub data Analysis {
 
 pub const default_batch_size: BatchSize = 16_384
 
-// A fault in any function's form comes before a fault in any function's counts.
+// A fault in any function's form comes before a fault in any function's counts. Searches and
+// lenders are only needed for inferring borrows, so a caller that just checks can leave them out.
 pub fn analyze(
   module: Module,
   batch_size: BatchSize = default_batch_size,
-  proposes_lenders: Bool = false,
+  finds_searches_and_lenders: Bool = false,
 ) -> Analysis fails Invalid {
   claim if succeeds {
     result.batches.size > Int(module.functions.size > 0) and result.batches[0] == 0
@@ -38,10 +42,9 @@ pub fn analyze(
 
   var signatures = Signatures.of(module)
   batches = function_batches(module.functions, batch_size)
-  lowered = parallel.filled_by(
-    batches.size - 1,
-    batch => lower_batch(module, signatures, batches[batch], batches[batch + 1], proposes_lenders),
-  )
+  lowered = parallel.filled_by(batches.size - 1, batch => {
+    lower_batch(module, signatures, batches[batch], batches[batch + 1], finds_searches_and_lenders)
+  })
 
   var parts = List<List<Timeline>>(), has_store = List<Bool>()
   var callees = Graph.new(), tail_callees = Graph.new()
@@ -83,17 +86,21 @@ fn lower_batch(
   signatures: Signatures,
   from: Int,
   to: Int,
-  proposes_lenders: Bool,
+  finds_searches_and_lenders: Bool,
 ) -> Batch fails Invalid {
-  var lowerer = Lowerer.new(), proposer = Proposer.new(), batch = Batch {}
+  var lowerer = Lowerer.new(), proposer = Proposer.new(), derivations = List<Edge>()
+  var batch = Batch {}
   for id in from..to {
     if id + 1 < to { prefetch_blocks(module.functions[id + 1]) }
     lowerer.lower(module.functions[id], signatures) catch fault {
       fail fault.in_function(module, u32(id))
     }
 
-    if proposes_lenders {
-      proposer.propose_lenders(edit lowerer, module.functions[id].result)
+    // Only a block's owned parameter needs a lender, or can be a search's cursor.
+    if finds_searches_and_lenders and lowerer.timeline.has_block_input(:owned) {
+      find_derivations(edit derivations, lowerer)
+      if module.functions[id].result == :object { mark_searches(edit lowerer, derivations) }
+      proposer.propose_lenders(edit lowerer, derivations)
     }
 
     batch.has_store.push(lowerer.timeline.has_store)

@@ -6,10 +6,10 @@
 import graph { Graph }
 import parallel
 import ./analysis { Analysis }
+import ./audit { Auditor }
 import ./bytecode { Function, FunctionId }
 import ./candidates { Candidates, first_changeable }
 import ./changes { does_the_same_work, is_called_alike }
-import ./lenders { Auditor }
 import ./owners { Owners }
 import ./prefetch { prefetch_timeline }
 import ./timeline { Timeline }

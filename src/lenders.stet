@@ -1,33 +1,17 @@
-// Chooses a lender for each owned parameter of a block, such as a loop's cursor, and finds the
-// loans that turn out not to last.
-import ./bytecode { Kind, Value }
+// Chooses a lender for each owned parameter of a block, such as a loop's cursor.
 import ./dominators { Dominators, Edge }
-import ./flow { Place }
-import ./holdings { Holding, Holdings }
-import ./payments { unpaid_values }
-import ./searches { mark_searches }
 import ./lowering { Lowerer }
-import ./owners { Owners }
-import ./problems { Fault }
-import ./signatures { Signatures }
-import ./timeline { Argument, Input, Position, Timeline }
-import ./walk { Observer, walk }
 
 // One of these is reused for many functions.
-pub type Proposer { edges: List<Edge> = [], dominators: Dominators = Dominators.new() }
+pub type Proposer { dominators: Dominators = Dominators.new() }
 
 pub fn Proposer.new() -> Proposer { Proposer {} }
 
 // Fills in the lenders for the function that was just lowered. Each is the nearest value that all
-// the parameter's arguments were reached through, and that's in scope at its block. It
-// also marks the function's searches.
-pub fn Proposer.propose_lenders(edit self, edit lowerer: Lowerer, result: Kind) {
+// the parameter's arguments were reached through, and that's in scope at its block.
+pub fn Proposer.propose_lenders(edit self, edit lowerer: Lowerer, derivations: [Edge]) {
   (first, caller) = (lowerer.timeline.spans[0].input_end, lowerer.timeline.caller)
-  if not lowerer.timeline.inputs[first..].any(input => input.passing == :owned) { return }
-
-  @find_derivations(lowerer)
-  if result == :object { mark_searches(edit lowerer, @edges) }
-  @dominators.find(Int(caller) + 1, caller, @edges)
+  @dominators.find(Int(caller) + 1, caller, derivations)
   for index in first..lowerer.timeline.inputs.size {
     input = lowerer.timeline.inputs[index]
     if input.passing != :owned { continue }
@@ -44,181 +28,4 @@ pub fn Proposer.propose_lenders(edit self, edit lowerer: Lowerer, result: Kind) 
       value = lender
     }
   }
-}
-
-// An edge leads from each object to the values that are read or passed on from it, and from the
-// caller to every other object. Nil has no edge to it, since any lender will do for nil.
-fn Proposer.find_derivations(edit self, lowerer: Lowerer) {
-  timeline = lowerer.timeline
-  @edges.clear()
-  var origins_done = 0
-  for place, span in timeline.spans {
-    for input in timeline.inputs_at(u32(place)) {
-      if input.passing == :borrowed or (place == 0 and input.passing == :owned) {
-        @edges.push(Edge { source: input.lender, target: input.value })
-      }
-    }
-
-    @edges.extend(lowerer.origins[origins_done..lowerer.origin_ends[place]])
-    origins_done = lowerer.origin_ends[place]
-    for argument in timeline.jump_arguments(span) {
-      input = timeline.inputs[argument.receiver]
-      if input.passing == :owned {
-        @edges.push(Edge { source: argument.value, target: input.value })
-      }
-    }
-  }
-}
-
-const no_input = u32.max_value()
-
-// One of these is reused for many functions.
-pub type Auditor {
-  // For each value that's newly borrowed and hasn't failed yet, its position in the inputs.
-  suspects: List<u32> = [],
-  // For each input, whether it has been passed something that its lender doesn't keep alive.
-  was_passed_badly: List<Bool> = [],
-  failed: List<u32> = [],
-}
-
-pub fn Auditor.new() -> Auditor { Auditor {} }
-
-// Returns the newly borrowed inputs that would need a reference of their own, as they're found. If
-// there are none, it returns those whose loans could add an update to a run.
-pub fn Auditor.failed_loans(
-  edit self,
-  edit owners: Owners,
-  timeline: Timeline,
-  signatures: Signatures,
-) -> List<u32> {
-  // A caller's loan lasts for the whole call, so only a block's can fail.
-  first = timeline.spans[0].input_end
-  if not timeline.inputs[first..].any(input => input.passing == :newly_borrowed) { return [] }
-
-  @suspects.clear()
-  @suspects.grow_to(Int(timeline.caller) + 1, no_input)
-  @was_passed_badly.clear()
-  @was_passed_badly.grow_to(timeline.inputs.size, false)
-  for index, input in timeline.inputs {
-    if input.passing == :newly_borrowed { @suspects[input.value] = u32(index) }
-  }
-
-  if timeline.finds.any(it => it is some(find) and timeline.is_borrowed(find)) {
-    var searches = SearchAuditor { loans: replace(edit self, Auditor {}) }
-    return searches.failed_loans(edit owners, timeline, signatures)
-  }
-
-  walk(edit owners, edit self, timeline, signatures) catch _ { panic("the counts were checked") }
-  @failed.take()
-}
-
-Auditor is Observer {
-  inline fn use(edit self, owners: Owners, value: Value, _position: Position) fails Fault {
-    @blame(owners.keeper(value) else value)
-  }
-
-  inline fn later_retain(edit self, owners: Owners, value: Value, _position: Position) fails Fault {
-    @blame(owners.keeper(value) else value)
-  }
-
-  inline fn pass(edit self, owners: Owners, argument: Argument, input: Input) fails Fault {
-    if owners.is_lent_by(argument.value, input.lender) { return }
-    @was_passed_badly[argument.receiver] = true
-    @blame(input.value)
-  }
-
-  // Leaving out a loan that has already failed lets one walk find a whole chain of them.
-  inline fn is_lent(self, input: Size) -> Bool { not @was_passed_badly[input] }
-}
-
-inline fn Auditor.blame(edit self, value: Value) {
-  if @suspects[value] != no_input { @failed.push(replace(edit @suspects[value], no_input)) }
-}
-
-// The audit of a function in which a search's cursor is borrowed. Its extra work would slow the
-// audit of all the others.
-type SearchAuditor {
-  loans: Auditor,
-  // The cursors that leave their loops with a reference which none of their releases pays for.
-  debtors: List<Value> = [],
-  // The block's find, unless the block releases it.
-  unreleased: Value? = none,
-}
-
-// The tag of a holding that no longer needs its loan.
-const retained_late: u32 = 1
-
-fn SearchAuditor.failed_loans(
-  edit self,
-  edit owners: Owners,
-  timeline: Timeline,
-  signatures: Signatures,
-) -> List<u32> {
-  walk(edit owners, edit self, timeline, signatures) catch _ { panic("the counts were checked") }
-  if @loans.failed.is_empty() and not @debtors.is_empty() {
-    for value in unpaid_values(edit owners, timeline, signatures, @debtors) { @loans.blame(value) }
-  }
-
-  @loans.failed.take()
-}
-
-SearchAuditor is Observer {
-  inline fn enter(edit self, edit _holdings: Holdings, timeline: Timeline, place: Place) {
-    @unreleased = none
-    found = timeline.find_at(place)?.value else return
-    if not timeline.steps_at(place).any(step => step is :release(value, _) and value == found) {
-      @unreleased = found
-    }
-  }
-
-  inline fn use(edit self, owners: Owners, value: Value, _position: Position) fails Fault {
-    @blame_keeper(owners, value)
-  }
-
-  inline fn later_retain(edit self, owners: Owners, value: Value, _position: Position) fails Fault {
-    @blame_keeper(owners, value)
-  }
-
-  fn retain_late(edit self, holding: Holding, _position: Position) -> u32 {
-    @charge(holding.value)
-    retained_late
-  }
-
-  inline fn give(edit self, holding: Holding, _position: Position) -> u32 {
-    if holding.count == 1 { @charge(holding.value) }
-    holding.tag
-  }
-
-  inline fn pass(edit self, owners: Owners, argument: Argument, input: Input) fails Fault {
-    @loans.pass(owners, argument, input)
-  }
-
-  inline fn is_lent(self, input: Size) -> Bool { @loans.is_lent(input) }
-
-  // A cursor can't have its own reference on just some of the edges to a join.
-  inline fn leave_for(
-    edit self,
-    edit owners: Owners,
-    _timeline: Timeline,
-    target: Place,
-    _side: u32,
-  ) fails Fault {
-    snapshot = owners.entries[target] else return
-    owners.holdings.each_changed(snapshot, :tag, Holding { value, tag, .. } => {
-      if is_retained_late(owners.holdings, value) != (tag == retained_late) { @loans.blame(value) }
-    })
-  }
-}
-
-inline fn is_retained_late(holdings: Holdings, value: Value) -> Bool {
-  holdings.slot_of(value) is some(slot) and holdings.at(slot).tag == retained_late
-}
-
-inline fn SearchAuditor.charge(edit self, value: Value) {
-  if @unreleased == value and @loans.suspects[value] != no_input { @debtors.push(value) }
-}
-
-inline fn SearchAuditor.blame_keeper(edit self, owners: Owners, value: Value) {
-  keeper = owners.keeper(value) else value
-  if not is_retained_late(owners.holdings, keeper) { @loans.blame(keeper) }
 }

@@ -26,7 +26,7 @@ pub fn optimize(edit module: Module, batch_size: BatchSize = default_batch_size)
   claim if succeeds { are_allowed_changes(old module.functions, module.functions) }
   claim if succeeds { is_memory_safe(module) }
 
-  var analysis = analyze(module, batch_size, proposes_lenders: true)
+  var analysis = analyze(module, batch_size, finds_searches_and_lenders: true)
   mark_looping_calls(edit analysis)
   infer_borrows(edit analysis)
 

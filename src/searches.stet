@@ -6,8 +6,7 @@ import ./flow { Place }
 import ./lowering { Lowerer }
 import ./timeline { Find }
 
-// Fills in the cursors and finds of the function that was just lowered. A derivation leads from an
-// object to a value that's read or passed on from it.
+// Fills in the cursors and finds of the function that was just lowered.
 pub fn mark_searches(edit lowerer: Lowerer, derivations: [Edge]) {
   if not may_return_cursor(lowerer, derivations) { return }
 

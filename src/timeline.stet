@@ -124,6 +124,11 @@ pub inline fn Timeline.inputs_at(self, place: Place) -> [Input] {
   @inputs[@spans[place].input_start..@spans[place].input_end]
 }
 
+// It leaves out the function's own parameters.
+pub inline fn Timeline.has_block_input(self, passing: Passing) -> Bool {
+  @inputs[@spans[0].input_end..].any(input => input.passing == passing)
+}
+
 pub fn Timeline.can_return(self) -> Bool {
   @spans.find_last_where(span => @steps[span.step_end - 1] is :finish) is not none
 }

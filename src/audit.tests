@@ -14,7 +14,7 @@ fn Auditor.failures_in(edit self, first_argument: Str) -> List<Text> {
     }
     """)
 
-  Analysis { timelines, signatures, .. } = analyze(module, proposes_lenders: true)
+  Analysis { timelines, signatures, .. } = analyze(module, finds_searches_and_lenders: true)
   var timeline = copy timelines[0], owners = Owners.new()
   for edit input in timeline.inputs {
     if input.passing == :owned { input.passing = :newly_borrowed }
