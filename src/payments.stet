@@ -14,13 +14,40 @@ import ./signatures { Signatures }
 import ./timeline { Argument, Position, Timeline }
 import ./walk { Observer, walk }
 
+// The borrowed cursors that leave their loops with a reference which none of their releases pays
+// for. The audit gathers them as it walks a function.
+pub type Debtors {
+  cursors: List<Value> = [],
+  // The current block's find, if that's a borrowed cursor which the block doesn't release.
+  unreleased: Value? = none,
+}
+
+pub fn Debtors.new() -> Debtors { Debtors {} }
+
+pub inline fn Debtors.enter(edit self, timeline: Timeline, place: Place) {
+  @unreleased = none
+  find = timeline.find_at(place) else return
+  if not timeline.is_borrowed(find) or timeline.inputs[find.cursor].value != find.value { return }
+  if not timeline.steps_at(place).any(step => step is :release(value, _) and value == find.value) {
+    @unreleased = find.value
+  }
+}
+
+// Call this when a value is retained late, or its last reference is given away.
+pub inline fn Debtors.charge(edit self, value: Value) {
+  if @unreleased == value { @cursors.push(value) }
+}
+
 // Returns the debtors that aren't paid for, along with the unpaid values that are moved into them.
-pub fn unpaid_values(
+// All the function's loans have to last.
+pub fn Debtors.unpaid_values(
+  self,
   edit owners: Owners,
   timeline: Timeline,
   signatures: Signatures,
-  debtors: [Value],
 ) -> List<Value> {
+  if @cursors.is_empty() { return [] }
+
   count = Int(timeline.caller) + 1
   var accountant = Accountant { is_keeper: List.filled(count, false) }
   walk(edit owners, edit accountant, timeline, signatures) catch _ {
@@ -43,7 +70,7 @@ pub fn unpaid_values(
 
   // allow(slow-guard): The search visits each start anyway.
   is_unpaid = moves.reached(starts)
-  failed = debtors.filter(value => is_unpaid[value]).map(value => Int(value))
+  failed = @cursors.filter(value => is_unpaid[value]).map(value => Int(value))
 
   // allow(slow-guard): The search visits each start anyway.
   moves.reversed().reachable(failed).filter(value => is_unpaid[value]).sorted()
