@@ -10,10 +10,8 @@ import ./owners { Owners }
 import ./payments { Debtors }
 import ./problems { Fault }
 import ./signatures { Signatures }
-import ./timeline { Argument, Input, Position, Timeline }
+import ./timeline { Argument, Input, Position, Timeline, no_input }
 import ./walk { Observer, walk }
-
-const no_input = u32.max_value()
 
 // The tag of a holding that no longer needs its loan.
 const retained_late: u32 = 1

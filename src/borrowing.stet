@@ -10,6 +10,7 @@ import ./audit { Auditor }
 import ./bytecode { Function, FunctionId }
 import ./candidates { Candidates, first_changeable }
 import ./changes { does_the_same_work, is_called_alike }
+import ./demands { Demands }
 import ./owners { Owners }
 import ./prefetch { prefetch_timeline }
 import ./timeline { Timeline }
@@ -19,16 +20,16 @@ import ./timeline { Timeline }
 pub fn infer_borrows(edit analysis: Analysis) {
   candidates = Candidates.of(analysis)
   (demands, (callers, order)) = if analysis.batches.size > 2 {
-    parallel.both_complete(() => candidates.demands(analysis), () => call_order(analysis.callees))
+    parallel.both_complete(
+      () => Demands.of(analysis, candidates),
+      () => call_order(analysis.callees),
+    )
   } else {
-    (candidates.demands(analysis), call_order(analysis.callees))  // It isn't worth a thread.
+    (Demands.of(analysis, candidates), call_order(analysis.callees))  // It isn't worth a thread.
   }
 
-  // allow(slow-guard): The search visits each start anyway.
-  stays_owned = demands.sources.reached(demands.starts)
-
-  assume_borrowed(edit analysis, candidates, stays_owned)
-  withdraw_failed_loans(edit analysis, candidates, demands.sources, stays_owned, callers, order)
+  assume_borrowed(edit analysis, candidates, demands)
+  withdraw_failed_loans(edit analysis, candidates, demands, callers, order)
 }
 
 // Returns each function's callers, and the functions with callees first.
@@ -37,14 +38,14 @@ fn call_order(callees: Graph) -> (Graph, List<FunctionId>) {
   (callees.reversed(), callees.postorder(List.filled_by(callees.node_count, id => id)))
 }
 
-fn assume_borrowed(edit analysis: Analysis, candidates: Candidates, stays_owned: [Bool]) {
+fn assume_borrowed(edit analysis: Analysis, candidates: Candidates, demands: Demands) {
   edit signatures = analysis.signatures
   parallel.parts(edit analysis.timelines, analysis.batches, (batch, edit timelines) => {
     for offset, edit timeline in timelines {
       id = analysis.batches[batch] + offset
       for index in first_changeable(signatures, id)..timeline.inputs.size {
         if timeline.inputs[index].passing == :owned
-            and not stays_owned[candidates.firsts[id] + index] {
+            and not demands.stays_owned(candidates.firsts[id] + index) {
           timeline.inputs[index].passing = :newly_borrowed
         }
       }
@@ -52,7 +53,9 @@ fn assume_borrowed(edit analysis: Analysis, candidates: Candidates, stays_owned:
   })
 
   for id, edit passing in signatures.passing {
-    if passing == :owned and candidates.find(u32(id)) is some(number) and not stays_owned[number] {
+    if passing == :owned
+        and candidates.find(u32(id)) is some(number)
+        and not demands.stays_owned(number) {
       passing = :newly_borrowed
     }
   }
@@ -68,8 +71,7 @@ fn assume_borrowed(edit analysis: Analysis, candidates: Candidates, stays_owned:
 fn withdraw_failed_loans(
   edit analysis: Analysis,
   candidates: Candidates,
-  sources: Graph,
-  take stays_owned: List<Bool>,
+  take demands: Demands,
   callers: Graph,
   order: [FunctionId],
 ) {
@@ -90,7 +92,7 @@ fn withdraw_failed_loans(
       failed = if has_changed { retry.failed_loans(analysis, id) } else { tries.take(index) }
       if failed.is_empty() { continue }
       starts = failed.map(input => Int(candidates.firsts[id] + input))
-      for number in keep_owned(candidates, sources, edit stays_owned, starts) {
+      for number in demands.keep_owned(candidates, starts) {
         function = candidates.functions[number]
         input = number - candidates.firsts[function]
         analysis.timelines[function].inputs[input].passing = :owned
@@ -103,23 +105,6 @@ fn withdraw_failed_loans(
       }
     }
   }
-}
-
-// Marks the starts and all that then have to stay owned, and returns those that weren't marked yet.
-// Any that a looping call brings in come last, by number, so that it doesn't reorder the others.
-fn keep_owned(
-  candidates: Candidates,
-  sources: Graph,
-  edit stays_owned: [Bool],
-  starts: [Int],
-) -> List<u32> {
-  // allow(slow-guard): The search visits each start anyway.
-  passed = sources.mark_reached(edit stays_owned, starts, (_, to) => not candidates.is_shadow(to))
-  shadows = passed.map(number => candidates.shadow(number))
-
-  // allow(slow-guard): The search visits each start anyway.
-  looped = sources.mark_reached(edit stays_owned, shadows, (_, _) => true)
-  passed + looped.filter(node => not candidates.is_shadow(node)).sorted()
 }
 
 const window = 512

@@ -32,6 +32,7 @@ pub type Step =
 
 pub const no_callee = FunctionId.max_value()
 pub const no_result = Value.max_value()
+pub const no_input = u32.max_value()
 
 pub data Call {
   callee: FunctionId,
