@@ -15,7 +15,7 @@ data Link { lender: Value, since: Time }
 
 // A value that isn't lent links to itself. `root` leads straight to the keeper that it had when it
 // was defined, which saves walking the chain. Nothing beyond that can come back to life.
-data Loan { direct: Link, root: Link }
+data Links { direct: Link, root: Link }
 
 // One of these is reused for many walks.
 pub type Owners {
@@ -27,8 +27,8 @@ pub type Owners {
   // The block's find, if its search's cursor is borrowed.
   pub found: Value? = none,
   pub readonly caller: Value = 0,
-  // A value's loan is written when it's defined, and means nothing before that.
-  loans: List<Loan> = [],
+  // A value's links are written when it's defined, and mean nothing before that.
+  links: List<Links> = [],
 }
 
 pub fn Owners.new() -> Owners { Owners {} }
@@ -38,39 +38,39 @@ pub fn Owners.reset(edit self, timeline: Timeline) {
   @holdings.reset(@caller)
   @entries.clear()
   @entries.grow_to(timeline.spans.size, none)
-  @loans.grow_to(Int(@caller) + 1, no_loan(0))
+  @links.grow_to(Int(@caller) + 1, self_links(0))
   @define_unlent(@caller)
 }
 
-inline fn no_loan(value: Value) -> Loan {
+inline fn self_links(value: Value) -> Links {
   link = Link { lender: value, since: after_every_store }
-  Loan { direct: link, root: link }
+  Links { direct: link, root: link }
 }
 
-pub inline fn Owners.define_unlent(edit self, value: Value) { @loans[value] = no_loan(value) }
+pub inline fn Owners.define_unlent(edit self, value: Value) { @links[value] = self_links(value) }
 
 pub inline fn Owners.define_lent(edit self, value: Value, lender: Value, since: Time) {
   root = if @link_to_keeper(lender) is some(above) {
     Link { lender: above.lender, since: min(since, above.since) }
   } else {
-    no_loan(value).root
+    self_links(value).root
   }
 
-  @loans[value] = Loan { direct: Link { lender, since }, root }
+  @links[value] = Links { direct: Link { lender, since }, root }
 }
 
 // Returns none if the value may have been freed.
 pub inline fn Owners.keeper(self, value: Value) -> Value? { @link_to_keeper(value)?.lender }
 
 inline fn Owners.link_to_keeper(self, value: Value) -> Link? {
-  root = @loans[value].root
+  root = @links[value].root
   if @holdings.has(root.lender) and @last_store <= root.since { return root }
 
   var found: Link? = none, chain = Link { lender: value, since: after_every_store }
   while @last_store <= chain.since {
     if @holdings.has(chain.lender) { found = chain }
     if chain.lender == root.lender { break }
-    next = @loans[chain.lender].direct
+    next = @links[chain.lender].direct
     chain = Link { lender: next.lender, since: min(chain.since, next.since) }
   }
 
@@ -79,7 +79,7 @@ inline fn Owners.link_to_keeper(self, value: Value) -> Link? {
 
 // Whether the value is still on loan from the keeper that it had when it was defined.
 pub inline fn Owners.is_first_keeper(self, keeper: Value, value: Value) -> Bool {
-  root = @loans[value].root
+  root = @links[value].root
   keeper != value and keeper == root.lender and @last_store <= root.since
 }
 
@@ -87,7 +87,7 @@ pub inline fn Owners.is_first_keeper(self, keeper: Value, value: Value) -> Bool 
 pub fn Owners.is_lent_by(self, value: Value, lender: Value) -> Bool {
   var at = value
   while at != lender and at != @caller {
-    link = @loans[at].direct
+    link = @links[at].direct
     if link.lender == at or @last_store > link.since { return false }
     at = link.lender
   }

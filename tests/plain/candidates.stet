@@ -81,15 +81,15 @@ data Gift { value: Value, receiver: u32? = none }
 
 // The values whose last reference the block may give away, without ever releasing one.
 fn possibly_used_up(block: Block, gifts: [Gift]) -> Set<Value> {
-  var unpaid = Map<Value, Int>()
-  for gift in gifts { unpaid.increment(gift.value) }
+  var net_gifts = Map<Value, Int>()
+  for gift in gifts { net_gifts.increment(gift.value) }
   for instruction in block.instructions {
-    if instruction is :release(value) { _ = unpaid.swap_remove(value) }
-    if instruction is :retain(value) and edit unpaid.get(value) is some(count) { count -= 1 }
+    if instruction is :release(value) { _ = net_gifts.swap_remove(value) }
+    if instruction is :retain(value) and edit net_gifts.get(value) is some(count) { count -= 1 }
   }
 
-  unpaid.retain((_, count) => count > 0)
-  Set.of(unpaid.keys())
+  net_gifts.retain((_, count) => count > 0)
+  Set.of(net_gifts.keys())
 }
 
 fn Candidates.collect_gifts(

@@ -15,7 +15,7 @@ data Link { lender: Value, since: Time }
 
 // A value that isn't lent links to itself. `root` leads straight to the keeper that it had when it
 // was defined, which saves walking the chain. Nothing beyond that can come back to life.
-data Loan { direct: Link, root: Link }
+data Links { direct: Link, root: Link }
 
 data Extent { start: Size, end: Size }
 
@@ -24,7 +24,7 @@ pub type Owners {
   pub readonly block: BlockId = 0,
   now: Time = 0,
   last_store: Time = 0,
-  loans: List<Loan>,
+  links: List<Links>,
   counts: List<u32>,
   // The values whose counts aren't 0, and where each value is in that list.
   pub readonly holders: List<Value> = [],
@@ -38,7 +38,7 @@ pub fn Owners.new(timeline: Timeline) -> Owners {
   size = Int(timeline.caller) + 1
   var owners = Owners {
     timeline,
-    loans: List.filled_by(size, value => no_loan(u32(value))),
+    links: List.filled_by(size, value => self_links(u32(value))),
     counts: List.filled(size, 0),
     holder_slots: List.filled(size, 0),
     entries: List.filled(timeline.last_store_before.size, none),
@@ -49,9 +49,9 @@ pub fn Owners.new(timeline: Timeline) -> Owners {
   owners
 }
 
-fn no_loan(value: Value) -> Loan {
+fn self_links(value: Value) -> Links {
   link = Link { lender: value, since: after_every_store }
-  Loan { direct: link, root: link }
+  Links { direct: link, root: link }
 }
 
 // How many references the function holds under this name.
@@ -61,14 +61,14 @@ pub fn Owners.count(self, value: Value) -> u32 { @counts[value] }
 pub fn Owners.keeper(self, value: Value) -> Value? { @link_to_keeper(value)?.lender }
 
 fn Owners.link_to_keeper(self, value: Value) -> Link? {
-  root = @loans[value].root
+  root = @links[value].root
   if @counts[root.lender] > 0 and @last_store <= root.since { return root }
 
   var found: Link? = none, chain = Link { lender: value, since: after_every_store }
   while @last_store <= chain.since {
     if @counts[chain.lender] > 0 { found = chain }
     if chain.lender == root.lender { break }
-    next = @loans[chain.lender].direct
+    next = @links[chain.lender].direct
     chain = Link { lender: next.lender, since: min(chain.since, next.since) }
   }
 
@@ -79,7 +79,7 @@ fn Owners.link_to_keeper(self, value: Value) -> Link? {
 pub fn Owners.is_lent_by(self, value: Value, lender: Value) -> Bool {
   var at = value
   while at != lender and at != @timeline.caller {
-    link = @loans[at].direct
+    link = @links[at].direct
     if link.lender == at or @last_store > link.since { return false }
     at = link.lender
   }
@@ -92,7 +92,7 @@ pub fn Owners.retained_late_at(self, event: Event) -> Value? {
   (:release(dying) | :give(dying)) = event else return none
   found = try @timeline.found[@block]
   is_last = @counts[dying] == 1 and @counts[found] > 0 and dying != found
-  if is_last and @loans[found].root.lender == dying and @keeper(found) == dying {
+  if is_last and @links[found].root.lender == dying and @keeper(found) == dying {
     found
   } else {
     none
@@ -142,9 +142,9 @@ fn Owners.save_for(edit self, block: BlockId) {
 }
 
 fn Owners.lend(edit self, value: Value, direct: Link) {
-  @loans[value].direct = direct
+  @links[value].direct = direct
   if @link_to_keeper(direct.lender) is some(above) {
-    @loans[value].root = Link { lender: above.lender, since: min(direct.since, above.since) }
+    @links[value].root = Link { lender: above.lender, since: min(direct.since, above.since) }
   }
 }
 
