@@ -1,7 +1,7 @@
 // Finds the new loans to a function's blocks that turn out not to last.
 //
 // What a search found needn't be lent to the end. A walk retains it just before it loses its
-// keeper, and its loan only has to last until that *late retain*.
+// keeper, and its loan only has to last until that late retain.
 import hint
 import ./bytecode { Value }
 import ./flow { Place }

@@ -1,9 +1,10 @@
 // Follows a timeline's blocks in order, keeps the owners up to date and tells an observer. This is
 // the one place in the pass that says what a call or a jump reads, takes and lends, and in what
 // order.
+import hint
 import ./bytecode { Value }
 import ./flow { Place }
-import ./holdings { Holding, Holdings }
+import ./holdings { Holding, Holdings, Slot }
 import ./owners { Owners, after_every_store }
 import ./problems { Fault }
 import ./signatures { Signatures }
@@ -155,8 +156,7 @@ inline fn call<O: Observer>(
 
   owners.last_store = if details.may_store { details.time } else { owners.last_store }
   if details.is_looping {
-    end_looping_call(edit owners, edit observer, timeline, signatures, details, position)
-    return
+    release_before_looping_call(edit owners, edit observer, timeline, signatures, details, position)
   }
 
   // These come last, since a borrowed argument has to outlast whatever the callee frees.
@@ -167,17 +167,22 @@ inline fn call<O: Observer>(
   }
 
   if details.result != no_result { own(edit owners, edit observer, details.result) }
+
+  // Only a borrowed argument can leave something to release after the call.
   if owned == arguments.size { return }
-  for Argument { value, receiver } in arguments {
-    if signatures.passing[receiver] == :newly_borrowed {
-      release(edit owners, edit observer, value, position + 1)
+  if details.is_looping {
+    release_due(edit owners, edit observer, timeline, signatures, details, position + 1, _ => true)
+  } else {
+    for Argument { value, receiver } in arguments {
+      if signatures.passing[receiver] == :newly_borrowed {
+        release(edit owners, edit observer, value, position + 1)
+      }
     }
   }
 }
 
-// Once a looping call has taken its owned arguments, all that's still held is due to be released.
-// That's done before the call, except for what keeps a borrowed argument alive.
-fn end_looping_call<O: Observer>(
+// Only what keeps a borrowed argument alive has to wait until after the call.
+fn release_before_looping_call<O: Observer>(
   edit owners: Owners,
   edit observer: O,
   timeline: Timeline,
@@ -185,29 +190,46 @@ fn end_looping_call<O: Observer>(
   details: Call,
   position: Position,
 ) fails Fault {
-  arguments = timeline.arguments[details.start..details.end]
-  var due = List<Value>(), keepers = Set<Value>()
-  for Argument { value, receiver } in arguments {
+  hint.no_inline()  // It's rare, and its code would slow every step of the walk.
+  var keepers = Set<Value>()
+  for Argument { value, receiver } in timeline.arguments[details.start..details.end] {
     if signatures.passing[receiver] == :owned { continue }
-    if signatures.passing[receiver] == :newly_borrowed { due.push(value) }
     if owners.keeper(value) is some(keeper) and keeper != owners.caller { _ = keepers.add(keeper) }
+  }
+
+  release_due(edit owners, edit observer, timeline, signatures, details, position, value => {
+    not keepers.has(value)
+  })
+}
+
+// Once a looping call has taken its owned arguments, all that's still held is due to be released,
+// but for its result. Each is a newly borrowed argument, or had an update after the call. This
+// releases every reference to those that can go.
+fn release_due<O: Observer>(
+  edit owners: Owners,
+  edit observer: O,
+  timeline: Timeline,
+  signatures: Signatures,
+  details: Call,
+  position: Position,
+  can_go: fn(Value) -> Bool,
+) fails Fault {
+  hint.no_inline()
+  var due = List<Value>()
+  for Argument { value, receiver } in timeline.arguments[details.start..details.end] {
+    if signatures.passing[receiver] == :newly_borrowed { due.push(value) }
   }
 
   for step in timeline.steps[details.time..] {
     :moved(value) = step else break
-    due.push(value)
+    if value != details.result { due.push(value) }
   }
 
   for value in due {
-    if not keepers.has(value) { release_all(edit owners, edit observer, value, position) }
+    if owners.holdings.slot_of(value) is some(slot) and can_go(value) {
+      release_all(edit owners, edit observer, slot, position)
+    }
   }
-
-  for Argument { value, receiver } in arguments {
-    if signatures.passing[receiver] != :owned { observer.use(owners, value, position) }
-  }
-
-  for value in due { release_all(edit owners, edit observer, value, position + 1) }
-  if details.result != no_result { own(edit owners, edit observer, details.result) }
 }
 
 fn jump<O: Observer>(edit owners: Owners, edit observer: O, inputs: [Input], arguments: [Argument])
@@ -279,21 +301,20 @@ inline fn release<O: Observer>(
   if holding.count > 1 {
     owners.holdings.set_count(slot, holding.count - 1)
   } else {
-    save_found(edit owners, edit observer, holding, position)
-    observer.last_release(holding, position)
-    owners.holdings.remove(slot)
+    release_all(edit owners, edit observer, slot, position)
   }
 }
 
-// It does nothing if the value isn't held.
+// Ends the holding in this slot, however many references it has.
 inline fn release_all<O: Observer>(
   edit owners: Owners,
   edit observer: O,
-  value: Value,
+  slot: Slot,
   position: Position,
-) {
-  slot = owners.holdings.slot_of(value) else return
-  observer.last_release(owners.holdings.at(slot), position)
+) fails Fault {
+  holding = owners.holdings.at(slot)
+  retain_find_late(edit owners, edit observer, holding, position)
+  observer.last_release(holding, position)
   owners.holdings.remove(slot)
 }
 
@@ -301,7 +322,7 @@ inline fn give<O: Observer>(edit owners: Owners, edit observer: O, value: Value,
     fails Fault {
   slot = owners.holdings.slot_of(value) else fail owners.fault(position, :not_owned(value))
   holding = owners.holdings.at(slot)
-  save_found(edit owners, edit observer, holding, position)
+  retain_find_late(edit owners, edit observer, holding, position)
   tag = observer.give(holding, position)
   if holding.count > 1 {
     owners.holdings.set_count(slot, holding.count - 1)
@@ -311,8 +332,9 @@ inline fn give<O: Observer>(edit owners: Owners, edit observer: O, value: Value,
   }
 }
 
-// Call this before one of the holding's references goes.
-inline fn save_found<O: Observer>(
+// Call this before one of the holding's references goes. If that's the last, and it kept the
+// block's find alive, the find gets a reference of its own here. That's a search's *late retain*.
+inline fn retain_find_late<O: Observer>(
   edit owners: Owners,
   edit observer: O,
   holding: Holding,
