@@ -2,6 +2,7 @@
 //
 // A value that's held across a join usually brings the same stretch on every edge, and then keeps
 // it. So the work follows the values that a branch or a loop changes, and not all that are held.
+import ./boundaries { Boundary }
 import ./bytecode { Value }
 import ./flow { Place }
 import ./holdings { Holding, Holdings, Settled, Slot, Snapshot }
@@ -11,6 +12,7 @@ import ./problems { Fault }
 import ./signatures { Signatures }
 import ./stretches { Stretch, Stretches, unheld }
 import ./timeline { Argument, Position, Timeline }
+import ./transfers { TransferFinder }
 import ./walk { Observer, walk }
 
 // The savings to give up, in a function that would gain too many updates.
@@ -29,17 +31,6 @@ pub const all_values: Sample = 1 << 32
 pub const no_values: Sample = 0
 
 inline fn is_in(sample: Sample, value: Value) -> Bool { value *% 0x9e37_79b9 < sample }
-
-// A first or late retain, a last release or a give.
-pub data Boundary {
-  value: Value,
-  position: Position,
-  before: Stretch,
-  after: Stretch,
-  gives: Bool,
-  // As it was written, the function still held the value after the instruction that gives it.
-  was_kept: Bool = false,
-}
 
 // The slot is where the value is in the holdings at the join.
 pub data Merge { stretch: Stretch, value: Value, place: Place, slot: Slot }
@@ -73,8 +64,7 @@ pub type Cutter {
   pub readonly restraints: Restraints = Restraints {},
   tied: Settled = Settled.new(),
   place: Place = 0,
-  // For each argument of the current instruction, how many more references that will use up.
-  owed: List<u32> = [],
+  transfers: TransferFinder = TransferFinder.new(),
   joins: List<Join> = [],
   arrivals: List<Arrival> = [],
   differences: List<Difference> = [],
@@ -107,7 +97,7 @@ pub fn Cutter.cut(
   }
 
   @arrivals.grow_to(edge_count, Arrival { source: 0, side: 0 })
-  @owed.grow_to(timeline.caller, 0)
+  @transfers.begin_function(timeline.caller)
   @loops.begin(timeline)
   walk(edit owners, edit self, timeline, signatures) catch _ { panic("the counts were checked") }
   @boundary_starts.push(@boundaries.size)
@@ -165,19 +155,15 @@ Cutter is Observer {
     after
   }
 
-  inline fn begin_giving(edit self, arguments: [Argument], uses_reference: pure fn(u32) -> Bool) {
-    for argument in arguments { @owed[argument.value] = 0 }
-    for argument in arguments {
-      @owed[argument.value] += u32(uses_reference(argument.receiver))
-    }
+  inline fn preview_gives(edit self, arguments: [Argument], uses_reference: pure fn(u32) -> Bool) {
+    @transfers.begin_instruction(arguments, uses_reference)
   }
 
   inline fn give(edit self, holding: Holding, position: Position) -> u32 {
-    Holding { value, count, tag } = holding
-    after = if count > 1 { @stretches.after_give(tag) } else { unheld }
-    was_kept = count > @owed[value]
-    @owed[value] -= 1
-    @boundaries.push(Boundary { value, position, before: tag, after, gives: true, was_kept })
+    Holding { value, count, tag: before } = holding
+    after = if count > 1 { @stretches.after_give(before) } else { unheld }
+    may_become_transfer = @transfers.count_give(holding)
+    @boundaries.push(Boundary { value, position, before, after, gives: true, may_become_transfer })
     after
   }
 

@@ -1,6 +1,6 @@
 // Cuts a function into stretches whose updates fit within its limit, and gives up savings if it has
 // to. The updates are only counted here, since there could be far too many to list.
-import ./cutter { Boundary, Cutter, Restraints, all_values, no_values }
+import ./cutter { Cutter, Restraints, all_values, no_values }
 import ./owners { Owners }
 import ./signatures { Signatures }
 import ./timeline { Timeline }
@@ -50,16 +50,12 @@ fn cut_freely(
 
 fn fits(cutter: Cutter, timeline: Timeline, limit: Int) -> Bool {
   room = limit - count_edge_releases(cutter, timeline)
-  cutter.boundaries.size <= room or cutter.boundaries.count(it => has_update(cutter, it)) <= room
+  cutter.boundaries.size <= room
+    or cutter.boundaries.count(boundary => boundary.change(cutter.stretches) != 0) <= room
 }
 
 fn count_edge_releases(cutter: Cutter, timeline: Timeline) -> Int {
   var count = 0
   cutter.each_edge_release(timeline, (_, start, end) => count += end - start)
   count
-}
-
-fn has_update(cutter: Cutter, boundary: Boundary) -> Bool {
-  Boundary { before, after, gives, .. } = boundary
-  Int(cutter.stretches.is_held(before)) != Int(gives) + Int(cutter.stretches.is_held(after))
 }

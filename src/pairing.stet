@@ -4,7 +4,7 @@
 // those that the boundaries between stretches call for. So the counts balance on every path.
 import ./bytecode { Block, BlockId, Function, Instruction, Value }
 import ./changes { are_rewritten, does_the_same_work, is_called_alike, work_in }
-import ./cutter { Arrival, Boundary, Cutter, Merge }
+import ./cutter { Arrival, Cutter, Merge }
 import ./fitting { cut_to_fit }
 import ./flow { Place }
 import ./holdings { Slot }
@@ -82,14 +82,17 @@ spec fn are_partly_done(original: [Block], blocks: [Block], added: [Block]) -> B
 inline fn Pairer.find_updates(edit self, place: Place) -> Size {
   @updates.clear()
   var transfers = 0
-  for Boundary { value, position, before, after, gives, was_kept } in @cutter.boundaries_at(place) {
-    (held_before, held_after) =
-      (@cutter.stretches.is_held(before), @cutter.stretches.is_held(after))
-    transfers += Int(was_kept & held_before & (not held_after))
-    change = change_at(held_before, gives, held_after)
+  for boundary in @cutter.boundaries_at(place) {
+    transfers += Int(boundary.is_transfer(@cutter.stretches))
+    change = boundary.change(@cutter.stretches)
 
     // Taking it back off saves a branch that's hard to predict.
-    @updates.push(Update { value, position, is_retain: change > 0 })
+    @updates.push(Update {
+      value: boundary.value,
+      position: boundary.position,
+      is_retain: change > 0,
+    })
+
     @updates.truncate(@updates.size - Int(change == 0))
   }
 
@@ -109,19 +112,6 @@ fn Pairer.find_edge_releases(edit self, timeline: Timeline) {
   if @edge_releases.size > 1 {
     @edge_releases.sort_by(release => (release.edge.source, release.edge.side, release.slot))
   }
-}
-
-// Returns 1 if a boundary needs a retain, -1 if it needs a release, and 0 if it needs neither.
-fn change_at(held_before: Bool, gives: Bool, held_after: Bool) -> Int {
-  require held_before or not (gives and held_after)  // What follows a dropped stretch is dropped.
-
-  // One update is enough to balance the count.
-  claim -1 <= result <= 1 and Int(held_before) + result - Int(gives) == Int(held_after)
-
-  // No reference is released if it's missing, given away or still wanted.
-  claim if result < 0 { held_before and not gives and not held_after }
-
-  Int(held_after) + Int(gives) - Int(held_before)
 }
 
 // This works in place. The new updates usually fit in the gaps that the old ones leave.

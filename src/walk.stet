@@ -28,8 +28,9 @@ pub trait Observer {
   retain_late(edit self, _holding: Holding, _position: Position) -> u32 { 0 }
 
   // An instruction or a jump is about to take some of these arguments. The test says which
-  // receivers still account for a reference, whether it's given or released.
-  begin_giving(edit self, _arguments: [Argument], _uses_reference: pure fn(u32) -> Bool) {}
+  // receivers still account for a reference, whether it's given or released. This is only for
+  // the tally's transfers, which depend on all of an instruction's gives together.
+  preview_gives(edit self, _arguments: [Argument], _uses_reference: pure fn(u32) -> Bool) {}
 
   // An instruction takes one of the holding's references.
   give(edit self, _holding: Holding, _position: Position) -> u32 { 0 }
@@ -146,7 +147,7 @@ inline fn call<O: Observer>(
   }
 
   if owned > 0 {
-    observer.begin_giving(arguments, receiver => signatures.passing[receiver] != :borrowed)
+    observer.preview_gives(arguments, receiver => signatures.passing[receiver] != :borrowed)
     for Argument { value, receiver } in arguments {
       if signatures.passing[receiver] == :owned {
         give(edit owners, edit observer, value, position)
@@ -249,7 +250,7 @@ fn jump<O: Observer>(edit owners: Owners, edit observer: O, inputs: [Input], arg
     if inputs[receiver].passing == :owned { observer.use(owners, value, at_exit) }
   }
 
-  observer.begin_giving(arguments, receiver => inputs[receiver].passing == :owned)
+  observer.preview_gives(arguments, receiver => inputs[receiver].passing == :owned)
   for Argument { value, receiver } in arguments {
     if inputs[receiver].passing == :owned { give(edit owners, edit observer, value, at_exit) }
   }
