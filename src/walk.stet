@@ -215,19 +215,18 @@ fn release_due<O: Observer>(
   position: Position,
   can_go: fn(Value) -> Bool,
 ) fails Fault {
-  hint.no_inline()
-  var due = List<Value>()
+  hint.no_inline()  // This is rare too.
   for Argument { value, receiver } in timeline.arguments[details.start..details.end] {
-    if signatures.passing[receiver] == :newly_borrowed { due.push(value) }
+    slot = owners.holdings.slot_of(value) else continue
+    if signatures.passing[receiver] == :newly_borrowed and can_go(value) {
+      release_all(edit owners, edit observer, slot, position)
+    }
   }
 
   for step in timeline.steps[details.time..] {
     :moved(value) = step else break
-    if value != details.result { due.push(value) }
-  }
-
-  for value in due {
-    if owners.holdings.slot_of(value) is some(slot) and can_go(value) {
+    slot = owners.holdings.slot_of(value) else continue
+    if value != details.result and can_go(value) {
       release_all(edit owners, edit observer, slot, position)
     }
   }
