@@ -4,7 +4,7 @@ import random { Rng }
 import refcount { Module, parse }
 import ./exits { take_function }
 import ./mutation { mutated }
-import ./plain_checker { is_accepted }
+import ./toolbox { is_accepted }
 
 pub fn crowded_module(edit rng: Rng) -> Module {
   var writer = Writer { rng: random.new(rng.next()) }

@@ -3,7 +3,7 @@ import random
 import refcount { Block, Function, Module }
 import ./generator { random_module }
 import ./machine { Options, run }
-import ./rules { checked_optimize, expect_rewrite }
+import ./toolbox { checked_optimize, expect_rewrite }
 
 fn server(ending: Str) -> Text {
   """

@@ -4,8 +4,7 @@ import refcount {
   Extern, Function, Invalid, Module, Parameter, Updates, check, optimize, parse, print,
 }
 import ./plain/looping { Call }
-import ./reshaping { odd_module }
-import ./rules { without_other_tail_calls }
+import ./reshaping { odd_module, without_other_tail_calls }
 
 fn built_module(no_store: Bool = false) -> Module {
   var module = parse("{weigh} {peek}")

@@ -1,7 +1,7 @@
 // Looping calls, which have to come back with their `return` straight after them.
 import refcount { Invalid, link, optimize, parse, print }
 import ./machine { Options, run }
-import ./rules { checked_optimize, expect_no_change, expect_rewrite }
+import ./toolbox { checked_optimize, expect_no_change, expect_rewrite }
 
 // An export that either does the step, or releases s and stops.
 fn turn(step: Str) -> Text {

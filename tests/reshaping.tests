@@ -6,7 +6,8 @@ import /src/bytecode { BlockId, Field, Function, Instruction, Module, Parameter,
 import ./gains { targets }
 import ./generator { nothing, random_module, zero }
 import ./mutation { ids_with_bodies, mutated, objects }
-import ./plain_checker { is_accepted }
+import ./plain/looping { Call }
+import ./toolbox { is_accepted }
 
 // Keeps each change that leaves the module right.
 pub fn odd_module(edit rng: Rng, has_tail_calls: Bool = false) -> Module {
@@ -117,4 +118,21 @@ fn cut_off_side(edit function: Function, block: BlockId) {
 fn fresh(edit function: Function) -> Value {
   function.value_names.push("v{function.value_names.size}")
   u32(function.value_names.size - 1)
+}
+
+// Puts an instruction before each `return` that doesn't follow a looping call.
+pub fn without_other_tail_calls(take module: Module, looping_calls: [List<Call>]) -> Module {
+  for id, edit function in module.functions {
+    for edit block in function.blocks {
+      if block.exit is not :return(_) { continue }
+      if looping_calls[id].any(call => block.instructions.any(it => it.result() == call.result)) {
+        continue
+      }
+
+      block.instructions.push(:constant(u32(function.value_names.size), 0))
+      function.value_names.push("unused")
+    }
+  }
+
+  module
 }

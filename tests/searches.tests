@@ -3,8 +3,7 @@ import random { Rng }
 import refcount { Updates, parse }
 import ./machine { Options, run }
 import ./mutation { mutated }
-import ./plain_checker { is_accepted }
-import ./rules { checked_optimize, expect_no_change, expect_rewrite }
+import ./toolbox { checked_optimize, expect_no_change, expect_rewrite, is_accepted }
 
 const list_step = "next = get c.2  retain next  release c  jump head(next)"
 const tree_step = """

@@ -5,9 +5,8 @@ import ./machine { Options, run }
 import ./mutation { ids_with_bodies, mutated }
 import ./plain/linker as plain_linker
 import ./plain/optimizer as plain_optimizer
-import ./plain_checker { is_accepted }
 import ./reshaping { odd_module }
-import ./rules { expect_rules }
+import ./toolbox { expect_rules, is_accepted }
 
 // Returns the program with the exports that its modules need, and then the modules. Each declares
 // all that's outside it. The first function stays first.

@@ -4,7 +4,7 @@ import refcount { Block, BlockId, Function, Module, Parameter, Value, optimize }
 import ./gains { targets }
 import ./generator { nothing }
 import ./reshaping { odd_module }
-import ./rules { expect_rewrite }
+import ./toolbox { expect_rewrite }
 
 fn pair(body: Str) -> Text {
   """

@@ -13,7 +13,7 @@ import /src/verifier { Verifier }
 import ./generator { random_module }
 import ./mutation { mutated }
 import ./plain/analysis { analyze }
-import ./plain_checker { is_accepted }
+import ./toolbox { is_accepted }
 
 // A malformed module counts as refused.
 pub fn is_verified(module: Module) -> Bool {

@@ -1,12 +1,6 @@
 // The ownership rules, followed along every path in turn. It's slow, and shares no code with the
 // real checker. It takes a module's form as given.
-import random
-import refcount { check }
 import /src/bytecode { BlockId, Function, Instruction, Module, Parameter, Value }
-import ./plain/shape { shapes_of }
-import ./generator { random_module }
-import ./machine { Options, run }
-import ./mutation { mutated }
 
 type Life = number | nil | whole_call | until_store | lent_by(Value) | counted
 data State { counts: List<Int>, lives: List<Life> }
@@ -165,27 +159,5 @@ fn reaches_store(
         or reaches_store(module, function, right, edit visited)
     }
     :return(_) => false
-  }
-}
-
-pub fn is_accepted(module: Module) -> Bool {
-  check(module) catch _ { return false }
-  true
-}
-
-test "the checker accepts just what the plain rules do, and that runs without a fault" (seed: u32) {
-  set_time_limit(120s)
-  var rng = random.new(seed)
-  var module = random_module(edit rng)
-  for _ in 0..20 {
-    changed = mutated(module, edit rng)
-    _ = shapes_of(changed) catch _ { continue }
-    is_right = follows_the_rules(changed)
-    expect is_accepted(changed) == is_right
-    if is_right { module = changed }
-  }
-
-  for path in 0..5 {
-    expect run(module, Options { branch_seed: path, fuel: 300 }) succeeds
   }
 }
