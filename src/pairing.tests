@@ -13,7 +13,8 @@ fn module_with(body: Str, last_blocks: Str = "") -> Module {
     """)
 }
 
-fn expect_rewrite(before: Str, after: Str, transfers: Size = 0, new_blocks: Str = "") {
+// This runs the pairing alone, so no parameter becomes borrowed.
+fn expect_pairing(before: Str, after: Str, transfers: Size = 0, new_blocks: Str = "") {
   var module = module_with(before)
   Analysis { timelines, signatures, .. } = analyze(module)
   var pairer = Pairer.new(), owners = Owners.new()
@@ -24,26 +25,26 @@ fn expect_rewrite(before: Str, after: Str, transfers: Size = 0, new_blocks: Str 
 }
 
 test "a pair goes if the function, its caller or an object is another owner" {
-  expect_rewrite("retain x  m = load x.0  release x  release x", "m = load x.0  release x")
-  expect_rewrite(
+  expect_pairing("retain x  m = load x.0  release x  release x", "m = load x.0  release x")
+  expect_pairing(
     "release x  retain b  m = call clear(b)  release b",
     "release x  m = call clear(b)",
   )
-  expect_rewrite(
+  expect_pairing(
     "y = get x.1  retain y  m = load y.0  release y  release x",
     "y = get x.1  m = load y.0  release x",
   )
 }
 
 test "one retain pairs with a release on each branch" {
-  expect_rewrite(
+  expect_pairing(
     "retain b  branch n, l, r  l: release b  jump j  r: release b  jump j  j: release x",
     "branch n, l, r  l: jump j  r: jump j  j: release x",
   )
 }
 
 test "only the last use becomes a transfer" {
-  expect_rewrite(
+  expect_pairing(
     "retain x  k = call eat(x)  retain x  m = call eat(x)  release x",
     "retain x  k = call eat(x)  m = call eat(x)",
     transfers: 1,
@@ -51,7 +52,7 @@ test "only the last use becomes a transfer" {
 }
 
 test "a transfer on one branch moves the release to the other" {
-  expect_rewrite(
+  expect_pairing(
     "branch n, l, r  l: retain x  m = call eat(x)  jump j  r: jump j  j: release x",
     "branch n, l, r  l: m = call eat(x)  jump j  r: release x  jump j  j:",
     transfers: 1,
@@ -59,7 +60,7 @@ test "a transfer on one branch moves the release to the other" {
 }
 
 test "a branch straight to the join gets a block for its release, with an unused label" {
-  expect_rewrite(
+  expect_pairing(
     "branch n, entry_to_j, j  entry_to_j: retain x  m = call eat(x)  jump j  j: release x",
     "branch n, entry_to_j, entry_to_j_3  entry_to_j: m = call eat(x)  jump j  j:",
     transfers: 1,
@@ -68,14 +69,14 @@ test "a branch straight to the join gets a block for its release, with an unused
 }
 
 test "a lent value is retained only on the branch that gives it away" {
-  expect_rewrite(
+  expect_pairing(
     "retain b  branch n, l, r  l: m = call eat(b)  jump j  r: release b  jump j  j: release x",
     "branch n, l, r  l: retain b  m = call eat(b)  jump j  r: jump j  j: release x",
   )
 }
 
 test "an object isn't transferred while a field is on loan from it" {
-  expect_rewrite(
+  expect_pairing(
     "y = get x.1  retain y  retain x  k = call eat(x)  m = load y.0  release y  release x",
     "y = get x.1  retain x  k = call eat(x)  m = load y.0  release x",
   )
@@ -83,7 +84,7 @@ test "an object isn't transferred while a field is on loan from it" {
 
 test "a field that has to be retained anyway doesn't hold up its object's transfer" {
   rest = "m = load y.0  c = call clear(b)  e = is_nil y  release y"
-  expect_rewrite(
+  expect_pairing(
     "y = get x.1  retain y  retain x  k = call eat(x)  d = load y.0  release x  {rest}",
     "y = get x.1  retain y  k = call eat(x)  d = load y.0  {rest}",
     transfers: 1,
@@ -100,11 +101,11 @@ test "updates that are needed stay where they are" {
     "branch n, l, j  l: m = load x.0  jump j  j: release x",
   )
 
-  expect_rewrite(body, body)
+  expect_pairing(body, body)
 }
 
 test "a block can gain more updates than it loses" {
-  expect_rewrite(
+  expect_pairing(
     "retain b  retain b  jump a  a: k = call eat(b)  e = is_nil x  m = call eat(b)  release x",
     "jump a  a: retain b  k = call eat(b)  e = is_nil x  retain b  m = call eat(b)  release x",
   )

@@ -1,15 +1,13 @@
-import refcount { Updates, optimize, parse, print }
+// Which parameters are borrowed, of functions and of their blocks.
+import refcount { parse, print }
+import ./toolbox { checked_optimize, expect_no_change, expect_rewrite, first_tally }
 
 fn borrowed_in(text: Str) -> List<List<Size>> {
-  optimize(parse(text)).tallies.map(tally => tally.borrowed)
-}
-
-fn expect_rewrite(before: Str, after: Str) {
-  expect print(optimize(parse(before)).module) == print(parse(after))
+  checked_optimize(parse(text)).tallies.map(tally => tally.borrowed)
 }
 
 test "a parameter that's only read is borrowed, and its caller's loop loses its updates" {
-  expect_rewrite(
+  _ = expect_rewrite(
     """
       export fn f(x: owned) -> number \{
         jump again
@@ -36,7 +34,7 @@ test "an exported function keeps its conventions, and so what's passed to it sta
     """
 
   expect borrowed_in(text) == [[], [1]]
-  expect optimize(parse(text)).module.functions[0] == parse(text).functions[0]
+  expect checked_optimize(parse(text)).module.functions[0] == parse(text).functions[0]
 }
 
 test "a parameter that's returned or stored stays owned, through any number of calls" {
@@ -52,7 +50,7 @@ test "a parameter that's returned or stored stays owned, through any number of c
 }
 
 test "functions that call each other borrow together, and lend fields with no updates" {
-  expect_rewrite(
+  _ = expect_rewrite(
     """
       fn even(a: owned) -> number \{
         n = is_nil a  branch n, done, more
@@ -84,10 +82,10 @@ fn walk(before: Str, inside: Str, after: Str) -> Text {
     """
 }
 
-fn optimized(text: Str) -> Text { print(optimize(parse(text)).module) }
+fn optimized(text: Str) -> Text { print(checked_optimize(parse(text)).module) }
 
 test "a loop's cursor is borrowed from its list" {
-  expect_rewrite(walk("", "", "release list"), """
+  _ = expect_rewrite(walk("", "", "release list"), """
     fn walk(list: borrowed) -> number \{
       jump head(list)
       head(cell: borrowed from list): n = is_nil cell  branch n, done, step
@@ -134,27 +132,7 @@ test "a choice between two parameters is borrowed, unless one turns out to be ow
     """
 
   expect optimized(choice).contains("j(c: borrowed)") and not optimized(choice).contains("release")
-  expect_rewrite("export {choice}", "export {choice}")
-}
-
-fn search(ending: Str) -> Text {
-  """
-    fn find(list: owned) -> object \{
-      jump head(list)
-      head(cell: owned): n = load cell.0  branch n, step, found
-      step: next = get cell.2  retain next  release cell  jump head(next)
-      found: {ending}  return cell
-    }
-    """
-}
-
-test "a search retains only the cell that it returns" {
-  tally = optimize(parse(search("retain cell  release cell"))).tallies[0]
-  expect tally.after == Updates { retains: 1, releases: 0, in_loops: 0 }
-}
-
-test "a search that can end with no updates is left alone, since borrowing would add two" {
-  expect_rewrite(search(""), search(""))
+  expect_no_change("export {choice}")
 }
 
 test "a block's parameter stays owned if its loan ends before its last use" {
@@ -165,7 +143,7 @@ test "a block's parameter stays owned if its loan ends before its last use" {
     }
     """
 
-  expect_rewrite(text, text)
+  expect_no_change(text)
 }
 
 test "a caller is tried again when its callee turns out to take the lender" {
@@ -183,13 +161,13 @@ test "a caller is tried again when its callee turns out to take the lender" {
     }
     """
 
-  expect_rewrite(text, text)
+  expect_no_change(text)
 }
 
 test "a block that can't be reached is left as it is, and changes no loan or tally" {
   live = walk("", "", "release list")
   dead = "dead(lost: owned): retain lost  set cell.1, list  jump head(lost) }"
   both = live.replace("}", dead)
-  expect_rewrite(both, optimized(live).replace("}", dead))
-  expect optimize(parse(both)).tallies == optimize(parse(live)).tallies
+  _ = expect_rewrite(both, optimized(live).replace("}", dead))
+  expect first_tally(both) == first_tally(live)
 }

@@ -1,29 +1,19 @@
 // The limit on the updates that a function gains.
-import refcount { Tally, Updates, optimize, parse }
+import refcount { Tally, Updates }
 import ./exits { exits, numbered }
-import ./gains { function_that_gains }
-import ./plain/optimizer as plain_optimizer
-
-// Returns the first function's tally.
-fn tally_of(text: Str) -> Tally {
-  module = parse(text)
-  optimized = optimize(module)
-  expect function_that_gains(module, optimized.module) == none
-  expect (optimized.module, optimized.tallies) == plain_optimizer.optimize(module)
-  optimized.tallies[0]
-}
+import ./toolbox { first_tally }
 
 fn updates_left(tally: Tally) -> Size { tally.after.retains + tally.after.releases }
 
 test "a function that's within the limit keeps all its transfers" {
   (n, releases) = each((17, 136), (18, 153), (19, 171))
-  tally = tally_of(exits(n))
+  tally = first_tally(exits(n))
   expect (tally.after, tally.transfers) == (Updates { releases }, n)
 }
 
 test "a shared cleanup block doesn't take a function past the limit" {
-  expect tally_of(exits(20)).after == Updates { retains: 19, releases: 19 }
-  expect updates_left(tally_of(exits(100))) <= 802
+  expect first_tally(exits(20)).after == Updates { retains: 19, releases: 19 }
+  expect updates_left(first_tally(exits(100))) <= 802
 }
 
 const list_loop = """
@@ -34,7 +24,7 @@ const list_loop = """
   """
 
 test "a loop keeps its savings in a function that gives up its transfers" {
-  tally = tally_of(exits(100, "k: number, list: borrowed", list_loop))
+  tally = first_tally(exits(100, "k: number, list: borrowed", list_loop))
   expect updates_left(tally) <= 818 and tally.after.in_loops == 0
 }
 
@@ -47,14 +37,14 @@ test "a transfer that puts no release on a side is always kept" {
     """
 
   // The third is x0's, which comes before any exit.
-  tally = tally_of(exits(100, prologue: both_sides))
+  tally = first_tally(exits(100, prologue: both_sides))
   expect (tally.after, tally.transfers) == (Updates { retains: 99, releases: 99 }, 3)
 }
 
 test "a function may just reach the limit, and code that can't be reached counts in its size" {
   (constants, left) = each((6, 190), (5, 38))
   padding = "jump on  dead: {numbered(constants, "c# = constant 0")}  return k  on:"
-  expect updates_left(tally_of(exits(20, prologue: padding))) == left
+  expect updates_left(first_tally(exits(20, prologue: padding))) == left
 }
 
 // It retains x 30 times, and then each of 30 sides puts all those references in a new object.
@@ -70,24 +60,25 @@ fn wide_objects(prologue: Str, before_new: Str = "", after_new: Str = "") -> Tex
 }
 
 test "retains are copied to many sides, since the fields that take them count in the size" {
-  tally = tally_of(wide_objects("{list_loop}  x = get list.1"))
+  tally = first_tally(wide_objects("{list_loop}  x = get list.1"))
   expect tally.after == Updates { retains: 900 }
 }
 
 const cursor = "retain list  jump next(list)  next(x: owned):"
 
 test "a block's parameter is still borrowed when its retains are copied" {
-  expect tally_of(wide_objects(cursor, after_new: "release x")).after == Updates { retains: 900 }
+  expect first_tally(wide_objects(cursor, after_new: "release x")).after == Updates { retains: 900 }
 }
 
 test "such a parameter is retained for its last gift too" {
-  expect tally_of(wide_objects(cursor, before_new: "release x")).after == Updates { retains: 900 }
+  expect first_tally(wide_objects(cursor, before_new: "release x")).after
+    == Updates { retains: 900 }
 }
 
 test "such a parameter's lender is transferred once only a needless pair is left" {
   prologue = "box = new(k)  retain box  jump next(box)  next(x: owned):"
   ending = "retain box  t# = new(box)  release t#  retain x  release x  release x  release box"
-  expect tally_of(wide_objects(prologue, after_new: ending)).transfers == 30
+  expect first_tally(wide_objects(prologue, after_new: ending)).transfers == 30
 }
 
 // One of the sides does the work, and then they all join.
@@ -98,7 +89,7 @@ fn switch(name: Str, sides: Size, work: Str) -> Text {
 
 test "many such parameters and their lenders keep within the limit too" {
   (cursors, boxes) = (numbered(20, ", x#".repeat(6)), numbered(20, ", box#"))
-  tally = tally_of("""
+  tally = first_tally("""
     export fn f(k: number) -> number \{
       {numbered(20, "box# = new(k)  retain box#  retain box#  jump to#(box#)  to#(x#: owned):")}
       {numbered(20, "retain x#  ".repeat(7))}

@@ -88,7 +88,7 @@ test "a call that doesn't loop keeps its releases after it" {
     export fn own_loop(s: owned, b: borrowed) -> number \{ r = call own_loop(s, b)  return r }
     """
 
-  _ = expect_rewrite(text, text)
+  expect_no_change(text)
 }
 
 test "wrong counts after a looping call are still refused" {

@@ -3,7 +3,7 @@ import random { Rng }
 import refcount { Updates, parse }
 import ./machine { Options, run }
 import ./mutation { mutated }
-import ./toolbox { checked_optimize, expect_no_change, expect_rewrite, is_accepted }
+import ./toolbox { checked_optimize, expect_no_change, expect_rewrite, first_tally, is_accepted }
 
 const list_step = "next = get c.2  retain next  release c  jump head(next)"
 const tree_step = """
@@ -97,7 +97,7 @@ test "so is one whose list's only reference comes in through a block, or by a si
   expect left_in(text).in_loops == 2
 }
 
-fn left_in(text: Str) -> Updates { checked_optimize(parse(text)).tallies[0].after }
+fn left_in(text: Str) -> Updates { first_tally(text).after }
 
 test "a store in a search's loop, or before its list's release, keeps the cursor owned" {
   store = "z = nil  set list.2, z"
@@ -188,6 +188,27 @@ test "a cursor stays owned if it would have its own reference on only one way to
     """
 
   expect left_in("export {find(sides)}") == Updates { retains: 1, releases: 2, in_loops: 2 }
+}
+
+// A private search whose cursor takes its list's only reference.
+fn taking_find(ending: Str) -> Text {
+  """
+    fn find(list: owned) -> object \{
+      jump head(list)
+      head(cell: owned): n = load cell.0  branch n, step, found
+      step: next = get cell.2  retain next  release cell  jump head(next)
+      found: {ending}  return cell
+    }
+    """
+}
+
+test "a search retains only the cell that it returns" {
+  tally = first_tally(taking_find("retain cell  release cell"))
+  expect tally.after == Updates { retains: 1, releases: 0, in_loops: 0 }
+}
+
+test "a search that can end with no updates is left alone, since borrowing would add two" {
+  expect_no_change(taking_find(""))
 }
 
 // A search that asks an extern about each cell.
@@ -308,7 +329,7 @@ test "any search that retains its start has no updates in its loop, and one reta
   set_time_limit(120s)
   var rng = random.new(seed)
   for _ in 0..10 {
-    after = checked_optimize(parse(random_search(edit rng))).tallies[0].after
+    after = left_in(random_search(edit rng))
     expect (after.in_loops, after.retains) == (0, 1)
   }
 }

@@ -23,6 +23,8 @@ pub fn checked_optimize(module: Module) -> Optimized {
   optimized
 }
 
+pub fn first_tally(text: Str) -> Tally { checked_optimize(parse(text)).tallies[0] }
+
 pub fn expect_rewrite(before: Str, after: Str) -> List<Tally> {
   optimized = checked_optimize(parse(before))
   expect print(optimized.module) == print(parse(after))
