@@ -1,29 +1,66 @@
 // Optimizes large modules of several shapes with limits on memory and time, checks what's left of
-// their updates, and prints how long each took. An argument sets the size of the first nine.
-import refcount
+// their updates, and prints how long each took. An argument sets the n of `scaled_shapes`.
+import refcount { Module, Optimized }
 import tasks
 import /tests/exits { exits, numbered, take_function }
+import /tests/report { Report }
 
 fn main() -> u8 {
   n = Env.args().first()?.to_int() else 100_000
-  passed = [
-    measure("many functions", many_functions(n), updates_left: 0),
-    measure("a chain of calls", call_chain(n), updates_left: 0),
-    measure("loops in a row", loops_in_a_row(n), updates_left: 0),
-    measure("nested loops", nested_loops(n / 25), updates_left: 0),
-    measure("a chain of fields", field_chain(n), updates_left: 0),
-    measure("a chain of choices", choice_chain(n), updates_left: 2 * n + 1),
-    measure("searches in a row", searches_in_a_row(n), updates_left: 2 * n),
-    measure("a chain of searches", search_chain(n / 2), updates_left: 2 * (n / 2 + 1)),
-    measure("many live objects", many_live(n / 25), updates_left: n / 25, held: n / 25),
-    measure("loops after one with two entries", after_two_entries(), many, held: many),
-    measure("exits to one cleanup block", exits(10_000), updates_left: 19_999),
-    measure("three times as many", exits(30_000), updates_left: 59_999),
-    measure_every_flow(),
-    measure_lost_transfers(),
+  var report = Report.new()
+  for Shape { title, text, updates_left, held } in scaled_shapes(n) + fixed_shapes() {
+    module = refcount.parse(text)
+    limits = limits_for(module, held)
+    tasks.isolated(
+      limits: limits,
+      () => _ = refcount.optimize(module),
+    ) catch tasks.StopReport(stop) {
+      report.add_failure(title, "{stop}")
+      continue
+    }
+
+    // That call had only one core, so this is the one that's timed.
+    report.measure(
+      "{title}, {size_of(module)} instructions",
+      module,
+      refcount.optimize,
+      optimized => "{updates_in(optimized)} updates left",
+      expected: "{updates_left} updates left",
+    )
+  }
+
+  report.exit_code()
+}
+
+// `held` is the number of objects that the module holds at once, if there are many.
+data Shape { title: Text, text: Text, updates_left: Int, held: Int }
+
+fn Shape.new(take title: Text, take text: Text, updates_left: Int, held: Int = 0) -> Shape {
+  Shape { title, text, updates_left, held }
+}
+
+fn scaled_shapes(n: Int) -> List<Shape> {
+  [
+    Shape("many functions", many_functions(n), updates_left: 0),
+    Shape("a chain of calls", call_chain(n), updates_left: 0),
+    Shape("loops in a row", loops_in_a_row(n), updates_left: 0),
+    Shape("nested loops", nested_loops(n / 25), updates_left: 0),
+    Shape("a chain of fields", field_chain(n), updates_left: 0),
+    Shape("a chain of choices", choice_chain(n), updates_left: 2 * n + 1),
+    Shape("searches in a row", searches_in_a_row(n), updates_left: 2 * n),
+    Shape("a chain of searches", search_chain(n / 2), updates_left: 2 * (n / 2 + 1)),
+    Shape("many live objects", many_live(n / 25), updates_left: n / 25, held: n / 25),
+  ]
+}
+
+fn fixed_shapes() -> List<Shape> {
+  shapes: List<Shape> = [
+    Shape("loops after one with two entries", after_two_entries(), many, held: many),
+    Shape("exits to one cleanup block", exits(10_000), updates_left: 19_999),
+    Shape("three times as many", exits(30_000), updates_left: 59_999),
   ]
 
-  if passed.has(false) { 1 } else { 0 }
+  shapes + every_flow() + lost_transfers()
 }
 
 const bytes_per_instruction = 1000
@@ -32,27 +69,20 @@ const bytes_per_instruction = 1000
 const time_limit = 8s
 
 // If the module holds many objects at once, it's also allowed half a byte for each in each block.
-fn measure(title: Str, text: Str, updates_left: Int, held: Int = 0) -> Bool {
-  module = refcount.parse(text)
-  size = module.functions.sum(function => function.blocks.sum(block => block.instructions.size + 1))
+fn limits_for(module: Module, held: Int) -> tasks.Limits {
   blocks = module.functions.sum(function => function.blocks.size)
-  limits = tasks.Limits {
+  tasks.Limits {
     cpu: :total(time_limit),
-    memory: size * bytes_per_instruction + held * blocks / 2,
+    memory: size_of(module) * bytes_per_instruction + held * blocks / 2,
   }
+}
 
-  tasks.isolated(limits: limits, () => _ = refcount.optimize(module)) catch tasks.StopReport(stop) {
-    Console.print("{title}: {stop}")
-    return false
-  }
+fn size_of(module: Module) -> Int {
+  module.functions.sum(function => function.blocks.sum(block => block.instructions.size + 1))
+}
 
-  // That call had only one core, so this is the one that's timed.
-  start = Clock.monotonic()
-  optimized = refcount.optimize(module)
-  elapsed = Clock.monotonic() - start
-  left = optimized.tallies.sum(tally => tally.after.retains + tally.after.releases)
-  Console.print("{title}: {size} instructions in {elapsed.ms()} ms, {left} updates left")
-  left == updates_left
+fn updates_in(optimized: Optimized) -> Int {
+  optimized.tallies.sum(tally => tally.after.retains + tally.after.releases)
 }
 
 fn repeated(n: Int, part: fn(Int) -> Text) -> Text {
@@ -198,8 +228,8 @@ table Setting         | before: Str            | after: Str {
 }
 
 // Each step touches one object, so it shouldn't cost much for all the others that are held.
-fn measure_every_flow() -> Bool {
-  var passed = List<Bool>()
+fn every_flow() -> List<Shape> {
+  var shapes = List<Shape>()
   for flow in Flow.all {
     for work in Work.all {
       // Which side comes first decides the order in which blocks are visited.
@@ -210,13 +240,13 @@ fn measure_every_flow() -> Bool {
           title = "{flow.name} ({sides}) that {work.name}, {setting.name}"
           body = "{setting.before} jump top  top: {steps} jump end  end: {setting.after}"
           left = many * (1 + work.updates_left)
-          passed.push(measure(title, holding_many(body), left, held: many))
+          shapes.push(Shape(title, holding_many(body), left, held: many))
         }
       }
     }
   }
 
-  not passed.has(false)
+  shapes
 }
 
 // Transferring these objects would take a release of nearly every one on nearly every side. Each
@@ -226,18 +256,18 @@ table Way         | step: Str                      | side: Str {
   through_a_block | "branch k, SIDES  a#: jump j#" | "a#"
 }
 
-fn measure_lost_transfers() -> Bool {
+fn lost_transfers() -> List<Shape> {
   gift = "retain x#  r# = call take(x#)"
   apart = "jump end  {numbered(many, "j#: jump end")}  end:"
   nested = repeated(many, i => "jump j{many - 1 - i}  j{many - 1 - i}:")
 
-  var passed = List<Bool>()
+  var shapes = List<Shape>()
   for way in Way.all {
     for sides in ["{way.side}, b#", "b#, {way.side}"] {
       steps = numbered(many, "{gift}  {way.step.replace("SIDES", sides)}  b#:")
       for (name, joins) in [("apart", apart), ("nested", nested)] {
         text = releasing_many("{steps}  {joins}")
-        passed.push(measure("exits ({sides}), {name}", text, 2 * many - 1, held: many))
+        shapes.push(Shape("exits ({sides}), {name}", text, 2 * many - 1, held: many))
       }
     }
   }
@@ -250,8 +280,8 @@ fn measure_lost_transfers() -> Bool {
     """)
 
   // With or without transfers, the verifier lists what's held for each join that awaits an edge.
-  passed.push(measure("two paths that share their exits", two_paths, 2 * many + 1, held: 4 * many))
-  not passed.has(false)
+  shapes.push(Shape("two paths that share their exits", two_paths, 2 * many + 1, held: 4 * many))
+  shapes
 }
 
 // The body runs while x0, x1 and so on are held, and none is used after it.

@@ -2,32 +2,34 @@
 // all of them, one new object has to keep every parameter owned. An argument sets their size.
 import refcount
 import /tests/exits { numbered }
+import /tests/report { Report }
 
 fn main() -> u8 {
   n = Env.args().first()?.to_int() else 100_000
-  var passed = List<Bool>()
-  passed.push(measure("a loop that shifts its parameters along", shifting(n / 2)))
-  passed.push(measure("exports that each tail-call an extern", through_externs(n / 3)))
+  var cases: List<(Text, Text)> = [
+    ("a loop that shifts its parameters along", shifting(n / 2)),
+    ("exports that each tail-call an extern", through_externs(n / 3)),
+  ]
+
   for relay in Relay.all {
     functions = ring(n, relay)
-    passed.push(measure("a ring that {relay.title}", functions.join("\n")))
-    passed.push(measure("the same in reverse", functions.reversed().join("\n")))
+    cases.push(("a ring that {relay.title}", functions.join("\n")))
+    cases.push(("the same in reverse", functions.reversed().join("\n")))
   }
 
-  if passed.has(false) { 1 } else { 0 }
-}
+  var report = Report.new(time_limit: 2s)
+  for (title, text) in cases {
+    module = refcount.parse(text)
+    report.measure(
+      title,
+      module,
+      refcount.optimize,
+      optimized => if optimized.module == module { "unchanged" } else { "changed" },
+      expected: "unchanged",
+    )
+  }
 
-const time_limit = 2s
-
-// The module has to come back as it's written.
-fn measure(title: Str, text: Str) -> Bool {
-  module = refcount.parse(text)
-  start = Clock.monotonic()
-  optimized = refcount.optimize(module)
-  elapsed = Clock.monotonic() - start
-  is_same = optimized.module == module
-  Console.print("{title}: {if is_same { "unchanged" } else { "changed" }}, in {elapsed.ms()} ms")
-  is_same and elapsed < time_limit
+  report.exit_code()
 }
 
 table Relay | title: Str                  | body: Str {

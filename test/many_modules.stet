@@ -1,29 +1,25 @@
 // Links a long chain of modules within a limit on time, and prints how long that took. An argument
 // sets their number.
-import refcount { LinkError, Module }
+import refcount { Module }
+import /tests/report { Report }
 
 fn main() -> u8 {
   count = Env.args().first()?.to_int() else 10_000
-  passed = [
-    measure("a chain", chain(count, ""), "{2 * count} functions, {count} marked"),
-    measure(
+  cases: List<(Text, Text, Text)> = [
+    ("a chain", "", "{2 * count} functions, {count} marked"),
+    (
       "a chain that ends in a store",
-      chain(count, "z = nil  set x.1, z"),
+      "z = nil  set x.1, z",
       "module 0, fn f1: it's marked no_store, but the export might store",
     ),
   ]
 
-  if passed.has(false) { 1 } else { 0 }
-}
+  var report = Report.new(time_limit: 2s)
+  for (title, last_work, expected) in cases {
+    report.measure(title, chain(count, last_work), verdict, text => text, expected)
+  }
 
-const time_limit = 2s
-
-fn measure(title: Str, take modules: List<Module>, expected: Str) -> Bool {
-  start = Clock.monotonic()
-  found = verdict(modules)
-  elapsed = Clock.monotonic() - start
-  Console.print("{title}: {found}, in {elapsed.ms()} ms")
-  found == expected and elapsed < time_limit
+  report.exit_code()
 }
 
 fn verdict(take modules: List<Module>) -> Text {
