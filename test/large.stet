@@ -2,7 +2,8 @@
 // their updates, and prints how long each took. An argument sets the n of `scaled_shapes`.
 import refcount { Module, Optimized }
 import tasks
-import /tests/exits { exits, numbered, take_function }
+import /tests/exits { exits, take_function }
+import /tests/numbering { numbered, numbered_down, with_number }
 import /tests/report { Report }
 
 fn main() -> u8 {
@@ -85,87 +86,74 @@ fn updates_in(optimized: Optimized) -> Int {
   optimized.tallies.sum(tally => tally.after.retains + tally.after.releases)
 }
 
-fn repeated(n: Int, part: fn(Int) -> Text) -> Text {
-  var text = ""
-  for i in 0..n { text.add("{part(i)}\n") }
-  text
-}
-
 // A loop over the cells of x.
-fn walk(i: Int) -> Text {
+const walk = """
+  retain x  jump head#(x)
+  head#(c#: owned): e# = is_nil c#  branch e#, done#, step#
+  step#: d# = get c#.2  retain d#  release c#  jump head#(d#)
+  done#: release c#
   """
-    retain x  jump head{i}(x)
-    head{i}(c{i}: owned): e{i} = is_nil c{i}  branch e{i}, done{i}, step{i}
-    step{i}: d{i} = get c{i}.2  retain d{i}  release c{i}  jump head{i}(d{i})
-    done{i}: release c{i}
-    """
-}
 
 fn many_functions(n: Int) -> Text {
-  repeated(n, i => "fn f{i}(x: owned) -> number \{ {walk(0)} release x  return e0 }")
+  numbered(n, "fn f#(x: owned) -> number \{ {with_number(walk, 0)} release x  return e0 }")
 }
 
 // Only the last function shows that they all have to own their parameters.
 fn call_chain(n: Int) -> Text {
-  repeated(
-    n,
-    i => "fn f{i}(x: owned) -> object \{ retain x  y = call f{i + 1}(x)  release x  return y }",
-  ) + "fn f{n}(x: owned) -> object \{ return x }"
+  numbered(n, "fn f#(x: owned) -> object \{ retain x  y = call f#+(x)  release x  return y }")
+    + "fn f{n}(x: owned) -> object \{ return x }"
 }
 
 fn loops_in_a_row(n: Int) -> Text {
-  "fn f(x: owned, n: number) -> number \{ {repeated(n, walk)} release x  return n }"
+  "fn f(x: owned, n: number) -> number \{ {numbered(n, walk)} release x  return n }"
 }
 
 fn nested_loops(n: Int) -> Text {
-  heads = repeated(n, i => """
-    retain c{i}  jump head{i}(c{i})
-    head{i}(c{i + 1}: owned): branch n, done{i}, body{i}
-    body{i}:
+  heads = numbered(n, """
+    retain c#  jump head#(c#)
+    head#(c#+: owned): branch n, done#, body#
+    body#:
     """)
 
-  tails = repeated(n, j => {
-    i = n - 1 - j
-    "d{i} = get c{i + 1}.2  retain d{i}  release c{i + 1}  jump head{i}(d{i})"
-      + "  done{i}: release c{i + 1}"
-  })
+  tails =
+    numbered_down(n, "d# = get c#+.2  retain d#  release c#+  jump head#(d#)  done#: release c#+")
 
   "fn f(c0: borrowed, n: number) -> number \{ {heads} {tails} return n }"
 }
 
 fn field_chain(n: Int) -> Text {
-  reads = repeated(n, i => "x{i + 1} = get x{i}.2  retain x{i + 1}  release x{i}")
+  reads = numbered(n, "x#+ = get x#.2  retain x#+  release x#")
   "fn f(x0: owned, n: number) -> number \{ {reads} release x{n}  return n }"
 }
 
 // A variable starts as a new object, and may be set to the parameter again and again. That none of
 // its versions can be borrowed follows from the one before.
 fn choice_chain(n: Int) -> Text {
-  choices = repeated(n, i => """
-    branch n, set{i}, leave{i}
-    set{i}: release x{i}  retain p  jump join{i}(p)
-    leave{i}: jump join{i}(x{i})
-    join{i}(x{i + 1}: owned):
+  choices = numbered(n, """
+    branch n, set#, leave#
+    set#: release x#  retain p  jump join#(p)
+    leave#: jump join#(x#)
+    join#(x#+: owned):
     """)
 
   "fn f(p: borrowed, n: number) -> number \{ x0 = new() {choices} release x{n}  return n }"
 }
 
 // A loop that takes a reference to its start, and leaves with its cursor.
-fn search(i: Int, start: Str) -> Text {
+fn search(start: Str) -> Text {
   """
-    jump head{i}({start})
-    head{i}(c{i}: owned): e{i} = is_nil c{i}  branch e{i}, done{i}, step{i}
-    step{i}: d{i} = get c{i}.2  retain d{i}  release c{i}  jump head{i}(d{i})
-    done{i}:
+    jump head#({start})
+    head#(c#: owned): e# = is_nil c#  branch e#, done#, step#
+    step#: d# = get c#.2  retain d#  release c#  jump head#(d#)
+    done#:
     """
 }
 
 fn searches_in_a_row(n: Int) -> Text {
-  searches = repeated(n, i => """
-    retain x  {search(i, "x")}  branch n, hit{i}, miss{i}
-    hit{i}: release x  return c{i}
-    miss{i}: release c{i}
+  searches = numbered(n, """
+    retain x  {search("x")}  branch n, hit#, miss#
+    hit#: release x  return c#
+    miss#: release c#
     """)
 
   "export fn f(x: owned, n: number) -> object \{ {searches} return x }"
@@ -173,35 +161,35 @@ fn searches_in_a_row(n: Int) -> Text {
 
 // Each starts with what the one before found, and the first has no retain. So none is paid for.
 fn search_chain(n: Int) -> Text {
-  searches = repeated(n, i => """
-    {search(i, "x{i}")}  jump out{i}(c{i})
-    out{i}(x{i + 1}: owned): branch n, hit{i}, miss{i}
-    hit{i}: retain x{i + 1}  release x{i + 1}  return x{i + 1}
-    miss{i}:
+  searches = numbered(n, """
+    {search("x#")}  jump out#(c#)
+    out#(x#+: owned): branch n, hit#, miss#
+    hit#: retain x#+  release x#+  return x#+
+    miss#:
     """)
 
-  "fn f(x0: owned, n: number) -> object \{ {searches} {search(n, "x{n}")} return c{n} }"
+  last = with_number(search("x#"), n)
+  "fn f(x0: owned, n: number) -> object \{ {searches} {last} return c{n} }"
 }
 
 // Each of n objects is held across each of n joins.
 fn many_live(n: Int) -> Text {
-  objects = repeated(n, i => "x{i} = new()")
-  joins =
-    repeated(n, i => "branch n, a{i}, b{i}  a{i}: retain x{i}  release x{i}  jump b{i}  b{i}:")
-  "fn f(n: number) -> number \{ {objects} {joins} {repeated(n, i => "release x{i}")} return n }"
+  objects = numbered(n, "x# = new()")
+  joins = numbered(n, "branch n, a#, b#  a#: retain x#  release x#  jump b#  b#:")
+  "fn f(n: number) -> number \{ {objects} {joins} {numbered(n, "release x#")} return n }"
 }
 
 const many = 4000
 
 // The body runs while x0, x1 and so on are held, and they're all used after it.
 fn holding_many(body: Str) -> Text {
-  objects = repeated(many, i => "x{i} = new()")
-  uses = repeated(many, i => "u{i} = is_nil x{i}  release x{i}")
+  objects = numbered(many, "x# = new()")
+  uses = numbered(many, "u# = is_nil x#  release x#")
   "fn f(n: number) -> number \{ {objects} {body} jump out  out: {uses} return n }"
 }
 
 fn after_two_entries() -> Text {
-  loops = repeated(many, i => "jump a{i}  a{i}: branch n, a{i}, b{i}  b{i}:")
+  loops = numbered(many, "jump a#  a#: branch n, a#, b#  b#:")
   holding_many("branch n, p, q  p: jump q  q: branch n, p, r  r: {loops}")
 }
 
@@ -235,7 +223,7 @@ fn every_flow() -> List<Shape> {
       // Which side comes first decides the order in which blocks are visited.
       for sides in ["{flow.side}, b#", "b#, {flow.side}"] {
         step = flow.text.replace("WORK", work.text).replace("SIDES", sides) + "  b#:"
-        steps = repeated(many, i => step.replace("#", "{i}"))
+        steps = numbered(many, step)
         for setting in Setting.all {
           title = "{flow.name} ({sides}) that {work.name}, {setting.name}"
           body = "{setting.before} jump top  top: {steps} jump end  end: {setting.after}"
@@ -259,7 +247,7 @@ table Way         | step: Str                      | side: Str {
 fn lost_transfers() -> List<Shape> {
   gift = "retain x#  r# = call take(x#)"
   apart = "jump end  {numbered(many, "j#: jump end")}  end:"
-  nested = repeated(many, i => "jump j{many - 1 - i}  j{many - 1 - i}:")
+  nested = numbered_down(many, "jump j#  j#:")
 
   var shapes = List<Shape>()
   for way in Way.all {

@@ -1,7 +1,7 @@
 // Optimizes long rings of looping calls within a limit on time, and prints how long each took. In
 // all of them, one new object has to keep every parameter owned. An argument sets their size.
 import refcount
-import /tests/exits { numbered }
+import /tests/numbering { numbered }
 import /tests/report { Report }
 
 fn main() -> u8 {

@@ -7,9 +7,9 @@ import /src/optimizer
 import ./plain/checker as plain_checker
 import ./plain/optimizer as plain_optimizer
 import ./crowding { crowded_module }
-import ./exits { numbered }
 import ./generator { random_module }
 import ./mutation { malformed, mutated }
+import ./numbering { numbered }
 import ./reshaping { odd_module, reshaped }
 import ./verification { is_verified }
 

@@ -1,4 +1,5 @@
 // A module whose transfers would each put a release on many sides of branches.
+import ./numbering { numbered }
 
 pub const take_function =
   "export fn take(x: owned) -> number \{ n = load x.0  release x  return n }"
@@ -17,9 +18,4 @@ pub fn exits(n: Size, parameters: Str = "k: number", prologue: Str = "") -> Text
     }
     {take_function}
     """
-}
-
-// Repeats a line, with 0, 1 and so on in place of each #.
-pub fn numbered(count: Size, line: Str) -> Text {
-  List.filled_by(count, i => line.replace("#", "{i}")).join("\n")
 }

@@ -1,6 +1,7 @@
 // The limit on the updates that a function gains.
 import refcount { Tally, Updates }
-import ./exits { exits, numbered }
+import ./exits { exits }
+import ./numbering { numbered }
 import ./toolbox { first_tally }
 
 fn updates_left(tally: Tally) -> Size { tally.after.retains + tally.after.releases }
