@@ -118,6 +118,8 @@ type Worker {
   owners: Owners = Owners.new(),
   auditor: Auditor = Auditor.new(),
   results: List<List<u32>> = [],
+  // Neighbors in the list run on different cores, and would slow each other on a shared cache line.
+  padding: [u64; 16] = [0; 16],
 }
 
 fn Tries.run(edit self, analysis: Analysis, ids: [FunctionId]) {
