@@ -205,6 +205,8 @@ It refuses the earliest module that `check` refuses, as `invalid`. Then it refus
 | `export_might_store` | an extern marked `no_store`, whose export might store once all the modules are joined |
 | `differs_from_first_extern` | an extern with no export, whose parameters, result or mark differ from the first of that name |
 
+An extern that finds no export isn't refused, and nothing checks its `no_store`. Modules that link all at once may not link in stages, since a mark can rely on an export that comes later.
+
 ### What an extern has to do
 The verifier's proof assumes that each extern keeps its declaration. An extern may do anything to the heap, so long as these hold when it returns:
 - It took one reference from its caller for each owned argument, and gave one to an object result. Each other change to a count goes with a field, or with a reference that the externs keep. So it never drops a reference of its callers', or one that the host holds for a borrowed argument.
@@ -309,7 +311,9 @@ Some shapes of a single function still cost the square of their size:
 | Those nested joins, if the objects are used after them, so that there are no transfers | 0.7 s and 600 MB | 6 to 8 s and 3.7 GB |
 | n objects held on two paths that share n joins | 80 ms and 100 MB | 0.4 s and 500 MB |
 
-The verifier also keeps what's held in a sorted list, so a function that holds 100,000 objects at once can take 0.5 s.
+Passing one value through 50,000 blocks, each of which may leave for one last block, takes 5 to 8 s.
+
+The verifier also keeps what's held in a sorted list, so a function that holds 100,000 objects at once can take 0.5 s, and one that holds a million can take a minute.
 
 ## Working on the package
 The plain version in tests/plain has all the calls but `interface`, and is easier to read first. In src/, start with optimizer.stet.
