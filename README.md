@@ -103,7 +103,7 @@ The pass relies on three things that `check` can't see. Without them, it may rem
 - An extern keeps its declaration. `link` checks that for those which it finds an export for.
 
 ## What's proved, checked and tested
-It's proved that the pass changes nothing but ownership. A proved verifier checks on every call that the result frees nothing too soon and leaks nothing. That the result runs fewer updates, and computes the same answers, is only tested.
+It's proved that the pass changes nothing but ownership. A proved verifier checks on every call that the result frees nothing too soon and leaks nothing, under the assumptions below. That the result runs no more updates than before, and computes the same answers, is only tested.
 
 The claims on `optimize`, `interface` and `link`, in refcount.stet, are about every call that returns a module. That a call does return one, and doesn't refuse or panic, is only tested.
 
@@ -116,7 +116,7 @@ The claims on `optimize`, `interface` and `link`, in refcount.stet, are about ev
 ### Checked on every call
 No run of `optimize`'s result uses a freed object, and none that returns leaks one, so long as your compiler, your host and your externs keep the rules on this page. `optimize` panics if its verifier refuses any function. The proof is that whatever the verifier accepts is safe on a model machine with real counts, for every heap, path and depth of calls. After a call, each object's count is exactly the host's references, those that externs keep, the result, and the fields of live objects. The verifier trusts nothing that the pass or `check` works out, so a bug in those can cause a panic, but not an unsafe result.
 
-That the result is well formed, and that no function has gained more updates than its size, are also checked on every call. So is that whatever `link` returns passes `check`. But `check` itself, and the code that checks the form and counts the size, are only tested.
+That the result is well formed, and that no function has gained more updates than its [size](#the-limit-on-added-code), are also checked on every call. So is that whatever `link` returns passes `check`. But `check` itself, and the code that checks the form and counts the size, are only tested.
 
 The verifier's proof stops here:
 - It's about the machine in src/model, whose counts never overflow. Your runtime has to behave as that does, and your host has to keep to the conventions, with its own reference to each borrowed argument.
@@ -137,7 +137,7 @@ The verifier's proof stops here:
 - The text form is read and written as this page says. Printed text reads back as the same program, whatever its values and blocks are called.
 - Every module, tally, text and refusal is the same as that of the *plain version*, a slower and simpler one in tests/plain. The two are compared on random, reshaped, crowded and damaged input, and on the whole benchmark.
 
-What the later sections describe is only tested too:
+These rules, which the later sections explain, are only tested too:
 - A function gives up savings only if it would pass the limit, and then only those that NOTES.md names.
 - A looping call has its `return` straight after it, but for the releases that a parameter declared `borrowed` needs. One that had nothing there gains nothing. A parameter stays owned for a looping call's sake only if it has to, and a tail call that doesn't loop is treated as any other call.
 - A function that can't reach a `return` keeps its parameters owned, and frees as much as it did before.
