@@ -2,7 +2,6 @@
 //
 // What a search found needn't be lent to the end. A walk retains it just before it loses its
 // keeper, and its loan only has to last until that late retain.
-import hint
 import ./bytecode { Value }
 import ./flow { Place }
 import ./holdings { Holding, Holdings }
@@ -110,17 +109,12 @@ inline fn Auditor.blame(edit self, value: Value) {
 // If a use depends on a suspect's own reference, then its loan has ended.
 inline fn Auditor.blame_keeper(edit self, owners: Owners, value: Value) {
   keeper = owners.keeper(value) else value
-  if @suspects[keeper] != no_input { @blame_unless_retained_late(owners, keeper) }
-}
-
-fn Auditor.blame_unless_retained_late(edit self, owners: Owners, value: Value) {
-  hint.no_inline()  // It's rare, and its code would slow every step of the walk.
-  if not is_retained_late(owners.holdings, value) { @blame(value) }
+  if @suspects[keeper] == no_input { return }
+  if not is_retained_late(owners.holdings, keeper) { @blame(keeper) }
 }
 
 // A cursor can't have its own reference on just some of the edges to a join.
 fn Auditor.blame_uneven_retains(edit self, owners: Owners, target: Place) {
-  hint.no_inline()  // This is rare too.
   snapshot = owners.entries[target] else return
   owners.holdings.each_changed(snapshot, :tag, Holding { value, tag, .. } => {
     if is_retained_late(owners.holdings, value) != (tag == retained_late) { @blame(value) }

@@ -1,7 +1,6 @@
 // Follows a timeline's blocks in order, keeps the owners up to date and tells an observer. This is
 // the one place in the pass that says what a call or a jump reads, takes and lends, and in what
 // order.
-import hint
 import ./bytecode { Value }
 import ./flow { Place }
 import ./holdings { Holding, Holdings, Slot }
@@ -191,7 +190,6 @@ fn release_before_looping_call<O: Observer>(
   details: Call,
   position: Position,
 ) fails Fault {
-  hint.no_inline()  // It's rare, and its code would slow every step of the walk.
   var keepers = Set<Value>()
   for Argument { value, receiver } in timeline.arguments[details.start..details.end] {
     if signatures.passing[receiver] == :owned { continue }
@@ -215,7 +213,6 @@ fn release_due<O: Observer>(
   position: Position,
   can_go: fn(Value) -> Bool,
 ) fails Fault {
-  hint.no_inline()  // This is rare too.
   for Argument { value, receiver } in timeline.arguments[details.start..details.end] {
     slot = owners.holdings.slot_of(value) else continue
     if signatures.passing[receiver] == :newly_borrowed and can_go(value) {
