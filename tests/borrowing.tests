@@ -1,5 +1,6 @@
 // Which parameters are borrowed, of functions and of their blocks.
 import refcount { parse, print }
+import ./state_machine { state_machine }
 import ./toolbox { checked_optimize, expect_no_change, expect_rewrite, first_tally }
 
 fn borrowed_in(text: Str) -> List<List<Size>> {
@@ -144,6 +145,17 @@ test "a block's parameter stays owned if its loan ends before its last use" {
     """
 
   expect_no_change(text)
+}
+
+test "a state machine's cursors stay owned if the last is read after a store" {
+  text = state_machine(4)
+  expect "{expect_rewrite(text, text)[0]}"
+    == "f: retains 1 -> 1, releases 2 -> 2, in loops 2 -> 2, borrowed 0, transfers 0"
+}
+
+test "they're all borrowed if its last state moves the cursor" {
+  n = each(3, 6, 30)
+  expect optimized(state_machine(n)).count(": borrowed") == n + 1
 }
 
 test "a caller is tried again when its callee turns out to take the lender" {
