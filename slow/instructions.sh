@@ -1,7 +1,8 @@
 #!/bin/sh
-# Runs this folder's demo and an earlier commit's side by side, and fails if they print differently
-# or this one runs over 1% more processor instructions. Unlike times, those counts are the same on
-# a busy machine. It needs valgrind and the git history, and an argument names another commit.
+# Gives the benchmark and each of README.md's slow shapes to today's demo and to an earlier commit's.
+# It fails if they print differently, or today's runs over 1% more processor instructions. Unlike
+# times, those counts are the same on a busy machine. It needs valgrind and the git history, and an
+# argument names another commit.
 set -eu
 
 baseline=${1:-4b237f3}
@@ -14,8 +15,10 @@ git archive "$baseline" | tar -x -C "$work/baseline"
 (cd "$work/baseline" && stet build demo/main.stet -o "$work/before")
 stet build demo/main.stet -o "$work/after"
 stet build bench/slow_shapes.stet -o "$work/slow_shapes"
+stet build bench/main.stet -o "$work/bench"
 cd "$work"
 ./slow_shapes
+./bench > benchmark.rc
 
 # Takes a build and a module, and prints the count. With one core, none is spent on waiting.
 count() {
