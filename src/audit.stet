@@ -16,7 +16,12 @@ import ./walk { Observer, walk }
 const retained_late: u32 = 1
 
 // One of these is reused for many functions.
-pub type Auditor {
+pub type Auditor { without_searches: Audit<0> = Audit<0> {}, with_searches: Audit<1> = Audit<1> {} }
+
+// `searches` is 1 for functions in which a search's cursor is borrowed, and 0 for the others. It's
+// part of the type so that their walks are built with no code for searches. One function can take
+// thousands of walks, and even testing a flag in each block slows them.
+type Audit<searches> {
   // For each value that's newly borrowed and hasn't failed yet, its position in the inputs.
   suspects: List<u32> = [],
   // For each input, whether it has been passed something that its lender doesn't keep alive.
@@ -40,6 +45,19 @@ pub fn Auditor.failed_loans(
   // A caller's loan lasts for the whole call, so only a block's can fail.
   if not timeline.has_block_input(:newly_borrowed) { return [] }
 
+  if timeline.finds.any(it => it is some(find) and timeline.is_borrowed(find)) {
+    @with_searches.run(edit owners, timeline, signatures)
+  } else {
+    @without_searches.run(edit owners, timeline, signatures)
+  }
+}
+
+fn Audit.run(
+  edit self,
+  edit owners: Owners,
+  timeline: Timeline,
+  signatures: Signatures,
+) -> List<u32> {
   @suspects.clear()
   @suspects.grow_to(Int(timeline.caller) + 1, no_input)
   @was_passed_badly.clear()
@@ -57,9 +75,11 @@ pub fn Auditor.failed_loans(
   @failed.take()
 }
 
-Auditor is Observer {
+Audit<searches> is Observer {
+  follows_searches = searches == 1
+
   inline fn enter(edit self, edit _holdings: Holdings, timeline: Timeline, place: Place) {
-    @debtors.enter(timeline, place)
+    if searches == 1 { @debtors.enter(timeline, place) }
   }
 
   inline fn use(edit self, owners: Owners, value: Value, _position: Position) fails Fault {
@@ -77,7 +97,7 @@ Auditor is Observer {
   }
 
   inline fn give(edit self, holding: Holding, _position: Position) -> u32 {
-    if holding.count == 1 { @debtors.charge(holding.value) }
+    if searches == 1 and holding.count == 1 { @debtors.charge(holding.value) }
     holding.tag
   }
 
@@ -97,24 +117,24 @@ Auditor is Observer {
     target: Place,
     _side: u32,
   ) fails Fault {
-    if @has_late_retain { @blame_uneven_retains(owners, target) }
+    if searches == 1 and @has_late_retain { @blame_uneven_retains(owners, target) }
   }
 }
 
 // It does nothing unless the value is a suspect.
-inline fn Auditor.blame(edit self, value: Value) {
+inline fn Audit.blame(edit self, value: Value) {
   if @suspects[value] != no_input { @failed.push(replace(edit @suspects[value], no_input)) }
 }
 
 // If a use depends on a suspect's own reference, then its loan has ended.
-inline fn Auditor.blame_keeper(edit self, owners: Owners, value: Value) {
+inline fn Audit.blame_keeper(edit self, owners: Owners, value: Value) {
   keeper = owners.keeper(value) else value
   if @suspects[keeper] == no_input { return }
-  if not is_retained_late(owners.holdings, keeper) { @blame(keeper) }
+  if searches == 0 or not is_retained_late(owners.holdings, keeper) { @blame(keeper) }
 }
 
 // A cursor can't have its own reference on just some of the edges to a join.
-fn Auditor.blame_uneven_retains(edit self, owners: Owners, target: Place) {
+fn Audit.blame_uneven_retains(edit self, owners: Owners, target: Place) {
   snapshot = owners.entries[target] else return
   owners.holdings.each_changed(snapshot, :tag, Holding { value, tag, .. } => {
     if is_retained_late(owners.holdings, value) != (tag == retained_late) { @blame(value) }

@@ -12,6 +12,10 @@ import ./timeline { Argument, Call, Input, Position, Timeline, at_exit, no_resul
 // Each member sees the owners as they stand before its event. A u32 that it returns is the tag of
 // the holding that the event leaves.
 pub trait Observer {
+  // False leaves late retains out of the walk, so it's only for a function that borrows no search's
+  // cursor.
+  const follows_searches: Bool = true
+
   enter(edit self, edit _holdings: Holdings, _timeline: Timeline, _place: Place) {}
 
   // The value is defined, and comes with a reference.
@@ -100,9 +104,11 @@ inline fn enter<O: Observer>(
   span = timeline.spans[place]
   if owners.entries[place] is some(snapshot) { owners.holdings.restore(snapshot) }
   (owners.block, owners.last_store) = (span.block, span.last_store_before)
-  owners.found = none
-  if timeline.find_at(place) is some(find) and timeline.is_borrowed(find) {
-    owners.found = find.value
+  if O.follows_searches {
+    owners.found = none
+    if timeline.find_at(place) is some(find) and timeline.is_borrowed(find) {
+      owners.found = find.value
+    }
   }
 
   observer.enter(edit owners.holdings, timeline, place)
@@ -337,6 +343,7 @@ inline fn retain_find_late<O: Observer>(
   holding: Holding,
   position: Position,
 ) fails Fault {
+  if not O.follows_searches { return }
   found = owners.found else return
   slot = owners.holdings.slot_of(found) else return
   if holding.count > 1 or not owners.is_first_keeper(holding.value, found) { return }
