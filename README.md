@@ -340,4 +340,6 @@ A .tests file in src/ tests the module beside it. The suites in tests/ test the 
     stet prove --thorough
     stet test --thorough --scripts
 
+Those only notice a large loss of speed. So after a change to src/, run slow/instructions.sh too, which needs valgrind and takes over a minute. It fails if the benchmark or one of the slow shapes runs over 1% more processor instructions than at an earlier commit, which it names, or gives another answer.
+
 Some code is written twice on purpose. tests/plain, tests/path_checker.tests, the interpreter in tests/machine.tests, the verifier, src/model and the spec functions each check other code. Don't merge any of them with what it checks, since a slip would then change both.

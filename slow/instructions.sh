@@ -1,8 +1,8 @@
 #!/bin/sh
 # Gives the benchmark and each of README.md's slow shapes to today's demo and to an earlier commit's.
 # It fails if they print differently, or today's runs over 1% more processor instructions. Unlike
-# times, those counts are the same on a busy machine. It needs valgrind and the git history, and an
-# argument names another commit.
+# times, those counts don't depend on how busy the machine is, though a few move by up to 0.5% from
+# run to run. It needs valgrind and the git history, and an argument names another commit.
 set -eu
 
 baseline=${1:-4b237f3}
