@@ -1,5 +1,4 @@
-// Writes a file to the current folder for each of README.md's slow shapes.
-import io
+// Prints a module for each of README.md's slow shapes, after a comment that names it.
 import /tests/exits { exits, take_function }
 import /tests/numbering { numbered, numbered_down }
 import /tests/state_machine { state_machine }
@@ -27,7 +26,7 @@ fn main() {
     ("held_at_once", holding("")),
   ]
 
-  for (name, text) in shapes { io.save("./{name}.rc", text) }
+  for (name, text) in shapes { Console.print("// {name}\n{text}") }
 }
 
 // The body runs while x0, x1 and so on are held.

@@ -17,7 +17,8 @@ stet build demo/main.stet -o "$work/after"
 stet build bench/slow_shapes.stet -o "$work/slow_shapes"
 stet build bench/main.stet -o "$work/bench"
 cd "$work"
-./slow_shapes
+./slow_shapes > shapes
+awk '$1 == "//" { file = $2 ".rc" } { print > file }' shapes
 ./bench > benchmark.rc
 
 # Takes a build and a module, and prints the count. With one core, none is spent on waiting.
